@@ -4,6 +4,7 @@ pub const most_fat = 12
 pub type Fat = Int where 0 <= it <= most_fat
 
 pub const mother_burn = 2
+pub const young_burn = 4
 pub const most_milk = 3
 
 // The mother's milk dries up before she's too thin to last another night.

@@ -33,7 +33,10 @@ pub fn Fjord.from_seed(seed: Int) -> Fjord {
   }
 }
 
-pub fn Fjord.frozen_over(self) -> Sea { Sea(@holes, @grounds) }
+pub fn Fjord.first_ice(self) -> Sea { Sea(@holes, @grounds) }
+
+// A year later the ice forms with the same weak places, and the old cracks are among them.
+pub fn Fjord.next_ice(self) -> Sea { Sea(@holes + @cracks, @grounds) }
 
 fn try_layout(edit rng: Rng) -> Fjord? {
   spots = try scatter_holes(edit rng)

@@ -12,7 +12,7 @@ test "every fjord has room between its holes, and a first swim for the pup" (see
 }
 
 test "each ground has a hole over it all winter, and the den has no fish" (seed: u32) {
-  var ice = Fjord.from_seed(seed).frozen_over()
+  var ice = Fjord.from_seed(seed).first_ice()
   for _ in 0..3 {
     under = List.filled_by(ice.holes.size, hole => ice.ground_under(hole))
     expect under[sea.den] is none

@@ -5,6 +5,7 @@ import ./sea { Count, Sea, den }
 import ./seal { Seal, Swim }
 
 pub const nursing_days = 16
+pub const lone_days = 8
 pub const first_swim_day = 2
 pub const gale_every = 4
 
@@ -13,10 +14,11 @@ pub const newborn_breath = 100
 pub const breath_per_swim = 4
 
 pub const mother_strength = 30
+pub const young_strength = 20
 pub const meters_per_strength = 60
 pub const fishing_cost = 3
 
-pub type Move = swim(to: Int) | fish | take_pup | leave_pup | sleep
+pub type Move = swim(to: Int) | fish | take_pup | leave_pup | sleep | set_out
 
 // What came of a move, for the page to show.
 pub type Event =
@@ -25,6 +27,7 @@ pub type Event =
   | pup_joined
   | pup_stayed
   | slept
+  | set_out
 
 pub type Refusal =
   | not_now
@@ -36,7 +39,10 @@ pub type Refusal =
   | pup_too_young
   | not_at_den
 
-pub type Ending = mother_starved | pup_starved | den_frozen
+// The player guides the mother until spring, and then the young seal through its first winter.
+pub type Season = nursing | spring | alone
+
+pub type Ending = mother_starved | pup_starved | den_frozen | young_starved | survived
 
 // A gap that the mother and her pup have crossed together. It has no direction.
 pub data Route { low: Int, high: Int }
@@ -46,6 +52,7 @@ pub fn Route.between(a: Int, b: Int) -> Route { Route { low: min(a, b), high: ma
 pub type Game {
   fjord: Fjord,
   pub readonly sea: Sea,
+  pub readonly season: Season = :nursing,
   pub readonly day: Int = 1,
   pub readonly strength: Count = mother_strength,
   pub readonly mother: Seal,
@@ -57,33 +64,68 @@ pub type Game {
   pub readonly routes: List<Route> = [],
   pub readonly ending: Ending? = none,
 }
-  // The mother is always at an open hole, which she keeps from freezing.
-  claim @sea.is_open(@mother.at) and @sea.holes[@mother.at].is_attended
+  // The seal who leads is always at an open hole, which it keeps from freezing.
+  claim is_tending(@sea, if @season == :alone { @pup } else { @mother })
 
-  // The pup is either with her or in the den.
-  claim @pup.at == (if @is_pup_along { @mother.at } else { den })
+  // Until it sets out alone, the pup is either with its mother or in the den.
+  claim if @season == :alone {
+    not @is_pup_along
+  } else {
+    @pup.at == (if @is_pup_along { @mother.at } else { den })
+  }
 
   // A route only ever joins holes that the pup has been to.
   claim every route in @routes { @pup.knows(route.low) and @pup.knows(route.high) }
 
+spec fn is_tending(sea: Sea, seal: Seal) -> Bool {
+  sea.is_open(seal.at) and sea.holes[seal.at].is_attended
+}
+
 pub fn Game.new(take fjord: Fjord) -> Game {
-  var sea = fjord.frozen_over()
-  if not sea.is_open(den) { panic("a fjord has to have an open den") }
-  sea.scrape(den)
+  sea = with_den_scraped(fjord.first_ice())
   mother = Seal.grown(mother_breath, sea)
   Game { fjord, sea, mother, pup: Seal.newborn(newborn_breath) }
 }
 
+fn with_den_scraped(take sea: Sea) -> Sea {
+  if not sea.is_open(den) { panic("a fjord has to have an open den") }
+  sea.scrape(den)
+  sea
+}
+
+// The seal whom the player is guiding.
+pub fn Game.leader(self) -> read Seal {
+  if @season == :alone { @pup } else { @mother }
+}
+
+pub fn Game.leader_fat(self) -> Fat {
+  if @season == :alone { @pup_fat } else { @mother_fat }
+}
+
+pub fn Game.full_strength(self) -> Count {
+  if @season == :alone { young_strength } else { mother_strength }
+}
+
+pub fn Game.last_day(self) -> Int {
+  if @season == :alone { lone_days } else { nursing_days }
+}
+
+// Whether there's a day's round to swim.
+pub fn Game.is_under_way(self) -> Bool { @ending is none and @season != :spring }
+
 pub fn Game.play(edit self, move: Move) -> Event {
   claim if fails { identical(self, old self) }
 
-  if @ending is not none { fail Refusal.not_now }
+  is_allowed = if move == :set_out { @season == :spring } else { @is_under_way() }
+  if not is_allowed { fail Refusal.not_now }
+
   match move {
     :swim(to) => @swim(to)
     :fish => @fish()
     :take_pup => @take_pup()
     :leave_pup => @leave_pup()
     :sleep => @sleep()
+    :set_out => @set_out()
   }
 }
 
@@ -99,24 +141,28 @@ pub fn Game.after(self, moves: [Move]) -> Game? {
 
 // The shortest breath among the seals who'd go on the next swim.
 pub fn Game.breath(self) -> Count {
-  if @is_pup_along { min(@mother.breath, @pup.breath) } else { @mother.breath }
+  if @is_pup_along { min(@mother.breath, @pup.breath) } else { @leader().breath }
 }
 
+// A pup slows its mother down. On its own, it swims a route that they practiced for half the cost.
 pub fn Game.travel_cost(self, swim: Swim) -> Count {
-  swim.meters().ceil_div(meters_per_strength) + (if @is_pup_along { 1 } else { 0 })
+  cost = swim.meters().ceil_div(meters_per_strength)
+  if @is_pup_along { return cost + 1 }
+  is_practiced = @routes.has(Route.between(swim.from, swim.to))
+  if @season == :alone and swim.arrives() and is_practiced { cost.ceil_div(2) } else { cost }
 }
 
 fn Game.swim(edit self, to: Int) -> Event {
-  if to == @mother.at or not @sea.has_hole(to) { fail Refusal.no_such_swim }
-  if @mother.knows(to) and not @sea.is_open(to) { fail Refusal.frozen_shut }
+  if to == @leader().at or not @sea.has_hole(to) { fail Refusal.no_such_swim }
+  if @leader().knows(to) and not @sea.is_open(to) { fail Refusal.frozen_shut }
 
-  swim = @mother.plan_swim(@sea, to, @breath())
+  swim = @leader().plan_swim(@sea, to, @breath())
   scraped = @sea.holes[swim.end()].ice
   cost = @travel_cost(swim) + scraped
   if cost > @strength { fail Refusal.too_tired }
 
   @strength -= cost
-  @mother.swim(@sea, swim)
+  if @season == :alone { @pup.swim(@sea, swim) } else { @mother.swim(@sea, swim) }
   if @is_pup_along {
     @pup.swim(@sea, swim)
     @pup.grow_lungs(breath_per_swim, mother_breath)
@@ -131,20 +177,20 @@ fn Game.swim(edit self, to: Int) -> Event {
 }
 
 fn Game.fish(edit self) -> Event {
-  ground = @sea.ground_under(@mother.at) else fail Refusal.no_fish
+  ground = @sea.ground_under(@leader().at) else fail Refusal.no_fish
   if @sea.grounds[ground].fish == 0 { fail Refusal.no_fish }
-  if @mother_fat == most_fat { fail Refusal.too_full }
+  if @leader_fat() == most_fat { fail Refusal.too_full }
   if fishing_cost > @strength { fail Refusal.too_tired }
 
-  count = min(@sea.grounds[ground].fish, most_fat - @mother_fat)
+  count = min(@sea.grounds[ground].fish, most_fat - @leader_fat())
   @strength -= fishing_cost
   @sea.take_fish(ground, count)
-  @mother_fat += count
+  if @season == :alone { @pup_fat += count } else { @mother_fat += count }
   :fished(count)
 }
 
 fn Game.take_pup(edit self) -> Event {
-  if @is_pup_along { fail Refusal.not_now }
+  if @is_pup_along or @season == :alone { fail Refusal.not_now }
   if @day < first_swim_day { fail Refusal.pup_too_young }
   if @mother.at != den { fail Refusal.not_at_den }
 
@@ -160,34 +206,41 @@ fn Game.leave_pup(edit self) -> Event {
   :pup_stayed
 }
 
-pub fn Game.is_gale_tonight(self) -> Bool { @day % gale_every == 0 and @day < nursing_days }
+pub fn Game.is_gale_tonight(self) -> Bool {
+  @season == :nursing and @day % gale_every == 0 and @day < nursing_days
+}
 
 // By how many percent the gaps will widen tonight.
 pub fn Game.drift(self) -> Count {
-  if @is_gale_tonight() { 5 } else { 1 }
+  if @season == :alone { 3 } else if @is_gale_tonight() { 5 } else { 1 }
 }
 
 fn Game.sleep(edit self) -> Event {
   @feed()
+  hole = @leader().at
   drift = @drift()
   crack = if @is_gale_tonight() { @fjord.cracks.get(@day / gale_every - 1) } else { none }
 
   @sea.pass_night(drift)
-  if crack is some(hole) { @sea.open_crack(hole) }
+  if crack is some(opened) { @sea.open_crack(opened) }
 
-  // She wakes beside her hole, so it's attended on the new day too.
-  @sea.scrape(@mother.at)
+  // The seal wakes beside its hole, so that one is attended on the new day too.
+  @sea.scrape(hole)
 
-  // A pup that has slept in the den stays there until she calls it.
-  if @mother.at == den { @is_pup_along = false }
+  // A pup that has slept in the den stays there until its mother calls it.
+  if hole == den { @is_pup_along = false }
   @has_pup_swum = false
-  @strength = mother_strength
-  @ending = @fate()
-  if @ending is none { @day += 1 }
+  @strength = @full_strength()
+  @turn_calendar()
   :slept
 }
 
 fn Game.feed(edit self) {
+  if @season == :alone {
+    @pup_fat = fat.burned(@pup_fat, fat.young_burn)
+    return
+  }
+
   @mother_fat = fat.burned(@mother_fat, fat.mother_burn)
   @pup_fat = fat.burned(@pup_fat, fat.pup_burn(@has_pup_swum, @pup.at == den))
   if @pup.at == @mother.at {
@@ -197,9 +250,36 @@ fn Game.feed(edit self) {
   }
 }
 
-fn Game.fate(self) -> Ending? {
+fn Game.turn_calendar(edit self) {
+  if @misfortune() is some(ending) {
+    @ending = ending
+  } else if @day < @last_day() {
+    @day += 1
+  } else if @season == :alone {
+    @ending = :survived
+  } else {
+    @season = :spring
+  }
+}
+
+fn Game.misfortune(self) -> Ending? {
+  if @season == :alone {
+    return if @pup_fat == 0 { :young_starved } else { none }
+  }
+
   if @mother_fat == 0 { return :mother_starved }
   if @pup_fat == 0 { return :pup_starved }
   if not @sea.is_open(@pup.at) { return :den_frozen }
   none
+}
+
+// The young seal keeps its breath, its fat and its map, and everything else starts afresh.
+fn Game.set_out(edit self) -> Event {
+  @sea = with_den_scraped(@fjord.next_ice())
+  @pup.return_to_birthplace()
+  @is_pup_along = false
+  @season = :alone
+  @day = 1
+  @strength = young_strength
+  :set_out
 }

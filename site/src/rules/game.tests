@@ -1,4 +1,5 @@
 import ./helpers { bank, crack, far, near, played }
+import ./sea { Ground, Hole, Spot }
 
 fn refusal(moves: [Move], move: Move) -> Refusal? {
   var game = played(moves)
@@ -86,4 +87,56 @@ test "the winter ends when the den's hole shuts with the pup inside" {
   game = Game(fjord).after(moves) else panic("a move was refused")
   expect game.ending is none and game.sea.holes[den].ice == 4
   expect game.after([:fish, :sleep])?.ending == :den_frozen
+}
+
+// Each of four holes round the den is over a ground of its own, so the winter is easy.
+fn rich_fjord() -> Fjord {
+  var fjord = Fjord {
+    holes: [Hole { name: "Den", origin: Spot { x: 0, y: 0 } }],
+    grounds: [],
+    cracks: [],
+  }
+
+  for (x, y) in [(100, 0), (0, 100), (-100, 0), (0, -100)] {
+    fjord.holes.push(Hole { name: "Hole", origin: Spot { x, y } })
+    fjord.grounds.push(Ground { name: "Ground", middle: Spot { x, y }, fish: 8 })
+  }
+
+  fjord
+}
+
+// The pup practices only the route to hole 1, in five swims, which give it 120 m of breath.
+fn spring() -> Game {
+  var game = Game(rich_fjord())
+  for day in 1..=nursing_days {
+    var moves: List<Move> = [:swim(1 + day % 4), :fish, :swim(den)]
+    if day == 2 { moves.extend([:take_pup, :swim(1), :swim(1), :swim(den)]) }
+    if day == 3 { moves.extend([:take_pup, :swim(1), :swim(den)]) }
+    game = game.after(moves + [:sleep]) else panic("a move was refused on day {day}")
+  }
+
+  game
+}
+
+test "spring comes after sixteen nights, and then there's nothing to do but set out" {
+  game = spring()
+  expect game.season == :spring and game.ending is none and game.sea.spread == 28
+  expect game.after([:sleep]) is none and game.after([:swim(1)]) is none
+  expect refusal([], :set_out) == :not_now
+}
+
+test "the young seal sets out with just what it learned" {
+  game = spring().after([:set_out]) else panic("it didn't set out")
+  expect (game.day, game.strength, game.sea.spread) == (1, 20, 0)
+  expect game.pup.known == [den, 1] and game.pup.breath == 120 and game.pup_fat == spring().pup_fat
+
+  // The practiced route costs half. The others are as short, but it has to keep half its breath.
+  expect game.after([:swim(1)])?.strength == 19
+  expect game.after([:swim(2)])?.pup.at == den
+  expect game.after([:take_pup]) is none
+}
+
+test "a young seal that doesn't fish starves" {
+  game = spring().after([:set_out, :sleep, :sleep]) else panic("a move was refused")
+  expect game.ending is none and game.after([:sleep])?.ending == :young_starved
 }

@@ -24,7 +24,7 @@ pub fn Swim.meters(self) -> Count {
 // `breath` is how many meters the seal can swim on one lungful. It's at the hole `at`, and `known`
 // has every hole that it has come up in.
 pub type Seal { pub readonly at: Int, pub readonly breath: Count, pub readonly known: List<Int> }
-  claim @known.has(@at)
+  claim @known.has(@at) and @known.has(den)
 
   // The only hole that a seal can ever learn is the one that it's in.
   claim every method {
@@ -50,6 +50,9 @@ pub fn Seal.grown(breath: Count, sea: Sea) -> Seal {
 
 pub fn Seal.knows(self, hole: Int) -> Bool { @known.has(hole) }
 
+// The young seal starts its first winter in the place where it was born.
+pub fn Seal.return_to_birthplace(edit self) { @at = den }
+
 pub fn Seal.grow_lungs(edit self, meters: Count, most: Count) {
   @breath = max(@breath, min(@breath + meters, most))
 }
@@ -74,7 +77,8 @@ pub fn Seal.plan_swim(self, sea: Sea, to: Int, breath: Count) -> Swim {
   Swim { from: @at, to, gap, outcome }
 }
 
-// This is the one way for a seal to move, and every caller has to prove that the swim is safe.
+// This is the one way for a seal to move under the ice, and every caller has to prove that the swim
+// is safe.
 pub fn Seal.swim(edit self, sea: Sea, swim: Swim) {
   // The hole to turn back to is one that this seal knows, and it's open.
   proved require swim.from == @at and @knows(swim.from) and sea.is_open(swim.from)
