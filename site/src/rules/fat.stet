@@ -7,6 +7,9 @@ pub const mother_burn = 2
 pub const young_burn = 4
 pub const most_milk = 3
 
+// What the young seal gains in the open water between its two winters.
+pub const summer_fat = 4
+
 // The mother's milk dries up before she's too thin to last another night.
 pub const mother_reserve = mother_burn + 1
 

@@ -13,7 +13,7 @@ const longest_link = 170
 // There's always one gap that's short enough for a pup's first swim.
 const nursery_gap = 86
 
-const starting_fish = 5
+const starting_fish = 6
 
 const hole_names: List<Text> = [
   "Den", "Cradle", "Anvil", "Blue Eye", "Kettle", "Lantern", "Moonwell", "Needle", "Old Claw",

@@ -12,6 +12,7 @@ pub const gale_every = 4
 pub const mother_breath = 240
 pub const newborn_breath = 100
 pub const breath_per_swim = 4
+pub const breath_per_night = 3
 
 pub const mother_strength = 30
 pub const young_strength = 20
@@ -156,7 +157,7 @@ fn Game.swim(edit self, to: Int) -> Event {
   if to == @leader().at or not @sea.has_hole(to) { fail Refusal.no_such_swim }
   if @leader().knows(to) and not @sea.is_open(to) { fail Refusal.frozen_shut }
 
-  swim = @leader().plan_swim(@sea, to, @breath())
+  swim = @leader().plan_swim(@sea, @leader().at, to, @breath())
   scraped = @sea.holes[swim.end()].ice
   cost = @travel_cost(swim) + scraped
   if cost > @strength { fail Refusal.too_tired }
@@ -217,6 +218,8 @@ pub fn Game.drift(self) -> Count {
 
 fn Game.sleep(edit self) -> Event {
   @feed()
+  if @season == :nursing { @pup.grow_lungs(breath_per_night, mother_breath) }
+
   hole = @leader().at
   drift = @drift()
   crack = if @is_gale_tonight() { @fjord.cracks.get(@day / gale_every - 1) } else { none }
@@ -273,10 +276,11 @@ fn Game.misfortune(self) -> Ending? {
   none
 }
 
-// The young seal keeps its breath, its fat and its map, and everything else starts afresh.
+// The young seal keeps its breath and its map, and has put on fat. Everything else starts afresh.
 fn Game.set_out(edit self) -> Event {
   @sea = with_den_scraped(@fjord.next_ice())
   @pup.return_to_birthplace()
+  @pup_fat = min(@pup_fat + fat.summer_fat, most_fat)
   @is_pup_along = false
   @season = :alone
   @day = 1

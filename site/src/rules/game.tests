@@ -35,13 +35,13 @@ test "the pup is nursed only on a night that they spend together" {
 test "a swim together teaches the pup a hole and a route, and stretches its lungs" {
   game = played(fishing_day + [:take_pup, :swim(near), :swim(den)])
   expect game.pup.known == [den, near] and game.routes == [Route { low: den, high: near }]
-  expect game.pup.breath == 108 and game.strength == 30 - (3 + 2) - 3
+  expect game.pup.breath == 100 + 3 + 2 * 4 and game.strength == 30 - (3 + 2) - 3
 }
 
 test "the pup learns nothing of a hole that it turns back from, or that she visits alone" {
   game = played(fishing_day + [:take_pup, :swim(bank)])
   expect game.mother.at == den and game.pup.known == [den] and game.routes.is_empty()
-  expect game.pup.breath == 104
+  expect game.pup.breath == 100 + 3 + 4
 }
 
 test "a night out on the ice costs the pup more than one in the den" {
@@ -105,13 +105,12 @@ fn rich_fjord() -> Fjord {
   fjord
 }
 
-// The pup practices only the route to hole 1, in five swims, which give it 120 m of breath.
+// The pup practices only the route to hole 1, in four swims.
 fn spring() -> Game {
   var game = Game(rich_fjord())
   for day in 1..=nursing_days {
     var moves: List<Move> = [:swim(1 + day % 4), :fish, :swim(den)]
-    if day == 2 { moves.extend([:take_pup, :swim(1), :swim(1), :swim(den)]) }
-    if day == 3 { moves.extend([:take_pup, :swim(1), :swim(den)]) }
+    if day is 2 | 3 { moves.extend([:take_pup, :swim(1), :swim(den)]) }
     game = game.after(moves + [:sleep]) else panic("a move was refused on day {day}")
   }
 
@@ -128,7 +127,9 @@ test "spring comes after sixteen nights, and then there's nothing to do but set 
 test "the young seal sets out with just what it learned" {
   game = spring().after([:set_out]) else panic("it didn't set out")
   expect (game.day, game.strength, game.sea.spread) == (1, 20, 0)
-  expect game.pup.known == [den, 1] and game.pup.breath == 120 and game.pup_fat == spring().pup_fat
+  expect game.pup.known == [den, 1]
+    and game.pup.breath == 100 + 16 * 3 + 4 * 4
+    and game.pup_fat == 12
 
   // The practiced route costs half. The others are as short, but it has to keep half its breath.
   expect game.after([:swim(1)])?.strength == 19

@@ -60,13 +60,13 @@ pub fn Seal.grow_lungs(edit self, meters: Count, most: Count) {
 // How a swim will go if this seal leads it, and the party's shortest breath is `breath`. She spends
 // a whole breath only on a hole that she knows, that's open, and that's near enough. On any other
 // swim she keeps half of it for the way back.
-pub fn Seal.plan_swim(self, sea: Sea, to: Int, breath: Count) -> Swim {
-  spec distance = sea.gap(@at, to)
+pub fn Seal.plan_swim(self, sea: Sea, from: Int, to: Int, breath: Count) -> Swim {
+  spec distance = sea.gap(from, to)
   claim result.meters() <= breath
   claim result.arrives()
     == (sea.is_open(to) and (if @knows(to) { distance } else { 2 * distance }) <= breath)
 
-  gap = sea.gap(@at, to)
+  gap = sea.gap(from, to)
   reach = if @knows(to) { breath } else { breath / 2 }
   outcome: Outcome = if sea.is_open(to) and gap <= reach {
     :arrives
@@ -74,7 +74,7 @@ pub fn Seal.plan_swim(self, sea: Sea, to: Int, breath: Count) -> Swim {
     :turns_back(min(gap, breath / 2))
   }
 
-  Swim { from: @at, to, gap, outcome }
+  Swim { from, to, gap, outcome }
 }
 
 // This is the one way for a seal to move under the ice, and every caller has to prove that the swim

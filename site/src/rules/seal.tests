@@ -11,7 +11,7 @@ fn two_holes(gap: Int, ice: sea.Ice = 0) -> Sea {
   )
 }
 
-fn outcome(seal: Seal, ice: Sea) -> Outcome { seal.plan_swim(ice, 1, seal.breath).outcome }
+fn outcome(seal: Seal, ice: Sea) -> Outcome { seal.plan_swim(ice, den, 1, seal.breath).outcome }
 
 test "a seal spends her whole breath on a hole that she knows, and no more" {
   mother = Seal.grown(200, two_holes(200))
@@ -33,10 +33,10 @@ test "a pup learns a hole by coming up in it, and not by trying for it" {
   ice = two_holes(120)
   mother = Seal.grown(240, ice)
   var pup = Seal.newborn(110)
-  pup.swim(ice, mother.plan_swim(ice, 1, pup.breath))
+  pup.swim(ice, mother.plan_swim(ice, den, 1, pup.breath))
   expect pup.at == den and pup.known == [den]
 
   pup.grow_lungs(50, 120)
-  pup.swim(ice, mother.plan_swim(ice, 1, pup.breath))
+  pup.swim(ice, mother.plan_swim(ice, den, 1, pup.breath))
   expect pup.at == 1 and pup.known == [den, 1] and pup.breath == 120
 }
