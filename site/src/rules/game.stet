@@ -1,7 +1,9 @@
 // The whole game, as one value that only `Game.play` can change.
 import ./fat { Fat, most_fat }
 import ./fjord { Fjord }
+import ./promises
 import ./sea { Count, Sea, den }
+import ./promises
 import ./seal { Seal, Swim }
 
 pub const nursing_days = 16
@@ -83,6 +85,8 @@ spec fn is_tending(sea: Sea, seal: Seal) -> Bool {
 }
 
 pub fn Game.new(take fjord: Fjord) -> Game {
+  claim result.pup.known == [den] and result.routes.is_empty()
+
   sea = with_den_scraped(fjord.first_ice())
   mother = Seal.grown(mother_breath, sea)
   Game { fjord, sea, mother, pup: Seal.newborn(newborn_breath) }
@@ -116,6 +120,12 @@ pub fn Game.is_under_way(self) -> Bool { @ending is none and @season != :spring 
 
 pub fn Game.play(edit self, move: Move) -> Event {
   claim if fails { identical(self, old self) }
+  claim promises.pup_learns_by_visiting(old self, self)
+
+  // Setting out is the one move that skips a summer, after which the ice is new.
+  claim if succeeds and move != :set_out { promises.nobody_drowns(old self, self) }
+  claim if succeeds and move == :sleep { promises.ice_thickens_by_night(old self, self) }
+  claim if move != :sleep and move != :set_out { promises.ice_holds_by_day(old self, self) }
 
   is_allowed = if move == :set_out { @season == :spring } else { @is_under_way() }
   if not is_allowed { fail Refusal.not_now }
