@@ -1,0 +1,32 @@
+fn journal_of(turns: [List<Move>]) -> Journal {
+  Journal { seed: 1, turns: turns.map(moves => Turn { moves }) }
+}
+
+test "a journal reads back as it was written" (journal: Journal) {
+  expect json.try_decode<Journal>(json.encode(journal)) == journal
+}
+
+test "undo takes back a whole turn, and does nothing at the start" {
+  var journal = journal_of([[:swim(1)], [:swim(0), :sleep]])
+  journal.undo()
+  expect journal.game().day == 1 and journal.game().mother.at == 1
+  journal.undo()
+  journal.undo()
+  expect journal == journal_of([])
+}
+
+test "a damaged journal plays as far as it makes sense, and goes on from there" {
+  var journal = journal_of([[:swim(1)], [:swim(0), :swim(99)], [:sleep]])
+  expect journal.game().day == 1 and journal.game().mother.at == 1
+  journal.record([:swim(0)])
+  journal.record([:set_out])
+  expect journal == journal_of([[:swim(1)], [:swim(0)]])
+}
+
+test "rewinding goes back to a morning" {
+  var journal = journal_of([[:swim(1)], [:sleep], [:swim(0)], [:swim(1), :sleep], [:sleep]])
+  journal.rewind(2)
+  expect journal == journal_of([[:swim(1)], [:sleep]])
+  journal.rewind(3)
+  expect journal == journal_of([])
+}

@@ -1,0 +1,65 @@
+// What the player is offered: where a press on a hole would lead, and what a night would bring.
+import ./course { Course }
+import ./game { Game, Move }
+import ./sea { den }
+import ./seal { Swim }
+
+pub type Offer =
+  | here
+  | shut
+  | travel(course: Course)
+  // No course gets there, so the swimmers would set out straight for it and turn back.
+  | attempt(swim: Swim, cost: Int)
+
+pub fn offer(game: Game, hole: Int) -> Offer {
+  leader = game.leader()
+  if hole == leader.at { return :here }
+  if not game.sea.is_open(hole) { return :shut }
+  if course.cheapest(game, hole) is some(found) { return :travel(found) }
+
+  swim = leader.plan_swim(game.sea, leader.at, hole, game.breath())
+  :attempt(swim, game.travel_cost(swim))
+}
+
+pub fn Offer.cost(self) -> Int {
+  match self {
+    :here | :shut => 0
+    :travel(found) => found.cost
+    :attempt(_, cost) => cost
+  }
+}
+
+pub fn Offer.moves(self) -> List<Move> {
+  match self {
+    :here | :shut => []
+    :travel(found) => found.moves()
+    :attempt(swim, _) => [:swim(swim.to)]
+  }
+}
+
+// The mother can hear every crack in the fjord. The young seal has only its map, and the glimmer of
+// any open hole that's near enough to one on the map to try for.
+pub fn is_in_sight(game: Game, hole: Int) -> Bool {
+  if game.season == :nursing or game.pup.knows(hole) { return true }
+  game.season == :alone and game.sea.is_open(hole) and game.pup.known.any(known => {
+    game.sea.is_open(known) and game.pup.plan_swim(game.sea, known, hole, game.breath()).arrives()
+  })
+}
+
+// The usual way to end the day. The mother swims home first if she can, and the young seal has no
+// den to go to.
+pub fn bedtime(game: Game) -> List<Move> {
+  if game.season == :nursing and offer(game, den) is :travel(home) and home.cost <= game.strength {
+    return home.moves() + [:sleep]
+  }
+
+  [:sleep]
+}
+
+// The holes that are open in one game and have shut in a later one, among those that the leader
+// knows.
+pub fn holes_lost(game: Game, later: Game) -> List<Text> {
+  game.leader().known
+    .filter(hole => game.sea.is_open(hole) and not later.sea.is_open(hole))
+    .map(hole => game.sea.holes[hole].name)
+}

@@ -1,0 +1,45 @@
+import ./fjord { Fjord }
+import ./helpers { bank, far, near, played }
+
+test "a press on a hole travels there, or tries for it, or does nothing" {
+  expect offer(played([]), den) == :here
+  expect offer(played([]), far).moves() == [:swim(bank), :swim(far)]
+  expect offer(played([:swim(near), :sleep, :sleep, :sleep]), bank) == :shut
+
+  // The pup has 103 m of breath, so they go 51 m out and back, which costs 2 and 1 for the pup.
+  attempt = offer(played([:sleep, :take_pup]), bank)
+  expect attempt is :attempt(Swim { outcome: :turns_back(51), .. }, 3)
+}
+
+test "she swims home to sleep if she has the strength, and otherwise stays out" {
+  expect bedtime(played([])) == [:sleep]
+  expect bedtime(played([:swim(bank)])) == [:swim(den), :sleep]
+
+  // The way home from Far costs 8. These leave her 8 and 5.
+  tiring: List<Move> = [:swim(bank), :swim(den), :swim(near), :swim(bank), :fish, :swim(far)]
+  expect played(tiring).strength == 8 and bedtime(played(tiring)).size == 3
+  expect bedtime(played([:swim(near), :swim(den)] + tiring)) == [:sleep]
+}
+
+test "a hole is lost only on the night that it shuts" {
+  game = played([:swim(near), :sleep, :sleep])
+  later = played([:swim(near), :sleep, :sleep, :sleep])
+  expect holes_lost(game, later) == ["Bank"] and holes_lost(later, later).is_empty()
+}
+
+test "an offer costs what it says" (seed: u8, presses: List<(u8, Bool)>) {
+  var game = Game(Fjord.from_seed(seed))
+  for (pick, takes_pup) in presses {
+    if takes_pup { game = game.after([:take_pup]) else game }
+    if not game.is_under_way() { return }
+
+    offered = offer(game, Int(pick) % game.sea.holes.size)
+    if game.after(offered.moves()) is some(later) {
+      expect game.strength - later.strength == offered.cost()
+      game = later
+    } else {
+      expect offered.cost() > game.strength
+      game = game.after(bedtime(game)) else panic("bedtime was refused")
+    }
+  }
+}
