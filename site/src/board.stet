@@ -1,0 +1,59 @@
+// The map: one canvas for the floes, and another over it for all that moves.
+import browser
+import ./paint/floes
+import ./paint/frame { Frame }
+import ./paint/geometry { Point }
+import ./paint/ice
+import ./paint/map
+import ./paint/pen { sharpen }
+import ./play
+
+var is_tall = is_window_tall()
+
+live frame = Frame.around(play.fjord, @is_tall)
+live all_floes = floes.cut_ice(play.fjord.holes.map(hole => @frame.place(hole.origin)))
+
+fn is_window_tall() -> Bool {
+  (width, height) = Window.size()
+  width < height
+}
+
+task follow_window {
+  loop {
+    await Window.wait_for(["resize"])
+    @is_tall = is_window_tall()
+  }
+}
+
+fn keep_ice_painted(canvas: HTMLCanvasElement) {
+  pen = canvas.get_context("2d") else return
+  var painted: (Point, Frame, F64)? = none
+  loop {
+    _ = await Window.next_frame()
+    size = sharpen(canvas)
+    spread = F64(play.game.sea.spread)
+    if painted == (size, @frame, spread) { continue }
+    ice.paint(pen, size, @frame, @all_floes, spread)
+    painted = (size, @frame, spread)
+  }
+}
+
+fn keep_map_painted(canvas: HTMLCanvasElement) {
+  pen = canvas.get_context("2d") else return
+  loop {
+    now = await Window.next_frame()
+    map.paint(pen, sharpen(canvas), @frame, play.game, now / 1000.0)
+  }
+}
+
+pub view Board() {
+  <div class="board">
+    <canvas aria-hidden="true" on.mount={await keep_ice_painted(element)}></canvas>
+    <canvas
+      id="map"
+      role="img"
+      aria-label="A map of the sea ice"
+      on.mount={await keep_map_painted(element)}
+    ></canvas>
+  </div>
+}
