@@ -6,3 +6,7 @@
   display: grid;
   height: 100dvh;
 }
+
+.game {
+  grid-template-rows: 1fr auto;
+}

@@ -1,5 +1,6 @@
 // The map: one canvas for the floes, and another over it for all that moves.
 import browser
+import ./markers { Markers }
 import ./paint/floes
 import ./paint/frame { Frame }
 import ./paint/geometry { Point }
@@ -42,7 +43,7 @@ fn keep_map_painted(canvas: HTMLCanvasElement) {
   pen = canvas.get_context("2d") else return
   loop {
     now = await Window.next_frame()
-    map.paint(pen, sharpen(canvas), @frame, play.game, now / 1000.0)
+    map.paint(pen, sharpen(canvas), @frame, play.game, play.aim, now / 1000.0)
   }
 }
 
@@ -55,5 +56,6 @@ pub view Board() {
       aria-label="A map of the sea ice"
       on.mount={await keep_map_painted(element)}
     ></canvas>
+    <Markers frame={@frame}/>
   </div>
 }

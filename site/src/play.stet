@@ -1,7 +1,10 @@
 // The game in progress, which is saved in the browser after every turn.
 import storage
 import ./rules/fjord { Fjord }
+import ./rules/game { Move }
 import ./rules/journal { Journal }
+import ./rules/offer
+import ./words
 
 const first_seed = 1
 
@@ -10,3 +13,45 @@ live saved = storage.slot("winter", Journal { seed: first_seed })
 live seed = @saved.value.seed
 pub live fjord = Fjord.from_seed(@seed)
 pub live game = @saved.value.game()
+
+// What came of the latest press.
+pub var news = ""
+
+// The hole that the pointer or the focus is on.
+var pointed_at: Int? = none
+
+pub live aim = if @pointed_at is some(hole) and can_aim_at(hole) { some(hole) } else { none }
+
+fn can_aim_at(hole: Int) -> Bool {
+  @game.is_under_way() and @game.sea.has_hole(hole) and hole != @game.leader().at
+}
+
+pub fn point_at(hole: Int?) { @pointed_at = hole }
+
+pub fn press_hole(hole: Int) {
+  offered = offer.offer(@game, hole)
+  match offered {
+    :here => take_turn([:fish])
+    :shut => take_turn([:swim(hole)])
+    else => take_turn(offered.moves())
+  }
+}
+
+// Makes all of the moves, or says why it can't and makes none of them.
+pub fn take_turn(moves: [Move]) {
+  @pointed_at = none
+
+  var now = copy @game, report = ""
+  for move in moves {
+    was = copy now
+    event = now.play(move) catch reason {
+      @news = words.refusal(@game, reason)
+      return
+    }
+
+    report = words.report(was, event, now)
+  }
+
+  @news = report
+  @saved.change(journal => journal.record(moves))
+}

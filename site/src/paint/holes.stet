@@ -8,12 +8,12 @@ import ./pen { Pen, dashed, disc, glow, line, oval, placed, polygon, rgb, ring, 
 const radius = 17.0
 
 // `ice` is in steps, and has a fraction while the hole is freezing or being scraped.
-pub fn paint_hole(pen: Pen, at: Point, ice: F64) {
+pub fn paint_hole(pen: Pen, at: Point, ice: F64, is_on_pups_map: Bool) {
   frozen = ice / F64(shut_ice)
   if frozen >= 1.0 { return paint_scar(pen, at) }
 
-  disc(pen, at + point(1, 2), radius + 4.0, "rgb(70 110 165 / 0.3)")
-  disc(pen, at, radius + 3.0, "#fbfdff")
+  disc(pen, at + point(1, 2), radius + 5.0, "rgb(70 110 165 / 0.3)")
+  disc(pen, at, radius + 4.0, if is_on_pups_map { "#ffc14d" } else { "#fbfdff" })
   disc(pen, at, radius, "#9fcbe6")
   for step in 1..ice.ceil().to_int_clamped() {
     ring(pen, at, radius * (1.0 - F64(step) / F64(shut_ice)), "rgb(255 255 255 / 0.7)", 0.8)

@@ -21,6 +21,11 @@ pub fn Swim.meters(self) -> Count {
   }
 }
 
+// How much of the gap is crossed before the swim ends or turns, from 0 to 1.
+pub fn Swim.part_reached(self) -> F64 {
+  if @outcome is :turns_back(after) { F64(after) / F64(max(@gap, 1)) } else { 1.0 }
+}
+
 // `breath` is how many meters the seal can swim on one lungful. It's at the hole `at`, and `known`
 // has every hole that it has come up in.
 pub type Seal { pub readonly at: Int, pub readonly breath: Count, pub readonly known: List<Int> }

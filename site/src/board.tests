@@ -1,0 +1,46 @@
+import test_tabs
+import ./helpers { color_near, hole, news, open_game, text_of, water }
+
+with test_tabs
+
+test "pointing at a hole says what the swim would take, and each hole shows its cost" {
+  tab = open_game()
+  tab.hover(hole("Cradle"))
+  expect news(tab) == "Cradle: 1 step of ice. The 85 m swim takes 3 strength."
+  tab.hover(hole("Kettle"))
+  expect news(tab) == "Kettle: 1 step of ice, 6 fish. Going by Cradle takes 7 strength."
+  expect text_of(tab, "[aria-label='Kettle'] .cost") == "7"
+  expect text_of(tab, "[aria-label='Anvil'] .cost") == "3"
+}
+
+test "a press swims to a hole, and a second press there fishes" {
+  tab = open_game()
+  tab.click(hole("Old Claw"))
+  expect news(tab) == "She came up at Old Claw and scraped away 1 step of ice."
+  tab.click(hole("Old Claw"))
+  expect news(tab) == "She caught 3 fish." and text_of(tab, "[aria-label='Old Claw'] .fish") == "3"
+  tab.click(hole("Old Claw"))
+  expect news(tab) == "She can't eat any more."
+}
+
+test "the keyboard reaches the holes" {
+  tab = open_game()
+  tab.focus(hole("Anvil"))
+  expect news(tab) == "Anvil: 0 steps of ice. The 137 m swim takes 3 strength."
+  tab.press("enter")
+  expect news(tab) == "She came up at Anvil."
+}
+
+test "each hole is painted under its button, and is narrower for its ice" {
+  tab = open_game()
+  (width, height) = each((1280, 800), (600, 1000))
+  tab.resize(width, height)
+  expect color_near(tab, "Anvil", 15.3, 0.0) == water
+  expect color_near(tab, "Cradle", 0.0, 0.0) == water
+    and color_near(tab, "Cradle", 15.3, 0.0) != water
+
+  tab.click(hole("Cradle"))
+  expect color_near(tab, "Cradle", 0.0, -6.0) != water
+  tab.click(hole("Anvil"))
+  expect color_near(tab, "Cradle", 15.3, 0.0) == water
+}

@@ -1,0 +1,32 @@
+// The page starts in fjord 1, where these holes are this far from the den on the first day: Cradle
+// 85 m, Anvil 137 m, Blue Eye 145 m, Old Claw 228 m and Kettle 246 m. The last two have fish.
+import test_tabs { BrowserTab, TestColor, css, open_blank_tab, wait }
+
+// Opens the page with its animations off, so that each press shows its result at once.
+pub fn open_game() -> BrowserTab {
+  tab = open_blank_tab()
+  tab.set_reduced_motion(true)
+  tab.set_frame_rate(4)
+  tab.visit("/")
+  tab
+}
+
+pub fn hole(name: Str) -> Text { css(".marker[aria-label='{name}']") }
+
+pub fn text_of(tab: BrowserTab, selector: Str) -> Text { tab.texts(css(selector)).join(" | ") }
+
+pub fn news(tab: BrowserTab) -> Text { text_of(tab, "#news") }
+
+// The map's color near a hole's button. The offset is in meters, and the button is 72 across.
+pub fn color_near(tab: BrowserTab, name: Str, east: F64, south: F64) -> TestColor {
+  wait(300ms)
+  (button, map) = (tab.bounding_box(hole(name)), tab.bounding_box(css("#map")))
+  meter = button.width / 72.0
+  tab.color_at(
+    css("#map"),
+    button.x - map.x + (36.0 + east) * meter,
+    button.y - map.y + (36.0 + south) * meter,
+  )
+}
+
+pub const water = TestColor { r: 10, g: 35, b: 66, a: 255 }

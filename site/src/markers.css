@@ -1,0 +1,95 @@
+/* This box covers just the map's frame, which the canvas centers and fits in the same way. */
+.markers {
+  --width: min(100cqw, 100cqh * var(--aspect));
+  --meter: calc(var(--width) / var(--meters));
+  position: absolute;
+  inset: 0;
+  width: var(--width);
+  height: calc(var(--width) / var(--aspect));
+  margin: auto;
+  font-size: clamp(9px, 14 * var(--meter), 16px);
+}
+
+.marker {
+  position: absolute;
+  width: calc(72 * var(--meter));
+  height: calc(72 * var(--meter));
+  min-height: 0;
+  padding: 0;
+  translate: -50% -50%;
+  border-radius: 50%;
+  background: none;
+  color: #12305c;
+  font-size: inherit;
+  opacity: 1;
+  touch-action: manipulation;
+}
+
+.marker:hover:not(:disabled, .shut) {
+  background: none;
+  box-shadow: 0 0 0 2px #14386b66;
+}
+
+.marker:focus-visible {
+  outline: 3px solid #14386b;
+}
+
+.name,
+.cost {
+  position: absolute;
+  font-weight: 600;
+  line-height: 1.35;
+  white-space: nowrap;
+  border-radius: 1em;
+}
+
+.name {
+  top: 92%;
+  left: 50%;
+  translate: -50%;
+  display: flex;
+  gap: 0.35em;
+  padding: 0 0.45em;
+  background: #f4f9ffb0;
+  pointer-events: none;
+}
+
+.fish {
+  display: flex;
+  align-items: center;
+  gap: 0.1em;
+  color: #085f68;
+}
+
+.fish :global(svg) {
+  width: 1.1em;
+  height: 1.1em;
+}
+
+.cost {
+  top: -2%;
+  left: 76%;
+  min-width: 1.6em;
+  padding: 0.1em 0.3em;
+  background: #14386b;
+  color: white;
+  font-size: 0.92em;
+  text-align: center;
+}
+
+.closing .name {
+  background: #c8233d;
+  color: white;
+}
+
+.closing .fish {
+  color: inherit;
+}
+
+.shut .name {
+  top: 76%;
+  background: none;
+  color: #52719d;
+  font-weight: 400;
+  text-decoration: line-through;
+}

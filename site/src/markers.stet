@@ -1,0 +1,51 @@
+// A button lies over each hole on the map, so that the keyboard and a screen reader can use it too.
+import icons { Icon }
+import ./paint/frame { Frame }
+import ./play
+import ./rules/offer
+import ./words
+
+pub view Markers(frame: Frame) {
+  <div
+    class="markers"
+    style.--aspect="{frame.size.x / frame.size.y}"
+    style.--meters="{frame.size.x}"
+  >
+    for hole in 0..play.game.sea.holes.size {
+      if offer.is_in_sight(play.game, hole) { <Marker frame={frame} hole={hole}/> }
+    }
+  </div>
+}
+
+view Marker(frame: Frame, hole: Int) {
+  live state = play.game.sea.holes[hole]
+  live at = frame.percent(frame.place(@state.origin, spread: F64(play.game.sea.spread)))
+  live offered = offer.offer(play.game, hole)
+
+  <button
+    class="plain marker"
+    class.shut={not @state.is_open()}
+    class.closing={@state.shuts_tonight()}
+    style.left="{@at.x}%"
+    style.top="{@at.y}%"
+    aria-label={@state.name}
+    aria-description={words.prospect(play.game, hole)}
+    disabled={not play.game.is_under_way()}
+    on.click={play.press_hole(hole)}
+    on.pointerenter={play.point_at(hole)}
+    on.pointerleave={play.point_at(none)}
+    on.focus={play.point_at(hole)}
+    on.blur={play.point_at(none)}
+  >
+    if @offered is :travel(course) and course.cost <= play.game.strength {
+      <span class="cost">"{course.cost}"</span>
+    }
+    <span class="name">
+      {@state.name}
+      if @state.is_open() and not play.game.leader().knows(hole) { "?" }
+      if @state.is_open() and play.game.sea.ground_under(hole) is some(ground) {
+        <span class="fish"><Icon name={icons.fish}/>"{play.game.sea.grounds[ground].fish}"</span>
+      }
+    </span>
+  </button>
+}

@@ -1,0 +1,115 @@
+// The sentences that tell the player what a press would do, and what it did.
+import ./rules/game { Event, Game, Refusal, first_swim_day }
+import ./rules/offer { Offer }
+import ./rules/sea { den }
+import ./rules/seal { Swim }
+
+pub fn place(game: Game, hole: Int) -> Text {
+  if hole == den { "the den" } else { game.sea.holes[hole].name }
+}
+
+// Joins names as in "Anvil, Raven and Sigh".
+pub fn listed(names: [Text]) -> Text {
+  last = names.last() else return ""
+  if names.size == 1 { last } else { "{names[..names.size - 1].join(", ")} and {last}" }
+}
+
+fn leader(game: Game) -> Str {
+  if game.season == :alone { "It" } else { "She" }
+}
+
+fn swimmers(game: Game) -> Str {
+  if game.is_pup_along { "They" } else { leader(game) }
+}
+
+pub fn hole_state(game: Game, hole: Int) -> Text {
+  state = game.sea.holes[hole]
+  if not state.is_open() { return "frozen shut" }
+
+  var parts: List<Text> = [Int(state.ice).with_noun("step", "steps") + " of ice"]
+  if state.shuts_tonight() { parts.push("shuts tonight") }
+  if game.sea.ground_under(hole) is some(ground) {
+    parts.push("{game.sea.grounds[ground].fish} fish")
+  }
+
+  if not game.leader().knows(hole) { parts.push("never visited") }
+  parts.join(", ")
+}
+
+pub fn prospect(game: Game, hole: Int) -> Text {
+  offered = offer.offer(game, hole)
+  price = "{offered.cost()} strength"
+    + (if offered.cost() > game.strength { ", and only {game.strength} is left." } else { "." })
+
+  "{game.sea.holes[hole].name}: {hole_state(game, hole)}. " + match offered {
+    :here => "{leader(game)} is here."
+    :shut => "It won't open again this winter."
+    :travel(course) => "{the_way(game, course.holes)} takes {price}"
+    :attempt(swim, _) => "{why_too_far(game, swim)} Trying and turning back takes {price}"
+  }
+}
+
+fn the_way(game: Game, holes: [Int]) -> Text {
+  if holes is [only] { return "The {game.sea.gap(game.leader().at, only)} m swim" }
+  "Going by {listed(holes[..holes.size - 1].map(hole => place(game, hole)))}"
+}
+
+fn why_too_far(game: Game, swim: Swim) -> Text {
+  if swim.gap <= game.breath() {
+    "It's {swim.gap} m, and a strange hole has to be within half a breath."
+  } else if game.is_pup_along {
+    "It's {swim.gap} m, and the pup's breath lasts {game.breath()} m."
+  } else {
+    "It's {swim.gap} m, and a breath lasts {game.breath()} m."
+  }
+}
+
+// Tells of one move, which took the game from `was` to `now`.
+pub fn report(was: Game, event: Event, now: Game) -> Text {
+  match event {
+    :swam(swim, scraped) => swim_report(was, swim, scraped)
+    :fished(count) => "{leader(was)} caught {count} fish."
+    :pup_joined => "The pup slipped into the water after her."
+    :pup_stayed => "The pup hauled out into the den."
+    :slept => night_report(was, now)
+    :set_out => "The sea has frozen again, and the young seal is back where it was born."
+  }
+}
+
+fn swim_report(was: Game, swim: Swim, scraped: Int) -> Text {
+  if swim.outcome is :turns_back(after) {
+    return "{swimmers(was)} turned back after {after} m, while there was breath to spare."
+  }
+
+  var text = "{swimmers(was)} came up at {place(was, swim.to)}"
+  if scraped > 0 {
+    text.add(" and scraped away {scraped.with_noun("step", "steps")} of ice")
+  }
+
+  is_pup_there = was.is_pup_along or was.season == :alone
+  text + (if is_pup_there and not was.pup.knows(swim.to) { ". It's new to the map!" } else { "." })
+}
+
+fn night_report(was: Game, now: Game) -> Text {
+  var text = if now.sea.holes.size > was.sea.holes.size {
+    "A gale drove the floes apart, and opened a crack: {place(now, now.sea.holes.size - 1)}."
+  } else {
+    "The night passed, and the ice crept in."
+  }
+
+  lost = offer.holes_lost(was, now)
+  if not lost.is_empty() { text.add(" {listed(lost)} froze shut.") }
+  text
+}
+
+pub fn refusal(game: Game, reason: Refusal) -> Text {
+  match reason {
+    :not_now | :no_such_swim => "That can't be done now."
+    :frozen_shut => "That hole has frozen shut."
+    :too_tired => "{leader(game)} hasn't the strength for that today."
+    :no_fish => "There are no fish here."
+    :too_full => "{leader(game)} can't eat any more."
+    :pup_too_young => "The pup is too young to swim until day {first_swim_day}."
+    :not_at_den => "She has to be at the den for that."
+  }
+}
