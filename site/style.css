@@ -2,11 +2,111 @@
 
 @palette { color: #7cc4ee }
 
+:root,
 .game {
-  display: grid;
-  height: 100dvh;
+  --background: #0b1a30;
+  --foreground: #eaf2fc;
+  --muted-foreground: #9db4d2;
+  --gold: #ffc861;
+  --alarm: #ff8f9c;
+  --font-heading: "Iowan Old Style", "Palatino Linotype", Palatino, Georgia, serif;
+  background: var(--background);
+  color: var(--foreground);
+}
+
+h1,
+h2,
+p {
+  margin: 0;
+}
+
+h1,
+h2 {
+  font-family: var(--font-heading);
+  font-weight: 400;
+}
+
+button:not(.primary, .plain, .ghost) {
+  border-color: #ffffff26;
+  background: #1a2f4f;
+}
+
+button:not(.primary, .plain, .ghost):hover {
+  background: #24406a;
 }
 
 .game {
-  grid-template-rows: 1fr auto;
+  display: grid;
+  grid-template: "board side" 1fr "caption side" auto / 1fr 23rem;
+  height: 100dvh;
+}
+
+.side {
+  grid-area: side;
+  display: flex;
+  flex-direction: column;
+  gap: 0.9rem;
+  padding: 0 1.1rem 0.8rem;
+  overflow-y: auto;
+  border-left: 1px solid #ffffff1a;
+}
+
+/* The caption keeps its height, so that the map doesn't jump when the words change. */
+.caption {
+  grid-area: caption;
+  display: grid;
+  align-content: safe center;
+  gap: 0.2rem;
+  height: 4.6rem;
+  padding: 0 1.25rem;
+  overflow-y: auto;
+  line-height: 1.35;
+  text-align: center;
+}
+
+#news {
+  font: 1.15rem/1.25 var(--font-heading);
+}
+
+#advice {
+  color: #a9d8f7;
+}
+
+#advice.urgent {
+  color: var(--alarm);
+  font-weight: 600;
+}
+
+/* On a tall or narrow screen, the panel's parts go above and below the map. */
+@media (orientation: portrait), (max-width: 44rem) {
+  .game {
+    display: flex;
+    flex-direction: column;
+    gap: 0.5rem;
+    height: auto;
+    padding-bottom: 1rem;
+  }
+
+  .side {
+    display: contents;
+  }
+
+  .side > * {
+    margin-inline: 0.8rem;
+  }
+
+  .board {
+    height: max(22rem, 100dvh - 22rem);
+  }
+
+  .caption {
+    height: 4.4rem;
+    padding: 0 0.6rem;
+    font-size: 0.78rem;
+  }
+
+  #news {
+    font-size: 0.95rem;
+    line-height: 1.15;
+  }
 }

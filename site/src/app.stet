@@ -1,18 +1,42 @@
+import widgets/shortcuts
+import ./advice { advice }
 import ./board { Board }
+import ./controls { Controls }
+import ./orders
+import ./panel
 import ./play
 import ./words
 
+var keys = shortcuts.Listener()
+
 view Page() {
-  <main class="game dark">
+  <main
+    class="game dark"
+    on.keydown={
+      if not event.repeat and @keys.press(event, orders.commands) is some(order) {
+        orders.give(order)
+      }
+    }
+  >
     <Board/>
     <Caption/>
+    <aside class="side">
+      <h1>"Holes in the Sea Ice"</h1>
+      <panel.Day game={play.game}/>
+      <panel.Seals game={play.game}/>
+      <Controls/>
+      <panel.Tonight game={play.game} morning={play.morning}/>
+    </aside>
   </main>
 }
 
 view Caption() {
+  live tip = advice(play.game, play.morning)
+
   <div class="caption">
     <p id="news" role="status">
       if play.aim is some(hole) { {words.prospect(play.game, hole)} } else { {play.news} }
     </p>
+    <p id="advice" class.urgent={@tip.is_urgent}>{@tip.text}</p>
   </div>
 }

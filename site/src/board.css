@@ -1,4 +1,5 @@
 .board {
+  grid-area: board;
   position: relative;
   container-type: size;
   overflow: hidden;

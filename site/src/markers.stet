@@ -44,7 +44,9 @@ view Marker(frame: Frame, hole: Int) {
       {@state.name}
       if @state.is_open() and not play.game.leader().knows(hole) { "?" }
       if @state.is_open() and play.game.sea.ground_under(hole) is some(ground) {
-        <span class="fish"><Icon name={icons.fish}/>"{play.game.sea.grounds[ground].fish}"</span>
+        <span class="fish">
+          <Icon name={icons.fish_symbol}/>"{play.game.sea.grounds[ground].fish}"
+        </span>
       }
     </span>
   </button>

@@ -13,6 +13,10 @@ live saved = storage.slot("winter", Journal { seed: first_seed })
 live seed = @saved.value.seed
 pub live fjord = Fjord.from_seed(@seed)
 pub live game = @saved.value.game()
+pub live can_undo = not @saved.value.turns.is_empty()
+
+// The game as it would be if the day ended now.
+pub live morning = @game.after(offer.bedtime(@game)) else @game
 
 // What came of the latest press.
 pub var news = ""
@@ -54,4 +58,9 @@ pub fn take_turn(moves: [Move]) {
 
   @news = report
   @saved.change(journal => journal.record(moves))
+}
+
+pub fn undo() {
+  @news = if @can_undo { "That's taken back." } else { "There's nothing to take back." }
+  @saved.change(journal => journal.undo())
 }

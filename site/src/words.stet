@@ -113,3 +113,18 @@ pub fn refusal(game: Game, reason: Refusal) -> Text {
     :not_at_den => "She has to be at the den for that."
   }
 }
+
+pub fn map_size(game: Game) -> Text {
+  holes = Int(game.pup.known.size).with_noun("hole", "holes")
+  routes = Int(game.routes.size).with_noun("route", "routes")
+  owner = if game.season == :alone { "Its" } else { "Pup's" }
+  "{owner} map: {holes}, {routes}, {offer.grounds_on_map(game)} of {game.sea.grounds.size} grounds"
+}
+
+pub fn fat_overnight(game: Game, morning: Game) -> Text {
+  if game.season == :alone { return "Its fat will be {morning.pup_fat}." }
+  fat = "Her fat will be {morning.mother_fat}, and the pup's {morning.pup_fat}."
+  if morning.mother.at != morning.pup.at { return "{fat} It will go unfed, alone in the den." }
+  if morning.pup.at != den { return "{fat} It's colder out of the den." }
+  fat
+}

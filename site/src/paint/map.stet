@@ -69,6 +69,6 @@ fn MapPainter.paint_way(self, pen: Pen, hole: Int) {
 fn MapPainter.paint_seals(self, pen: Pen) {
   at = @hole(@game.leader().at)
   seals.paint_face(pen, at, :mother, @time)
-  pup_at = if @game.is_pup_along { at + point(17, 12) } else { @hole(den) + point(-31, 6) }
+  pup_at = if @game.is_pup_along { at + point(22, 14) } else { @hole(den) + point(-35, 8) }
   seals.paint_face(pen, pup_at, :pup, @time)
 }

@@ -4,9 +4,9 @@ import ./geometry { Point, point }
 import ./pen { Pen, disc, line, oval, placed }
 
 pub table Look | coat: Str | muzzle: Str | rings: Str | size: F64 {
-  mother       | "#66778e" | "#b9c4d2"   | "#d5dde8"  | 1.0
-  pup          | "#fffaf0" | "#e6ddcf"   | "#fffaf0"  | 0.66
-  young        | "#93a3b8" | "#dde4ec"   | "#f0f4f9"  | 0.85
+  mother       | "#66778e" | "#b9c4d2"   | "#d5dde8"  | 1.25
+  pup          | "#fffaf0" | "#e6ddcf"   | "#fffaf0"  | 0.85
+  young        | "#93a3b8" | "#dde4ec"   | "#f0f4f9"  | 1.1
 }
 
 const ink = "#101a2b"

@@ -63,3 +63,8 @@ pub fn holes_lost(game: Game, later: Game) -> List<Text> {
     .filter(hole => game.sea.is_open(hole) and not later.sea.is_open(hole))
     .map(hole => game.sea.holes[hole].name)
 }
+
+// How many fishing grounds lie under a hole that the pup knows.
+pub fn grounds_on_map(game: Game) -> Int {
+  Set.of(game.pup.known.filter_map(hole => game.sea.ground_under(hole))).size
+}

@@ -1,0 +1,64 @@
+// The one thing that the player most needs to hear just now.
+import ./rules/fat
+import ./rules/game { Ending, Game, breath_per_swim }
+import ./rules/offer
+
+pub data Advice { text: Text, is_urgent: Bool = false }
+
+// `morning` is the game as it would be if the day ended now.
+pub fn advice(game: Game, morning: Game) -> Advice {
+  if morning.ending is some(ending) and danger(ending) is some(text) {
+    return Advice { text, is_urgent: true }
+  }
+
+  Advice { text: if game.season == :alone { for_young_seal(game) } else { for_mother(game) } }
+}
+
+table danger(ending: Ending) -> Str? {
+  :mother_starved => "She will starve tonight unless she eats."
+  :pup_starved    => "The pup will starve tonight. It needs its mother beside it, with fat to spare."
+  :den_frozen     => "The den's hole will shut tonight, with the pup inside."
+  :young_starved  => "It will starve tonight unless it eats."
+  :survived       => none
+}
+
+fn for_mother(game: Game) -> Text {
+  if game.after([:fish]) is not none {
+    return "There are fish below. Press this hole again to dive."
+  }
+
+  if game.day == 1 { return for_first_day(game) }
+  if game.is_pup_along {
+    return "The dashed circle is the pup's breath now. Every swim together adds {breath_per_swim} m."
+  }
+
+  if game.mother_fat <= 5 {
+    return "She's getting thin, and a thin mother has no milk. Find fish."
+  }
+
+  if game.routes.is_empty() {
+    return "The pup can swim now. Take it from the den to the nearest hole."
+  }
+
+  if offer.grounds_on_map(game) < 2 {
+    return "Next winter the pup will need two fishing grounds or more. Show it the way to them."
+  }
+
+  "Every hole and route that you show the pup will make its first winter easier."
+}
+
+fn for_first_day(game: Game) -> Text {
+  if game.mother_fat < fat.most_fat {
+    "Press a hole on a green fishing ground to swim there. Its number is the strength it takes."
+  } else {
+    "Scrape a few more holes clear by visiting them, and then go home to nurse the pup."
+  }
+}
+
+fn for_young_seal(game: Game) -> Text {
+  if game.after([:fish]) is not none {
+    return "There are fish below. Press this hole again to dive."
+  }
+
+  "Gold routes cost half. A hole with a ? is new, and has to be within half a breath."
+}

@@ -1,0 +1,118 @@
+.heading {
+  display: flex;
+  align-items: baseline;
+  justify-content: space-between;
+  color: var(--muted-foreground);
+}
+
+h2 {
+  color: var(--foreground);
+  font-size: 1.5rem;
+}
+
+.calendar,
+.pips {
+  display: flex;
+  gap: 2px;
+}
+
+.calendar {
+  margin-top: 0.35rem;
+}
+
+i {
+  flex: 1;
+  height: 0.55rem;
+  border-radius: 2px;
+  background: #ffffff1c;
+  transition: background 0.25s;
+}
+
+.calendar i {
+  height: 3px;
+}
+
+.calendar .gale {
+  margin-right: 6px;
+}
+
+.past {
+  background: #6f93bd;
+}
+
+.today {
+  background: white;
+}
+
+.seals {
+  display: grid;
+  gap: 0.6rem;
+}
+
+.gauge {
+  display: grid;
+  grid-template-columns: auto auto 1fr;
+  align-items: baseline;
+  gap: 0.15rem 0.5rem;
+}
+
+.gauge b {
+  color: var(--tint);
+  font-size: 1.1rem;
+}
+
+.gauge small {
+  color: var(--muted-foreground);
+  text-align: right;
+}
+
+.pips {
+  grid-column: 1 / -1;
+}
+
+.strength { --tint: #8fd0f7 }
+.mother { --tint: #5fd6c4 }
+.pup { --tint: var(--gold) }
+.low { --tint: var(--alarm) }
+
+.full {
+  background: var(--tint);
+}
+
+.spending {
+  background: #3c6f9c;
+}
+
+.pups-map,
+li {
+  display: flex;
+  gap: 0.5rem;
+}
+
+.pups-map {
+  color: var(--gold);
+}
+
+:is(.pups-map, li) :global(svg) {
+  flex: none;
+  margin-top: 0.2em;
+}
+
+h3 {
+  margin-bottom: 0.3rem;
+  color: var(--muted-foreground);
+  font: 600 0.72rem var(--font-sans);
+  letter-spacing: 0.09em;
+  text-transform: uppercase;
+}
+
+ul {
+  display: grid;
+  gap: 0.2rem;
+  margin: 0;
+  padding: 0;
+}
+
+.loss {
+  color: var(--alarm);
+}
