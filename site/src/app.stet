@@ -22,8 +22,8 @@ view Page() {
     <Caption/>
     <aside class="side">
       <h1>"Holes in the Sea Ice"</h1>
-      <panel.Day game={play.game}/>
-      <panel.Seals game={play.game}/>
+      <panel.Day game={play.shown}/>
+      <panel.Seals game={play.shown}/>
       <Controls/>
       <panel.Tonight game={play.game} morning={play.morning}/>
     </aside>

@@ -30,12 +30,13 @@ fn keep_ice_painted(canvas: HTMLCanvasElement) {
   pen = canvas.get_context("2d") else return
   var painted: (Point, Frame, F64)? = none
   loop {
-    _ = await Window.next_frame()
+    now = await Window.next_frame()
     size = sharpen(canvas)
-    spread = F64(play.game.sea.spread)
-    if painted == (size, @frame, spread) { continue }
-    ice.paint(pen, size, @frame, @all_floes, spread)
-    painted = (size, @frame, spread)
+    play.with_scene(now, scene => {
+      wanted = (size, @frame, scene.spread())
+      if painted != wanted { ice.paint(pen, size, @frame, @all_floes, scene.spread()) }
+      painted = wanted
+    })
   }
 }
 
@@ -43,7 +44,7 @@ fn keep_map_painted(canvas: HTMLCanvasElement) {
   pen = canvas.get_context("2d") else return
   loop {
     now = await Window.next_frame()
-    map.paint(pen, sharpen(canvas), @frame, play.game, play.aim, now / 1000.0)
+    play.with_scene(now, scene => map.paint(pen, sharpen(canvas), @frame, scene, play.aim))
   }
 }
 

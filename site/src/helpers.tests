@@ -2,10 +2,10 @@
 // 85 m, Anvil 137 m, Blue Eye 145 m, Old Claw 228 m and Kettle 246 m. The last two have fish.
 import test_tabs { BrowserTab, TestColor, css, open_blank_tab, wait }
 
-// Opens the page with its animations off, so that each press shows its result at once.
-pub fn open_game() -> BrowserTab {
+// With the animations off, each press shows its result at once.
+pub fn open_game(is_animated: Bool = false) -> BrowserTab {
   tab = open_blank_tab()
-  tab.set_reduced_motion(true)
+  tab.set_reduced_motion(not is_animated)
   tab.set_frame_rate(4)
   tab.visit("/")
   tab

@@ -25,6 +25,14 @@
   touch-action: manipulation;
 }
 
+.busy .marker {
+  transition: left 2.2s ease-in-out, top 2.2s ease-in-out;
+}
+
+.busy .cost {
+  visibility: hidden;
+}
+
 .marker:hover:not(:disabled, .shut) {
   background: none;
   box-shadow: 0 0 0 2px #14386b66;

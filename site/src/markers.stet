@@ -2,25 +2,27 @@
 import icons { Icon }
 import ./paint/frame { Frame }
 import ./play
+import ./playback
 import ./rules/offer
 import ./words
 
 pub view Markers(frame: Frame) {
   <div
     class="markers"
+    class.busy={playback.is_playing}
     style.--aspect="{frame.size.x / frame.size.y}"
     style.--meters="{frame.size.x}"
   >
-    for hole in 0..play.game.sea.holes.size {
-      if offer.is_in_sight(play.game, hole) { <Marker frame={frame} hole={hole}/> }
+    for hole in 0..play.shown.sea.holes.size {
+      if offer.is_in_sight(play.shown, hole) { <Marker frame={frame} hole={hole}/> }
     }
   </div>
 }
 
 view Marker(frame: Frame, hole: Int) {
-  live state = play.game.sea.holes[hole]
-  live at = frame.percent(frame.place(@state.origin, spread: F64(play.game.sea.spread)))
-  live offered = offer.offer(play.game, hole)
+  live state = play.shown.sea.holes[hole]
+  live at = frame.percent(frame.place(@state.origin, spread: F64(play.shown.sea.spread)))
+  live offered = offer.offer(play.shown, hole)
 
   <button
     class="plain marker"
@@ -29,7 +31,7 @@ view Marker(frame: Frame, hole: Int) {
     style.left="{@at.x}%"
     style.top="{@at.y}%"
     aria-label={@state.name}
-    aria-description={words.prospect(play.game, hole)}
+    aria-description={words.prospect(play.shown, hole)}
     disabled={not play.game.is_under_way()}
     on.click={play.press_hole(hole)}
     on.pointerenter={play.point_at(hole)}
@@ -37,15 +39,15 @@ view Marker(frame: Frame, hole: Int) {
     on.focus={play.point_at(hole)}
     on.blur={play.point_at(none)}
   >
-    if @offered is :travel(course) and course.cost <= play.game.strength {
+    if @offered is :travel(course) and course.cost <= play.shown.strength {
       <span class="cost">"{course.cost}"</span>
     }
     <span class="name">
       {@state.name}
-      if @state.is_open() and not play.game.leader().knows(hole) { "?" }
-      if @state.is_open() and play.game.sea.ground_under(hole) is some(ground) {
+      if @state.is_open() and not play.shown.leader().knows(hole) { "?" }
+      if @state.is_open() and play.shown.sea.ground_under(hole) is some(ground) {
         <span class="fish">
-          <Icon name={icons.fish_symbol}/>"{play.game.sea.grounds[ground].fish}"
+          <Icon name={icons.fish_symbol}/>"{play.shown.sea.grounds[ground].fish}"
         </span>
       }
     </span>

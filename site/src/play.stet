@@ -1,5 +1,7 @@
 // The game in progress, which is saved in the browser after every turn.
 import storage
+import ./paint/scene { Beat, Scene }
+import ./playback
 import ./rules/fjord { Fjord }
 import ./rules/game { Move }
 import ./rules/journal { Journal }
@@ -8,12 +10,17 @@ import ./words
 
 const first_seed = 1
 
-live saved = storage.slot("winter", Journal { seed: first_seed })
+live saved =
+  storage.slot("winter", Journal { seed: first_seed }, on.outside_change: start_afresh(""))
 
 live seed = @saved.value.seed
 pub live fjord = Fjord.from_seed(@seed)
 pub live game = @saved.value.game()
 pub live can_undo = not @saved.value.turns.is_empty()
+
+// The pictures and the figures lag behind the game while its moves are acted out.
+live beat = playback.beats.first() else Beat.at_rest(@game)
+pub live shown = @beat.now
 
 // The game as it would be if the day ended now.
 pub live morning = @game.after(offer.bedtime(@game)) else @game
@@ -45,7 +52,7 @@ pub fn press_hole(hole: Int) {
 pub fn take_turn(moves: [Move]) {
   @pointed_at = none
 
-  var now = copy @game, report = ""
+  var now = copy @game, report = "", beats = List<Beat>()
   for move in moves {
     was = copy now
     event = now.play(move) catch reason {
@@ -54,13 +61,26 @@ pub fn take_turn(moves: [Move]) {
     }
 
     report = words.report(was, event, now)
+    beats.extend(scene.beats_for(was, event, now))
   }
 
   @news = report
+  playback.add(beats)
   @saved.change(journal => journal.record(moves))
 }
 
+// The game is about to jump, so whatever was being acted out no longer leads to it.
+fn start_afresh(message: Str) {
+  playback.stop()
+  @news = message
+}
+
+pub fn with_scene(milliseconds: F64, paint: fn(Scene)) {
+  time = if playback.wants_stillness() { 1.0 } else { milliseconds / 1000.0 }
+  paint(Scene { beat: @beat, part: playback.part, time })
+}
+
 pub fn undo() {
-  @news = if @can_undo { "That's taken back." } else { "There's nothing to take back." }
+  start_afresh(if @can_undo { "That's taken back." } else { "There's nothing to take back." })
   @saved.change(journal => journal.undo())
 }

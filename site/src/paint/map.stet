@@ -1,74 +1,148 @@
 // Paints all that moves on the map, over the floes.
 import browser
-import ../rules/game { Game }
+import math { pi, tau }
 import ../rules/offer
 import ../rules/sea { den }
+import ../rules/seal { Swim }
 import ./frame { Frame }
-import ./geometry { Point, point }
+import ./geometry { Point, noise, point, polar, ramp }
 import ./holes
 import ./ice
 import ./pen { Pen, dashed, disc, line, ring }
-import ./seals
+import ./scene { Scene, along, turned }
+import ./seals { Look }
+import ./weather
 
 const gold = "#f0a422"
 
-data MapPainter { frame: Frame, game: read Game, spread: F64, time: F64 }
+data Painter { pen: Pen, frame: Frame, scene: Scene }
 
-fn MapPainter.hole(self, hole: Int) -> Point {
-  @frame.place(@game.sea.holes[hole].origin, spread: @spread)
-}
-
-pub fn paint(pen: Pen, canvas: Point, frame: Frame, game: Game, aim: Int?, time: F64) {
-  map = MapPainter { frame, game, spread: F64(game.sea.spread), time }
+pub fn paint(pen: Pen, canvas: Point, frame: Frame, scene: Scene, aim: Int?) {
+  painter = Painter { pen, frame, scene }
   pen.reset()
   ice.look_at(pen, frame, canvas)
-  for ground in game.sea.grounds {
-    holes.paint_ground(pen, frame.place(ground.middle), ground, time)
+  for ground in scene.game().sea.grounds {
+    holes.paint_ground(pen, frame.place(ground.middle), ground, scene.time)
   }
 
   holes.paint_den(pen)
-  map.paint_routes(pen)
-  map.paint_breath(pen)
-  if aim is some(hole) { map.paint_way(pen, hole) }
-  for i, hole in game.sea.holes {
-    holes.paint_hole(pen, map.hole(i), F64(hole.ice), game.pup.knows(i))
+  weather.paint_light(pen, frame, scene)
+  painter.paint_routes()
+  if scene.beat.act == :rest and scene.game().is_under_way() {
+    painter.paint_breath()
+    if aim is some(hole) { painter.paint_way(hole) }
   }
 
-  map.paint_seals(pen)
+  painter.paint_holes()
+  painter.paint_seals()
+  weather.paint_snow(pen, frame, scene)
 }
 
-fn MapPainter.paint_routes(self, pen: Pen) {
-  for route in @game.routes {
-    ends = [@hole(route.low), @hole(route.high)]
-    line(pen, ends, "rgb(255 214 120 / 0.45)", 9.0)
-    line(pen, ends, gold, 3.0)
+fn Painter.hole(self, hole: Int) -> Point {
+  @frame.place(@scene.game().sea.holes[hole].origin, spread: @scene.spread())
+}
+
+fn Painter.paint_holes(self) {
+  game = @scene.game()
+  for hole in 0..game.sea.holes.size {
+    if offer.is_in_sight(game, hole) {
+      holes.paint_hole(@pen, @hole(hole), @scene.ice(hole), game.pup.knows(hole))
+    }
   }
+}
+
+fn Painter.paint_routes(self) {
+  for route in @scene.game().routes { paint_route(@pen, @hole(route.low), @hole(route.high)) }
+}
+
+fn paint_route(pen: Pen, from: Point, to: Point) {
+  line(pen, [from, to], "rgb(255 214 120 / 0.4)", 9.0)
+  line(pen, [from, to], gold, 3.0)
 }
 
 // This circle is as far as the swimmers can go on one breath.
-fn MapPainter.paint_breath(self, pen: Pen) {
-  (at, reach) = (@hole(@game.leader().at), F64(@game.breath()))
-  disc(pen, at, reach, "rgb(255 255 255 / 0.13)")
-  dashed(pen, 10.0, 9.0, @time * 5.0, () => ring(pen, at, reach, "rgb(30 70 130 / 0.45)", 1.6))
+fn Painter.paint_breath(self) {
+  game = @scene.game()
+  (at, reach) = (@hole(game.leader().at), F64(game.breath()))
+  disc(@pen, at, reach, "rgb(255 255 255 / 0.13)")
+  dashed(
+    @pen,
+    10.0,
+    9.0,
+    @scene.time * 5.0,
+    () => ring(@pen, at, reach, "rgb(30 70 130 / 0.5)", 1.6),
+  )
 }
 
-fn MapPainter.paint_way(self, pen: Pen, hole: Int) {
-  offered = offer.offer(@game, hole)
-  color = if offered.cost() <= @game.strength { "#14386b" } else { "#d6304a" }
-  start = @hole(@game.leader().at)
+fn Painter.paint_way(self, hole: Int) {
+  game = @scene.game()
+  offered = offer.offer(game, hole)
+  start = @hole(game.leader().at)
   points: List<Point> = match offered {
     :here | :shut => return
     :travel(course) => [start] + course.holes.map(stop => @hole(stop))
     :attempt(swim, _) => [start, start.toward(@hole(hole), swim.part_reached())]
   }
 
-  dashed(pen, 0.1, 11.0, @time * 30.0, () => line(pen, points, color, 5.5))
-  if offered is :attempt(_, _) { ring(pen, points[1], 8.0, color, 3.0) }
+  color = if offered is :travel(_) and offered.cost() <= game.strength {
+    "#14386b"
+  } else {
+    "#d6304a"
+  }
+
+  dashed(@pen, 0.1, 11.0, @scene.time * 30.0, () => line(@pen, points, color, 5.5))
+  if offered is :attempt(_, _) { ring(@pen, points[1], 8.0, color, 3.0) }
 }
 
-fn MapPainter.paint_seals(self, pen: Pen) {
-  at = @hole(@game.leader().at)
-  seals.paint_face(pen, at, :mother, @time)
-  pup_at = if @game.is_pup_along { at + point(22, 14) } else { @hole(den) + point(-35, 8) }
-  seals.paint_face(pen, pup_at, :pup, @time)
+fn Painter.paint_seals(self) {
+  game = @scene.game()
+  if game.ending is some(ending) and ending != :survived { return }
+
+  look = Look.of_leader(game)
+  at = @hole(game.leader().at)
+  if game.season != :alone and not game.is_pup_along {
+    seals.paint_face(@pen, @hole(den) + point(-35, 8), :pup, @scene.time)
+  }
+
+  match @scene.beat.act {
+    :swim(swim) => @paint_swim(swim, look)
+    :fish(_) => @paint_dive(at, look)
+    else => {
+      if @scene.beat.act is :scrape(_) { @paint_ice_chips(at) }
+      seals.paint_face(@pen, at, look, @scene.time)
+      if game.is_pup_along {
+        seals.paint_face(@pen, at + point(22, 14), :pup, @scene.time)
+      }
+    }
+  }
+}
+
+fn Painter.paint_swim(self, swim: Swim, look: Look) {
+  (from, to, part) = (@hole(swim.from), @hole(swim.to), @scene.part)
+  at = from.toward(to, along(swim, part))
+  heading = (to - from).angle() + pi * turned(swim, part)
+  if @scene.game().is_pup_along {
+    if swim.arrives() { paint_route(@pen, from, at) }
+    seals.paint_shadow(@pen, at + polar(heading + 2.2, 24.0), heading, :pup, @scene.time)
+  }
+
+  ring(@pen, from, 20.0 + 40.0 * part, "rgb(255 255 255 / {1.0 - ramp(part, 0.0, 0.6)})", 2.5)
+  seals.paint_shadow(@pen, at, heading, look, @scene.time)
+}
+
+// She circles once under the hole.
+fn Painter.paint_dive(self, hole: Point, look: Look) {
+  part = @scene.part
+  angle = tau * 1.2 * ramp(part, 0.0, 1.0)
+  at = hole + polar(angle, 46.0 * min(ramp(part, 0.0, 0.25), ramp(part, 1.0, 0.75)))
+  seals.paint_shadow(@pen, at, angle + pi / 2.0, look, @scene.time)
+  if @scene.game().is_pup_along { seals.paint_face(@pen, hole, :pup, @scene.time) }
+}
+
+fn Painter.paint_ice_chips(self, hole: Point) {
+  for chip in 0..16 {
+    flown = (@scene.part * 2.0 + noise(chip, 1)).floor_mod(1.0)
+    at = hole + polar(F64(chip) * 2.4, 18.0 + 30.0 * flown)
+    disc(@pen, at, 3.6 * (1.0 - flown), if chip % 2 == 0 { "white" } else { "#6fa8d6" })
+  }
 }

@@ -1,7 +1,8 @@
 // Paints the seals from above: as faces in a hole, and as shadows under the ice.
 import browser
+import ../rules/game { Game }
 import ./geometry { Point, point }
-import ./pen { Pen, disc, line, oval, placed }
+import ./pen { Pen, disc, fill, line, oval, placed }
 
 pub table Look | coat: Str | muzzle: Str | rings: Str | size: F64 {
   mother       | "#66778e" | "#b9c4d2"   | "#d5dde8"  | 1.25
@@ -9,7 +10,11 @@ pub table Look | coat: Str | muzzle: Str | rings: Str | size: F64 {
   young        | "#93a3b8" | "#dde4ec"   | "#f0f4f9"  | 1.1
 }
 
-const ink = "#101a2b"
+pub fn Look.of_leader(game: Game) -> Look {
+  if game.season == :alone { :young } else { :mother }
+}
+
+pub const ink = "#101a2b"
 
 pub fn is_blinking(look: Look, time: F64) -> Bool { (time + 3.0 * look.size).floor_mod(4.3) < 0.14 }
 
@@ -39,4 +44,24 @@ fn paint_half_face(pen: Pen, side: F64, look: Look, time: F64) {
     ends = [point(side * 6.0, 6.0 + whisker), point(side * 15.0, 7.0 + 3.0 * whisker)]
     line(pen, ends, if look == :pup { "#9a9488" } else { "#f2f6fb" }, 0.6)
   }
+}
+
+// A swimmer is seen through the ice, so it's only a shape.
+pub fn paint_shadow(pen: Pen, at: Point, heading: F64, look: Look, time: F64) {
+  sway = 5.0 * (time * 13.0 + 4.0 * look.size).sin()
+  color = if look == :pup { "#b9822c" } else { "#2a4a78" }
+  placed(pen, at, heading, look.size, () => {
+    pen.begin_path()
+    pen.move_to(25, 0)
+    pen.bezier_curve_to(24, -7, 16, -6, 11, -8)
+    pen.bezier_curve_to(-2, -13, -13, -7, -23, sway - 2.0)
+    pen.line_to(-23, sway + 2.0)
+    pen.bezier_curve_to(-13, 7, -2, 13, 11, 8)
+    pen.bezier_curve_to(16, 6, 24, 7, 25, 0)
+    fill(pen, color)
+    for side in [-1.0, 1.0] {
+      oval(pen, point(4, side * 11.0), point(6, 2.4), color, angle: -0.7 * side)
+      oval(pen, point(-27, 1.3 * sway + side * 3.0), point(6.5, 2.5), color, angle: -0.5 * side)
+    }
+  })
 }
