@@ -2,8 +2,7 @@
 
 @palette { color: #7cc4ee }
 
-:root,
-.game {
+:root.dark {
   --background: #0b1a30;
   --foreground: #eaf2fc;
   --muted-foreground: #9db4d2;
@@ -91,8 +90,13 @@ button:not(.primary, .plain, .ghost):hover {
     display: contents;
   }
 
-  .side > * {
+  .side > :not(header) {
     margin-inline: 0.8rem;
+  }
+
+  .side > header,
+  .day {
+    order: -1;
   }
 
   .board {

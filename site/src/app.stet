@@ -5,13 +5,14 @@ import ./controls { Controls }
 import ./orders
 import ./panel
 import ./play
+import ./vista { Vista }
 import ./words
 
 var keys = shortcuts.Listener()
 
 view Page() {
   <main
-    class="game dark"
+    class="game"
     on.keydown={
       if not event.repeat and @keys.press(event, orders.commands) is some(order) {
         orders.give(order)
@@ -21,7 +22,7 @@ view Page() {
     <Board/>
     <Caption/>
     <aside class="side">
-      <h1>"Holes in the Sea Ice"</h1>
+      <Vista/>
       <panel.Day game={play.shown}/>
       <panel.Seals game={play.shown}/>
       <Controls/>

@@ -96,7 +96,7 @@ fn Painter.paint_way(self, hole: Int) {
 
 fn Painter.paint_seals(self) {
   game = @scene.game()
-  if game.ending is some(ending) and ending != :survived { return }
+  if @scene.is_deserted() { return }
 
   look = Look.of_leader(game)
   at = @hole(game.leader().at)

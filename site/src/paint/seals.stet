@@ -4,10 +4,11 @@ import ../rules/game { Game }
 import ./geometry { Point, point }
 import ./pen { Pen, disc, fill, line, oval, placed }
 
-pub table Look | coat: Str | muzzle: Str | rings: Str | size: F64 {
-  mother       | "#66778e" | "#b9c4d2"   | "#d5dde8"  | 1.25
-  pup          | "#fffaf0" | "#e6ddcf"   | "#fffaf0"  | 0.85
-  young        | "#93a3b8" | "#dde4ec"   | "#f0f4f9"  | 1.1
+// `size` scales a seal on the map, and `length` scales it in the close-up.
+pub table Look | coat: Str | muzzle: Str | rings: Str | flippers: Str | size: F64 | length: F64 {
+  mother       | "#66778e" | "#b9c4d2"   | "#d5dde8"  | "#4b5a70"     | 1.25      | 1.05
+  pup          | "#fffaf0" | "#e6ddcf"   | "#fffaf0"  | "#cfc5b5"     | 0.85      | 0.6
+  young        | "#93a3b8" | "#dde4ec"   | "#f0f4f9"  | "#6d7e95"     | 1.1       | 0.92
 }
 
 pub fn Look.of_leader(game: Game) -> Look {

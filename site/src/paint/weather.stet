@@ -10,12 +10,12 @@ const reach = 3000.0
 
 pub fn paint_light(pen: Pen, frame: Frame, scene: Scene) {
   darkness = scene.darkness()
-  dusk = rgb(150, 95, 175).toward(rgb(10, 22, 66), darkness * darkness)
+  dusk = rgb(110, 90, 215).toward(rgb(10, 22, 66), darkness * darkness)
   wash = pen.create_linear_gradient(0, frame.corner.y, 0, frame.corner.y + frame.size.y)
   wash.add_color_stop(0, dusk.css(mix(0.04, 0.74, darkness.pow(1.4))))
   wash.add_color_stop(
     1,
-    rgb(255, 175, 150).toward(dusk, darkness).css(mix(0.10, 0.66, darkness.pow(1.6))),
+    rgb(255, 130, 170).toward(dusk, darkness).css(mix(0.02, 0.66, darkness.pow(1.6))),
   )
   pen.fill_style = wash
   pen.fill_rect(-reach, -reach, 2.0 * reach, 2.0 * reach)
