@@ -3,8 +3,10 @@ import ./advice { advice }
 import ./board { Board }
 import ./controls { Controls }
 import ./orders
+import ./outcome { Outcome }
 import ./panel
 import ./play
+import ./playback
 import ./vista { Vista }
 import ./words
 
@@ -23,10 +25,14 @@ view Page() {
     <Caption/>
     <aside class="side">
       <Vista/>
-      <panel.Day game={play.shown}/>
-      <panel.Seals game={play.shown}/>
-      <Controls/>
-      <panel.Tonight game={play.game} morning={play.morning}/>
+      if play.game.is_under_way() or playback.is_playing {
+        <panel.Day game={play.shown}/>
+        <panel.Seals game={play.shown}/>
+        <Controls/>
+        if play.game.is_under_way() { <panel.Tonight game={play.game} morning={play.morning}/> }
+      } else {
+        <Outcome game={play.game}/>
+      }
     </aside>
   </main>
 }
@@ -38,6 +44,8 @@ view Caption() {
     <p id="news" role="status">
       if play.aim is some(hole) { {words.prospect(play.game, hole)} } else { {play.news} }
     </p>
-    <p id="advice" class.urgent={@tip.is_urgent}>{@tip.text}</p>
+    if play.game.is_under_way() {
+      <p id="advice" class.urgent={@tip.is_urgent}>{@tip.text}</p>
+    }
   </div>
 }

@@ -39,7 +39,9 @@ view Marker(frame: Frame, hole: Int) {
     on.focus={play.point_at(hole)}
     on.blur={play.point_at(none)}
   >
-    if @offered is :travel(course) and course.cost <= play.shown.strength {
+    if play.shown.is_under_way()
+        and @offered is :travel(course)
+        and course.cost <= play.shown.strength {
       <span class="cost">"{course.cost}"</span>
     }
     <span class="name">

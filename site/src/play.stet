@@ -3,7 +3,7 @@ import storage
 import ./paint/scene { Beat, Scene }
 import ./playback
 import ./rules/fjord { Fjord }
-import ./rules/game { Move }
+import ./rules/game { Move, lone_days }
 import ./rules/journal { Journal }
 import ./rules/offer
 import ./words
@@ -83,4 +83,28 @@ pub fn with_scene(milliseconds: F64, paint: fn(Scene)) {
 pub fn undo() {
   start_afresh(if @can_undo { "That's taken back." } else { "There's nothing to take back." })
   @saved.change(journal => journal.undo())
+}
+
+pub fn rewind(nights: Int) {
+  start_afresh("It's an earlier morning.")
+  @saved.change(journal => journal.rewind(nights))
+}
+
+// Goes back from the young seal's winter to the last few days of its mother's.
+pub fn return_to_mother() {
+  start_afresh("There are five days left to show the pup the way.")
+  @saved.change(journal => {
+    journal.rewind(lone_days)
+    journal.undo()
+    journal.rewind(5)
+  })
+}
+
+pub fn start_over() { begin(@seed) }
+
+pub fn find_new_fjord() { begin(2 + Random.below(1_000_000)) }
+
+fn begin(fjord_seed: Int) {
+  start_afresh("The sea has frozen, and a pup is born in the snow.")
+  @saved.set(Journal { seed: fjord_seed })
 }

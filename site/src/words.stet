@@ -91,6 +91,10 @@ fn swim_report(was: Game, swim: Swim, scraped: Int) -> Text {
 }
 
 fn night_report(was: Game, now: Game) -> Text {
+  if now.season == :spring or now.ending == :survived {
+    return "The sun is back, and the long winter is over."
+  }
+
   var text = if now.sea.holes.size > was.sea.holes.size {
     "A gale drove the floes apart, and opened a crack: {place(now, now.sea.holes.size - 1)}."
   } else {

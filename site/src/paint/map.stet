@@ -4,6 +4,7 @@ import math { pi, tau }
 import ../rules/offer
 import ../rules/sea { den }
 import ../rules/seal { Swim }
+import ./fog
 import ./frame { Frame }
 import ./geometry { Point, noise, point, polar, ramp }
 import ./holes
@@ -21,10 +22,8 @@ pub fn paint(pen: Pen, canvas: Point, frame: Frame, scene: Scene, aim: Int?) {
   painter = Painter { pen, frame, scene }
   pen.reset()
   ice.look_at(pen, frame, canvas)
-  for ground in scene.game().sea.grounds {
-    holes.paint_ground(pen, frame.place(ground.middle), ground, scene.time)
-  }
-
+  fog.paint(pen, frame, scene)
+  painter.paint_grounds()
   holes.paint_den(pen)
   weather.paint_light(pen, frame, scene)
   painter.paint_routes()
@@ -40,6 +39,14 @@ pub fn paint(pen: Pen, canvas: Point, frame: Frame, scene: Scene, aim: Int?) {
 
 fn Painter.hole(self, hole: Int) -> Point {
   @frame.place(@scene.game().sea.holes[hole].origin, spread: @scene.spread())
+}
+
+fn Painter.paint_grounds(self) {
+  for i, ground in @scene.game().sea.grounds {
+    if offer.is_ground_in_sight(@scene.game(), i) {
+      holes.paint_ground(@pen, @frame.place(ground.middle), ground, @scene.time)
+    }
+  }
 }
 
 fn Painter.paint_holes(self) {

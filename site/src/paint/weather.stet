@@ -6,7 +6,7 @@ import ./pen { Pen, line, rgb }
 import ./scene { Scene }
 
 // The canvas may show more than the frame, so the weather covers this many meters each way.
-const reach = 3000.0
+pub const reach = 3000.0
 
 pub fn paint_light(pen: Pen, frame: Frame, scene: Scene) {
   darkness = scene.darkness()

@@ -68,3 +68,12 @@ pub fn holes_lost(game: Game, later: Game) -> List<Text> {
 pub fn grounds_on_map(game: Game) -> Int {
   Set.of(game.pup.known.filter_map(hole => game.sea.ground_under(hole))).size
 }
+
+// The young seal only knows of a ground that lies under a hole that it can see.
+pub fn is_ground_in_sight(game: Game, ground: Int) -> Bool {
+  for hole in 0..game.sea.holes.size {
+    if game.sea.ground_under(hole) == ground and is_in_sight(game, hole) { return true }
+  }
+
+  game.season == :nursing
+}

@@ -1,0 +1,95 @@
+import json
+import test_tabs { BrowserTab, css }
+import ./helpers { color_near, hole, news, open_game, text_of }
+import ./rules/fjord { Fjord }
+import ./rules/journal { Journal, Turn }
+import ./rules/robot
+
+with test_tabs
+
+// Opens the page on a saved game, in which the robot has reached spring.
+fn open_in_spring(teaches: Bool) -> BrowserTab {
+  var game = Game(Fjord.from_seed(1))
+  turns = robot.play_season(edit game, 200, teaches: teaches).map(moves => Turn { moves })
+  tab = open_game()
+  tab.store(:local, "winter", json.encode(Journal { seed: 1, turns }))
+  tab.reload()
+  tab
+}
+
+// Has the robot play a season, makes the same moves on the page, and compares them each morning.
+fn follow_robot(tab: BrowserTab, edit game: Game) {
+  var ahead = copy game
+  for moves in robot.play_season(edit ahead, 200) {
+    expect text_of(tab, "#day") == "Day {game.day} of {game.last_day()}"
+    expect text_of(tab, ".pup b") == "{game.pup_fat}"
+    for move in moves {
+      match move {
+        :swim(to) => tab.click(hole(game.sea.holes[to].name))
+        :fish => tab.press("f")
+        :sleep if tab.count(css("#sleep_here")) > 0 => tab.click(css("#sleep_here"))
+        :sleep => tab.press("s")
+        else => tab.press("p")
+      }
+
+      _ = game.play(move)
+    }
+  }
+}
+
+test "both winters can be played through on the page" {
+  set_time_limit(3m)
+  tab = open_game()
+  var game = Game(Fjord.from_seed(1))
+  follow_robot(tab, edit game)
+  expect text_of(tab, "#outcome") == "Spring" and tab.count(css(".marker")) == game.pup.known.size
+  expect tab.texts(css("dd"))[0] == "{game.pup.known.size} of 17"
+  expect tab.texts(css("dd"))[2..] == ["{game.routes.size}", "{game.pup.breath} m"]
+
+  tab.click("Begin its first winter")
+  _ = game.play(:set_out)
+  follow_robot(tab, edit game)
+  expect text_of(tab, "#outcome") == "A map of its own"
+
+  tab.click("Find another fjord")
+  expect text_of(tab, "#day") == "Day 1 of 16" and tab.count(css(".marker")) == 14
+  expect not (tab.stored(:local, "winter") else "").contains(`"seed":1,`)
+}
+
+test "a pup that never swam sees only the den, and can go back to its mother" {
+  tab = open_in_spring(false)
+  expect text_of(tab, "dd") == "1 of 17 | 0 of 4 | 0 | 148 m"
+  expect text_of(tab, "#story").ends_with("It doesn't know the way to any fish.")
+  tab.click("Begin its first winter")
+  expect text_of(tab, ".marker .name") == "Den" and color_near(tab, "Den", 200.0, 0.0).a > 220
+  expect color_near(tab, "Den", 55.0, 20.0).a < 100
+
+  for _ in 0..3 { tab.press("s") }
+  expect text_of(tab, "#outcome") == "The young seal has starved"
+  tab.click("Try this winter again")
+  expect text_of(tab, "#day") == "Day 1 of 8"
+
+  for _ in 0..3 { tab.press("s") }
+  tab.click("Go back to its mother")
+  expect text_of(tab, "#day") == "Day 12 of 16"
+}
+
+test "from spring, the last three days can be played again" {
+  tab = open_in_spring(true)
+  tab.click("Go back three days")
+  expect text_of(tab, "#day") == "Day 14 of 16"
+}
+
+test "the page warns before she starves, and afterward only a way back is offered" {
+  tab = open_game()
+  tab.press("s")
+  expect tab.count(css(".urgent")) == 0
+  tab.press("s")
+  expect text_of(tab, ".urgent") == "She will starve tonight unless she eats."
+  tab.press("s")
+  expect text_of(tab, "#outcome") == "The mother has starved" and tab.is_disabled(hole("Anvil"))
+  tab.press("s")
+  expect news(tab) == "That can't be done now."
+  tab.click("Go back three days")
+  expect text_of(tab, "#day") == "Day 1 of 16"
+}
