@@ -34,6 +34,17 @@ button:not(.primary, .plain, .ghost):hover {
   background: #24406a;
 }
 
+dialog {
+  width: min(34rem, 100vw - 1.5rem);
+  border: 1px solid #ffffff26;
+  background: #0e2140;
+}
+
+dialog::backdrop {
+  background: #0b1a3059;
+  backdrop-filter: none;
+}
+
 .game {
   display: grid;
   grid-template: "board side" 1fr "caption side" auto / 1fr 23rem;

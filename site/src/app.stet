@@ -1,7 +1,9 @@
+import widgets/dialog
 import widgets/shortcuts
 import ./advice { advice }
 import ./board { Board }
 import ./controls { Controls }
+import ./guide { Guide }
 import ./orders
 import ./outcome { Outcome }
 import ./panel
@@ -34,6 +36,8 @@ view Page() {
         <Outcome game={play.game}/>
       }
     </aside>
+    if guide.is_open { <Guide/> }
+    <dialog.ConfirmDialog/>
   </main>
 }
 

@@ -1,4 +1,4 @@
-import test_tabs { BrowserTab, css }
+import test_tabs { BrowserTab, becomes_true, css }
 import ./helpers { hole, news, open_game, text_of }
 
 with test_tabs
@@ -88,4 +88,45 @@ test "the keys work, a reload keeps the game, and Undo goes back over a night" {
   expect figures(tab) == "Day 1 of 16 | 20 | 12 | 4"
   for _ in 0..3 { tab.click("Undo") }
   expect figures(tab) == "Day 1 of 16 | 30 | 9 | 4" and news(tab) == "There's nothing to take back."
+}
+
+test "a double click or a held key only ends one day" {
+  tab = open_game()
+  tab.double_click(css("#bedtime"))
+  expect text_of(tab, "#day") == "Day 2 of 16"
+  tab.key_down("s")
+  tab.key_repeat("s")
+  tab.key_up("s")
+  expect text_of(tab, "#day") == "Day 3 of 16"
+}
+
+test "two tabs play the same game" {
+  first = open_game()
+  second = open_game()
+  first.click(hole("Kettle"))
+  second.press("f")
+  expect becomes_true(1s, () => figures(first) == "Day 1 of 16 | 20 | 12 | 4")
+}
+
+test "a save that can't be read gives a new game, and a full disk doesn't stop play" {
+  tab = open_game()
+  tab.store(:local, "winter", "\{ nonsense")
+  tab.reload()
+  tab.click("Begin")
+  tab.set_storage_full(true)
+  tab.click(hole("Kettle"))
+  tab.press("f")
+  expect figures(tab) == "Day 1 of 16 | 20 | 12 | 4"
+}
+
+test "the page fits a phone, and can be played by touch" {
+  tab = open_game()
+  tab.resize(390, 800)
+  tab.tap(hole("Kettle"))
+  expect figures(tab) == "Day 1 of 16 | 23 | 9 | 4" and not tab.overflows_horizontally(css("html"))
+}
+
+test "nothing that's pressed at random breaks the page" {
+  set_time_limit(2m)
+  open_game(is_animated: true).run_random_steps(80)
 }

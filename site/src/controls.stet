@@ -6,6 +6,11 @@ import ./rules/game { fishing_cost }
 import ./rules/offer
 import ./rules/sea { den }
 
+// A double click would cost a whole day, so only Undo counts its second press.
+fn press(order: Order, event: PointerEvent) {
+  if event.click_count < 2 or order == :undo { orders.give(order) }
+}
+
 pub view Controls() {
   live is_going_home = offer.bedtime(play.game).size > 1
   live is_home = play.game.season == :nursing and play.game.mother.at == den
@@ -32,7 +37,7 @@ pub view Controls() {
         }
       </OrderButton>
       if @is_going_home {
-        <button id="sleep_here" on.click={orders.give(:sleep_here)}>"Sleep here"</button>
+        <button id="sleep_here" on.click={press(:sleep_here, event)}>"Sleep here"</button>
       }
     </div>
   </div>
@@ -44,7 +49,7 @@ view OrderButton(order: Order, icon: icons.Drawing, children: view()) {
     id={order.name}
     class.primary={order == :bedtime}
     class.unavailable={not orders.is_possible(order)}
-    on.click={orders.give(order)}
+    on.click={press(order, event)}
   >
     <Icon name={icon}/>
     children()

@@ -8,6 +8,7 @@ pub fn open_game(is_animated: Bool = false) -> BrowserTab {
   tab.set_reduced_motion(not is_animated)
   tab.set_frame_rate(4)
   tab.visit("/")
+  tab.click("Begin")
   tab
 }
 

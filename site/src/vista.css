@@ -23,6 +23,11 @@ h1 {
   text-shadow: 0 1px 6px #0b1a30;
 }
 
+button {
+  position: relative;
+  color: white;
+}
+
 @media (orientation: portrait), (max-width: 44rem) {
   .vista {
     height: 17dvh;

@@ -1,5 +1,7 @@
 // The close-up at the top of the panel, with the game's name over its sky.
 import browser
+import icons { Icon }
+import ./guide
 import ./paint/closeup
 import ./paint/pen { sharpen }
 import ./play
@@ -16,5 +18,8 @@ pub view Vista() {
   <header class="vista">
     <canvas id="closeup" aria-hidden="true" on.mount={await keep_painted(element)}></canvas>
     <h1>"Holes in the Sea Ice"</h1>
+    <button class="ghost icon" aria-label="How to play" on.click={guide.open()}>
+      <Icon name={icons.circle_question_mark}/>
+    </button>
   </header>
 }

@@ -1,0 +1,66 @@
+// How to play. It opens by itself for a new player, and from the ? button after that.
+import icons { Icon }
+import widgets/dialog
+import widgets/shortcuts
+import ./orders
+import ./play
+import ./rules/game { nursing_days }
+
+pub var is_open = not play.can_undo
+
+pub fn open() { @is_open = true }
+
+action leave_game(is_for_new_fjord: Bool) {
+  skip if running
+
+  if play.can_undo
+      and not await dialog.confirm(
+        "Give up this winter?",
+        accept: "Give up",
+        decline: "Keep playing",
+        is_destructive: true,
+      ) {
+    return
+  }
+
+  if is_for_new_fjord { play.find_new_fjord() } else { play.start_over() }
+  @is_open = false
+}
+
+pub view Guide() {
+  <dialog.Dialog class="guide" aria-label="How to play" on.close={@is_open = false}>
+    <h2 tabindex="-1" autofocus>"Holes in the Sea Ice"</h2>
+    <p class="lead">"See a ringed seal and her pup through {nursing_days} days of winter."</p>
+    <ul>
+      <Point icon={icons.snowflake} title="Keep her holes open.">
+        "Press a hole to swim there and scrape it clear. One that's left gains a step of ice each day, and at five it shuts for good. She can't save them all."
+      </Point>
+      <Point icon={icons.fish_symbol} title="Fish, then go home.">
+        "She eats at the green grounds, and nurses the pup at night. Each ground regains just one fish a night."
+      </Point>
+      <Point icon={icons.wind} title="Mind the gaps.">
+        "The ice drifts apart. No seal swims past its breath: if a hole is too far, it turns back in time."
+      </Point>
+      <Point icon={icons.waypoints} title="Show the pup the way.">
+        "It can only swim the shortest gaps at first. After spring you'll guide it alone, and its map will be just the holes that you took it to."
+      </Point>
+    </ul>
+    if play.can_undo {
+      <shortcuts.Sheet class="wide-only" commands={orders.commands}/>
+    }
+    <footer>
+      if play.can_undo { <button on.click={leave_game(false)}>"Start over"</button> }
+      <button on.click={leave_game(true)}>"Another fjord"</button>
+      <button class="primary" on.click={@is_open = false}>
+        if play.can_undo { "Back to the ice" } else { "Begin" }
+      </button>
+    </footer>
+  </dialog.Dialog>
+}
+
+view Point(icon: icons.Drawing, title: Str, children: view()) {
+  <li>
+    <Icon name={icon}/>
+    <p><b>{title}</b> " " children()</p>
+  </li>
+}
