@@ -41,7 +41,7 @@ dialog {
 }
 
 dialog::backdrop {
-  background: #0b1a3059;
+  background: transparent;
   backdrop-filter: none;
 }
 
@@ -87,6 +87,13 @@ dialog::backdrop {
   font-weight: 600;
 }
 
+/* The guide sits over the middle of the map, and leaves the panel in view. */
+@media (orientation: landscape) and (min-width: 60rem) {
+  dialog {
+    right: 23rem;
+  }
+}
+
 /* On a tall or narrow screen, the panel's parts go above and below the map. */
 @media (orientation: portrait), (max-width: 44rem) {
   .game {
@@ -94,14 +101,13 @@ dialog::backdrop {
     flex-direction: column;
     gap: 0.5rem;
     height: auto;
-    padding-bottom: 1rem;
   }
 
   .side {
     display: contents;
   }
 
-  .side > :not(header) {
+  .side > section {
     margin-inline: 0.8rem;
   }
 
@@ -111,7 +117,7 @@ dialog::backdrop {
   }
 
   .board {
-    height: max(22rem, 100dvh - 22rem);
+    height: max(22rem, 100dvh - 24rem);
   }
 
   .caption {

@@ -34,3 +34,14 @@ small {
   font-weight: 600;
   line-height: 1.3;
 }
+
+/* On a phone the buttons stay in reach while the page scrolls. */
+@media (orientation: portrait), (max-width: 44rem) {
+  .controls {
+    position: sticky;
+    bottom: 0;
+    order: 1;
+    padding: 0.4rem 0.8rem;
+    background: var(--background);
+  }
+}

@@ -33,13 +33,13 @@ pub view Guide() {
     <p class="lead">"See a ringed seal and her pup through {nursing_days} days of winter."</p>
     <ul>
       <Point icon={icons.snowflake} title="Keep her holes open.">
-        "Press a hole to swim there and scrape it clear. One that's left gains a step of ice each day, and at five it shuts for good. She can't save them all."
+        "Press a hole to swim there and scrape it clear. One that's left gains a step of ice each day, and at five it shuts for good. She'll have to choose which to keep."
       </Point>
       <Point icon={icons.fish_symbol} title="Fish, then go home.">
         "She eats at the green grounds, and nurses the pup at night. Each ground regains just one fish a night."
       </Point>
       <Point icon={icons.wind} title="Mind the gaps.">
-        "The ice drifts apart. No seal swims past its breath: if a hole is too far, it turns back in time."
+        "The floes drift apart, and the seams between them freeze. No seal swims past its breath: if a hole is too far, it turns back in time."
       </Point>
       <Point icon={icons.waypoints} title="Show the pup the way.">
         "It can only swim the shortest gaps at first. After spring you'll guide it alone, and its map will be just the holes that you took it to."

@@ -28,8 +28,8 @@ fn story(game: Game) -> Text {
 fn spring_story(game: Game) -> Text {
   outlook = match offer.grounds_on_map(game) {
     0 => "It doesn't know the way to any fish."
-    1 => "One fishing ground won't be enough."
-    2 => "Two fishing grounds will only just do."
+    1 => "One fishing ground won't be enough, unless it can find another."
+    2 => "Two fishing grounds will be a close thing."
     else => "It knows where to find fish."
   }
 

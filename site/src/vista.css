@@ -30,7 +30,7 @@ button {
 
 @media (orientation: portrait), (max-width: 44rem) {
   .vista {
-    height: 17dvh;
+    height: 14dvh;
     margin: 0 0 -0.5rem;
     padding: 0 0.3rem 0 0.8rem;
   }

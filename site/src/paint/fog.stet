@@ -12,7 +12,7 @@ pub fn paint(pen: Pen, frame: Frame, scene: Scene) {
   game = scene.game()
   if game.season == :nursing { return }
 
-  pen.fill_style = "rgb(11 26 52 / 0.9)"
+  pen.fill_style = "rgb(6 24 62 / 0.88)"
   pen.fill_rect(-reach, -reach, 2.0 * reach, 2.0 * reach)
   pen.global_composite_operation = :destination_out
 
@@ -20,6 +20,7 @@ pub fn paint(pen: Pen, frame: Frame, scene: Scene) {
   for hole, at in places {
     if game.pup.knows(hole) {
       clear(pen, at, 125.0, 1.0)
+      if game.sea.ground_under(hole) is some(ground) { clear(pen, frame.place(game.sea.grounds[ground].middle), 140.0, 0.9) }
     } else if offer.is_in_sight(game, hole) {
       clear(pen, at, 70.0, 0.6)
     }

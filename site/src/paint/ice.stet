@@ -6,7 +6,7 @@ import ./geometry { Point, noise, point, polar }
 import ./pen { Pen, line, oval, placed, polygon, rgb, stroke }
 
 // The seams between the floes have frozen over again, so they're paler than open water.
-const seam = "#8fb6d9"
+const seam = "#9dbfdf"
 
 // Makes the pen's units meters, with the frame in the middle of the canvas.
 pub fn look_at(pen: Pen, frame: Frame, canvas: Point) {

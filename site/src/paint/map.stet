@@ -71,13 +71,13 @@ fn paint_route(pen: Pen, from: Point, to: Point) {
 fn Painter.paint_breath(self) {
   game = @scene.game()
   (at, reach) = (@hole(game.leader().at), F64(game.breath()))
-  disc(@pen, at, reach, "rgb(255 255 255 / 0.13)")
+  if game.season == :nursing { disc(@pen, at, reach, "rgb(255 255 255 / 0.16)") }
   dashed(
     @pen,
     10.0,
     9.0,
     @scene.time * 5.0,
-    () => ring(@pen, at, reach, "rgb(30 70 130 / 0.5)", 1.6),
+    () => ring(@pen, at, reach, "rgb(72 120 190 / 0.85)", 1.6),
   )
 }
 

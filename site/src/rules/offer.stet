@@ -56,12 +56,14 @@ pub fn bedtime(game: Game) -> List<Move> {
   [:sleep]
 }
 
-// The holes that are open in one game and have shut in a later one, among those that the leader
-// knows.
+// The holes in sight that are open in one game and have shut in a later one.
 pub fn holes_lost(game: Game, later: Game) -> List<Text> {
-  game.leader().known
-    .filter(hole => game.sea.is_open(hole) and not later.sea.is_open(hole))
-    .map(hole => game.sea.holes[hole].name)
+  var names = List<Text>()
+  for i, hole in game.sea.holes {
+    if hole.is_open() and not later.sea.is_open(i) and is_in_sight(game, i) { names.push(hole.name) }
+  }
+
+  names
 }
 
 // How many fishing grounds lie under a hole that the pup knows.
