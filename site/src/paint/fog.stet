@@ -20,7 +20,9 @@ pub fn paint(pen: Pen, frame: Frame, scene: Scene) {
   for hole, at in places {
     if game.pup.knows(hole) {
       clear(pen, at, 125.0, 1.0)
-      if game.sea.ground_under(hole) is some(ground) { clear(pen, frame.place(game.sea.grounds[ground].middle), 140.0, 0.9) }
+      if game.sea.ground_under(hole) is some(ground) {
+        clear(pen, frame.place(game.sea.grounds[ground].middle), 140.0, 0.9)
+      }
     } else if offer.is_in_sight(game, hole) {
       clear(pen, at, 70.0, 0.6)
     }

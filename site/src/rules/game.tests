@@ -1,5 +1,4 @@
-import ./helpers { bank, crack, far, near, played }
-import ./sea { Ground, Hole, Spot }
+import ./helpers { bank, crack, far, near, played, spring }
 
 fn refusal(moves: [Move], move: Move) -> Refusal? {
   var game = played(moves)
@@ -89,43 +88,15 @@ test "the winter ends when the den's hole shuts with the pup inside" {
   expect game.after([:fish, :sleep])?.ending == :den_frozen
 }
 
-// Each of four holes round the den is over a ground of its own, so the winter is easy.
-fn rich_fjord() -> Fjord {
-  var fjord = Fjord {
-    holes: [Hole { name: "Den", origin: Spot { x: 0, y: 0 } }],
-    grounds: [],
-    cracks: [],
-  }
-
-  for (x, y) in [(100, 0), (0, 100), (-100, 0), (0, -100)] {
-    fjord.holes.push(Hole { name: "Hole", origin: Spot { x, y } })
-    fjord.grounds.push(Ground { name: "Ground", middle: Spot { x, y }, fish: 8 })
-  }
-
-  fjord
-}
-
-// The pup practices only the route to hole 1, in four swims.
-fn spring() -> Game {
-  var game = Game(rich_fjord())
-  for day in 1..=nursing_days {
-    var moves: List<Move> = [:swim(1 + day % 4), :fish, :swim(den)]
-    if day is 2 | 3 { moves.extend([:take_pup, :swim(1), :swim(den)]) }
-    game = game.after(moves + [:sleep]) else panic("a move was refused on day {day}")
-  }
-
-  game
-}
-
 test "spring comes after sixteen nights, and then there's nothing to do but set out" {
-  game = spring()
+  game = spring(lessons: 2)
   expect game.season == :spring and game.ending is none and game.sea.spread == 28
   expect game.after([:sleep]) is none and game.after([:swim(1)]) is none
   expect refusal([], :set_out) == :not_now
 }
 
 test "the young seal sets out with just what it learned" {
-  game = spring().after([:set_out]) else panic("it didn't set out")
+  game = spring(lessons: 2).after([:set_out]) else panic("it didn't set out")
   expect (game.day, game.strength, game.sea.spread) == (1, 20, 0)
   expect game.pup.known == [den, 1]
     and game.pup.breath == 100 + 16 * 3 + 4 * 4
@@ -138,6 +109,6 @@ test "the young seal sets out with just what it learned" {
 }
 
 test "a young seal that doesn't fish starves" {
-  game = spring().after([:set_out, :sleep, :sleep]) else panic("a move was refused")
+  game = spring(lessons: 2).after([:set_out, :sleep, :sleep]) else panic("a move was refused")
   expect game.ending is none and game.after([:sleep])?.ending == :young_starved
 }

@@ -1,6 +1,6 @@
 import ./fjord { Fjord }
-import ./game { Game, Move }
-import ./sea { Ground, Hole, Spot }
+import ./game { Game, Move, nursing_days }
+import ./sea { Ground, Hole, Spot, den }
 
 // These holes lie in a line, at 0, 90, 210 and 440 meters east of the den.
 pub const near = 1
@@ -25,4 +25,32 @@ pub fn straight_fjord() -> Fjord {
 
 pub fn played(moves: [Move]) -> Game {
   Game(straight_fjord()).after(moves) else panic("a move was refused")
+}
+
+// Each of four holes round the den is over a ground of its own, so the winter is easy.
+fn rich_fjord() -> Fjord {
+  var fjord = Fjord {
+    holes: [Hole { name: "Den", origin: Spot { x: 0, y: 0 } }],
+    grounds: [],
+    cracks: [],
+  }
+
+  for (x, y) in [(100, 0), (0, 100), (-100, 0), (0, -100)] {
+    fjord.holes.push(Hole { name: "Hole", origin: Spot { x, y } })
+    fjord.grounds.push(Ground { name: "Ground", middle: Spot { x, y }, fish: 8 })
+  }
+
+  fjord
+}
+
+// The pup swims to hole 1 and back on some of the days, and never goes anywhere else.
+pub fn spring(lessons: Int = 0) -> Game {
+  var game = Game(rich_fjord())
+  for day in 1..=nursing_days {
+    var moves: List<Move> = [:swim(1 + day % 4), :fish, :swim(den)]
+    if 2 <= day < 2 + lessons { moves.extend([:take_pup, :swim(1), :swim(den)]) }
+    game = game.after(moves + [:sleep]) else panic("a move was refused on day {day}")
+  }
+
+  game
 }

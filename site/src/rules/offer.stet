@@ -60,7 +60,9 @@ pub fn bedtime(game: Game) -> List<Move> {
 pub fn holes_lost(game: Game, later: Game) -> List<Text> {
   var names = List<Text>()
   for i, hole in game.sea.holes {
-    if hole.is_open() and not later.sea.is_open(i) and is_in_sight(game, i) { names.push(hole.name) }
+    if hole.is_open() and not later.sea.is_open(i) and is_in_sight(game, i) {
+      names.push(hole.name)
+    }
   }
 
   names
