@@ -25,6 +25,14 @@ h2 {
   font-weight: 400;
 }
 
+h3 {
+  margin-bottom: 0.3rem;
+  color: var(--muted-foreground);
+  font: 600 0.72rem var(--font-sans);
+  letter-spacing: 0.09em;
+  text-transform: uppercase;
+}
+
 button:not(.primary, .plain, .ghost) {
   border-color: #ffffff26;
   background: #1a2f4f;
@@ -117,9 +125,11 @@ dialog::backdrop {
   }
 
   .board {
-    height: max(22rem, 100dvh - 24rem);
+    height: max(26rem, 100dvh - 24rem);
   }
+}
 
+@media (max-width: 64rem) {
   .caption {
     height: 4.4rem;
     padding: 0 0.6rem;

@@ -11,7 +11,24 @@ pub fn advice(game: Game, morning: Game) -> Advice {
     return Advice { text, is_urgent: true }
   }
 
-  Advice { text: if game.season == :alone { for_young_seal(game) } else { for_mother(game) } }
+  if game.after([:fish]) is not none {
+    return Advice { text: "There are fish below. Press this hole again to dive." }
+  }
+
+  if fishing_hole_at_risk(game, morning) is some(name) {
+    return Advice { text: "{name} has fish under it, and will shut tonight unless it's scraped." }
+  }
+
+  Advice { text: if game.season == :alone { for_young_seal } else { for_mother(game) } }
+}
+
+const for_young_seal =
+  "Gold routes cost half. A hole with a ? is new, and has to be within half a breath."
+
+fn fishing_hole_at_risk(game: Game, morning: Game) -> Text? {
+  hole =
+    try offer.holes_lost(game, morning).first_where(lost => game.sea.ground_under(lost) is not none)
+  game.sea.holes[hole].name
 }
 
 table danger(ending: Ending) -> Str? {
@@ -23,10 +40,6 @@ table danger(ending: Ending) -> Str? {
 }
 
 fn for_mother(game: Game) -> Text {
-  if game.after([:fish]) is not none {
-    return "There are fish below. Press this hole again to dive."
-  }
-
   if game.day == 1 { return for_first_day(game) }
   if game.is_pup_along {
     return "The dashed circle is the pup's breath now. Every swim together adds {breath_per_swim} m."
@@ -53,12 +66,4 @@ fn for_first_day(game: Game) -> Text {
   } else {
     "Scrape a few more holes clear by visiting them, and then go home to nurse the pup."
   }
-}
-
-fn for_young_seal(game: Game) -> Text {
-  if game.after([:fish]) is not none {
-    return "There are fish below. Press this hole again to dive."
-  }
-
-  "Gold routes cost half. A hole with a ? is new, and has to be within half a breath."
 }

@@ -18,3 +18,7 @@ test "the advice leads a new player through the first days" {
     .starts_with("Next winter")
   expect heard_after([:sleep]).starts_with("She's getting thin")
 }
+
+test "the advice warns of a fishing hole that's about to shut" {
+  expect heard_after([:swim(near), :sleep, :sleep]).starts_with("Bank has fish under it")
+}

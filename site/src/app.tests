@@ -63,7 +63,7 @@ test "the holes that the forecast names are the ones that shut" {
   expect tab.is_visible("A gale will widen the gaps, and open a crack.")
   tab.click(css("#bedtime"))
   expect news(tab)
-    == "A gale drove the floes apart, and opened a crack: Groan. Lantern and Sigh froze shut."
+    == "A gale drove the floes apart, and opened a crack called Groan. Lantern and Sigh froze shut."
   expect text_of(tab, ".shut .name") == "Lantern | Sigh"
   tab.click(hole("Sigh"))
   expect news(tab) == "That hole has frozen shut."

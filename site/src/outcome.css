@@ -14,6 +14,10 @@ h2 {
   outline: none;
 }
 
+h3 {
+  margin-bottom: -0.5rem;
+}
+
 dl {
   display: grid;
   grid-template-columns: 1fr 1fr;

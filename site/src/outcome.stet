@@ -40,6 +40,7 @@ pub view Outcome(game: Game) {
   <section class="outcome">
     <h2 id="outcome" tabindex="-1" autofocus>{title(game.ending)}</h2>
     <p id="story">{story(game)}</p>
+    <h3>"What the pup has learned"</h3>
     <dl>
       <Figure label="Holes known">"{game.pup.known.size} of {game.sea.holes.size}"</Figure>
       <Figure label="Grounds known">

@@ -98,14 +98,6 @@ li {
   margin-top: 0.2em;
 }
 
-h3 {
-  margin-bottom: 0.3rem;
-  color: var(--muted-foreground);
-  font: 600 0.72rem var(--font-sans);
-  letter-spacing: 0.09em;
-  text-transform: uppercase;
-}
-
 ul {
   display: grid;
   gap: 0.2rem;

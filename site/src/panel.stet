@@ -68,7 +68,7 @@ pub view Tonight(game: Game, morning: Game) {
       <li><Icon name={icons.moon}/>{words.fat_overnight(game, morning)}</li>
       if not @lost.is_empty() {
         <li class="loss">
-          <Icon name={icons.snowflake}/>"{words.listed(@lost)} will freeze shut."
+          <Icon name={icons.snowflake}/>"{words.listed(game, @lost)} will freeze shut."
         </li>
       }
       if game.is_gale_tonight() {

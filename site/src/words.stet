@@ -4,12 +4,13 @@ import ./rules/offer { Offer }
 import ./rules/sea { den }
 import ./rules/seal { Swim }
 
-pub fn place(game: Game, hole: Int) -> Text {
+fn place(game: Game, hole: Int) -> Text {
   if hole == den { "the den" } else { game.sea.holes[hole].name }
 }
 
-// Joins names as in "Anvil, Raven and Sigh".
-pub fn listed(names: [Text]) -> Text {
+// Names some holes, as in "Anvil, Raven and Sigh".
+pub fn listed(game: Game, holes: [Int]) -> Text {
+  names = holes.map(hole => game.sea.holes[hole].name)
   last = names.last() else return ""
   if names.size == 1 { last } else { "{names[..names.size - 1].join(", ")} and {last}" }
 }
@@ -51,7 +52,7 @@ pub fn prospect(game: Game, hole: Int) -> Text {
 
 fn the_way(game: Game, holes: [Int]) -> Text {
   if holes is [only] { return "The {game.sea.gap(game.leader().at, only)} m swim" }
-  "Going by {listed(holes[..holes.size - 1].map(hole => place(game, hole)))}"
+  "Going by {listed(game, holes[..holes.size - 1])}"
 }
 
 fn why_too_far(game: Game, swim: Swim) -> Text {
@@ -96,13 +97,13 @@ fn night_report(was: Game, now: Game) -> Text {
   }
 
   var text = if now.sea.holes.size > was.sea.holes.size {
-    "A gale drove the floes apart, and opened a crack: {place(now, now.sea.holes.size - 1)}."
+    "A gale drove the floes apart, and opened a crack called {place(now, now.sea.holes.size - 1)}."
   } else {
     "The night passed, and the ice crept in."
   }
 
   lost = offer.holes_lost(was, now)
-  if not lost.is_empty() { text.add(" {listed(lost)} froze shut.") }
+  if not lost.is_empty() { text.add(" {listed(was, lost)} froze shut.") }
   text
 }
 

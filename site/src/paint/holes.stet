@@ -35,9 +35,9 @@ fn paint_gauge(pen: Pen, at: Point, ice: Int) {
 }
 
 table gauge_color(ice: Int) -> Str {
-  4    => "#d6304a"
-  3    => "#8a4fc0"
-  else => "#3f76b8"
+  4..=5 => "#d6304a"
+  3     => "#8a4fc0"
+  else  => "#3f76b8"
 }
 
 fn paint_scar(pen: Pen, at: Point) {

@@ -57,15 +57,15 @@ pub fn bedtime(game: Game) -> List<Move> {
 }
 
 // The holes in sight that are open in one game and have shut in a later one.
-pub fn holes_lost(game: Game, later: Game) -> List<Text> {
-  var names = List<Text>()
-  for i, hole in game.sea.holes {
-    if hole.is_open() and not later.sea.is_open(i) and is_in_sight(game, i) {
-      names.push(hole.name)
+pub fn holes_lost(game: Game, later: Game) -> List<Int> {
+  var lost = List<Int>()
+  for hole in 0..game.sea.holes.size {
+    if game.sea.is_open(hole) and not later.sea.is_open(hole) and is_in_sight(game, hole) {
+      lost.push(hole)
     }
   }
 
-  names
+  lost
 }
 
 // How many fishing grounds lie under a hole that the pup knows.

@@ -24,7 +24,7 @@ test "she swims home to sleep if she has the strength, and otherwise stays out" 
 test "a hole is lost only on the night that it shuts" {
   game = played([:swim(near), :sleep, :sleep])
   later = played([:swim(near), :sleep, :sleep, :sleep])
-  expect holes_lost(game, later) == ["Bank"] and holes_lost(later, later).is_empty()
+  expect holes_lost(game, later) == [bank] and holes_lost(later, later).is_empty()
 }
 
 test "an offer costs what it says" (seed: u8, presses: List<(u8, Bool)>) {
