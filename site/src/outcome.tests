@@ -44,6 +44,8 @@ test "both winters can be played through on the page" {
   follow_robot(tab, edit game)
   expect text_of(tab, "#outcome") == "Spring" and tab.count(css(".marker")) == game.pup.known.size
   expect tab.texts(css("dd"))[0] == "{game.pup.known.size} of 17"
+  fishing_holes = tab.count(css(".marker .fish"))
+  expect fishing_holes > 1 and tab.texts(css("dd"))[1] == "{fishing_holes} of 4"
   expect tab.texts(css("dd"))[2..] == ["{game.routes.size}", "{game.pup.breath} m"]
 
   tab.click("Begin its first winter")
@@ -63,6 +65,9 @@ test "a pup that never swam sees only the den, and can go back to its mother" {
   tab.click("Begin its first winter")
   expect text_of(tab, ".marker .name") == "Den" and color_near(tab, "Den", 200.0, 0.0).a > 220
   expect color_near(tab, "Den", 55.0, 20.0).a < 100
+
+  fat = text_of(tab, ".pup b").to_int() else panic("the fat isn't a number")
+  expect text_of(tab, "#tonight li") == "Its fat will be {fat - 4}."
 
   for _ in 0..3 { tab.press("s") }
   expect text_of(tab, "#outcome") == "The young seal has starved"

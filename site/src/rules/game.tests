@@ -112,3 +112,14 @@ test "a young seal that doesn't fish starves" {
   game = spring(lessons: 2).after([:set_out, :sleep, :sleep]) else panic("a move was refused")
   expect game.ending is none and game.after([:sleep])?.ending == :young_starved
 }
+
+test "in its first winter a night burns four fat, and the ice drifts faster" {
+  game = spring(lessons: 2).after([:set_out, :sleep]) else panic("a move was refused")
+  expect (game.pup_fat, game.sea.spread, game.strength) == (8, 3, 20)
+  expect game.pup.breath == spring(lessons: 2).pup.breath
+}
+
+test "the summer adds four fat" {
+  thin = spring(last_nights_away: 5)
+  expect thin.pup_fat == 12 - 5 and thin.after([:set_out])?.pup_fat == 11
+}

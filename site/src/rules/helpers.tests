@@ -44,10 +44,11 @@ fn rich_fjord() -> Fjord {
 }
 
 // The pup swims to hole 1 and back on some of the days, and never goes anywhere else.
-pub fn spring(lessons: Int = 0) -> Game {
+pub fn spring(lessons: Int = 0, last_nights_away: Int = 0) -> Game {
   var game = Game(rich_fjord())
   for day in 1..=nursing_days {
-    var moves: List<Move> = [:swim(1 + day % 4), :fish, :swim(den)]
+    var moves: List<Move> = [:swim(1 + day % 4), :fish]
+    if day <= nursing_days - last_nights_away { moves.push(:swim(den)) }
     if 2 <= day < 2 + lessons { moves.extend([:take_pup, :swim(1), :swim(den)]) }
     game = game.after(moves + [:sleep]) else panic("a move was refused on day {day}")
   }
