@@ -12,6 +12,24 @@ pub fn open_game(is_animated: Bool = false) -> BrowserTab {
   tab
 }
 
+// A new game, after some presses. Each is a hole's name, or a button's words.
+pub fn after_presses(names: [Text]) -> BrowserTab {
+  tab = open_game()
+  for name in names {
+    match name {
+      "Fish" => tab.click(css("#fish"))
+      "Home to sleep" => tab.click(css("#bedtime"))
+      else => tab.click(name)
+    }
+  }
+
+  tab
+}
+
+// These lead to day 4, with the mother at Kettle and the pup down to its last fat.
+pub const to_the_hungry_pup: List<Text> =
+  ["Kettle", "Fish", "Sleep here", "Fish", "Sleep here", "Fish", "Sleep here", "Fish"]
+
 pub fn hole(name: Str) -> Text { css(".marker[aria-label='{name}']") }
 
 pub fn text_of(tab: BrowserTab, selector: Str) -> Text { tab.texts(css(selector)).join(" | ") }
