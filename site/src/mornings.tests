@@ -1,0 +1,153 @@
+// Whichever button ends the day, the morning is what the page said of that button beforehand. This
+// wanders through both winters, and presses each button on every kind of evening that it meets.
+import json
+import random { Rng }
+import test_tabs { BrowserTab, css }
+import ./helpers { open_game, text_of }
+import ./rules/fjord { Fjord }
+import ./rules/game { Ending, Game, Move }
+import ./rules/journal { Journal, Turn }
+import ./rules/offer
+import ./rules/robot
+import ./rules/sea { den }
+
+with test_tabs
+
+table warning(ending: Ending?) -> Str? {
+  some(:mother_starved)   => "She will starve."
+  some(:pup_starved)      => "The pup will starve."
+  some(:den_frozen)       => "The den's hole will shut, with the pup inside."
+  some(:young_starved)    => "It will starve."
+  some(:survived) or none => none
+}
+
+// What a player can see of a night, by comparing the evening with the morning.
+data Night { ending: Ending?, is_unfed: Bool, is_cold: Bool, is_gale: Bool, shut: List<Text> }
+
+fn night_between(evening: Game, morning: Game) -> Night {
+  var shut = List<Text>()
+  for i, hole in evening.sea.holes {
+    if hole.is_open() and not morning.sea.is_open(i) and offer.is_in_sight(evening, i) {
+      shut.push(hole.name)
+    }
+  }
+
+  // She burns 2 and keeps 3, so she needs 6 to have any milk.
+  is_nursing = evening.season == :nursing
+  Night {
+    ending: morning.ending,
+    is_unfed: is_nursing and (morning.mother.at != morning.pup.at or evening.mother_fat < 6),
+    is_cold: is_nursing and morning.pup.at != den,
+    is_gale: morning.sea.holes.size > evening.sea.holes.size,
+    shut,
+  }
+}
+
+// Two evenings are of one kind if their nights differ only in the numbers and the holes' names.
+fn kind(evening: Game) -> Text {
+  ways: List<List<Move>> = [offer.bedtime(evening), [:sleep]]
+  nights = ways.map(moves => night_between(evening, evening.after(moves) else panic("refused")))
+  here = nights[1]
+  "{evening.season.name} {ways[0].size > 1} {here.is_unfed} {here.is_cold} {here.is_gale} "
+    + "{here.shut.is_empty()} {here.shut == nights[0].shut} "
+    + nights.map(night => night.ending?.name else "").join(" ")
+}
+
+// Half of the swims are for fish, or she would nearly always starve before anything else happened.
+fn any_press(game: Game, edit rng: Rng) -> List<Move> {
+  holes = List.filled_by(game.sea.holes.size, hole => Int(hole))
+  fishing_holes = holes.filter(hole => game.sea.ground_under(hole) is not none)
+  match rng.below(8) {
+    0 => offer.bedtime(game)
+    1 | 2 => [:sleep]
+    3 => [:take_pup]
+    4 | 5 => offer.offer(game, rng.choice(fishing_holes) else den).moves() + [:fish]
+    else => offer.offer(game, rng.choice(holes) else den).moves()
+  }
+}
+
+// A saved game for each kind of evening, found by straying from each morning of the robot's game.
+fn evenings(seed: Int) -> List<Journal> {
+  var game = Game(Fjord.from_seed(seed))
+  var days = robot.play_season(edit game, 100)
+  if game.after([:set_out]) is some(alone) {
+    var young = copy alone
+    days.push([:set_out])
+    days.extend(robot.play_season(edit young, 100))
+  }
+
+  var rng = random.new(seed), found = Map<Text, Journal>()
+  for walk in 0..20 * days.size {
+    var journal = Journal { seed, turns: days[..walk / 20].map(moves => Turn { moves }) }
+    game = journal.game()
+    for _ in 0..60 {
+      if not game.is_under_way() { break }
+      _ = found.get_or_insert(kind(game), journal)
+
+      moves = any_press(game, edit rng)
+      if game.after(moves) is some(later) and later.is_under_way() {
+        game = later
+        journal.turns.push(Turn { moves })
+      }
+    }
+  }
+
+  found.values()
+}
+
+// All that the panel says of the night, but for what's under another button's name.
+fn forecast_for(tab: BrowserTab, label: Str) -> Text {
+  var said = text_of(tab, "#tonight")
+  for part in tab.texts(css("#tonight section")) {
+    if not part.starts_with(label) and not part.starts_with("Either way") {
+      said = said.replace(part, "")
+    }
+  }
+
+  said
+}
+
+// Presses a button that ends the day, and returns the ending that it led to.
+fn check_button(tab: BrowserTab, journal: Journal, id: Str) -> Ending? {
+  label = text_of(tab, id).words().list().filter(word => word.to_int() is none).join(" ")
+  said = forecast_for(tab, label)
+  is_marked = tab.is_visible(css("{id} .mark svg"))
+  description = tab.attribute(css(id), "aria-description")
+  tab.click(css(id))
+
+  evening = journal.game()
+  morning = json.decode<Journal>(tab.stored(:local, "winter") else "").game()
+  night = night_between(evening, morning)
+  if evening.season == :alone {
+    expect said.contains("Its fat will be {morning.pup_fat}.")
+  } else {
+    expect said.contains("Her fat will be {morning.mother_fat}, and the pup's {morning.pup_fat}.")
+  }
+
+  expect said.contains("unfed") == night.is_unfed
+  expect said.contains("colder") == night.is_cold
+  expect said.contains("gale") == night.is_gale
+  expect evening.sea.holes.map(hole => hole.name).filter(name => said.contains(name)) == night.shut
+
+  expect is_marked == (warning(night.ending) is not none) and description == warning(night.ending)
+  for ending in Ending.all {
+    if warning(ending) is some(words) { expect said.contains(words) == (night.ending == ending) }
+  }
+
+  night.ending
+}
+
+test "every button's morning is what its forecast said, and none loses the game unmarked" {
+  set_time_limit(3m)
+  tab = open_game()
+  var endings = Set<Ending>()
+  for journal in evenings(1) {
+    for id in ["#bedtime", "#sleep_here"] {
+      tab.store(:local, "winter", json.encode(journal))
+      if tab.count(css(id)) == 0 { continue }
+      if check_button(tab, journal, id) is some(ending) { endings.add(ending) }
+    }
+  }
+
+  expect Ending.all.all(ending => endings.has(ending))
+}
