@@ -12,11 +12,16 @@ It's written in Stet, whose pages are experimental. It has only been tried in Ch
 ## How to play
 
 Press a hole to swim there and scrape it clear. The number beside it is the strength that this takes.
-Fish at the green grounds, take the pup swimming, and go home to nurse it. The panel says what the
-night will bring before you sleep.
+Fish at the green grounds, take the pup swimming, and go home to nurse it.
 
-The keys are **F** to fish, **P** to take or leave the pup, **S** to end the day and **U** to undo.
-Tab and Enter reach the holes. The game is saved in the browser after every press.
+Each button that ends the day has a forecast under its own name, and the morning is what that forecast
+said: each seal's fat, whether the pup goes unfed or lies out in the cold, and which holes shut. What
+two forecasts share is said once, under "Either way". If a button would lose the game, its forecast says
+how, and it has a warning sign and a dashed border. It can still be pressed.
+
+The keys are **F** to fish, **P** to take or leave the pup, **S** to end the day as the first of
+those buttons does, and **U** to undo. Tab and Enter reach the holes. The game is saved in the browser
+after every press.
 
 | | |
 |-|-|
@@ -50,6 +55,8 @@ played again through the same rules.
 **Only tested:** which moves are accepted, lengths, costs, fat and fish, the cheapest course, making a fjord, saving and undo,
 and all that the page draws and says. A robot wins both winters in eight fjords, including the first,
 but nothing checks that a random fjord can be won. The animations' looks were only checked by eye.
+The forecasts and the warning signs are tested by pressing each button on some 75 kinds of evening, from
+both winters of the first fjord, and comparing the morning with what the page had said.
 
 ## The code
 

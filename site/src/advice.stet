@@ -5,7 +5,7 @@ import ./rules/offer
 
 pub data Advice { text: Text, is_urgent: Bool = false }
 
-// `morning` is the game as it would be if the day ended now.
+// `morning` is the game as it would be if the day ended now in the usual way.
 pub fn advice(game: Game, morning: Game) -> Advice {
   if morning.ending is some(ending) and danger(ending) is some(text) {
     return Advice { text, is_urgent: true }

@@ -31,7 +31,7 @@ view Page() {
         <panel.Day game={play.shown}/>
         <panel.Seals game={play.shown}/>
         <Controls/>
-        if play.game.is_under_way() { <panel.Tonight game={play.game} morning={play.morning}/> }
+        if play.game.is_under_way() { <panel.Tonight game={play.game}/> }
       } else {
         <Outcome game={play.game}/>
       }
@@ -42,7 +42,7 @@ view Page() {
 }
 
 view Caption() {
-  live tip = advice(play.game, play.morning)
+  live tip = advice(play.game, play.usual_morning)
 
   <div class="caption">
     <p id="news" role="status">

@@ -21,7 +21,7 @@ test "a day's round changes the figures as the page said that it would" {
   tab.click(css("#fish"))
   expect figures(tab) == "Day 1 of 16 | 20 | 12 | 4" and text_of(tab, "#bedtime small") == "5"
   expect tab.count(css(".strength .full")) == 20 and tab.count(css(".pup .full")) == 4
-  expect text_of(tab, "#tonight li") == "Her fat will be 7, and the pup's 6."
+  expect text_of(tab, "#tonight section:first-child li") == "Her fat will be 7, and the pup's 6."
   tab.click(css("#bedtime"))
   expect figures(tab) == "Day 2 of 16 | 30 | 7 | 6"
 }

@@ -24,6 +24,18 @@ button {
   opacity: 0.45;
 }
 
+.bed .fatal,
+.bed .fatal:hover {
+  border: 2px dashed var(--alarm);
+  background: #5c1626;
+  color: white;
+  font-weight: 600;
+}
+
+.mark {
+  display: flex;
+}
+
 /* This is the strength that a button takes, and it looks like the numbers on the map. */
 small {
   min-width: 1.5em;

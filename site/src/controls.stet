@@ -5,6 +5,7 @@ import ./play
 import ./rules/game { fishing_cost }
 import ./rules/offer
 import ./rules/sea { den }
+import ./words
 
 // A double click would cost a whole day, so only Undo counts its second press.
 fn press(order: Order, event: PointerEvent) {
@@ -12,9 +13,6 @@ fn press(order: Order, event: PointerEvent) {
 }
 
 pub view Controls() {
-  live is_going_home = offer.bedtime(play.game).size > 1
-  live is_home = play.game.season == :nursing and play.game.mother.at == den
-
   <div class="controls">
     <OrderButton order={:fish} icon={icons.fish_symbol}>
       "Fish" <small>"{fishing_cost}"</small>
@@ -26,32 +24,37 @@ pub view Controls() {
     }
     <OrderButton order={:undo} icon={icons.undo_2}>"Undo"</OrderButton>
     <div class="bed">
-      <OrderButton order={:bedtime} icon={icons.moon}>
-        if @is_going_home {
-          "Home to sleep"
-          <small>"{offer.offer(play.game, den).cost()}"</small>
-        } else if @is_home {
-          "Sleep in the den"
-        } else {
-          "Sleep here"
-        }
-      </OrderButton>
-      if @is_going_home {
-        <button id="sleep_here" on.click={press(:sleep_here, event)}>"Sleep here"</button>
+      for bed in orders.beds {
+        is_usual = bed.order == :bedtime
+        <OrderButton order={bed.order} icon={if is_usual { icons.moon } else { none }}>
+          {bed.label}
+          if is_usual and orders.is_going_home {
+            <small>"{offer.offer(play.game, den).cost()}"</small>
+          }
+        </OrderButton>
       }
     </div>
   </div>
 }
 
-// A button that can't be used still takes a press, so that it can say why not.
-view OrderButton(order: Order, icon: icons.Drawing, children: view()) {
+// A button that can't be used still takes a press, so that it can say why not. So does one that
+// would lose the game, and it has a warning sign in place of its icon.
+view OrderButton(order: Order, icon: icons.Drawing?, children: view()) {
+  live warning = words.warning(orders.outcome(order)?.ending)
+
   <button
     id={order.name}
     class.primary={order == :bedtime}
     class.unavailable={not orders.is_possible(order)}
+    class.fatal={@warning is not none}
+    aria-description={@warning}
     on.click={press(order, event)}
   >
-    <Icon name={icon}/>
+    if @warning is not none {
+      <span class="mark"><Icon name={icons.triangle_alert}/></span>
+    } else if icon is some(drawing) {
+      <Icon name={drawing}/>
+    }
     children()
   </button>
 }

@@ -27,8 +27,9 @@ pub fn after_presses(names: [Text]) -> BrowserTab {
 }
 
 // These lead to day 4, with the mother at Kettle and the pup down to its last fat.
-pub const to_the_hungry_pup: List<Text> =
-  ["Kettle", "Fish", "Sleep here", "Fish", "Sleep here", "Fish", "Sleep here", "Fish"]
+pub const to_the_hungry_pup: List<Text> = [
+  "Kettle", "Fish", "Sleep here", "Fish", "Sleep here", "Fish", "Sleep here", "Fish",
+]
 
 pub fn hole(name: Str) -> Text { css(".marker[aria-label='{name}']") }
 

@@ -1,8 +1,9 @@
 // What the player can do besides pressing a hole. The buttons and the keys both come through here.
 import widgets/shortcuts { Command }
 import ./play
-import ./rules/game { Move }
+import ./rules/game { Game, Move }
 import ./rules/offer
+import ./rules/sea { den }
 
 pub type Order = fish | call_pup | bedtime | sleep_here | undo
 
@@ -12,6 +13,20 @@ pub const commands: List<Command<Order>> = [
   Command { id: :bedtime, label: "End the day", keys: "s" },
   Command { id: :undo, label: "Undo", keys: "u" },
 ]
+
+pub live is_going_home = offer.bedtime(play.game).size > 1
+
+// An order that ends the day, with the words on its button and over its forecast.
+pub data Bed { key order: Order, label: Text }
+
+// Each of these gets a button and a forecast, so there's never one without the other.
+pub live beds: List<Bed> = if @is_going_home {
+  [Bed { order: :bedtime, label: "Home to sleep" }, Bed { order: :sleep_here, label: "Sleep here" }]
+} else if play.game.season == :nursing and play.game.mother.at == den {
+  [Bed { order: :bedtime, label: "Sleep in the den" }]
+} else {
+  [Bed { order: :bedtime, label: "Sleep here" }]
+}
 
 fn moves(order: Order) -> List<Move> {
   match order {
@@ -23,8 +38,11 @@ fn moves(order: Order) -> List<Move> {
   }
 }
 
+// The game as an order would leave it, or none if it would be refused.
+pub fn outcome(order: Order) -> Game? { play.game.after(moves(order)) }
+
 pub fn is_possible(order: Order) -> Bool {
-  if order == :undo { play.can_undo } else { play.game.after(moves(order)) is not none }
+  if order == :undo { play.can_undo } else { outcome(order) is not none }
 }
 
 pub fn give(order: Order) {

@@ -105,6 +105,21 @@ ul {
   padding: 0;
 }
 
-.loss {
+.forecasts {
+  display: grid;
+  gap: 0.5rem;
+}
+
+h4 {
+  margin: 0;
+  font: 600 1em/1.5 var(--font-sans);
+}
+
+.loss,
+.fatal {
   color: var(--alarm);
+}
+
+.fatal {
+  font-weight: 600;
 }

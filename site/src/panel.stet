@@ -1,5 +1,6 @@
 // The side panel on a day of swimming: how the seals are, and what the night will bring.
 import icons { Icon }
+import ./orders
 import ./play
 import ./rules/fat { most_fat }
 import ./rules/game { Game, gale_every }
@@ -59,21 +60,46 @@ view Pips(count: Int, most: Int, spending: Int = 0) {
   </div>
 }
 
-pub view Tonight(game: Game, morning: Game) {
-  live lost = offer.holes_lost(game, morning)
+// A forecast for each way to end the day. If there are two, what they share is said once.
+pub view Tonight(game: Game) {
+  live mornings = orders.beds.filter_map(bed => orders.outcome(bed.order))
+  live has_choice = @mornings.size > 1
+  live shared = if @has_choice { offer.holes_lost_in_all(game, @mornings) } else { [] }
 
   <section class="tonight">
     <h3>"If the day ends now"</h3>
-    <ul id="tonight">
-      <li><Icon name={icons.moon}/>{words.fat_overnight(game, morning)}</li>
-      if not @lost.is_empty() {
-        <li class="loss">
-          <Icon name={icons.snowflake}/>"{words.listed(game, @lost)} will freeze shut."
-        </li>
+    <div id="tonight" class="forecasts">
+      for bed in orders.beds {
+        morning = orders.outcome(bed.order) else continue
+        lost = offer.holes_lost(game, morning).filter(hole => not @shared.has(hole))
+        <section>
+          <h4>{bed.label}</h4>
+          <ul>
+            if words.warning(morning.ending) is some(warning) {
+              <li class="fatal"><Icon name={icons.triangle_alert}/>{warning}</li>
+            }
+            <li><Icon name={icons.moon}/>{words.fat_overnight(game, morning)}</li>
+            <Ice game={game} lost={lost} is_gale={game.is_gale_tonight() and not @has_choice}/>
+          </ul>
+        </section>
       }
-      if game.is_gale_tonight() {
-        <li><Icon name={icons.wind}/>"A gale will widen the gaps, and open a crack."</li>
+      if @has_choice and (game.is_gale_tonight() or not @shared.is_empty()) {
+        <section>
+          <h4>"Either way"</h4>
+          <ul><Ice game={game} lost={@shared} is_gale={game.is_gale_tonight()}/></ul>
+        </section>
       }
-    </ul>
+    </div>
   </section>
+}
+
+view Ice(game: Game, lost: [Int], is_gale: Bool) {
+  if not lost.is_empty() {
+    <li class="loss">
+      <Icon name={icons.snowflake}/>"{words.listed(game, lost)} will freeze shut."
+    </li>
+  }
+  if is_gale {
+    <li><Icon name={icons.wind}/>"A gale will widen the gaps, and open a crack."</li>
+  }
 }

@@ -22,8 +22,8 @@ pub live can_undo = not @saved.value.turns.is_empty()
 live beat = playback.beats.first() else Beat.at_rest(@game)
 pub live shown = @beat.now
 
-// The game as it would be if the day ended now.
-pub live morning = @game.after(offer.bedtime(@game)) else @game
+// The game as it would be if the day ended now in the usual way.
+pub live usual_morning = @game.after(offer.bedtime(@game)) else @game
 
 // What came of the latest press.
 pub var news = ""

@@ -3,7 +3,7 @@
   flex: none;
   display: flex;
   align-items: start;
-  height: clamp(8rem, 100dvh - 29rem, 21rem);
+  height: clamp(8rem, 100dvh - 37rem, 21rem);
   margin: 0 -1.1rem -0.9rem;
   padding: 0.5rem 0.5rem 0 1.1rem;
 }

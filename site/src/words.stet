@@ -1,5 +1,6 @@
 // The sentences that tell the player what a press would do, and what it did.
-import ./rules/game { Event, Game, Refusal, first_swim_day }
+import ./rules/fat
+import ./rules/game { Ending, Event, Game, Refusal, first_swim_day }
 import ./rules/offer { Offer }
 import ./rules/sea { den }
 import ./rules/seal { Swim }
@@ -128,8 +129,24 @@ pub fn map_size(game: Game) -> Text {
 
 pub fn fat_overnight(game: Game, morning: Game) -> Text {
   if game.season == :alone { return "Its fat will be {morning.pup_fat}." }
-  fat = "Her fat will be {morning.mother_fat}, and the pup's {morning.pup_fat}."
-  if morning.mother.at != morning.pup.at { return "{fat} It will go unfed, alone in the den." }
-  if morning.pup.at != den { return "{fat} It's colder out of the den." }
-  fat
+
+  var text = "Her fat will be {morning.mother_fat}, and the pup's {morning.pup_fat}."
+  if morning.mother.at != morning.pup.at {
+    text.add(" It will go unfed, alone in the den.")
+  } else if morning.mother_fat == fat.burned(game.mother_fat, fat.mother_burn) {
+    // She has lost only what she burned, so none of it went to milk.
+    text.add(" It will go unfed, since she has no fat to spare.")
+  }
+
+  if morning.pup.at != den { text.add(" It's colder out of the den.") }
+  text
+}
+
+// How a night would lose the game, if it would.
+pub table warning(ending: Ending?) -> Str? {
+  some(:mother_starved)   => "She will starve."
+  some(:pup_starved)      => "The pup will starve."
+  some(:den_frozen)       => "The den's hole will shut, with the pup inside."
+  some(:young_starved)    => "It will starve."
+  some(:survived) or none => none
 }

@@ -68,6 +68,12 @@ pub fn holes_lost(game: Game, later: Game) -> List<Int> {
   lost
 }
 
+// The holes in sight that shut whichever of some mornings comes.
+pub fn holes_lost_in_all(game: Game, mornings: [Game]) -> List<Int> {
+  first = mornings.first() else return []
+  holes_lost(game, first).filter(hole => mornings.all(morning => not morning.sea.is_open(hole)))
+}
+
 // How many fishing grounds lie under a hole that the pup knows.
 pub fn grounds_on_map(game: Game) -> Int {
   Set.of(game.pup.known.filter_map(hole => game.sea.ground_under(hole))).size
