@@ -47,10 +47,10 @@ These three come from the brief. They're **proved** for every move in either win
 3. **The pup knows only holes that it has been in.** It's born knowing the den, never forgets a hole,
    and only gains a route by crossing it beside its mother.
 
-It's also proved that a refused move changes nothing. The proofs are about calls that return, and they
-take lengths as `Sea.gap` and `Swim.meters` work them out. They leave out the summer, when the young
-seal goes back to its birthplace and the ice is replaced. A save holds only a seed and moves, which are
-played again through the same rules.
+It's also proved that a refused move changes nothing, and that no move but sleeping can end the game.
+The proofs are about calls that return, and they take lengths as `Sea.gap` and `Swim.meters` work them
+out. They leave out the summer, when the young seal goes back to its birthplace and the ice is replaced.
+A save holds only a seed and moves, which are played again through the same rules.
 
 **Only tested:** which moves are accepted, lengths, costs, fat and fish, the cheapest course, making a fjord, saving and undo,
 and all that the page draws and says. A robot wins both winters in eight fjords, including the first,

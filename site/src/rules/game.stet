@@ -127,6 +127,9 @@ pub fn Game.play(edit self, move: Move) -> Event {
   claim if succeeds and move == :sleep { promises.ice_thickens_by_night(old self, self) }
   claim if move != :sleep and move != :set_out { promises.ice_holds_by_day(old self, self) }
 
+  // Only a night can end the game, so no loss comes from a press that has no forecast.
+  claim if move != :sleep { @ending == old @ending }
+
   is_allowed = if move == :set_out { @season == :spring } else { @is_under_way() }
   if not is_allowed { fail Refusal.not_now }
 
