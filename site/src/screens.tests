@@ -1,0 +1,54 @@
+// What can be seen at once, on screens of each size.
+import test_tabs { BoundingBox, BrowserTab, css, wait }
+import ./helpers { after_presses, open_game, text_of, to_the_hungry_pup }
+
+with test_tabs
+
+data Screen { width: Int, height: Int }
+
+fn Screen.holds(self, box: BoundingBox) -> Bool {
+  // The browser rounds how far it has scrolled to a whole pixel.
+  box.x >= 0.0
+    and box.y > -1.0
+    and box.x + box.width <= F64(@width)
+    and box.y + box.height < F64(@height + 1)
+}
+
+// Everything that the selector matches is wholly on the screen, and none covers another.
+fn expect_in_view(tab: BrowserTab, screen: Screen, selector: Str) {
+  boxes = tab.bounding_boxes(css(selector))
+  for i, box in boxes {
+    expect screen.holds(box)
+    expect boxes[..i].filter(other => other.overlaps(box)) == []
+  }
+}
+
+fn show_on(tab: BrowserTab, screen: Screen) {
+  tab.resize(screen.width, screen.height)
+  scroll(tab, -2000.0)
+}
+
+fn scroll(tab: BrowserTab, pixels: F64) {
+  tab.scroll_by(css("#undo"), 0.0, pixels)
+  wait(300ms)
+}
+
+test "a phone shows every hole, the seals' figures and the buttons with no scrolling" {
+  phone = Screen { width: 390, height: 800 }
+  tab = after_presses(to_the_hungry_pup)
+  show_on(tab, phone)
+  expect text_of(tab, ".gauge b, .pup small") == "27 | 12 | 1 | breath 109 m"
+  expect_in_view(tab, phone, ".marker, .gauge b, .pup small, .controls button")
+  expect_in_view(tab, phone, "#sleep_here .mark")
+}
+
+test "a smaller phone shows the strength and the fat with the buttons, at either end of the page" {
+  phone = Screen { width: 375, height: 667 }
+  tab = open_game()
+  show_on(tab, phone)
+  expect text_of(tab, ".gauge b") == "30 | 9 | 4"
+  expect_in_view(tab, phone, ".gauge b, .controls button")
+  scroll(tab, 2000.0)
+  expect tab.bounding_box(css("h1")).y < 0.0
+  expect_in_view(tab, phone, ".gauge b, .controls button")
+}
