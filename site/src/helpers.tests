@@ -1,6 +1,11 @@
 // The page starts in fjord 1, where these holes are this far from the den on the first day: Cradle
 // 85 m, Anvil 137 m, Blue Eye 145 m, Old Claw 228 m and Kettle 246 m. The last two have fish.
+import json
 import test_tabs { BrowserTab, TestColor, css, open_blank_tab, wait }
+import ./rules/fjord { Fjord }
+import ./rules/game { Game }
+import ./rules/journal { Journal, Turn }
+import ./rules/robot
 
 // With the animations off, each press shows its result at once.
 pub fn open_game(is_animated: Bool = false) -> BrowserTab {
@@ -9,6 +14,16 @@ pub fn open_game(is_animated: Bool = false) -> BrowserTab {
   tab.set_frame_rate(4)
   tab.visit("/")
   tab.click("Begin")
+  tab
+}
+
+// Opens the page on a saved game, in which the robot has reached spring.
+pub fn open_in_spring(teaches: Bool) -> BrowserTab {
+  var game = Game(Fjord.from_seed(1))
+  turns = robot.play_season(edit game, 200, teaches: teaches).map(moves => Turn { moves })
+  tab = open_game()
+  tab.store(:local, "winter", json.encode(Journal { seed: 1, turns }))
+  tab.reload()
   tab
 }
 

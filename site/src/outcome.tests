@@ -1,21 +1,9 @@
-import json
 import test_tabs { BrowserTab, css }
-import ./helpers { color_near, hole, news, open_game, text_of }
+import ./helpers { color_near, hole, news, open_game, open_in_spring, text_of }
 import ./rules/fjord { Fjord }
-import ./rules/journal { Journal, Turn }
 import ./rules/robot
 
 with test_tabs
-
-// Opens the page on a saved game, in which the robot has reached spring.
-fn open_in_spring(teaches: Bool) -> BrowserTab {
-  var game = Game(Fjord.from_seed(1))
-  turns = robot.play_season(edit game, 200, teaches: teaches).map(moves => Turn { moves })
-  tab = open_game()
-  tab.store(:local, "winter", json.encode(Journal { seed: 1, turns }))
-  tab.reload()
-  tab
-}
 
 // Has the robot play a season, makes the same moves on the page, and compares them each morning.
 fn follow_robot(tab: BrowserTab, edit game: Game) {

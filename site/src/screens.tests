@@ -1,6 +1,6 @@
 // What can be seen at once, on screens of each size.
 import test_tabs { BoundingBox, BrowserTab, css, wait }
-import ./helpers { after_presses, open_game, text_of, to_the_hungry_pup }
+import ./helpers { after_presses, open_game, open_in_spring, text_of, to_the_hungry_pup }
 
 with test_tabs
 
@@ -51,4 +51,50 @@ test "a smaller phone shows the strength and the fat with the buttons, at either
   scroll(tab, 2000.0)
   expect tab.bounding_box(css("h1")).y < 0.0
   expect_in_view(tab, phone, ".gauge b, .controls button")
+}
+
+// Between them, these have every set of buttons and figures, and the longest forecasts.
+type Day = first | one_marked | both_marked | alone
+
+fn open_on(day: Day) -> BrowserTab {
+  match day {
+    :first => open_game()
+    :one_marked => after_presses(to_the_hungry_pup)
+    :both_marked => after_presses(["Sleep in the den", "Sleep in the den", "Take pup", "Cradle"])
+    :alone => {
+      tab = open_in_spring(true)
+      tab.click("Begin its first winter")
+      tab
+    }
+  }
+}
+
+const sizes: List<(Int, Int)> = [
+  (320, 568), (360, 640), (375, 667), (390, 800), (412, 915), (768, 1024),
+  (667, 375), (844, 390), (1024, 600), (1280, 800),
+]
+
+test "on any screen, however far it's scrolled, the figures are in view with the buttons" {
+  set_time_limit(3m)
+  tab = open_on(each(Day.all))
+  for (width, height) in sizes {
+    screen = Screen { width, height }
+    show_on(tab, screen)
+    expect not tab.overflows_horizontally(css("html"))
+    if width >= 390 and height >= 800 {
+      expect_in_view(tab, screen, ".board, .caption, .gauge, .controls button")
+    }
+
+    for pixels in [100.0, 100.0, 2000.0] {
+      expect_in_view(tab, screen, ".gauge > *, .controls button")
+      scroll(tab, pixels)
+    }
+
+    // By the end, the last line of the forecasts has come out from under them.
+    expect_in_view(
+      tab,
+      screen,
+      ".gauge > *, .controls button, #tonight section:last-child li:last-child",
+    )
+  }
 }
