@@ -23,6 +23,9 @@ The keys are **F** to fish, **P** to take or leave the pup, **S** to end the day
 those buttons does, and **U** to undo. Tab and Enter reach the holes. The game is saved in the browser
 after every press.
 
+The strength, each seal's fat and the pup's breath stay in view with the day's buttons, on any screen.
+From 390 by 800 up, the whole map fits with them. The forecasts may need a scroll.
+
 | | |
 |-|-|
 | Strength | The mother has 30 a day, and the young seal 20. A swim takes 1 for each 60 m begun, 1 more with the pup, and 1 for each step of ice. Fishing takes 3. |
@@ -57,6 +60,7 @@ and all that the page draws and says. A robot wins both winters in eight fjords,
 but nothing checks that a random fjord can be won. The animations' looks were only checked by eye.
 The forecasts and the warning signs are tested by pressing each button on some 75 kinds of evening, from
 both winters of the first fjord, and comparing the morning with what the page had said.
+What's in view is tested on ten sizes of screen, from 320 by 568 up.
 
 ## The code
 

@@ -69,6 +69,18 @@ dialog::backdrop {
   border-left: 1px solid #ffffff1a;
 }
 
+/* The seals' figures and the buttons stay in view together while the rest scrolls. */
+.dock {
+  position: sticky;
+  top: 0;
+  bottom: -0.8rem;
+  display: grid;
+  gap: 0.9rem;
+  margin-block: -0.4rem;
+  padding-block: 0.4rem;
+  background: var(--background);
+}
+
 /* The caption keeps its height, so that the map doesn't jump when the words change. */
 .caption {
   grid-area: caption;
@@ -107,7 +119,7 @@ dialog::backdrop {
   .game {
     display: flex;
     flex-direction: column;
-    gap: 0.5rem;
+    gap: 0.25rem;
     height: auto;
   }
 
@@ -124,8 +136,27 @@ dialog::backdrop {
     order: -1;
   }
 
+  /* The day's heading lies over the close-up's deep water. */
+  .day {
+    position: relative;
+    margin-top: -2.1rem;
+  }
+
+  /* This leaves room for the rest down to the forecasts' heading, which shows that there's more. */
   .board {
-    height: max(26rem, 100dvh - 24rem);
+    height: max(26rem, 88dvh - 19rem);
+  }
+
+  /* Where there's the width, as on a phone on its side, the buttons go beside the figures. */
+  .dock {
+    bottom: 0;
+    order: 1;
+    grid-template-columns: repeat(auto-fit, minmax(min(19rem, 100%), 1fr));
+    align-items: center;
+    gap: 0.3rem 1rem;
+    margin: 0;
+    padding-inline: 0.8rem;
+    border-top: 1px solid #ffffff1a;
   }
 }
 

@@ -29,8 +29,10 @@ view Page() {
       <Vista/>
       if play.game.is_under_way() or playback.is_playing {
         <panel.Day game={play.shown}/>
-        <panel.Seals game={play.shown}/>
-        <Controls/>
+        <div class="dock">
+          <panel.Seals game={play.shown}/>
+          <Controls/>
+        </div>
         if play.game.is_under_way() { <panel.Tonight game={play.game}/> }
       } else {
         <Outcome game={play.game}/>

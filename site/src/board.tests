@@ -33,8 +33,10 @@ test "the keyboard reaches the holes" {
 
 test "each hole is painted under its button, and is narrower for its ice" {
   tab = open_game()
-  (width, height) = each((1280, 800), (600, 1000))
-  tab.resize(width, height)
+
+  // The tall screen's map is smaller, and needs finer pixels to tell a hole's water from its rim.
+  (width, height, pixel_ratio) = each((1280, 800, 1.0), (600, 1000, 2.0))
+  tab.resize(width, height, pixel_ratio: pixel_ratio)
   expect color_near(tab, "Anvil", 15.3, 0.0) == water
   expect color_near(tab, "Cradle", 0.0, 0.0) == water
     and color_near(tab, "Cradle", 15.3, 0.0) != water

@@ -46,22 +46,3 @@ small {
   font-weight: 600;
   line-height: 1.3;
 }
-
-/* On a small screen, the buttons stay in reach while the rest scrolls. */
-@media (orientation: portrait), (max-width: 44rem) {
-  .controls {
-    position: sticky;
-    bottom: 0;
-    order: 1;
-    padding: 0.4rem 0.8rem;
-    background: var(--background);
-  }
-}
-
-@media (orientation: landscape) and (min-width: 44rem) {
-  .controls {
-    position: sticky;
-    bottom: -0.5rem;
-    background: var(--background);
-  }
-}

@@ -27,9 +27,14 @@ pub fn open_in_spring(teaches: Bool) -> BrowserTab {
   tab
 }
 
-// A new game, after some presses. Each is a hole's name, or a button's words.
 pub fn after_presses(names: [Text]) -> BrowserTab {
   tab = open_game()
+  press_each(tab, names)
+  tab
+}
+
+// Each name is a hole's, or a button's words.
+pub fn press_each(tab: BrowserTab, names: [Text]) {
   for name in names {
     match name {
       "Fish" => tab.click(css("#fish"))
@@ -37,8 +42,6 @@ pub fn after_presses(names: [Text]) -> BrowserTab {
       else => tab.click(name)
     }
   }
-
-  tab
 }
 
 // These lead to day 4, with the mother at Kettle and the pup down to its last fat.

@@ -123,3 +123,38 @@ h4 {
 .fatal {
   font-weight: 600;
 }
+
+/* On a small screen, the gauges stand side by side. */
+@media (orientation: portrait), (max-width: 44rem), (max-height: 32rem) {
+  h2 {
+    font-size: 1.2rem;
+  }
+
+  .seals {
+    display: flex;
+    flex-wrap: wrap;
+    gap: 0.25rem 0.7rem;
+    font-size: 0.8rem;
+    line-height: 1.2;
+  }
+
+  .gauge {
+    flex: 1;
+    grid-template: auto 1fr / auto 1fr;
+    gap: 0.1rem 0.35rem;
+    white-space: nowrap;
+  }
+
+  .gauge small {
+    grid-area: 3 / 1 / auto / -1;
+    text-align: left;
+  }
+
+  .pips {
+    gap: 1px;
+  }
+
+  .pups-map {
+    flex-basis: 100%;
+  }
+}

@@ -1,6 +1,8 @@
 // What can be seen at once, on screens of each size.
 import test_tabs { BoundingBox, BrowserTab, css, wait }
-import ./helpers { after_presses, open_game, open_in_spring, text_of, to_the_hungry_pup }
+import ./helpers {
+  after_presses, open_game, open_in_spring, press_each, text_of, to_the_hungry_pup,
+}
 
 with test_tabs
 
@@ -35,8 +37,10 @@ fn scroll(tab: BrowserTab, pixels: F64) {
 
 test "a phone shows every hole, the seals' figures and the buttons with no scrolling" {
   phone = Screen { width: 390, height: 800 }
-  tab = after_presses(to_the_hungry_pup)
+  tab = open_game()
   show_on(tab, phone)
+  press_each(tab, to_the_hungry_pup)
+  expect_in_view(tab, phone, "h1")
   expect text_of(tab, ".gauge b, .pup small") == "27 | 12 | 1 | breath 109 m"
   expect_in_view(tab, phone, ".marker, .gauge b, .pup small, .controls button")
   expect_in_view(tab, phone, "#sleep_here .mark")

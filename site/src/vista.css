@@ -30,8 +30,9 @@ button {
 
 @media (orientation: portrait), (max-width: 44rem) {
   .vista {
-    height: 14dvh;
-    margin: 0 0 -0.5rem;
+    height: 12dvh;
+    min-height: 4.5rem;
+    margin: 0;
     padding: 0 0.3rem 0 0.8rem;
   }
 
