@@ -3,7 +3,7 @@
 import json
 import test_tabs { BrowserTab, TestColor, css, open_blank_tab, wait }
 import ./rules/fjord { Fjord }
-import ./rules/game { Game }
+import ./rules/game { Game, Move }
 import ./rules/journal { Journal, Turn }
 import ./rules/robot
 
@@ -25,6 +25,12 @@ pub fn open_in_spring(teaches: Bool) -> BrowserTab {
   tab.store(:local, "winter", json.encode(Journal { seed: 1, turns }))
   tab.reload()
   tab
+}
+
+// Replaces the saved game with one in which each of these moves was a press.
+pub fn load(tab: BrowserTab, seed: Int, moves: [Move]) {
+  journal = Journal { seed, turns: moves.map(move => Turn { moves: [move] }) }
+  tab.store(:local, "winter", json.encode(journal))
 }
 
 pub fn after_presses(names: [Text]) -> BrowserTab {

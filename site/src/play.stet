@@ -2,13 +2,11 @@
 import storage
 import ./paint/scene { Beat, Scene }
 import ./playback
-import ./rules/fjord { Fjord }
+import ./rules/fjord { Fjord, first_seed, last_seed }
 import ./rules/game { Move, lone_days }
 import ./rules/journal { Journal }
 import ./rules/offer
 import ./words
-
-const first_seed = 1
 
 live saved =
   storage.slot("winter", Journal { seed: first_seed }, on.outside_change: start_afresh(""))
@@ -41,11 +39,10 @@ pub fn point_at(hole: Int?) { @pointed_at = hole }
 
 pub fn press_hole(hole: Int) {
   offered = offer.offer(@game, hole)
-  match offered {
-    :here => take_turn([:fish])
-    :shut => take_turn([:swim(hole)])
-    else => take_turn(offered.moves())
-  }
+  if offered != :shut { return take_turn(offered.moves()) }
+
+  @pointed_at = none
+  @news = words.refusal(@game, :frozen_shut)
 }
 
 // Makes all of the moves, or says why it can't and makes none of them.
@@ -102,7 +99,7 @@ pub fn return_to_mother() {
 
 pub fn start_over() { begin(@seed) }
 
-pub fn find_new_fjord() { begin(2 + Random.below(1_000_000)) }
+pub fn find_new_fjord() { begin(first_seed + 1 + Random.below(last_seed - first_seed)) }
 
 fn begin(fjord_seed: Int) {
   start_afresh("The sea has frozen, and a pup is born in the snow.")

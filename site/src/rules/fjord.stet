@@ -3,6 +3,11 @@ import math
 import random { Rng }
 import ./sea { Ground, Hole, Sea, Spot }
 
+// The page starts in the first of these fjords, and draws a new one from the rest. Each of them can
+// be won, as slow/every_fjord.stet shows, so run that after a change to the rules or to this file.
+pub const first_seed = 1
+pub const last_seed = 1_000_001
+
 // Before the drift, every hole is inside an ellipse with these radii.
 pub const half_width = 400
 pub const half_height = 270

@@ -1,6 +1,7 @@
 import ./fjord { Fjord }
 import ./game { Game, Move, nursing_days }
 import ./sea { Ground, Hole, Spot, den }
+import ./solver
 
 // These holes lie in a line, at 0, 90, 210 and 440 meters east of the den.
 pub const near = 1
@@ -54,4 +55,9 @@ pub fn spring(lessons: Int = 0, last_nights_away: Int = 0) -> Game {
   }
 
   game
+}
+
+// The moves that win both winters in one of the page's fjords.
+pub fn won(seed: Int) -> List<Move> {
+  solver.winning_moves(Fjord.from_seed(seed)) else panic("fjord {seed} wasn't won")
 }

@@ -1,10 +1,11 @@
 // What the player is offered: where a press on a hole would lead, and what a night would bring.
 import ./course { Course }
-import ./game { Game, Move }
+import ./game { Game, Move, fishing_cost }
 import ./sea { den }
 import ./seal { Swim }
 
 pub type Offer =
+  // The leader is in this hole already, so a press dives for fish.
   | here
   | shut
   | travel(course: Course)
@@ -23,15 +24,18 @@ pub fn offer(game: Game, hole: Int) -> Offer {
 
 pub fn Offer.cost(self) -> Int {
   match self {
-    :here | :shut => 0
+    :here => fishing_cost
+    :shut => 0
     :travel(found) => found.cost
     :attempt(_, cost) => cost
   }
 }
 
+// All that a press on the hole does.
 pub fn Offer.moves(self) -> List<Move> {
   match self {
-    :here | :shut => []
+    :here => [:fish]
+    :shut => []
     :travel(found) => found.moves()
     :attempt(swim, _) => [:swim(swim.to)]
   }

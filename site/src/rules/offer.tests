@@ -37,11 +37,49 @@ test "an offer costs what it says" (seed: u8, presses: List<(u8, Bool)>) {
     if game.after(offered.moves()) is some(later) {
       expect game.strength - later.strength == offered.cost()
       game = later
-    } else {
+    } else if offered != :here {
       expect offered.cost() > game.strength
       game = game.after(bedtime(game)) else panic("bedtime was refused")
     }
   }
+}
+
+// Returns the kind of offer, so that the test can tell that it has met them all.
+fn check_press(game: Game, hole: Int) -> Str {
+  offered = offer(game, hole)
+  later = game.after(offered.moves()) else {
+    expect offered == :here or offered.cost() > game.strength
+    return "refused"
+  }
+
+  expect game.strength - later.strength == offered.cost()
+  expect later.leader().at == (if offered is :travel(_) { hole } else { game.leader().at })
+  match offered {
+    :here => "fish"
+    :travel(_) => "travel"
+    :attempt(_, _) => "attempt"
+    :shut => {
+      expect later == game
+      if game.leader().knows(hole) { "shut" } else { "shut and strange" }
+    }
+  }
+}
+
+test "all through both winters, a press on any hole costs what was offered, and ends there" {
+  set_time_limit(2m)
+  var kinds = Set<(game.Season, Text)>()
+  for seed in 1..=6 {
+    var now = Game(Fjord.from_seed(seed))
+    for move in helpers.won(seed) {
+      if now.is_under_way() {
+        for hole in 0..now.sea.holes.size { kinds.add((now.season, check_press(now, hole))) }
+      }
+
+      _ = now.play(move)
+    }
+  }
+
+  expect kinds.size == 2 * 6
 }
 
 test "the young seal sees its own holes, and strange ones within half a breath of them" {
