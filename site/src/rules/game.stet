@@ -3,7 +3,6 @@ import ./fat { Fat, most_fat }
 import ./fjord { Fjord }
 import ./promises
 import ./sea { Count, Sea, den }
-import ./promises
 import ./seal { Seal, Swim }
 
 pub const nursing_days = 16
@@ -53,7 +52,7 @@ pub data Route { low: Int, high: Int }
 pub fn Route.between(a: Int, b: Int) -> Route { Route { low: min(a, b), high: max(a, b) } }
 
 pub type Game {
-  fjord: Fjord,
+  pub readonly fjord: Fjord,
   pub readonly sea: Sea,
   pub readonly season: Season = :nursing,
   pub readonly day: Int = 1,
@@ -86,6 +85,7 @@ spec fn is_tending(sea: Sea, seal: Seal) -> Bool {
 
 pub fn Game.new(take fjord: Fjord) -> Game {
   claim result.pup.known == [den] and result.routes.is_empty()
+  claim promises.ice_is_new(fjord.holes, result.sea)
 
   sea = with_den_scraped(fjord.first_ice())
   mother = Seal.grown(mother_breath, sea)
@@ -126,6 +126,8 @@ pub fn Game.play(edit self, move: Move) -> Event {
   claim if succeeds and move != :set_out { promises.nobody_drowns(old self, self) }
   claim if succeeds and move == :sleep { promises.ice_thickens_by_night(old self, self) }
   claim if move != :sleep and move != :set_out { promises.ice_holds_by_day(old self, self) }
+  claim if move != :set_out { promises.no_hole_surprises(old self, self) }
+  claim if succeeds and move == :set_out { promises.ice_is_new(@fjord.holes + @fjord.cracks, @sea) }
 
   // Only a night can end the game, so no loss comes from a press that has no forecast.
   claim if move != :sleep { @ending == old @ending }

@@ -2,7 +2,7 @@
 // worded from the outside, by what can be seen before and after the move, and don't depend on how
 // the game decides it.
 import ./game { Game, Route }
-import ./sea { Sea, shut_ice }
+import ./sea { Hole, Sea, den }
 import ./seal { Seal }
 
 // A seal that has moved started from an open hole that it knew, and had the breath to get to
@@ -26,27 +26,43 @@ pub spec fn nobody_drowns(was: Game, now: Game) -> Bool {
     and explored_safely(was.sea, was.leader(), now.leader())
 }
 
-// By day, the only hole that changes is the one that the leader has come up in, and it gains no
-// ice.
-pub spec fn ice_holds_by_day(was: Game, now: Game) -> Bool {
-  every i, hole in was.sea.holes {
-    if i == now.leader().at {
-      now.sea.holes[i].ice <= hole.ice
-    } else {
-      identical(now.sea.holes[i], hole)
-    }
+// Each winter starts with the fjord's holes as they were made. The seals wake in the den, so that's
+// clear, and it's the only one that's attended.
+pub spec fn ice_is_new(holes: [Hole], sea: Sea) -> Bool {
+  sea.spread == 0 and sea.holes.size == holes.size and every i, hole in sea.holes {
+    hole.origin == holes[i].origin
+      and hole.ice == (if i == den { 0 } else { holes[i].ice })
+      and hole.is_attended == (i == den)
   }
 }
 
-// Overnight, an unattended hole gains exactly one step until it's shut, and no other hole gains
-// any. On the new day, only the hole that the leader wakes at counts as attended.
+// By day, the hole that the leader has come up in is clear and attended. No other hole changes,
+// and none is added or moved.
+pub spec fn ice_holds_by_day(was: Game, now: Game) -> Bool {
+  now.sea.spread == was.sea.spread
+    and now.sea.holes.size == was.sea.holes.size
+    and every i, hole in was.sea.holes {
+      if i == now.leader().at {
+        identical(now.sea.holes[i], Hole { ..hole, ice: 0, is_attended: true })
+      } else {
+        identical(now.sea.holes[i], hole)
+      }
+    }
+}
+
+// Overnight, an unattended hole gains exactly one step until it's shut at 5, and an attended one
+// stays clear. On the new day, only the hole that the leader wakes at counts as attended. So one
+// that a gale has just opened doesn't, and nor does the den if the pup wakes there alone.
 pub spec fn ice_thickens_by_night(was: Game, now: Game) -> Bool {
+  (every i, hole in was.sea.holes {
+    now.sea.holes[i].ice == (if hole.is_attended { 0 } else { min(hole.ice + 1, 5) })
+  }) and every i, hole in now.sea.holes { hole.is_attended == (i == was.leader().at) }
+}
+
+// No move of a winter reopens a hole that has shut, or shuts one that wasn't on its last step.
+pub spec fn no_hole_surprises(was: Game, now: Game) -> Bool {
   every i, hole in was.sea.holes {
-    (if hole.is_attended {
-      now.sea.holes[i].ice <= hole.ice
-    } else {
-      now.sea.holes[i].ice == min(hole.ice + 1, shut_ice)
-    }) and now.sea.holes[i].is_attended == (i == was.leader().at)
+    if hole.ice < 4 { now.sea.is_open(i) } else if hole.ice == 5 { not now.sea.is_open(i) }
   }
 }
 

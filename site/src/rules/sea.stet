@@ -37,8 +37,17 @@ pub type Sea {
   pub readonly grounds: List<Ground>,
   pub readonly spread: Count = 0,
 }
+  // A seal never attends a hole without clearing it.
+  claim every hole in @holes {
+    if hole.is_attended { hole.ice == 0 }
+  }
 
-pub fn Sea.new(take holes: List<Hole>, take grounds: List<Ground>) -> Sea { Sea { holes, grounds } }
+pub fn Sea.new(holes: [Hole], take grounds: List<Ground>) -> Sea {
+  Sea { holes: holes.map(unattended), grounds }
+}
+
+// No seal has been to a hole that's new to the sea, so it can't skip its first step of ice.
+fn unattended(hole: Hole) -> Hole { Hole { ..hole, is_attended: false } }
 
 pub fn Sea.has_hole(self, hole: Int) -> Bool { 0 <= hole < @holes.size }
 
@@ -74,7 +83,7 @@ pub fn Sea.scrape(edit self, hole: Int) {
 
 pub fn Sea.take_fish(edit self, ground: Int, count: Count) { @grounds[ground].fish -= count }
 
-pub fn Sea.open_crack(edit self, take crack: Hole) { @holes.push(crack) }
+pub fn Sea.open_crack(edit self, crack: Hole) { @holes.push(unattended(crack)) }
 
 // Ends the day. The holes freeze and drift by `drift` percent, and a fish comes to each ground.
 pub fn Sea.pass_night(edit self, drift: Count) {
