@@ -124,6 +124,10 @@ pub fn Game.play(edit self, move: Move) -> Event {
 
   // Setting out is the one move that skips a summer, after which the ice is new.
   claim if succeeds and move != :set_out { promises.nobody_drowns(old self, self) }
+  claim if succeeds and move is :swim(to) {
+    result is :swam(swim, _) and swim.to == to and promises.swim_fits_a_breath(old self, swim, self)
+  }
+
   claim if succeeds and move == :sleep { promises.ice_thickens_by_night(old self, self) }
   claim if move != :sleep and move != :set_out { promises.ice_holds_by_day(old self, self) }
   claim if move != :set_out { promises.no_hole_surprises(old self, self) }

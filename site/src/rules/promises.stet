@@ -2,8 +2,9 @@
 // worded from the outside, by what can be seen before and after the move, and don't depend on how
 // the game decides it.
 import ./game { Game, Route }
+import ./lengths
 import ./sea { Hole, Sea, den }
-import ./seal { Seal }
+import ./seal { Seal, Swim }
 
 // A seal that has moved started from an open hole that it knew, and had the breath to get to
 // another open hole.
@@ -12,18 +13,34 @@ spec fn moved_safely(sea: Sea, was: Seal, now: Seal) -> Bool {
     or (was.known.has(was.at)
       and sea.is_open(was.at)
       and sea.is_open(now.at)
-      and sea.gap(was.at, now.at) <= was.breath)
+      and lengths.gap(sea, was.at, now.at) <= was.breath)
 }
 
 // A leader only reaches a strange hole if it could have got back, had it found the hole shut.
 spec fn explored_safely(sea: Sea, was: Seal, now: Seal) -> Bool {
-  was.known.has(now.at) or 2 * sea.gap(was.at, now.at) <= was.breath
+  was.known.has(now.at) or 2 * lengths.gap(sea, was.at, now.at) <= was.breath
 }
 
 pub spec fn nobody_drowns(was: Game, now: Game) -> Bool {
   moved_safely(was.sea, was.mother, now.mother)
     and moved_safely(was.sea, was.pup, now.pup)
     and explored_safely(was.sea, was.leader(), now.leader())
+}
+
+// A seal that turns back ends where it began, so `nobody_drowns` can't see its swim. This is about
+// the swim that the page acts out, whether or not it arrives.
+pub spec fn swim_fits_a_breath(was: Game, swim: Swim, now: Game) -> Bool {
+  swam_safely(was.sea, was.leader(), swim, now.leader())
+    and if was.is_pup_along { swam_safely(was.sea, was.pup, swim, now.pup) }
+}
+
+spec fn swam_safely(sea: Sea, was: Seal, swim: Swim, now: Seal) -> Bool {
+  swim.from == was.at
+    and was.known.has(swim.from)
+    and sea.is_open(swim.from)
+    and sea.has_hole(swim.to)
+    and lengths.under_ice(sea, swim) <= was.breath
+    and now.at == (if swim.outcome == :arrives { swim.to } else { swim.from })
 }
 
 // Each winter starts with the fjord's holes as they were made. The seals wake in the den, so that's

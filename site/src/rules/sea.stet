@@ -1,4 +1,5 @@
 // The sea ice: its breathing holes, how they freeze and drift, and the fish underneath.
+import ./lengths
 
 // A hole with this many steps of ice has frozen shut, and stays so for the rest of the winter.
 pub const shut_ice = 5
@@ -17,6 +18,8 @@ pub type Count = Int where it >= 0
 pub data Spot { x: Int, y: Int }
 
 pub fn Spot.distance_to(self, other: Spot) -> Count {
+  claim result == lengths.distance(self, other)
+
   (east, south) = (other.x - @x, other.y - @y)
   (east * east + south * south).isqrt()
 }
@@ -63,6 +66,8 @@ pub fn Sea.spot(self, hole: Int) -> Spot {
 
 // The length of the swim between two holes, in meters.
 pub fn Sea.gap(self, from: Int, to: Int) -> Count {
+  claim @has_hole(from) and @has_hole(to) and result == lengths.gap(self, from, to)
+
   widened(@holes[from].origin.distance_to(@holes[to].origin), @spread)
 }
 
@@ -101,9 +106,4 @@ pub fn Sea.pass_night(edit self, drift: Count) {
 
   for edit ground in @grounds { ground.fish = min(ground.fish + 1, most_fish) }
   @spread += drift
-}
-
-// Drift never brings two holes closer together.
-pub proof fn drift_parts_holes(meters: Count, spread: Count, later_spread: Count) {
-  claim if spread <= later_spread { widened(meters, spread) <= widened(meters, later_spread) }
 }

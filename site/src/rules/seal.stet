@@ -1,4 +1,5 @@
 // A seal, what it knows of the ice, and the rule that keeps it from drowning.
+import ./lengths
 import ./sea { Count, Sea, den }
 
 // A seal that doesn't arrive comes up again in the hole that it left.
@@ -66,8 +67,10 @@ pub fn Seal.grow_lungs(edit self, meters: Count, most: Count) {
 // a whole breath only on a hole that she knows, that's open, and that's near enough. On any other
 // swim she keeps half of it for the way back.
 pub fn Seal.plan_swim(self, sea: Sea, from: Int, to: Int, breath: Count) -> Swim {
-  spec distance = sea.gap(from, to)
-  claim result.meters() <= breath
+  require sea.has_hole(from) and sea.has_hole(to)
+  spec distance = lengths.gap(sea, from, to)
+  claim result.from == from and result.to == to and result.gap == distance
+  claim lengths.under_ice(sea, result) <= breath
   claim result.arrives()
     == (sea.is_open(to) and (if @knows(to) { distance } else { 2 * distance }) <= breath)
 
@@ -89,8 +92,8 @@ pub fn Seal.swim(edit self, sea: Sea, swim: Swim) {
   proved require swim.from == @at and @knows(swim.from) and sea.is_open(swim.from)
 
   // It comes up in open water before its breath runs out.
-  proved require swim.gap == sea.gap(swim.from, swim.to)
-  proved require sea.is_open(swim.end()) and swim.meters() <= @breath
+  proved require sea.has_hole(swim.to) and swim.gap == lengths.gap(sea, swim.from, swim.to)
+  proved require sea.is_open(swim.end()) and lengths.under_ice(sea, swim) <= @breath
   claim @at == swim.end() and @breath == old @breath
 
   if not @knows(swim.end()) { @known.push(swim.end()) }
