@@ -79,6 +79,22 @@ pub type Game {
   // A route only ever joins holes that the pup has been to.
   claim every route in @routes { @pup.knows(route.low) and @pup.knows(route.high) }
 
+  // The pup's map names holes by number. It names none that has yet to open, and a number means
+  // the same place in both winters.
+  claim every hole in @pup.known { @sea.has_hole(hole) }
+  claim has_holes_of(@fjord, @sea)
+
+  // These hold for any way to change a game that's added later, too.
+  claim every pub method { promises.pup_learns_by_visiting(old self, self) }
+  claim every pub method { promises.pup_loses_nothing(old self, self) }
+
+// The sea has the fjord's holes, and then as many of its cracks as have opened.
+spec fn has_holes_of(fjord: Fjord, sea: Sea) -> Bool {
+  all = fjord.holes + fjord.cracks
+  fjord.holes.size <= sea.holes.size <= all.size
+    and every i, hole in sea.holes { hole.origin == all[i].origin }
+}
+
 spec fn is_tending(sea: Sea, seal: Seal) -> Bool {
   sea.is_open(seal.at) and sea.holes[seal.at].is_attended
 }
@@ -120,7 +136,7 @@ pub fn Game.is_under_way(self) -> Bool { @ending is none and @season != :spring 
 
 pub fn Game.play(edit self, move: Move) -> Event {
   claim if fails { identical(self, old self) }
-  claim promises.pup_learns_by_visiting(old self, self)
+  claim promises.crossing_is_practice(old self, self)
 
   // Setting out is the one move that skips a summer, after which the ice is new.
   claim if succeeds and move != :set_out { promises.nobody_drowns(old self, self) }
@@ -131,6 +147,7 @@ pub fn Game.play(edit self, move: Move) -> Event {
   claim if succeeds and move == :sleep { promises.ice_thickens_by_night(old self, self) }
   claim if move != :sleep and move != :set_out { promises.ice_holds_by_day(old self, self) }
   claim if move != :set_out { promises.no_hole_surprises(old self, self) }
+  claim if succeeds and move == :set_out { promises.summer_keeps_the_pup(old self, self) }
   claim if succeeds and move == :set_out { promises.ice_is_new(@fjord.holes + @fjord.cracks, @sea) }
 
   // Only a night can end the game, so no loss comes from a press that has no forecast.
@@ -241,7 +258,8 @@ fn Game.sleep(edit self) -> Event {
 
   hole = @leader().at
   drift = @drift()
-  crack = if @is_gale_tonight() { @fjord.cracks.get(@day / gale_every - 1) } else { none }
+  cracks_open = @sea.holes.size - @fjord.holes.size
+  crack = if @is_gale_tonight() { @fjord.cracks.get(cracks_open) } else { none }
 
   @sea.pass_night(drift)
   if crack is some(opened) { @sea.open_crack(opened) }

@@ -84,14 +84,39 @@ pub spec fn no_hole_surprises(was: Game, now: Game) -> Bool {
 }
 
 // The pup learns no hole but the one that it's in, and no route but one that it has just crossed
-// beside its mother. It never forgets a hole.
+// beside its mother.
 pub spec fn pup_learns_by_visiting(was: Game, now: Game) -> Bool {
   (every hole in now.pup.known { was.pup.known.has(hole) or hole == now.pup.at })
-    and (every hole in was.pup.known { now.pup.known.has(hole) })
     and (every route in now.routes {
       was.routes.has(route)
         or (route == Route.between(was.pup.at, now.pup.at)
           and was.mother.at == was.pup.at
           and now.mother.at == now.pup.at)
     })
+}
+
+// The pup never loses a hole, a practiced route or any of its breath. Each hole is still the one
+// that began in the same place, so its map stays true.
+pub spec fn pup_loses_nothing(was: Game, now: Game) -> Bool {
+  (every hole in was.pup.known { now.pup.known.has(hole) })
+    and (every route in was.routes { now.routes.has(route) })
+    and now.pup.breath >= was.pup.breath
+    and now.sea.holes.size >= was.sea.holes.size
+    and every i, hole in was.sea.holes { now.sea.holes[i].origin == hole.origin }
+}
+
+// Each gap that they cross together becomes a route, which is the same one in either direction.
+pub spec fn crossing_is_practice(was: Game, now: Game) -> Bool {
+  (from, to) = (was.pup.at, now.pup.at)
+  if was.season == :nursing and from != to {
+    now.routes.has(Route { low: min(from, to), high: max(from, to) })
+  }
+}
+
+// The young seal starts from the den, with just the breath and the map that it had in spring.
+pub spec fn summer_keeps_the_pup(was: Game, now: Game) -> Bool {
+  now.pup.at == den
+    and now.pup.breath == was.pup.breath
+    and now.pup.known == was.pup.known
+    and now.routes == was.routes
 }
