@@ -2,6 +2,7 @@
 import ./fat { Fat, most_fat }
 import ./fjord { Fjord }
 import ./promises
+import ./rulebook
 import ./sea { Count, Sea, den }
 import ./seal { Seal, Swim }
 
@@ -84,6 +85,14 @@ pub type Game {
   claim every hole in @pup.known { @sea.has_hole(hole) }
   claim has_holes_of(@fjord, @sea)
 
+  // No winter runs past its last day, and the pup never has more breath than its mother.
+  claim 1 <= @day <= (if @season == :alone { lone_days } else { nursing_days })
+  claim @pup.breath <= mother_breath
+
+  // The fishing grounds never move.
+  claim @sea.grounds.size == @fjord.grounds.size
+    and every i, ground in @sea.grounds { ground.middle == @fjord.grounds[i].middle }
+
   // These hold for any way to change a game that's added later, too.
   claim every pub method { promises.pup_learns_by_visiting(old self, self) }
   claim every pub method { promises.pup_loses_nothing(old self, self) }
@@ -102,6 +111,7 @@ spec fn is_tending(sea: Sea, seal: Seal) -> Bool {
 pub fn Game.new(take fjord: Fjord) -> Game {
   claim result.pup.known == [den] and result.routes.is_empty()
   claim promises.ice_is_new(fjord.holes, result.sea)
+  claim result.fjord == fjord and rulebook.is_first_morning(result)
 
   sea = with_den_scraped(fjord.first_ice())
   mother = Seal.grown(mother_breath, sea)
@@ -135,7 +145,9 @@ pub fn Game.last_day(self) -> Int {
 pub fn Game.is_under_way(self) -> Bool { @ending is none and @season != :spring }
 
 pub fn Game.play(edit self, move: Move) -> Event {
-  claim if fails { identical(self, old self) }
+  claim succeeds == rulebook.allows(old self, move)
+  claim if fails { identical(self, old self) } else { rulebook.follows(old self, move, self) }
+  claim @fjord == old @fjord
   claim promises.crossing_is_practice(old self, self)
 
   // Setting out is the one move that skips a summer, after which the ice is new.

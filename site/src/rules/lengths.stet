@@ -24,6 +24,16 @@ pub spec fn gap(sea: Sea, from: Int, to: Int) -> Int {
   distance(sea.holes[from].origin, sea.holes[to].origin) * (100 + sea.spread) / 100
 }
 
+// The first fishing ground whose middle is within 72 m of where a hole has drifted to.
+pub spec fn ground_under(sea: Sea, hole: Int) -> Int? {
+  origin = sea.holes[hole].origin
+  (x, y) = (origin.x * (100 + sea.spread) / 100, origin.y * (100 + sea.spread) / 100)
+  sea.grounds.find_where(ground => {
+    (east, south) = (x - ground.middle.x, y - ground.middle.y)
+    root(east * east + south * south) <= 72
+  })
+}
+
 // How far a swimmer goes between two breaths: across the gap, or out and back.
 pub spec fn under_ice(sea: Sea, swim: Swim) -> Int {
   match swim.outcome {

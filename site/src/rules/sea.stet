@@ -74,6 +74,8 @@ pub fn Sea.gap(self, from: Int, to: Int) -> Count {
 fn widened(meters: Int, spread: Count) -> Int { meters * (100 + spread) / 100 }
 
 pub fn Sea.ground_under(self, hole: Int) -> Int? {
+  claim @has_hole(hole) and result == lengths.ground_under(self, hole)
+
   spot = @spot(hole)
   @grounds.find_where(ground => ground.middle.distance_to(spot) <= ground_radius)
 }
