@@ -40,7 +40,7 @@ pub view Controls() {
 // A button that can't be used still takes a press, so that it can say why not. So does one that
 // would lose the game, and it has a warning sign in place of its icon.
 view OrderButton(order: Order, icon: icons.Drawing?, children: view()) {
-  live warning = words.warning(orders.outcome(order)?.ending)
+  live warning = words.warning(orders.forecast_for(order)?.ending)
 
   <button
     id={order.name}

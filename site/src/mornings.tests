@@ -1,14 +1,14 @@
 // Whichever button ends the day, the morning is what the page said of that button beforehand. This
-// wanders through both winters, and presses each button on every kind of evening that it meets.
+// wanders through both winters of three fjords, and presses each button on every kind of evening
+// that it meets.
 import json
 import random { Rng }
 import test_tabs { BrowserTab, css }
 import ./helpers { open_game, text_of }
-import ./rules/fjord { Fjord }
 import ./rules/game { Ending, Game, Move }
+import ./rules/helpers as rules { won }
 import ./rules/journal { Journal, Turn }
 import ./rules/offer
-import ./rules/robot
 import ./rules/sea { den }
 
 with test_tabs
@@ -66,20 +66,18 @@ fn any_press(game: Game, edit rng: Rng) -> List<Move> {
   }
 }
 
-// A saved game for each kind of evening, found by straying from each morning of the robot's game.
+// A saved game for each kind of evening, found by straying from each morning of a game that's won.
 fn evenings(seed: Int) -> List<Journal> {
-  var game = Game(Fjord.from_seed(seed))
-  var days = robot.play_season(edit game, 100)
-  if game.after([:set_out]) is some(alone) {
-    var young = copy alone
-    days.push([:set_out])
-    days.extend(robot.play_season(edit young, 100))
+  var days: List<List<Move>> = [[]]
+  for move in won(seed) {
+    days[days.size - 1].push(move)
+    if move is :sleep | :set_out { days.push([]) }
   }
 
   var rng = random.new(seed), found = Map<Text, Journal>()
-  for walk in 0..20 * days.size {
-    var journal = Journal { seed, turns: days[..walk / 20].map(moves => Turn { moves }) }
-    game = journal.game()
+  for walk in 0..40 * days.size {
+    var journal = Journal { seed, turns: days[..walk / 40].map(moves => Turn { moves }) }
+    var game = journal.game()
     for _ in 0..60 {
       if not game.is_under_way() { break }
       _ = found.get_or_insert(kind(game), journal)
@@ -138,10 +136,10 @@ fn check_button(tab: BrowserTab, journal: Journal, id: Str) -> Ending? {
 }
 
 test "every button's morning is what its forecast said, and none loses the game unmarked" {
-  set_time_limit(3m)
+  set_time_limit(5m)
   tab = open_game()
   var endings = Set<Ending>()
-  for journal in evenings(1) {
+  for journal in evenings(each(1, 2, 654_321)) {
     for id in ["#bedtime", "#sleep_here"] {
       tab.store(:local, "winter", json.encode(journal))
       if tab.count(css(id)) == 0 { continue }

@@ -1,7 +1,8 @@
 // What the player can do besides pressing a hole. The buttons and the keys both come through here.
 import widgets/shortcuts { Command }
 import ./play
-import ./rules/game { Game, Move }
+import ./rules/forecast { Forecast, forecast }
+import ./rules/game { Move }
 import ./rules/offer
 import ./rules/sea { den }
 
@@ -38,11 +39,13 @@ fn moves(order: Order) -> List<Move> {
   }
 }
 
-// The game as an order would leave it, or none if it would be refused.
-pub fn outcome(order: Order) -> Game? { play.game.after(moves(order)) }
+// This is none if the order doesn't end the day, or would be refused.
+pub fn forecast_for(order: Order) -> Forecast? {
+  if order is :bedtime | :sleep_here { forecast(play.game, moves(order)) } else { none }
+}
 
 pub fn is_possible(order: Order) -> Bool {
-  if order == :undo { play.can_undo } else { outcome(order) is not none }
+  if order == :undo { play.can_undo } else { play.game.after(moves(order)) is not none }
 }
 
 pub fn give(order: Order) {

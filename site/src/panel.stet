@@ -3,6 +3,7 @@ import icons { Icon }
 import ./orders
 import ./play
 import ./rules/fat { most_fat }
+import ./rules/forecast
 import ./rules/game { Game, gale_every }
 import ./rules/offer
 import ./words
@@ -62,23 +63,23 @@ view Pips(count: Int, most: Int, spending: Int = 0) {
 
 // A forecast for each way to end the day. If there are two, what they share is said once.
 pub view Tonight(game: Game) {
-  live mornings = orders.beds.filter_map(bed => orders.outcome(bed.order))
-  live has_choice = @mornings.size > 1
-  live shared = if @has_choice { offer.holes_lost_in_all(game, @mornings) } else { [] }
+  live forecasts = orders.beds.filter_map(bed => orders.forecast_for(bed.order))
+  live has_choice = @forecasts.size > 1
+  live shared = if @has_choice { forecast.lost_in_all(@forecasts) } else { [] }
 
   <section class="tonight">
     <h3>"If the day ends now"</h3>
     <div id="tonight" class="forecasts">
       for bed in orders.beds {
-        morning = orders.outcome(bed.order) else continue
-        lost = offer.holes_lost(game, morning).filter(hole => not @shared.has(hole))
+        said = orders.forecast_for(bed.order) else continue
+        lost = said.lost.filter(hole => not @shared.has(hole))
         <section>
           <h4>{bed.label}</h4>
           <ul>
-            if words.warning(morning.ending) is some(warning) {
+            if words.warning(said.ending) is some(warning) {
               <li class="fatal"><Icon name={icons.triangle_alert}/>{warning}</li>
             }
-            <li><Icon name={icons.moon}/>{words.fat_overnight(game, morning)}</li>
+            <li><Icon name={icons.moon}/>{words.fat_overnight(said)}</li>
             <Ice game={game} lost={lost} is_gale={game.is_gale_tonight() and not @has_choice}/>
           </ul>
         </section>

@@ -1,5 +1,5 @@
 // The sentences that tell the player what a press would do, and what it did.
-import ./rules/fat
+import ./rules/forecast { Forecast }
 import ./rules/game { Ending, Event, Game, Refusal, first_swim_day }
 import ./rules/offer { Offer }
 import ./rules/sea { den }
@@ -127,19 +127,16 @@ pub fn map_size(game: Game) -> Text {
   "{owner} map: {holes}, {routes}, {offer.grounds_on_map(game)} of {game.sea.grounds.size} grounds"
 }
 
-pub fn fat_overnight(game: Game, morning: Game) -> Text {
-  if game.season == :alone { return "Its fat will be {morning.pup_fat}." }
-
-  var text = "Her fat will be {morning.mother_fat}, and the pup's {morning.pup_fat}."
-  if morning.mother.at != morning.pup.at {
-    text.add(" It will go unfed, alone in the den.")
-  } else if morning.mother_fat == fat.burned(game.mother_fat, fat.mother_burn) {
-    // She has lost only what she burned, so none of it went to milk.
-    text.add(" It will go unfed, since she has no fat to spare.")
+pub fn fat_overnight(said: Forecast) -> Text {
+  hunger = match said.feeding {
+    :weaned => return "Its fat will be {said.pup_fat}."
+    :nursed => ""
+    :left_alone => " It will go unfed, alone in the den."
+    :no_fat_to_spare => " It will go unfed, since she has no fat to spare."
   }
 
-  if morning.pup.at != den { text.add(" It's colder out of the den.") }
-  text
+  cold = if said.is_cold { " It's colder out of the den." } else { "" }
+  "Her fat will be {said.mother_fat}, and the pup's {said.pup_fat}.{hunger}{cold}"
 }
 
 // How a night would lose the game, if it would.
@@ -149,4 +146,9 @@ pub table warning(ending: Ending?) -> Str? {
   some(:den_frozen)       => "The den's hole will shut, with the pup inside."
   some(:young_starved)    => "It will starve."
   some(:survived) or none => none
+}
+
+// Every way to lose has a warning, and nothing else has one.
+claim every ending: Ending? {
+  (warning(ending) is none) == (ending is none or ending == :survived)
 }

@@ -180,12 +180,40 @@ pub fn Game.play(edit self, move: Move) -> Event {
 
 // The game as it would be after some moves, or none if any of them would be refused.
 pub fn Game.after(self, moves: [Move]) -> Game? {
+  claim result == after_each(self, moves)
+
   var later = copy self
-  for move in moves {
+  for count, move in moves {
+    invariant after_each(self, moves[..count]) == some(later)
+
     _ = later.play(move) catch _ { return none }
   }
 
   later
+}
+
+// What it means to make some moves, one after another.
+pub spec fn after_each(game: Game, moves: [Move]) -> Game? {
+  last = moves.last() else return game
+  after_one(try after_each(game, moves[..moves.size - 1]), last)
+}
+
+fn after_one(game: Game, move: Move) -> Game? {
+  var later = copy game
+  _ = later.play(move) catch _ { return none }
+  later
+}
+
+// However far the seals swim, it's still the same day, and they're no thinner until the night.
+pub proof fn Game.swims_take_no_time(self, moves: [Move]) {
+  claim if moves.all(move => move is :swim(_)) and after_each(self, moves) is some(later) {
+    later.season == @season
+      and later.day == @day
+      and later.sea.spread == @sea.spread
+      and later.mother_fat == @mother_fat
+  }
+
+  if moves.size > 0 { @swims_take_no_time(moves[..moves.size - 1]) }
 }
 
 // The shortest breath among the seals who'd go on the next swim.

@@ -1,6 +1,7 @@
 // What the player is offered: where a press on a hole would lead, and what a night would bring.
 import ./course { Course }
 import ./game { Game, Move, fishing_cost }
+import ./lengths
 import ./sea { den }
 import ./seal { Swim }
 
@@ -44,15 +45,32 @@ pub fn Offer.moves(self) -> List<Move> {
 // The mother can hear every crack in the fjord. The young seal has only its map, and the glimmer of
 // any open hole that's near enough to one on the map to try for.
 pub fn is_in_sight(game: Game, hole: Int) -> Bool {
+  claim result == can_see(game, hole)
+
   if game.season == :nursing or game.pup.knows(hole) { return true }
   game.season == :alone and game.sea.is_open(hole) and game.pup.known.any(known => {
     game.sea.is_open(known) and game.pup.plan_swim(game.sea, known, hole, game.breath()).arrives()
   })
 }
 
+// In spring the map shows only the holes that the pup has been in. In its own winter it adds those
+// that are open, and within half a breath of an open one that it has been in.
+pub spec fn can_see(game: Game, hole: Int) -> Bool {
+  match game.season {
+    :nursing => true
+    :spring => game.pup.known.has(hole)
+    :alone => game.pup.known.has(hole)
+      or (game.sea.is_open(hole) and any known in game.pup.known {
+        game.sea.is_open(known) and 2 * lengths.gap(game.sea, known, hole) <= game.pup.breath
+      })
+  }
+}
+
 // The usual way to end the day. The mother swims home first if she can, and the young seal has no
 // den to go to.
 pub fn bedtime(game: Game) -> List<Move> {
+  claim ends_the_day(result)
+
   if game.season == :nursing and offer(game, den) is :travel(home) and home.cost <= game.strength {
     return home.moves() + [:sleep]
   }
@@ -60,8 +78,19 @@ pub fn bedtime(game: Game) -> List<Move> {
   [:sleep]
 }
 
+// Any number of swims, and then sleep.
+pub spec fn ends_the_day(moves: [Move]) -> Bool {
+  moves.last() == :sleep and moves[..moves.size - 1].all(move => move is :swim(_))
+}
+
+pub spec fn is_seen_to_shut(game: Game, later: Game, hole: Int) -> Bool {
+  game.sea.is_open(hole) and not later.sea.is_open(hole) and can_see(game, hole)
+}
+
 // The holes in sight that are open in one game and have shut in a later one.
 pub fn holes_lost(game: Game, later: Game) -> List<Int> {
+  claim every hole: Int { result.has(hole) == is_seen_to_shut(game, later, hole) }
+
   var lost = List<Int>()
   for hole in 0..game.sea.holes.size {
     if game.sea.is_open(hole) and not later.sea.is_open(hole) and is_in_sight(game, hole) {
@@ -70,12 +99,6 @@ pub fn holes_lost(game: Game, later: Game) -> List<Int> {
   }
 
   lost
-}
-
-// The holes in sight that shut whichever of some mornings comes.
-pub fn holes_lost_in_all(game: Game, mornings: [Game]) -> List<Int> {
-  first = mornings.first() else return []
-  holes_lost(game, first).filter(hole => mornings.all(morning => not morning.sea.is_open(hole)))
 }
 
 // How many fishing grounds lie under a hole that the pup knows.
