@@ -20,3 +20,26 @@ test "each ground has a hole over it all winter, and the den has no fish" (seed:
     ice.pass_night(14)
   }
 }
+
+test "every fjord starts with 6 fish on each ground, and no more than a step of ice" (seed: Int) {
+  fjord = Fjord.from_seed(seed)
+  expect fjord.grounds.map(ground => Int(ground.fish)) == [6, 6, 6, 6]
+  expect fjord.holes.all(hole => hole.ice <= 1)
+  expect fjord.cracks.map(hole => Int(hole.ice)) == [1, 1, 1]
+}
+
+// One number that depends on every place in a fjord, and on each hole's ice.
+fn fingerprint(fjord: Fjord) -> Int {
+  numbers = (fjord.holes + fjord.cracks).flat_map(hole => [hole.origin.x, hole.origin.y, hole.ice])
+    + fjord.grounds.flat_map(ground => [ground.middle.x, ground.middle.y])
+  var sum = 0
+  for number in numbers { sum = (sum * 31 + number).floor_mod(1_000_003) }
+  sum
+}
+
+// If this fails, players' saves no longer fit their fjords, and slow/every_fjord.stet is out of
+// date.
+test "the seeds give the fjords that they always have" {
+  expect [1, 2, 654_321, last_seed].map(seed => fingerprint(Fjord.from_seed(seed)))
+    == [769_455, 409_067, 9_277, 247_717]
+}

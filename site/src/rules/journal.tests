@@ -30,3 +30,27 @@ test "rewinding goes back to a morning" {
   journal.rewind(3)
   expect journal == journal_of([])
 }
+
+test "any journal at all loads, and takes another night unless its winter is over" (
+  saved: Journal,
+) {
+  var journal = copy saved
+  journal.record([:sleep])
+  expect journal.game() == (saved.game().after([:sleep]) else saved.game())
+}
+
+// Only the moves are saved, so a change to a fjord or a rule would quietly cut a player's game
+// short.
+test "a game that was saved before still loads as it was left" {
+  saved = [
+    `{"seed":1,"turns":[{"moves":[{"swim":1},{"swim":4}]},{"moves":["fish"]},`,
+    `{"moves":[{"swim":1},{"swim":0},"sleep"]},{"moves":["take_pup"]},{"moves":[{"swim":1}]},`,
+    `{"moves":[{"swim":0}]},{"moves":["leave_pup"]},{"moves":[{"swim":8}]},{"moves":["fish"]},`,
+    `{"moves":[{"swim":0},"sleep"]},{"moves":[{"swim":1},{"swim":4}]},{"moves":["fish"]},`,
+    `{"moves":[{"swim":1},{"swim":0},"sleep"]},{"moves":[{"swim":8}]},{"moves":["fish"]},`,
+    `{"moves":[{"swim":0},"sleep"]},{"moves":[{"swim":1},{"swim":4},{"swim":14}]}]}`,
+  ].join("")
+  game = json.decode<Journal>(saved).game()
+  expect (game.day, game.strength, game.mother_fat, game.pup_fat) == (5, 20, 6, 11)
+  expect game.pup.breath == 120 and game.sea.holes[game.mother.at].name == "Groan"
+}
