@@ -1,5 +1,7 @@
 // Finds the cheapest way to a hole, by way of others.
-import ./game { Game, Move }
+import ./game { Game, Move, after_each }
+import ./lengths
+import ./rulebook
 
 // Some swims, one after another, and the strength that they take with the scraping.
 pub data Course { holes: List<Int>, cost: Int }
@@ -9,16 +11,40 @@ pub fn Course.moves(self) -> List<Move> { @holes.map(hole => Move.swim(hole)) }
 // The cheapest course on which no swim turns back, however much strength is left. It only passes
 // through holes that the leader knows, though it may end at a new one.
 pub fn cheapest(game: Game, to: Int) -> Course? {
+  claim if result is some(found) {
+    price(game, found.holes) == found.cost and last_stop(game, found.holes) == to
+  }
+
+  // If there's no course, then a swim straight for the hole would turn back.
+  spec start = game.leader().at
+  claim if result is none { not rulebook.arrives(game, start, to) }
+
   var best: List<Course?> = List.filled(game.sea.holes.size, none)
   var settled = Set<Int>()
   best[game.leader().at] = Course { holes: [], cost: 0 }
 
   while nearest(best, settled) is some((from, course)) {
+    invariant best.size == game.sea.holes.size and are_courses(game, best, settled)
+    invariant settled.has(game.leader().at)
+      or every hole, entry in best { entry is none or hole == game.leader().at }
+
+    invariant best[start] is not none and not settled.has(to)
+    invariant if settled.has(start) and rulebook.arrives(game, start, to) { best[to] is not none }
+
     if from == to { return course }
+    spec was_started = settled.has(start)
     settled.add(from)
     if not game.leader().knows(from) { continue }
 
     for next in 0..best.size {
+      invariant best.size == game.sea.holes.size and are_courses(game, best, settled)
+
+      invariant best[start] is not none
+      invariant if (was_started or to < next) and rulebook.arrives(game, start, to) {
+        best[to] is not none
+      }
+
+      if settled.has(next) { continue }
       cost = course.cost + (leg_cost(game, from, next) else continue)
       if best[next] is some(other) and other.cost <= cost { continue }
       best[next] = Course { holes: course.holes + [next], cost }
@@ -29,6 +55,11 @@ pub fn cheapest(game: Game, to: Int) -> Course? {
 }
 
 fn nearest(best: [Course?], settled: Set<Int>) -> (Int, Course)? {
+  claim if result is some((hole, course)) { 0 <= hole < best.size and best[hole] == course }
+  claim if result is none {
+    every hole, entry in best { entry is none or settled.has(hole) }
+  }
+
   var found: (Int, Course)? = none
   for hole, entry in best {
     course = entry else continue
@@ -41,7 +72,66 @@ fn nearest(best: [Course?], settled: Set<Int>) -> (Int, Course)? {
 }
 
 fn leg_cost(game: Game, from: Int, to: Int) -> Int? {
+  claim (result is not none) == rulebook.arrives(game, from, to)
+  claim if result is some(cost) { cost == rulebook.swim_cost(game, from, to) }
+
   swim = game.leader().plan_swim(game.sea, from, to, game.breath())
   if not swim.arrives() { return none }
   game.travel_cost(swim) + game.sea.holes[to].ice
+}
+
+spec fn last_stop(game: Game, holes: [Int]) -> Int { holes.last() else game.leader().at }
+
+// What the rulebook would charge for each swim as things stand, added up. It's none if a swim would
+// turn back, or if a hole comes twice, since its ice would be gone by the second time.
+pub spec fn price(game: Game, holes: [Int]) -> Int? {
+  to = holes.last() else return 0
+  earlier = holes[..holes.size - 1]
+  from = last_stop(game, earlier)
+  if earlier.has(to) or to == game.leader().at or not rulebook.arrives(game, from, to) {
+    return none
+  }
+
+  (try price(game, earlier)) + rulebook.swim_cost(game, from, to)
+}
+
+// Each is a course to its own hole, by way of settled ones.
+spec fn are_courses(game: Game, best: [Course?], settled: Set<Int>) -> Bool {
+  every hole, entry in best {
+    if entry is some(found) {
+      price(game, found.holes) == found.cost
+        and last_stop(game, found.holes) == hole
+        and every stop in found.holes { stop == hole or settled.has(stop) }
+    }
+  }
+}
+
+// Each swim changes the game, but never what a later swim of the course costs.
+pub proof fn costs_its_price(game: Game, holes: [Int]) {
+  claim if price(game, holes) is some(cost)
+      and after_each(game, holes.map(hole => Move.swim(hole))) is some(later) {
+    later.strength == game.strength - cost
+      and later.leader().at == last_stop(game, holes)
+      and is_on_the_way(game, holes, later)
+  }
+
+  if holes.size > 0 {
+    earlier = holes[..holes.size - 1]
+    costs_its_price(game, earlier)
+    prove holes.map(hole => Move.swim(hole))[..holes.size - 1]
+      == earlier.map(hole => Move.swim(hole))
+  }
+}
+
+spec fn is_on_the_way(game: Game, visited: [Int], later: Game) -> Bool {
+  (later.season == game.season and later.is_pup_along == game.is_pup_along)
+    and (later.mother.breath == game.mother.breath and later.pup.breath >= game.pup.breath)
+    and (game.is_pup_along or later.routes == game.routes)
+    and (every hole in game.leader().known { later.leader().known.has(hole) })
+    and later.sea.spread == game.sea.spread
+    and later.sea.holes.size == game.sea.holes.size
+    and every i, hole in game.sea.holes {
+      later.sea.holes[i].origin == hole.origin
+        and (visited.has(i) or later.sea.holes[i].ice == hole.ice)
+    }
 }

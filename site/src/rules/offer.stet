@@ -1,6 +1,6 @@
 // What the player is offered: where a press on a hole would lead, and what a night would bring.
 import ./course { Course }
-import ./game { Game, Move, fishing_cost }
+import ./game { Game, Move, after_each, fishing_cost }
 import ./lengths
 import ./sea { den }
 import ./seal { Swim }
@@ -14,10 +14,19 @@ pub type Offer =
   | attempt(swim: Swim, cost: Int)
 
 pub fn offer(game: Game, hole: Int) -> Offer {
+  // An accepted press takes just the strength that was offered, and only a course moves the seal.
+  claim if after_each(game, result.moves()) is some(later) {
+    later.strength == game.strength - result.cost()
+      and later.leader().at == (if result is :travel(_) { hole } else { game.leader().at })
+  }
+
   leader = game.leader()
   if hole == leader.at { return :here }
   if not game.sea.is_open(hole) { return :shut }
-  if course.cheapest(game, hole) is some(found) { return :travel(found) }
+  if course.cheapest(game, hole) is some(found) {
+    proof course.costs_its_price(game, found.holes)
+    return :travel(found)
+  }
 
   swim = leader.plan_swim(game.sea, leader.at, hole, game.breath())
   :attempt(swim, game.travel_cost(swim))

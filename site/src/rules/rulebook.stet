@@ -22,17 +22,16 @@ spec fn shortest_breath(game: Game) -> Int {
 }
 
 // A hole that the leader knows has to be within a breath, and a strange one within half of one.
-spec fn arrives(game: Game, to: Int) -> Bool {
-  gap = lengths.gap(game.sea, leader(game).at, to)
-  is_open(game, to)
-    and (if leader(game).known.has(to) { gap } else { 2 * gap }) <= shortest_breath(game)
+pub spec fn arrives(game: Game, from: Int, to: Int) -> Bool {
+  if not game.sea.has_hole(from) or not is_open(game, to) { return false }
+  gap = lengths.gap(game.sea, from, to)
+  (if leader(game).known.has(to) { gap } else { 2 * gap }) <= shortest_breath(game)
 }
 
-spec fn swim_cost(game: Game, to: Int) -> Int {
-  from = leader(game).at
+pub spec fn swim_cost(game: Game, from: Int, to: Int) -> Int {
   gap = lengths.gap(game.sea, from, to)
   for_pup = if game.is_pup_along { 1 } else { 0 }
-  if not arrives(game, to) {
+  if not arrives(game, from, to) {
     return (2 * min(gap, shortest_breath(game) / 2)).ceil_div(60) + for_pup
   }
 
@@ -54,7 +53,7 @@ pub spec fn allows(game: Game, move: Move) -> Bool {
     :swim(to) => game.sea.has_hole(to)
       and to != at
       and (is_open(game, to) or not leader(game).known.has(to))
-      and swim_cost(game, to) <= game.strength
+      and swim_cost(game, at, to) <= game.strength
     :fish => lengths.ground_under(game.sea, at) is some(ground)
       and game.sea.grounds[ground].fish > 0
       and leader_fat(game) < 12
@@ -104,8 +103,9 @@ spec fn stayed_put(was: Game, now: Game) -> Bool {
 spec fn lungs_grown(game: Game, meters: Int) -> Int { min(game.pup.breath + meters, 240) }
 
 spec fn swam(was: Game, to: Int, now: Game) -> Bool {
-  leader(now).at == (if arrives(was, to) { to } else { leader(was).at })
-    and now.strength == was.strength - swim_cost(was, to)
+  from = leader(was).at
+  leader(now).at == (if arrives(was, from, to) { to } else { from })
+    and now.strength == was.strength - swim_cost(was, from, to)
     and now.pup.breath == lungs_grown(was, if was.is_pup_along { 4 } else { 0 })
     and now.is_pup_along == was.is_pup_along
     and now.has_pup_swum == (was.has_pup_swum or was.is_pup_along)
