@@ -1,6 +1,5 @@
 // Finds the cheapest way to a hole, by way of others.
 import ./game { Game, Move, after_each }
-import ./lengths
 import ./rulebook
 
 // Some swims, one after another, and the strength that they take with the scraping.
@@ -25,10 +24,10 @@ pub fn cheapest(game: Game, to: Int) -> Course? {
 
   while nearest(best, settled) is some((from, course)) {
     invariant best.size == game.sea.holes.size and are_courses(game, best, settled)
-    invariant settled.has(game.leader().at)
-      or every hole, entry in best { entry is none or hole == game.leader().at }
-
     invariant best[start] is not none and not settled.has(to)
+
+    // The start is settled first, and from then on `to` has a course if one swim gets there.
+    invariant settled.has(start) or every hole, entry in best { entry is none or hole == start }
     invariant if settled.has(start) and rulebook.arrives(game, start, to) { best[to] is not none }
 
     if from == to { return course }
@@ -39,7 +38,6 @@ pub fn cheapest(game: Game, to: Int) -> Course? {
     for next in 0..best.size {
       invariant best.size == game.sea.holes.size and are_courses(game, best, settled)
 
-      invariant best[start] is not none
       invariant if (was_started or to < next) and rulebook.arrives(game, start, to) {
         best[to] is not none
       }

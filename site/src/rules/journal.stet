@@ -84,15 +84,11 @@ pub fn Journal.record(edit self, moves: [Move]) {
   @drop_refused_turns()
   spec before = self
   @turns.push(Turn { moves })
-  spec longer = self
-  prove longer.first_turns(before.turns.size) == before.whole_game()
-  prove if before.whole_game() is some(was) { longer.whole_game() == after_each(was, moves) }
   @drop_refused_turns()
+
+  // Only the new turn can have been dropped, since the ones before it had all been played.
   prove @turns.size >= before.turns.size by {
-    if @turns.size < before.turns.size {
-      before.earlier_turns_play(@turns.size + 1)
-      prove longer.turns[..@turns.size + 1] == before.turns[..@turns.size + 1]
-    }
+    if @turns.size < before.turns.size { before.earlier_turns_play(@turns.size + 1) }
   }
 }
 

@@ -56,18 +56,11 @@ pub proof fn rounding_hides_little(sea: Sea, from: Int, to: Int) {
   (whole, stretch) = (root(square), 100 + sea.spread)
   squares_keep_order(rounded, whole * stretch)
   squares_keep_order((whole + 1) * stretch, rounded + 300)
-  scaling_keeps_order(whole * whole, square, stretch * stretch)
-  scaling_keeps_order(square + 1, (whole + 1) * (whole + 1), stretch * stretch)
 }
 
 proof fn squares_keep_order(small: Int, large: Int) {
   require 0 <= small <= large
   claim small * small <= large * large
-}
-
-proof fn scaling_keeps_order(small: Int, large: Int, factor: Int) {
-  require small <= large and factor >= 0
-  claim small * factor <= large * factor
 }
 
 // Drift never brings two holes closer together.
