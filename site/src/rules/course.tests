@@ -24,3 +24,30 @@ test "a course costs what it says, and no swim with one stop is cheaper" (seed: 
     if other.mother.at == to { expect other.strength <= arrived.strength }
   }
 }
+
+// The least strength that gets to each hole, by trying every swim until none makes one cheaper.
+fn plain_costs(game: Game) -> List<Int?> {
+  var costs: List<Int?> = List.filled(game.sea.holes.size, none)
+  costs[game.leader().at] = 0
+  for _ in 0..costs.size {
+    for from in game.leader().known {
+      so_far = costs[from] else continue
+      for to in 0..costs.size {
+        cost = so_far + (leg_cost(game, from, to) else continue)
+        costs[to] = min(cost, costs[to] else cost)
+      }
+    }
+  }
+
+  costs
+}
+
+test "all through both winters, a course is found if there is one, and none is cheaper" {
+  set_time_limit(2m)
+  seed = each(1..=4)
+  var game = Game(Fjord.from_seed(seed))
+  for move in helpers.won(seed) {
+    for to, cost in plain_costs(game) { expect cheapest(game, to)?.cost == cost }
+    _ = game.play(move)
+  }
+}

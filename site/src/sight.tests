@@ -1,0 +1,66 @@
+// The map shows the holes that the rules say can be seen, as far apart as the rules say they are.
+import test_tabs { BrowserTab, css }
+import ./helpers { hole, load, open_game, text_of }
+import ./rules/fjord { Fjord }
+import ./rules/game { Game }
+import ./rules/helpers as rules { won }
+import ./rules/sea { den }
+
+with test_tabs
+
+// `visited` comes from following the pup, and not from what the game says that it knows.
+fn expect_its_map(tab: BrowserTab, game: Game, visited: Set<Int>) -> Int {
+  var glimpsed = 0
+  for i, state in game.sea.holes {
+    is_glimpsed = game.season == :alone
+      and not visited.has(i)
+      and state.is_open()
+      and visited.any(
+        near => game.sea.is_open(near) and 2 * game.sea.gap(near, i) <= game.pup.breath
+      )
+    expect tab.count(hole(state.name)) == (if visited.has(i) or is_glimpsed { 1 } else { 0 })
+    expect text_of(tab, "[aria-label='{state.name}'] .name").contains("?") == is_glimpsed
+    if is_glimpsed { glimpsed += 1 }
+  }
+
+  glimpsed
+}
+
+test "from spring on, the map has the holes that the pup has been in, and a ? on any other" {
+  set_time_limit(2m)
+  seed = each(1, 2)
+  tab = open_game()
+  moves = won(seed)
+  var game = Game(Fjord.from_seed(seed)), visited = Set.of([den]), glimpsed = 0
+  for i, move in moves {
+    _ = game.play(move)
+    visited.add(game.pup.at)
+    if game.season == :nursing or move is not (:sleep | :set_out) { continue }
+
+    load(tab, seed, moves[..i + 1])
+    glimpsed += expect_its_map(tab, game, visited)
+  }
+
+  expect glimpsed > 0 and visited.size < game.sea.holes.size
+}
+
+test "after the gales, the holes are drawn as far apart as the swims between them are long" {
+  tab = open_game()
+  (width, height) = each((1280, 800), (600, 1000))
+  tab.resize(width, height)
+  moves = won(3)
+  spring = moves.find(:set_out) else panic("it never set out")
+  load(tab, 3, moves[..spring - 1])
+  game = Game(Fjord.from_seed(3)).after(moves[..spring - 1]) else panic("a move was refused")
+  expect game.sea.spread == 27
+
+  // A hole's button is 72 m across, and a gap is less than 3 m short for its rounding.
+  boxes = tab.bounding_boxes(css(".marker"))
+  expect boxes.size == 17
+  for i, a in boxes {
+    for j, b in boxes[..i] {
+      meters = (a.x - b.x).hypot(a.y - b.y) * 72.0 / a.width
+      expect -0.5 < meters - F64(game.sea.gap(i, j)) < 3.0
+    }
+  }
+}
