@@ -141,6 +141,9 @@ spec fn slept(was: Game, now: Game) -> Bool {
     and now.sea.spread == was.sea.spread + (if is_alone { 3 } else if is_gale(was) { 5 } else { 1 })
     and now.sea.holes.size
       == was.sea.holes.size + (if is_gale(was) and has_closed_crack { 1 } else { 0 })
+    and (every i in was.sea.holes.size..now.sea.holes.size {
+      now.sea.holes[i].ice == (was.fjord.holes + was.fjord.cracks)[i].ice
+    })
     and now.mother.at == was.mother.at
     and now.pup.at == was.pup.at
     and now.pup.breath == lungs_grown(was, if is_alone { 0 } else { 3 })
