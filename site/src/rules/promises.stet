@@ -89,7 +89,8 @@ pub spec fn pup_learns_by_visiting(was: Game, now: Game) -> Bool {
   (every hole in now.pup.known { was.pup.known.has(hole) or hole == now.pup.at })
     and (every route in now.routes {
       was.routes.has(route)
-        or (route == Route.between(was.pup.at, now.pup.at)
+        or (route == Route { low: min(was.pup.at, now.pup.at), high: max(was.pup.at, now.pup.at) }
+          and was.pup.at != now.pup.at
           and was.mother.at == was.pup.at
           and now.mother.at == now.pup.at)
     })
