@@ -6,12 +6,24 @@ then guide the young seal through 8 days of its own, with only the map that you 
     stet run --watch    # serves it at http://127.0.0.1:8080
     stet test           # needs Node 22.15 or later, and Chromium
     stet prove
+    stet build slow/every_fjord.stet && tmp/every_fjord    # wins every fjord, in about 7 minutes
 
 It's written in Stet, whose pages are experimental. It has only been tried in Chromium.
+
+## An open question
+
+The brief says that the pup knows only holes that it has visited. In its own winter, though, the map
+also shows a hole that it has never been in, with a **?**, its ice and its fish. That happens while the
+hole is open and within half a breath of any open hole that the young seal has been in, wherever the
+seal is now. This is taken as seeing and not knowing: until it comes up there, the hole isn't on its
+map, no course passes through it, and it keeps half its breath on the way. If the brief means that such
+a hole shouldn't show at all, change `is_in_sight` and `can_see` in `rules/offer.stet`. The young seal
+could then find no new holes, and the fjords would have to be won again without that.
 
 ## How to play
 
 Press a hole to swim there and scrape it clear. The number beside it is the strength that this takes.
+A press on a hole that has shut does nothing.
 Fish at the green grounds, take the pup swimming, and go home to nurse it.
 
 Each button that ends the day has a forecast under its own name, and the morning is what that forecast
@@ -28,45 +40,73 @@ From 390 by 800 up, the whole map fits with them. The forecasts may need a scrol
 
 | | |
 |-|-|
-| Strength | The mother has 30 a day, and the young seal 20. A swim takes 1 for each 60 m begun, 1 more with the pup, and 1 for each step of ice. Fishing takes 3. |
-| Ice | A hole shuts at 5 steps, for the rest of that winter. A hole is attended on a day when a seal wakes there or comes up in it. |
+| Strength | The mother has 30 a day, and the young seal 20. A swim takes 1 for each 60 m begun, 1 more with the pup, and 1 for each step of ice. One that turns back goes half a breath out at most, and pays for both ways. Fishing takes 3. |
+| Ice | A hole shuts at 5 steps, for the rest of that winter. A hole is attended on a day when the seal that you guide wakes there or comes up in it. A pup that wakes alone in the den doesn't attend it. |
 | Drift | Each night adds 1% of its first length to every gap. A gale, on nights 4, 8 and 12, adds 5% and opens a new hole. In the young seal's winter, each night adds 3%. |
-| Breath | The mother's lasts 240 m. The pup's starts at 100 m, and gains 3 m a night and 4 m for each swim with her, up to 240 m. |
-| Fat | It's counted in fish, up to 12. A night burns 2 of the mother's, and she gives the pup up to 3 while keeping 3. The pup burns 1, and 1 more each for a day's swimming and a night outside the den. The young seal gains 4 over the summer, and then burns 4 a night. |
-| Fish | Each ground starts with 6 and regains one a night, up to 8. |
+| Breath | The mother's lasts 240 m. The pup's starts at 100 m, and until spring gains 3 m a night and 4 m for each swim with her, up to 240 m. It can swim from day 2, and joins or leaves her only at the den. |
+| Fat | It's counted in fish, up to 12. The mother starts with 9, and the pup with 4. A night burns 2 of hers, and if they're together she gives it up to 3 while keeping 3. The pup burns 1, and 1 more each for a day's swimming and a night outside the den. The young seal gains 4 over the summer, and then burns 4 a night. |
+| Fish | Each ground starts with 6 and regains one a night, up to 8. It can be fished from a hole within 72 m of its middle, and a seal eats all that it can. |
 | The second winter | The ice forms afresh, with its holes where they first were. A route that the pup practiced costs half, rounded up. |
+| Losing | The game is lost on a morning when a seal has no fat, or the den has shut with the pup inside. |
 
-## The rules that it keeps
+## What's proved
 
-These three come from the brief. They're **proved** for every move in either winter, in
-`site/src/rules/` (see `promises.stet`, and the conditions on `Seal.swim`).
+The brief's three rules hold for every move, in either winter of any fjord (`rules/promises.stet`).
 
 1. **No seal outswims its breath.** Every swim starts from an open hole that the swimmer knows, and
-   ends in an open hole within its breath. A swim only arrives if its hole is open and near enough,
-   which is half a breath if the leader doesn't know it. Otherwise it turns back in time. A pup
-   that follows its mother can spend its whole breath on a hole that she knows.
+   ends in an open hole within its breath, counting both ways if it turns back. A swim arrives just
+   when its hole is open and near enough, which is half a breath if the leader doesn't know it. A pup
+   that follows its mother can spend its whole breath on a hole that she knows. A length is the straight
+   line between two holes, stretched by the drift and rounded down to whole meters, which hides less
+   than 3 m (`rules/lengths.stet`).
 2. **An unattended hole gains exactly one step of ice each night,** until it's shut, and an attended
-   one gains none. By day, the only hole that changes is the one that the leader is in.
-3. **The pup knows only holes that it has been in.** It's born knowing the den, never forgets a hole,
-   and only gains a route by crossing it beside its mother.
+   one stays clear. Each winter starts with only the den attended, and a hole that a gale opens starts
+   unattended. By day, the only hole that changes is the one that the leader is in.
+3. **The pup knows only holes that it has been in.** It's born knowing the den, and gains a route just
+   when it crosses one beside its mother. It never loses a hole, a route or any breath. The summer
+   leaves all three as they were, and each hole on its map is the same place in the second winter.
+   From spring on, it sees only those holes and the ones in the open question above.
 
-It's also proved that a refused move changes nothing, and that no move but sleeping can end the game.
-The proofs are about calls that return, and they take lengths as `Sea.gap` and `Swim.meters` work them
-out. They leave out the summer, when the young seal goes back to its birthplace and the ice is replaced.
-A save holds only a seed and moves, which are played again through the same rules.
+So do these:
 
-**Only tested:** which moves are accepted, lengths, costs, fat and fish, the cheapest course, making a fjord, saving and undo,
-and all that the page draws and says. A robot wins both winters in eight fjords, including the first,
-but nothing checks that a random fjord can be won. The animations' looks were only checked by eye.
-The forecasts and the warning signs are tested by pressing each button on some 75 kinds of evening, from
-both winters of the first fjord, and comparing the morning with what the page had said.
-What's in view is tested on ten sizes of screen, from 320 by 568 up.
+- **The table above,** and which moves are accepted (`rules/rulebook.stet`). A refused move changes
+  nothing, and no move but sleeping can end the game. What a new fjord holds is only tested, such as its
+  6 fish to a ground and its crack for each gale.
+- **A press on a hole that's accepted takes just the strength that was offered,** and a course ends at
+  that hole (`rules/offer.stet`).
+- **A forecast comes true:** each seal's fat, the milk, the cold, the gale, the holes in sight that shut,
+  and the ending (`rules/forecast.stet`). It names a loss just when a seal would starve or be shut in,
+  and every loss has words of warning.
+- **Saving a turn gives the game that its moves lead to,** which is the one that was forecast, and Undo
+  drops just the last turn (`rules/journal.stet`). A save holds only a seed and moves, so one that was
+  edited by hand still goes through the same rules.
+
+**Where the proofs stop.** They're about calls that return, so they don't rule out a panic or a hang.
+Indexes, overflow and a fjord's having an open den are checked at run time where they aren't proved.
+The summer isn't a swim or a night: the young seal is put back in the den, and the ice is replaced. The
+claims on saving and Undo leave out a save that has a refused turn. No claim says what a view draws,
+or which rule a button calls.
+
+## What's only tested
+
+- **Every fjord can be won.** `slow/every_fjord.stet` finds winning moves for each of the 1,000,001 that
+  the page can draw, and plays them again to check. It runs as native code and outside the gate, so run
+  it after changing a rule or the making of a fjord. The gate wins about a hundred of them, and fails if
+  any of four sample fjords changes. Winning is possible, but in some fjords it's much harder.
+- **The page says what the rules worked out.** Each button that ends the day is pressed on some 240
+  kinds of evening, from both winters of three fjords, and the morning is compared with its forecast and
+  its warning sign. Each hole is pressed on three days, and the strength spent is compared with its words
+  and its number. The young seal's map is read back each morning in two fjords.
+- That a course is offered wherever there is one, that it's the cheapest, and that it's accepted if she
+  has the strength. So are when "Home to sleep" is offered, which fishing grounds show, and the advice.
+- Making a fjord, writing and reading a save, loading a damaged one, and going back several days.
+- What's in view, on ten sizes of screen from 320 by 568 up. The animations' looks were only checked by eye.
 
 ## The code
 
 | In `site/src/` | |
 |-|-|
-| `rules/` | The game, with no vars or views. Start at `game.stet`. |
+| `rules/` | The game, with no vars or views. Start at `game.stet`. `promises`, `rulebook` and `lengths` are only for claims, and `solver` is only for tests and `slow/`. |
 | `paint/` | The map and the close-up, each painted from a `Scene`. |
 | `play.stet`, `playback.stet` | The saved game, and the moves that are still being acted out. |
 | The rest | The views and their words. `app.stet` puts them together. |
