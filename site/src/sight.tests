@@ -1,8 +1,8 @@
 // The map shows the holes that the rules say can be seen, as far apart as the rules say they are.
 import test_tabs { BrowserTab, css }
-import ./helpers { hole, load, open_game, text_of }
+import ./helpers { hole, load, news, open_game, text_of }
 import ./rules/fjord { Fjord }
-import ./rules/game { Game }
+import ./rules/game { Game, Move }
 import ./rules/helpers as rules { won }
 import ./rules/sea { den }
 
@@ -42,6 +42,30 @@ test "from spring on, the map has the holes that the pup has been in, and a ? on
   }
 
   expect glimpsed > 0 and visited.size < game.sea.holes.size
+}
+
+// These lead to the young seal's first morning in fjord 1. It has never been in Thunder, which is
+// near Anvil, or in Groan, which is near Cradle.
+fn to_first_winter() -> List<Move> {
+  moves = won(1)
+  moves[..(moves.find(:set_out) else panic("it never set out")) + 1]
+}
+
+test "a hole that the young seal has never been in shows only while it's close by" {
+  tab = open_game()
+  load(tab, 1, to_first_winter())
+  tab.click(hole("Anvil"))
+  expect tab.count(hole("Thunder")) == 1 and tab.count(hole("Groan")) == 0
+  tab.click(hole("Cradle"))
+  expect tab.count(hole("Thunder")) == 0 and tab.count(hole("Groan")) == 1
+}
+
+test "the caption stops describing a hole that has left the map" {
+  tab = open_game()
+  tab.focus(hole("Kettle"))
+  expect news(tab).starts_with("Kettle")
+  load(tab, 1, to_first_winter())
+  expect tab.count(hole("Kettle")) == 0 and news(tab) == ""
 }
 
 test "after the gales, the holes are drawn as far apart as the swims between them are long" {
