@@ -2,6 +2,7 @@
 import ./course { Course }
 import ./game { Game, Move, after_each, fishing_cost }
 import ./lengths
+import ./promises
 import ./sea { den }
 import ./seal { Swim }
 
@@ -19,6 +20,8 @@ pub fn offer(game: Game, hole: Int) -> Offer {
     later.strength == game.strength - result.cost()
       and later.leader().at == (if result is :travel(_) { hole } else { game.leader().at })
   }
+
+  claim if promises.is_hidden(game, hole) { result.moves().is_empty() }
 
   leader = game.leader()
   if hole == leader.at { return :here }
@@ -55,6 +58,7 @@ pub fn Offer.moves(self) -> List<Move> {
 // any open hole that's near enough to one on the map to try for.
 pub fn is_in_sight(game: Game, hole: Int) -> Bool {
   claim result == can_see(game, hole)
+  claim if promises.is_hidden(game, hole) { not result }
 
   if game.season == :nursing or game.pup.knows(hole) { return true }
   game.season == :alone and game.sea.is_open(hole) and game.pup.known.any(known => {
@@ -117,6 +121,11 @@ pub fn grounds_on_map(game: Game) -> Int {
 
 // The young seal only knows of a ground that lies under a hole that it can see.
 pub fn is_ground_in_sight(game: Game, ground: Int) -> Bool {
+  claim result
+    == (game.season == :nursing or any hole in 0..game.sea.holes.size {
+      lengths.ground_under(game.sea, hole) == ground and can_see(game, hole)
+    })
+
   for hole in 0..game.sea.holes.size {
     if game.sea.ground_under(hole) == ground and is_in_sight(game, hole) { return true }
   }

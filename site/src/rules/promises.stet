@@ -3,6 +3,7 @@
 // the game decides it.
 import ./game { Game, Route }
 import ./lengths
+import ./rulebook
 import ./sea { Hole, Sea, den }
 import ./seal { Seal, Swim }
 
@@ -120,4 +121,12 @@ pub spec fn summer_keeps_the_pup(was: Game, now: Game) -> Bool {
     and now.pup.breath == was.pup.breath
     and now.pup.known == was.pup.known
     and now.routes == was.routes
+}
+
+// From spring on the map is the pup's own, so it mustn't give away a hole that the pup has never
+// been in, unless its very next swim could come up there.
+pub spec fn is_hidden(game: Game, hole: Int) -> Bool {
+  game.season != :nursing
+    and not game.pup.known.has(hole)
+    and not (game.season == :alone and rulebook.arrives(game, game.pup.at, hole))
 }
