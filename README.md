@@ -14,8 +14,8 @@ It's written in Stet, whose pages are experimental. It has only been tried in Ch
 
 The brief says that the pup knows only holes that it has visited. In its own winter, though, the map
 also shows a hole that it has never been in, with a **?**, its ice and its fish. That happens while the
-hole is open and within half a breath of any open hole that the young seal has been in, wherever the
-seal is now. This is taken as seeing and not knowing: until it comes up there, the hole isn't on its
+hole is open and within half a breath of the one that the young seal is in.
+This is taken as seeing and not knowing: until it comes up there, the hole isn't on its
 map, no course passes through it, and it keeps half its breath on the way. If the brief means that such
 a hole shouldn't show at all, change `is_in_sight` and `can_see` in `rules/offer.stet`. The young seal
 could then find no new holes, and the fjords would have to be won again without that.
@@ -96,7 +96,7 @@ or which rule a button calls.
 - **The page says what the rules worked out.** Each button that ends the day is pressed on some 240
   kinds of evening, from both winters of three fjords, and the morning is compared with its forecast and
   its warning sign. Each hole is pressed on three days, and the strength spent is compared with its words
-  and its number. The young seal's map is read back each morning in two fjords.
+  and its number. The young seal's map is read back after each swim and each night in two fjords.
 - That a course is offered wherever there is one, that it's the cheapest, and that it's accepted if she
   has the strength. So are when "Home to sleep" is offered, which fishing grounds show, and the advice.
 - Making a fjord, writing and reading a save, loading a damaged one, and going back several days.

@@ -32,17 +32,24 @@ var pointed_at: Int? = none
 pub live aim = if @pointed_at is some(hole) and can_aim_at(hole) { some(hole) } else { none }
 
 fn can_aim_at(hole: Int) -> Bool {
-  @game.is_under_way() and @game.sea.has_hole(hole) and hole != @game.leader().at
+  @game.is_under_way()
+    and @game.sea.has_hole(hole)
+    and hole != @game.leader().at
+    and offer.is_in_sight(@game, hole)
 }
 
 pub fn point_at(hole: Int?) { @pointed_at = hole }
 
 pub fn press_hole(hole: Int) {
   offered = offer.offer(@game, hole)
-  if offered != :shut { return take_turn(offered.moves()) }
+  if not offered.moves().is_empty() { return take_turn(offered.moves()) }
 
   @pointed_at = none
-  @news = words.refusal(@game, :frozen_shut)
+  @news = if offered == :shut {
+    words.refusal(@game, :frozen_shut)
+  } else {
+    words.prospect(@game, hole)
+  }
 }
 
 // Makes all of the moves, or says why it can't and makes none of them.
@@ -69,6 +76,7 @@ pub fn take_turn(moves: [Move]) {
 // The game is about to jump, so whatever was being acted out no longer leads to it.
 fn start_afresh(message: Str) {
   playback.stop()
+  @pointed_at = none
   @news = message
 }
 

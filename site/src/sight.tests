@@ -1,6 +1,6 @@
 // The map shows the holes that the rules say can be seen, as far apart as the rules say they are.
 import test_tabs { BrowserTab, css }
-import ./helpers { hole, load, news, open_game, text_of }
+import ./helpers { hole, load, news, open_game }
 import ./rules/fjord { Fjord }
 import ./rules/game { Game, Move }
 import ./rules/helpers as rules { won }
@@ -10,16 +10,16 @@ with test_tabs
 
 // `visited` comes from following the pup, and not from what the game says that it knows.
 fn expect_its_map(tab: BrowserTab, game: Game, visited: Set<Int>) -> Int {
+  labels = tab.texts(css(".marker .name"))
   var glimpsed = 0
   for i, state in game.sea.holes {
     is_glimpsed = game.season == :alone
       and not visited.has(i)
       and state.is_open()
-      and visited.any(
-        near => game.sea.is_open(near) and 2 * game.sea.gap(near, i) <= game.pup.breath
-      )
-    expect tab.count(hole(state.name)) == (if visited.has(i) or is_glimpsed { 1 } else { 0 })
-    expect text_of(tab, "[aria-label='{state.name}'] .name").contains("?") == is_glimpsed
+      and 2 * game.sea.gap(game.pup.at, i) <= game.pup.breath
+    shown = labels.filter(label => label.starts_with(state.name))
+    expect shown.size == (if visited.has(i) or is_glimpsed { 1 } else { 0 })
+    expect shown.any(label => label.contains("?")) == is_glimpsed
     if is_glimpsed { glimpsed += 1 }
   }
 
@@ -35,7 +35,7 @@ test "from spring on, the map has the holes that the pup has been in, and a ? on
   for i, move in moves {
     _ = game.play(move)
     visited.add(game.pup.at)
-    if game.season == :nursing or move is not (:sleep | :set_out) { continue }
+    if game.season == :nursing or move == :fish { continue }
 
     load(tab, seed, moves[..i + 1])
     glimpsed += expect_its_map(tab, game, visited)
@@ -45,7 +45,7 @@ test "from spring on, the map has the holes that the pup has been in, and a ? on
 }
 
 // These lead to the young seal's first morning in fjord 1. It has never been in Thunder, which is
-// near Anvil, or in Groan, which is near Cradle.
+// near Anvil, or in Groan, which is near Moonwell.
 fn to_first_winter() -> List<Move> {
   moves = won(1)
   moves[..(moves.find(:set_out) else panic("it never set out")) + 1]
@@ -56,7 +56,7 @@ test "a hole that the young seal has never been in shows only while it's close b
   load(tab, 1, to_first_winter())
   tab.click(hole("Anvil"))
   expect tab.count(hole("Thunder")) == 1 and tab.count(hole("Groan")) == 0
-  tab.click(hole("Cradle"))
+  tab.click(hole("Moonwell"))
   expect tab.count(hole("Thunder")) == 0 and tab.count(hole("Groan")) == 1
 }
 

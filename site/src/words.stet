@@ -43,12 +43,15 @@ pub fn prospect(game: Game, hole: Int) -> Text {
   price = "{offered.cost()} strength"
     + (if offered.cost() > game.strength { ", and only {game.strength} is left." } else { "." })
 
-  "{game.sea.holes[hole].name}: {hole_state(game, hole)}. " + match offered {
+  outlook = match offered {
+    :out_of_sight => return "That hole is out of sight."
     :here => "{leader(game)} is here."
     :shut => "It won't open again this winter."
     :travel(course) => "{the_way(game, course.holes)} takes {price}"
     :attempt(swim, _) => "{why_too_far(game, swim)} Trying and turning back takes {price}"
   }
+
+  "{game.sea.holes[hole].name}: {hole_state(game, hole)}. {outlook}"
 }
 
 fn the_way(game: Game, holes: [Int]) -> Text {

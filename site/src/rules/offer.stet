@@ -10,6 +10,7 @@ pub type Offer =
   // The leader is in this hole already, so a press dives for fish.
   | here
   | shut
+  | out_of_sight
   | travel(course: Course)
   // No course gets there, so the swimmers would set out straight for it and turn back.
   | attempt(swim: Swim, cost: Int)
@@ -24,6 +25,7 @@ pub fn offer(game: Game, hole: Int) -> Offer {
   claim if promises.is_hidden(game, hole) { result.moves().is_empty() }
 
   leader = game.leader()
+  if not is_in_sight(game, hole) { return :out_of_sight }
   if hole == leader.at { return :here }
   if not game.sea.is_open(hole) { return :shut }
   if course.cheapest(game, hole) is some(found) {
@@ -38,7 +40,7 @@ pub fn offer(game: Game, hole: Int) -> Offer {
 pub fn Offer.cost(self) -> Int {
   match self {
     :here => fishing_cost
-    :shut => 0
+    :shut | :out_of_sight => 0
     :travel(found) => found.cost
     :attempt(_, cost) => cost
   }
@@ -48,34 +50,33 @@ pub fn Offer.cost(self) -> Int {
 pub fn Offer.moves(self) -> List<Move> {
   match self {
     :here => [:fish]
-    :shut => []
+    :shut | :out_of_sight => []
     :travel(found) => found.moves()
     :attempt(swim, _) => [:swim(swim.to)]
   }
 }
 
 // The mother can hear every crack in the fjord. The young seal has only its map, and the glimmer of
-// any open hole that's near enough to one on the map to try for.
+// any open hole that's near enough to try for from where it is.
 pub fn is_in_sight(game: Game, hole: Int) -> Bool {
   claim result == can_see(game, hole)
   claim if promises.is_hidden(game, hole) { not result }
 
   if game.season == :nursing or game.pup.knows(hole) { return true }
-  game.season == :alone and game.sea.is_open(hole) and game.pup.known.any(known => {
-    game.sea.is_open(known) and game.pup.plan_swim(game.sea, known, hole, game.breath()).arrives()
-  })
+  game.season == :alone
+    and game.sea.is_open(hole)
+    and game.pup.plan_swim(game.sea, game.pup.at, hole, game.breath()).arrives()
 }
 
 // In spring the map shows only the holes that the pup has been in. In its own winter it adds those
-// that are open, and within half a breath of an open one that it has been in.
+// that are open, and within half a breath of the one that it's in.
 pub spec fn can_see(game: Game, hole: Int) -> Bool {
   match game.season {
     :nursing => true
     :spring => game.pup.known.has(hole)
     :alone => game.pup.known.has(hole)
-      or (game.sea.is_open(hole) and any known in game.pup.known {
-        game.sea.is_open(known) and 2 * lengths.gap(game.sea, known, hole) <= game.pup.breath
-      })
+      or (game.sea.is_open(hole)
+        and 2 * lengths.gap(game.sea, game.pup.at, hole) <= game.pup.breath)
   }
 }
 

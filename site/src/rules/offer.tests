@@ -62,6 +62,10 @@ fn check_press(game: Game, hole: Int) -> Str {
       expect later == game
       if game.leader().knows(hole) { "shut" } else { "shut and strange" }
     }
+    :out_of_sight => {
+      expect later == game and game.season == :alone and not game.pup.knows(hole)
+      "out of sight"
+    }
   }
 }
 
@@ -82,7 +86,7 @@ test "all through both winters, a press on any hole costs what was offered, and 
   expect kinds.size == 2 * 6
 }
 
-test "the young seal sees its own holes, and strange ones within half a breath of them" {
+test "the young seal sees its own holes, and strange ones within half a breath of it" {
   game = helpers.spring(lessons: 16).after([:set_out]) else panic("it didn't set out")
   expect game.pup.breath == 240 and game.pup.known == [den, 1] and grounds_on_map(game) == 1
   expect is_in_sight(game, 2) and is_ground_in_sight(game, 1)
