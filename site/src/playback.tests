@@ -12,6 +12,13 @@ test "the figures follow each leg of a course as it's swum" {
   expect text_of(tab, "#strength b") == "23" and tab.is_visible(css("[aria-label='Anvil'] .cost"))
 }
 
+test "while she's still swimming, a screen reader is told the way from where she'll come up" {
+  tab = open_game(is_animated: true)
+  tab.click(hole("Kettle"))
+  expect tab.attribute(hole("Anvil"), "aria-description")
+    == "Anvil: 0 steps of ice. Going by Cradle takes 7 strength."
+}
+
 test "presses made while she's still swimming all count, in order" {
   tab = open_game(is_animated: true)
   tab.click(hole("Kettle"))
