@@ -1,9 +1,12 @@
 // A press on a hole takes the strength that the page said it would, and no other.
-import test_tabs { BrowserTab, css }
+import json
+import random
+import test_tabs { BrowserTab, css, wait }
 import ./helpers { after_presses, hole, load, news, open_game, text_of }
 import ./rules/fjord { Fjord }
 import ./rules/game { Game }
 import ./rules/helpers as rules { won }
+import ./rules/journal { Journal }
 
 with test_tabs
 
@@ -54,4 +57,38 @@ test "each hole's press takes what its words and its number said" {
   }
 
   expect pressed >= 3
+}
+
+// The figures on the page lag behind, so this goes by the game that's saved.
+fn saved_game(tab: BrowserTab) -> Game {
+  json.decode<Journal>(tab.stored(:local, "winter") else "").game()
+}
+
+test "a press takes what its words said, however far the animation has got" {
+  set_time_limit(2m)
+  (seed, nights) = each((1, 3), (2, 17))
+  all_moves = won(seed)
+  var played = 0
+  while all_moves[..played].count(move => move == :sleep) < nights { played += 1 }
+
+  tab = open_game(is_animated: true)
+  load(tab, seed, all_moves[..played])
+  var rng = random.new(seed), hurried = 0
+  for _ in 0..20 {
+    game = saved_game(tab)
+    shown = game.sea.holes.filter(state => tab.count(hole(state.name)) == 1)
+    name = rng.choice(shown)?.name else panic("the map is empty")
+    if name == game.sea.holes[game.leader().at].name { continue }
+
+    price = price_in(tab.attribute(hole(name), "aria-description") else "")
+    hurried += tab.count(css(".markers.busy"))
+    tab.press_in(hole(name), "enter")
+    expect game.strength - saved_game(tab).strength
+      == (if price <= game.strength { price } else { 0 })
+
+    if price > game.strength { load(tab, seed, all_moves[..played]) }
+    wait(250ms * rng.below(3))
+  }
+
+  expect hurried >= 5
 }
