@@ -19,10 +19,12 @@ pub view Markers(frame: Frame) {
   </div>
 }
 
+// A marker is drawn as far as the animation has got. But a press acts on the game as it really stands,
+// so that's the one that its words and its cost are for.
 view Marker(frame: Frame, hole: Int) {
   live state = play.shown.sea.holes[hole]
   live at = frame.percent(frame.place(@state.origin, spread: F64(play.shown.sea.spread)))
-  live offered = offer.offer(play.shown, hole)
+  live offered = offer.offer(play.game, hole)
 
   <button
     class="plain marker"
@@ -31,7 +33,7 @@ view Marker(frame: Frame, hole: Int) {
     style.left="{@at.x}%"
     style.top="{@at.y}%"
     aria-label={@state.name}
-    aria-description={words.prospect(play.shown, hole)}
+    aria-description={words.prospect(play.game, hole)}
     disabled={not play.game.is_under_way()}
     on.click={play.press_hole(hole)}
     on.pointerenter={play.point_at(hole)}
@@ -39,9 +41,9 @@ view Marker(frame: Frame, hole: Int) {
     on.focus={play.point_at(hole)}
     on.blur={play.point_at(none)}
   >
-    if play.shown.is_under_way()
+    if play.game.is_under_way()
         and @offered is :travel(course)
-        and course.cost <= play.shown.strength {
+        and course.cost <= play.game.strength {
       <span class="cost">"{course.cost}"</span>
     }
     <span class="name">
