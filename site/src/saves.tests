@@ -1,8 +1,9 @@
 // No press spoils or erases a saved game without the player's knowing.
 import json
-import test_tabs { BrowserTab }
-import ./helpers { after_presses, news, text_of }
+import test_tabs { BrowserTab, css, role }
+import ./helpers { after_presses, load, news, open_game, text_of }
 import ./rules/game { Move }
+import ./rules/helpers as rules { won }
 import ./rules/journal { Journal, Turn }
 
 with test_tabs
@@ -21,4 +22,57 @@ test "a tab that has fallen behind doesn't sleep through a night that it never f
   expect tab.stored(:local, "winter") == saved
   expect text_of(tab, "#day") == "Day 3 of 16"
   expect news(tab) == "The game has moved on in another tab, so that wasn't done."
+}
+
+type Stage = unbegun | nursing | mother_lost | spring | young_lost | survived
+
+fn moves_to(stage: Stage) -> List<Move> {
+  all_moves = won(1)
+  spring = all_moves.find(:set_out) else panic("it never set out")
+  match stage {
+    :unbegun => []
+    :nursing => [:sleep, :swim(1)]
+    :mother_lost => [:sleep, :sleep, :sleep]
+    :spring => all_moves[..spring]
+    :young_lost => all_moves[..spring + 1] + [:sleep, :sleep, :sleep]
+    :survived => all_moves
+  }
+}
+
+// Loads a stage, and presses each button that it has in turn, with those in the guide. The answer
+// to any question is yes. `check` is told whether there was one.
+fn press_every_button(stage: Stage, prepare: fn(BrowserTab), check: fn(BrowserTab, Bool)) {
+  tab = open_game()
+  moves = moves_to(stage)
+  load(tab, 1, moves)
+  var buttons = tab.texts(css(".controls button, .choices button")).map(text => (false, text))
+  buttons.push((true, "Another fjord"))
+  if stage != :unbegun { buttons.push((true, "Start over")) }
+
+  for (is_in_guide, text) in buttons {
+    load(tab, 1, moves)
+    if is_in_guide { tab.click(role(:button, "How to play")) }
+    prepare(tab)
+    tab.click(css(if is_in_guide { ".guide button" } else { ".side button" }, text: text))
+    was_asked = tab.count(role(:button, "Give up")) > 0
+    if was_asked { tab.click("Give up") }
+    check(tab, was_asked)
+    if tab.count(css(".guide")) > 0 { tab.press("escape") }
+  }
+}
+
+test "no button changes a saved game that its tab hasn't shown" {
+  set_time_limit(2m)
+  elsewhere: List<Move> = [:swim(2), :swim(0)]
+  press_every_button(
+    each(Stage.all),
+    tab => { _ = save_unheard(tab, elsewhere) },
+    (tab, _) => {
+      saved = json.decode<Journal>(tab.stored(:local, "winter") else "") catch _ {
+        panic("unreadable")
+      }
+
+      expect saved.seed == 1 and saved.turns.flat_map(turn => turn.moves) == elsewhere
+    },
+  )
 }
