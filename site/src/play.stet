@@ -70,7 +70,20 @@ pub fn take_turn(moves: [Move]) {
 
   @news = report
   playback.add(beats)
-  @saved.change(journal => journal.record(moves))
+  save(journal => journal.record(moves))
+}
+
+// Every change to the game comes through here. A tab can miss another's saves, as it does while it's
+// frozen, and then a press was meant for a game that's gone. So the tab catches up instead.
+fn save(change: pure fn(edit Journal)) {
+  seen = @saved.value
+  was_current = @saved.change(journal => {
+    if journal != seen { return false }
+    change(edit journal)
+    true
+  })
+
+  if not was_current { start_afresh("The game has moved on in another tab, so that wasn't done.") }
 }
 
 // The game is about to jump, so whatever was being acted out no longer leads to it.
@@ -87,18 +100,18 @@ pub fn with_scene(milliseconds: F64, paint: fn(Scene)) {
 
 pub fn undo() {
   start_afresh(if @can_undo { "That's taken back." } else { "There's nothing to take back." })
-  @saved.change(journal => journal.undo())
+  save(journal => journal.undo())
 }
 
 pub fn rewind(nights: Int) {
   start_afresh("It's an earlier morning.")
-  @saved.change(journal => journal.rewind(nights))
+  save(journal => journal.rewind(nights))
 }
 
 // Goes back from the young seal's winter to the last few days of its mother's.
 pub fn return_to_mother() {
   start_afresh("There are five days left to show the pup the way.")
-  @saved.change(journal => {
+  save(journal => {
     journal.rewind(lone_days)
     journal.undo()
     journal.rewind(5)
@@ -111,5 +124,5 @@ pub fn find_new_fjord() { begin(first_seed + 1 + Random.below(last_seed - first_
 
 fn begin(fjord_seed: Int) {
   start_afresh("The sea has frozen, and a pup is born in the snow.")
-  @saved.set(Journal { seed: fjord_seed })
+  save(journal => { journal = Journal { seed: fjord_seed } })
 }

@@ -1,7 +1,7 @@
 // No press spoils or erases a saved game without the player's knowing.
 import json
 import test_tabs { BrowserTab, css, role }
-import ./helpers { after_presses, load, news, open_game, text_of }
+import ./helpers { after_presses, load, news, open_game, press_each, text_of }
 import ./rules/game { Move }
 import ./rules/helpers as rules { won }
 import ./rules/journal { Journal, Turn }
@@ -22,6 +22,18 @@ test "a tab that has fallen behind doesn't sleep through a night that it never f
   expect tab.stored(:local, "winter") == saved
   expect text_of(tab, "#day") == "Day 3 of 16"
   expect news(tab) == "The game has moved on in another tab, so that wasn't done."
+  tab.click("Undo")
+  expect text_of(tab, "#day") == "Day 2 of 16"
+}
+
+test "saves that fail aren't taken for another tab's, and are made good when there's room" {
+  tab = after_presses(["Kettle"])
+  tab.set_storage_full(true)
+  press_each(tab, ["Fish", "Home to sleep", "Anvil", "Undo"])
+  tab.set_storage_full(false)
+  tab.click("Take pup")
+  tab.reload()
+  expect text_of(tab, "#day, .gauge b, #call_pup") == "Day 2 of 16 | 30 | 7 | 6 | Leave pup"
 }
 
 type Stage = unbegun | nursing | mother_lost | spring | young_lost | survived
