@@ -1,7 +1,7 @@
 // No press spoils or erases a saved game without the player's knowing.
 import json
 import test_tabs { BrowserTab, css, role }
-import ./helpers { after_presses, load, news, open_game, press_each, text_of }
+import ./helpers { after_presses, load, news, open_game, press_each, text_of, to_the_hungry_pup }
 import ./rules/game { Move }
 import ./rules/helpers as rules { won }
 import ./rules/journal { Journal, Turn }
@@ -34,6 +34,14 @@ test "saves that fail aren't taken for another tab's, and are made good when the
   tab.click("Take pup")
   tab.reload()
   expect text_of(tab, "#day, .gauge b, #call_pup") == "Day 2 of 16 | 30 | 7 | 6 | Leave pup"
+}
+
+test "after a loss, Start over asks first, and the game can still be taken up again" {
+  tab = after_presses(to_the_hungry_pup + ["Sleep here", "Start over"])
+  expect tab.count(role(:button, "Give up")) == 1
+  tab.click("Keep playing")
+  tab.press("u")
+  expect text_of(tab, "#day") == "Day 4 of 16"
 }
 
 type Stage = unbegun | nursing | mother_lost | spring | young_lost | survived
