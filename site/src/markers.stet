@@ -19,8 +19,8 @@ pub view Markers(frame: Frame) {
   </div>
 }
 
-// A marker is drawn as far as the animation has got. But a press acts on the game as it really stands,
-// so that's the one that its words and its cost are for.
+// A marker is drawn as far as the animation has got. But a press acts on the game as it really
+// stands, so that's the one that its words and its cost are for.
 view Marker(frame: Frame, hole: Int) {
   live state = play.shown.sea.holes[hole]
   live at = frame.percent(frame.place(@state.origin, spread: F64(play.shown.sea.spread)))

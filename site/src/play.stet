@@ -73,8 +73,8 @@ pub fn take_turn(moves: [Move]) {
   save(journal => journal.record(moves))
 }
 
-// Every change to the game comes through here. A tab can miss another's saves, as it does while it's
-// frozen, and then a press was meant for a game that's gone. So the tab catches up instead.
+// Every change to the game comes through here. A tab can miss another's saves, as it does while
+// it's frozen, and then a press was meant for a game that's gone. So the tab catches up instead.
 fn save(change: pure fn(edit Journal)) {
   seen = @saved.value
   was_current = @saved.change(journal => {
@@ -83,7 +83,9 @@ fn save(change: pure fn(edit Journal)) {
     true
   })
 
-  if not was_current { start_afresh("The game has moved on in another tab, so that wasn't done.") }
+  if not was_current {
+    start_afresh("The game has moved on in another tab, so that wasn't done.")
+  }
 }
 
 // The game is about to jump, so whatever was being acted out no longer leads to it.

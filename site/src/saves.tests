@@ -44,7 +44,14 @@ test "after a loss, Start over asks first, and the game can still be taken up ag
   expect text_of(tab, "#day") == "Day 4 of 16"
 }
 
-type Stage = unbegun | nursing | mother_lost | spring | young_lost | survived
+table Stage  | heading: Str {
+  unbegun    | "Day 1 of 16"
+  nursing    | "Day 2 of 16"
+  pup_lost   | "The pup has starved"
+  spring     | "Spring"
+  young_lost | "The young seal has starved"
+  survived   | "A map of its own"
+}
 
 fn moves_to(stage: Stage) -> List<Move> {
   all_moves = won(1)
@@ -52,7 +59,7 @@ fn moves_to(stage: Stage) -> List<Move> {
   match stage {
     :unbegun => []
     :nursing => [:sleep, :swim(1)]
-    :mother_lost => [:sleep, :sleep, :sleep]
+    :pup_lost => [:swim(1), :swim(4), :fish, :sleep, :fish, :sleep, :sleep, :sleep]
     :spring => all_moves[..spring]
     :young_lost => all_moves[..spring + 1] + [:sleep, :sleep, :sleep]
     :survived => all_moves
@@ -65,6 +72,8 @@ fn press_every_button(stage: Stage, prepare: fn(BrowserTab), check: fn(BrowserTa
   tab = open_game()
   moves = moves_to(stage)
   load(tab, 1, moves)
+  expect text_of(tab, "#day, #outcome") == stage.heading
+
   var buttons = tab.texts(css(".controls button, .choices button")).map(text => (false, text))
   buttons.push((true, "Another fjord"))
   if stage != :unbegun { buttons.push((true, "Start over")) }
@@ -93,6 +102,18 @@ test "no button changes a saved game that its tab hasn't shown" {
       }
 
       expect saved.seed == 1 and saved.turns.flat_map(turn => turn.moves) == elsewhere
+    },
+  )
+}
+
+test "no button erases a game that could still be won, unless it has asked" {
+  set_time_limit(2m)
+  stage = each(Stage.nursing, Stage.pup_lost, Stage.spring, Stage.young_lost)
+  press_every_button(
+    stage,
+    _ => {},
+    (tab, was_asked) => {
+      expect (tab.stored(:local, "winter") else "").contains(`"turns":[]`) == was_asked
     },
   )
 }
