@@ -13,18 +13,8 @@ pub fn open() { @is_open = true }
 action leave_game(is_for_new_fjord: Bool) {
   skip if running
 
-  if play.can_undo
-      and not await dialog.confirm(
-        "Give up this winter?",
-        accept: "Give up",
-        decline: "Keep playing",
-        is_destructive: true,
-      ) {
-    return
-  }
-
-  if is_for_new_fjord { play.find_new_fjord() } else { play.start_over() }
-  @is_open = false
+  has_left = if is_for_new_fjord { await play.find_new_fjord() } else { await play.start_over() }
+  if has_left { @is_open = false }
 }
 
 pub view Guide() {

@@ -67,8 +67,10 @@ view Choices(ending: Ending?) {
       <button on.click={play.rewind(3)}>"Go back three days"</button>
     }
     some(:survived) => {
-      <button class="primary" on.click={play.find_new_fjord()}>"Find another fjord"</button>
-      <button on.click={play.start_over()}>"Play this fjord again"</button>
+      <button class="primary" on.click={_ = await play.find_new_fjord()}>
+        "Find another fjord"
+      </button>
+      <button on.click={_ = await play.start_over()}>"Play this fjord again"</button>
     }
     some(:young_starved) => {
       <button class="primary" on.click={play.rewind(lone_days)}>"Try this winter again"</button>
@@ -76,7 +78,7 @@ view Choices(ending: Ending?) {
     }
     some(_) => {
       <button class="primary" on.click={play.rewind(3)}>"Go back three days"</button>
-      <button on.click={play.start_over()}>"Start over"</button>
+      <button on.click={_ = await play.start_over()}>"Start over"</button>
     }
   }
 }

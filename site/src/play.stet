@@ -1,5 +1,6 @@
 // The game in progress, which is saved in the browser after every turn.
 import storage
+import widgets/dialog
 import ./paint/scene { Beat, Scene }
 import ./playback
 import ./rules/fjord { Fjord, first_seed, last_seed }
@@ -120,11 +121,25 @@ pub fn return_to_mother() {
   })
 }
 
-pub fn start_over() { begin(@seed) }
+// These two return false if the player would rather keep the game that they have.
+pub fn start_over() -> Bool { await begin(@seed) }
 
-pub fn find_new_fjord() { begin(first_seed + 1 + Random.below(last_seed - first_seed)) }
+pub fn find_new_fjord() -> Bool { await begin(first_seed + 1 + Random.below(last_seed - first_seed)) }
 
-fn begin(fjord_seed: Int) {
+fn begin(fjord_seed: Int) -> Bool {
+  // A game that's lost can still be taken back and won.
+  if @can_undo
+      and @game.ending != :survived
+      and not await dialog.confirm(
+        "Give up this winter?",
+        accept: "Give up",
+        decline: "Keep playing",
+        is_destructive: true,
+      ) {
+    return false
+  }
+
   start_afresh("The sea has frozen, and a pup is born in the snow.")
   save(journal => { journal = Journal { seed: fjord_seed } })
+  true
 }
