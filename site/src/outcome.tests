@@ -1,6 +1,7 @@
 import test_tabs { BrowserTab, css }
-import ./helpers { color_near, hole, news, open_game, open_in_spring, text_of }
+import ./helpers { color_near, hole, load, news, open_game, open_in_spring, text_of }
 import ./rules/fjord { Fjord }
+import ./rules/helpers as rules { won }
 import ./rules/robot
 
 with test_tabs
@@ -65,6 +66,16 @@ test "a pup that never swam sees only the den, and can go back to its mother" {
   for _ in 0..3 { tab.press("s") }
   tab.click("Go back to its mother")
   expect text_of(tab, "#day") == "Day 12 of 16"
+}
+
+test "spring doesn't count a ground that the pup's hole only drifted over late in the winter" {
+  tab = open_game()
+  moves = won(1907)
+  load(tab, 1907, moves[..moves.find(:set_out) else panic("it never set out")])
+  expect tab.count(css(".marker .fish")) == 2 and tab.texts(css("dd"))[1] == "1 of 4"
+  expect text_of(tab, "#story").contains("One fishing ground won't be enough")
+  tab.click("Begin its first winter")
+  expect text_of(tab, "#pups-map").ends_with("1 of 4 grounds")
 }
 
 test "from spring, the last three days can be played again" {
