@@ -124,7 +124,9 @@ pub fn return_to_mother() {
 // These two return false if the player would rather keep the game that they have.
 pub fn start_over() -> Bool { await begin(@seed) }
 
-pub fn find_new_fjord() -> Bool { await begin(first_seed + 1 + Random.below(last_seed - first_seed)) }
+pub fn find_new_fjord() -> Bool {
+  await begin(first_seed + 1 + Random.below(last_seed - first_seed))
+}
 
 fn begin(fjord_seed: Int) -> Bool {
   // A game that's lost can still be taken back and won.

@@ -120,6 +120,11 @@ pub fn grounds_on_map(game: Game) -> Int {
   Set.of(game.pup.known.filter_map(hole => game.sea.ground_under(hole))).size
 }
 
+// The player judges by this count whether the pup is ready, so the summer mustn't change it.
+pub proof fn summer_keeps_the_grounds(game: Game) {
+  claim if game.after([:set_out]) is some(winter) { grounds_on_map(winter) == grounds_on_map(game) }
+}
+
 // The young seal only knows of a ground that lies under a hole that it can see.
 pub fn is_ground_in_sight(game: Game, ground: Int) -> Bool {
   claim result
