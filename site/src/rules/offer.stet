@@ -115,14 +115,19 @@ pub fn holes_lost(game: Game, later: Game) -> List<Int> {
   lost
 }
 
-// How many fishing grounds lie under a hole that the pup knows.
+// How many fishing grounds lie under a hole that the pup knows. Until it sets out, that goes by
+// where the holes will be next winter, since one may have drifted over a ground only lately.
 pub fn grounds_on_map(game: Game) -> Int {
-  Set.of(game.pup.known.filter_map(hole => game.sea.ground_under(hole))).size
+  // The player judges by this count whether the pup is ready, so the summer mustn't change it.
+  claim if game.season == :alone { result == grounds_known(game) }
+  claim if game.after([:set_out]) is some(winter) { result == grounds_known(winter) }
+
+  ice = if game.season == :alone { game.sea } else { game.fjord.next_ice() }
+  Set.of(game.pup.known.filter_map(hole => ice.ground_under(hole))).size
 }
 
-// The player judges by this count whether the pup is ready, so the summer mustn't change it.
-pub proof fn summer_keeps_the_grounds(game: Game) {
-  claim if game.after([:set_out]) is some(winter) { grounds_on_map(winter) == grounds_on_map(game) }
+spec fn grounds_known(game: Game) -> Int {
+  Set.of(game.pup.known.filter_map(hole => lengths.ground_under(game.sea, hole))).size
 }
 
 // The young seal only knows of a ground that lies under a hole that it can see.
