@@ -1,5 +1,6 @@
+import ./rules/fjord { Fjord }
 import ./rules/game { Move }
-import ./rules/helpers { bank, near, played }
+import ./rules/helpers { bank, near, played, won }
 
 fn heard_after(moves: [Move]) -> Text {
   game = played(moves)
@@ -21,4 +22,24 @@ test "the advice leads a new player through the first days" {
 
 test "the advice warns of a fishing hole that's about to shut" {
   expect heard_after([:swim(near), :sleep, :sleep]).starts_with("Bank has fish under it")
+}
+
+test "the meters that the advice promises are what the next swim adds" {
+  var promised = Set<Int>()
+  for seed in 1..=6 {
+    var now = Game(Fjord.from_seed(seed))
+    for move in won(seed) {
+      (said, breath) = (advice(now, now).text, now.pup.breath)
+      _ = now.play(move)
+      if move is :swim(_) and said.starts_with("The dashed circle") {
+        added = now.pup.breath - breath
+        expect said.ends_with(
+          if added == 0 { "It can't grow any more." } else { "adds {added} m." }
+        )
+        promised.add(added)
+      }
+    }
+  }
+
+  expect promised.has(0) and promised.has(4) and promised.size > 2
 }
