@@ -1,6 +1,6 @@
 // The one thing that the player most needs to hear just now.
 import ./rules/fat
-import ./rules/game { Ending, Game, breath_per_swim }
+import ./rules/game { Ending, Game, breath_per_swim, mother_breath }
 import ./rules/offer
 
 pub data Advice { text: Text, is_urgent: Bool = false }
@@ -42,7 +42,9 @@ table danger(ending: Ending) -> Str? {
 fn for_mother(game: Game) -> Text {
   if game.day == 1 { return for_first_day(game) }
   if game.is_pup_along {
-    return "The dashed circle is the pup's breath now. Every swim together adds {breath_per_swim} m."
+    gain = min(breath_per_swim, mother_breath - game.pup.breath)
+    growth = if gain == 0 { "It can't grow any more." } else { "A swim together adds {gain} m." }
+    return "The dashed circle is the pup's breath now. {growth}"
   }
 
   if game.mother_fat <= 5 {
