@@ -4,6 +4,7 @@ import random { Rng }
 import ./course
 import ./fjord { Fjord }
 import ./game { Game, Move, mother_breath }
+import ./offer
 import ./sea { den }
 
 const most_attempts = 2_000
@@ -15,7 +16,18 @@ const nursery = 1
 // nothing rests on the search being right.
 pub fn can_win(fjord: Fjord) -> Bool {
   moves = winning_moves(fjord) else return false
-  Game(fjord).after(moves)?.ending == :survived
+  after_presses(Game(fjord), moves)?.ending == :survived
+}
+
+// The rules accept swims that the page doesn't offer, such as one for a hole that's out of sight.
+// So this is none unless each swim is just what a press on its hole would do.
+fn after_presses(take game: Game, moves: [Move]) -> Game? {
+  for move in moves {
+    if move is :swim(to) and offer.offer(game, to).moves() != [move] { return none }
+    _ = game.play(move) catch _ { return none }
+  }
+
+  game
 }
 
 pub fn winning_moves(fjord: Fjord) -> List<Move>? {

@@ -1,4 +1,5 @@
 import ./fjord { first_seed, last_seed }
+import ./helpers
 
 // slow/every_fjord.stet tries all of them.
 test "a hundred fjords from all over the page's range can be won" {
@@ -14,4 +15,11 @@ test "two of the hardest fjords can be won" {
 
 test "a fjord with no fish can't be won" {
   expect not can_win(Fjord { ..Fjord.from_seed(first_seed), grounds: [] })
+}
+
+test "a swim that no press would make doesn't count toward a win" {
+  start = Game(helpers.straight_fjord())
+  expect after_presses(start, [:swim(helpers.bank), :swim(helpers.far)]) is not none
+  expect start.after([:swim(helpers.far)]) is not none
+  expect after_presses(start, [:swim(helpers.far)]) is none
 }
