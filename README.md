@@ -10,15 +10,20 @@ then guide the young seal through 8 days of its own, with only the map that you 
 
 It's written in Stet, whose pages are experimental. It has only been tried in Chromium.
 
-## An open question
+## Open questions
 
-The brief says that the pup knows only holes that it has visited. In its own winter, though, the map
-also shows a hole that it has never been in, with a **?**, its ice and its fish. That happens while the
-hole is open and within half a breath of the one that the young seal is in.
-This is taken as seeing and not knowing: until it comes up there, the hole isn't on its
-map, no course passes through it, and it keeps half its breath on the way. If the brief means that such
-a hole shouldn't show at all, change `is_in_sight` and `can_see` in `rules/offer.stet`. The young seal
-could then find no new holes, and the fjords would have to be won again without that.
+1. **May the young seal explore?** The brief says that the pup knows only holes that it has visited. In
+   its own winter, the map also shows an open hole that it has never been in, with a **?**, its ice and
+   its fish, for as long as the seal is within half a breath of it. This is taken as seeing and not
+   knowing: the hole goes dark when the seal leaves, and it keeps half its breath on the way there. If
+   such a hole shouldn't show at all, change `is_in_sight` and `can_see` in `rules/offer.stet`, and keep
+   the solver to known holes. In a trial with no exploring, every fjord could still be won.
+2. **Should a length be rounded up?** It's rounded down to whole meters, so by exact geometry a seal can
+   swim about 2 m past its breath. Rounding up would refuse swims that are in players' saves.
+3. **Should a course count on the pup's growing?** It's planned with the breath that they set out with,
+   though each swim adds 4 m. So a press can turn back from a hole that they could reach by pressing one
+   hole at a time.
+4. **Should the hardest fjords be left out?** In a few, such as 369732 and 779702, the solver rarely wins.
 
 ## How to play
 
@@ -33,7 +38,11 @@ how, and it has a warning sign and a dashed border. It can still be pressed.
 
 The keys are **F** to fish, **P** to take or leave the pup, **S** to end the day as the first of
 those buttons does, and **U** to undo. Tab and Enter reach the holes. The game is saved in the browser
-after every press.
+after every press. A press in a tab that has missed another tab's save only brings it up to date.
+Starting again asks first, unless the game is won or hasn't begun.
+
+The count of grounds on the pup's map is of those that its holes will be over when its own winter
+begins. So it leaves out a ground that one of them has only drifted over since.
 
 The strength, each seal's fat and the pup's breath stay in view with the day's buttons, on any screen.
 From 390 by 800 up, the whole map fits with them. The forecasts may need a scroll.
@@ -58,14 +67,15 @@ The brief's three rules hold for every move, in either winter of any fjord (`rul
    when its hole is open and near enough, which is half a breath if the leader doesn't know it. A pup
    that follows its mother can spend its whole breath on a hole that she knows. A length is the straight
    line between two holes, stretched by the drift and rounded down to whole meters, which hides less
-   than 3 m (`rules/lengths.stet`).
+   than 3 m so long as the drift hasn't doubled it (`rules/lengths.stet`).
 2. **An unattended hole gains exactly one step of ice each night,** until it's shut, and an attended
    one stays clear. Each winter starts with only the den attended, and a hole that a gale opens starts
    unattended. By day, the only hole that changes is the one that the leader is in.
 3. **The pup knows only holes that it has been in.** It's born knowing the den, and gains a route just
    when it crosses one beside its mother. It never loses a hole, a route or any breath. The summer
    leaves all three as they were, and each hole on its map is the same place in the second winter.
-   From spring on, it sees only those holes and the ones in the open question above.
+   From spring on, any other hole is out of sight, and a press on it does nothing, unless the young
+   seal's very next swim could come up there. It sees only the grounds under holes that it can see.
 
 So do these:
 
@@ -74,6 +84,7 @@ So do these:
   6 fish to a ground and its crack for each gale.
 - **A press on a hole that's accepted takes just the strength that was offered,** and a course ends at
   that hole (`rules/offer.stet`).
+- **The grounds that spring counts** are the ones under the young seal's holes on its first morning.
 - **A forecast comes true:** each seal's fat, the milk, the cold, the gale, the holes in sight that shut,
   and the ending (`rules/forecast.stet`). It names a loss just when a seal would starve or be shut in,
   and every loss has words of warning.
@@ -90,15 +101,20 @@ or which rule a button calls.
 ## What's only tested
 
 - **Every fjord can be won.** `slow/every_fjord.stet` finds winning moves for each of the 1,000,001 that
-  the page can draw, and plays them again to check. It runs as native code and outside the gate, so run
-  it after changing a rule or the making of a fjord. The gate wins about a hundred of them, and fails if
-  any of four sample fjords changes. Winning is possible, but in some fjords it's much harder.
+  the page can draw, and plays them again to check that presses on the page would make them. It runs as
+  native code and outside the gate, so run it after changing a rule, what a press offers or the making of
+  a fjord. The gate wins about a hundred of them, and fails if any of four sample fjords changes. The
+  solver knows the whole fjord, so this shows that winning is possible, and not that it's easy.
 - **The page says what the rules worked out.** Each button that ends the day is pressed on some 240
   kinds of evening, from both winters of three fjords, and the morning is compared with its forecast and
   its warning sign. Each hole is pressed on three days, and the strength spent is compared with its words
-  and its number. The young seal's map is read back after each swim and each night in two fjords.
-- That a course is offered wherever there is one, that it's the cheapest, and that it's accepted if she
-  has the strength. So are when "Home to sleep" is offered, which fishing grounds show, and the advice.
+  and its number. Its words are checked during animations too. The young seal's map is read back after
+  each swim and each night in two fjords.
+- That a hole in sight is offered a course wherever there is one through known holes, on the breath
+  that the swimmers set out with, that it's the cheapest of those, and that it's accepted if she has the
+  strength. So are when "Home to sleep" is offered, and the advice.
+- That no button erases a game that could still be won without asking, or changes one that its tab
+  hasn't shown.
 - Making a fjord, writing and reading a save, loading a damaged one, and going back several days.
 - What's in view, on ten sizes of screen from 320 by 568 up. The animations' looks were only checked by eye.
 
