@@ -10,21 +10,6 @@ then guide the young seal through 8 days of its own, with only the map that you 
 
 It's written in Stet, whose pages are experimental. It has only been tried in Chromium.
 
-## Open questions
-
-1. **May the young seal explore?** The brief says that the pup knows only holes that it has visited. In
-   its own winter, the map also shows an open hole that it has never been in, with a **?**, its ice and
-   its fish, for as long as the seal is within half a breath of it. This is taken as seeing and not
-   knowing: the hole goes dark when the seal leaves, and it keeps half its breath on the way there. If
-   such a hole shouldn't show at all, change `is_in_sight` and `can_see` in `rules/offer.stet`, and keep
-   the solver to known holes. In a trial with no exploring, every fjord could still be won.
-2. **Should a length be rounded up?** It's rounded down to whole meters, so by exact geometry a seal can
-   swim about 2 m past its breath. Rounding up would refuse swims that are in players' saves.
-3. **Should a course count on the pup's growing?** It's planned with the breath that they set out with,
-   though each swim adds 4 m. So a press can turn back from a hole that they could reach by pressing one
-   hole at a time.
-4. **Should the hardest fjords be left out?** In a few, such as 369732 and 779702, the solver rarely wins.
-
 ## How to play
 
 Press a hole to swim there and scrape it clear. The number beside it is the strength that this takes.
@@ -39,7 +24,8 @@ how, and it has a warning sign and a dashed border. It can still be pressed.
 The keys are **F** to fish, **P** to take or leave the pup, **S** to end the day as the first of
 those buttons does, and **U** to undo. Tab and Enter reach the holes. The game is saved in the browser
 after every press. A press in a tab that has missed another tab's save only brings it up to date.
-Starting again asks first, unless the game is won or hasn't begun.
+Starting again asks first, unless the game is won or hasn't begun. "Another fjord" can draw any of a
+million. None is left out for being hard, not even 369732 and 779702, where the solver rarely wins.
 
 The count of grounds on the pup's map is of those that its holes will be over when its own winter
 begins. So it leaves out a ground that one of them has only drifted over since.
@@ -55,7 +41,9 @@ From 390 by 800 up, the whole map fits with them. The forecasts may need a scrol
 | Breath | The mother's lasts 240 m. The pup's starts at 100 m, and until spring gains 3 m a night and 4 m for each swim with her, up to 240 m. It can swim from day 2, and joins or leaves her only at the den. |
 | Fat | It's counted in fish, up to 12. The mother starts with 9, and the pup with 4. A night burns 2 of hers, and if they're together she gives it up to 3 while keeping 3. The pup burns 1, and 1 more each for a day's swimming and a night outside the den. The young seal gains 4 over the summer, and then burns 4 a night. |
 | Fish | Each ground starts with 6 and regains one a night, up to 8. It can be fished from a hole within 72 m of its middle, and a seal eats all that it can. |
+| Lengths | They're whole meters, rounded down. So by exact geometry a seal can swim about 2 m past its breath. |
 | The second winter | The ice forms afresh, with its holes where they first were. A route that the pup practiced costs half, rounded up. |
+| Exploring | The young seal's map also shows an open hole that it has never been in, with a **?**, its ice and its fish, while it's within half a breath. It can swim there, and knows the hole only once it has. |
 | Losing | The game is lost on a morning when a seal has no fat, or the den has shut with the pup inside. |
 
 ## What's proved
