@@ -1,5 +1,7 @@
 import ./fjord { Fjord }
+import ./game { Route }
 import ./helpers { bank, far, near, played }
+import ./offer
 import ./sea { den }
 
 test "a hole beyond her breath is reached by way of another" {
@@ -25,29 +27,91 @@ test "a course costs what it says, and no swim with one stop is cheaper" (seed: 
   }
 }
 
-// The least strength that gets to each hole, by trying every swim until none makes one cheaper.
-fn plain_costs(game: Game) -> List<Int?> {
-  var costs: List<Int?> = List.filled(game.sea.holes.size, none)
-  costs[game.leader().at] = 0
-  for _ in 0..costs.size {
-    for from in game.leader().known {
-      so_far = costs[from] else continue
-      for to in 0..costs.size {
-        cost = so_far + (leg_cost(game, from, to) else continue)
-        costs[to] = min(cost, costs[to] else cost)
+data Way { to: Int, cost: Int, swims: Int }
+
+// A way with one more swim, if that would arrive. It goes by the numbers in README.md.
+fn extended(game: Game, way: Way, to: Int) -> Way? {
+  gap = game.sea.gap(way.to, to)
+  grown = min(game.pup.breath + 4 * way.swims, 240)
+  breath = if game.is_pup_along { grown } else { game.leader().breath }
+  needed = if game.leader().knows(to) { gap } else { 2 * gap }
+  if not game.sea.is_open(to) or needed > breath { return none }
+
+  is_practiced = game.season == :alone and game.routes.has(Route.between(way.to, to))
+  for_length = gap.ceil_div(if is_practiced { 120 } else { 60 })
+  for_pup = if game.is_pup_along { 1 } else { 0 }
+  Way { to, cost: way.cost + for_length + for_pup + game.sea.holes[to].ice, swims: way.swims + 1 }
+}
+
+// Of all the ways that add one swim to a way that's been found, and end in a new hole, the next to
+// be found is the cheapest, and then the one with the most swims.
+fn plain_ways(game: Game) -> List<Way> {
+  var ways: List<Way> = [Way { to: game.leader().at, cost: 0, swims: 0 }]
+  loop {
+    var longer = List<Way>()
+    for to in 0..game.sea.holes.size {
+      if ways.any(way => way.to == to) { continue }
+      for way in ways {
+        if game.leader().knows(way.to) { longer.push(extended(game, way, to) else continue) }
       }
     }
+
+    ways.push(longer.min_by(way => (way.cost, -way.swims)) else return ways)
+  }
+}
+
+// Returns how many of the courses have a swim that's longer than the breath that they set out with.
+fn check_courses(game: Game) -> Int {
+  ways = plain_ways(game)
+  var growing = 0
+  for to in 0..game.sea.holes.size {
+    (way, found) = (ways.first_where(other => other.to == to), cheapest(game, to))
+    expect found?.cost == way?.cost
+    course = found else continue
+    if game.is_pup_along { expect way?.swims == course.holes.size }
+
+    // It makes no detour, and comes up in no hole twice.
+    stops = [game.leader().at] + course.holes
+    expect Set.of(stops).size == stops.size
+    for i, stop in course.holes { expect cheapest(game, stop)?.holes == course.holes[..i + 1] }
+
+    if not game.is_under_way() or course.cost > game.strength { continue }
+    var later = copy game, has_grown_into_it = false
+    for stop in course.holes {
+      gap = game.sea.gap(later.leader().at, stop)
+      expect gap <= later.breath()
+      later = later.after([:swim(stop)]) else panic("a swim of the course was refused")
+      expect later.leader().at == stop
+      if gap > game.breath() { has_grown_into_it = true }
+    }
+
+    if has_grown_into_it { growing += 1 }
   }
 
-  costs
+  growing
 }
 
 test "all through both winters, a course is found if there is one, and none is cheaper" {
   set_time_limit(2m)
   seed = each(1..=4)
-  var game = Game(Fjord.from_seed(seed))
+  var game = Game(Fjord.from_seed(seed)), growing = 0
   for move in helpers.won(seed) {
-    for to, cost in plain_costs(game) { expect cheapest(game, to)?.cost == cost }
+    growing += check_courses(game)
     _ = game.play(move)
+  }
+
+  expect growing > 0
+}
+
+test "wherever the pup is taken, the courses from there count on its growing" (
+  seed: u16,
+  picks: List<u8>,
+) {
+  start: List<Move> = [:sleep, :take_pup]
+  var game = Game(Fjord.from_seed(seed)).after(start) else panic("the pup wasn't taken")
+  for pick in picks {
+    _ = check_courses(game)
+    moves = offer.offer(game, Int(pick) % game.sea.holes.size).moves()
+    game = game.after(moves) else game.after(start) else game
   }
 }
