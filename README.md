@@ -16,6 +16,12 @@ Press a hole to swim there and scrape it clear. The number beside it is the stre
 A press on a hole that has shut does nothing.
 Fish at the green grounds, take the pup swimming, and go home to nurse it.
 
+A press takes the cheapest course, by way of holes that the seal knows. Each swim of a course may use
+the breath that the pup will have by then, up to its 240 m. A course comes up in no hole twice, and goes
+the cheapest way to each hole on it, so it makes no detour just to grow. That's its limit: a hole can be
+called too far, though a lap or a dearer way would give the pup the breath for it. With the pup along, of
+two ways that cost the same, it takes the one with more swims. "Home to sleep" goes by the same course.
+
 Each button that ends the day has a forecast under its own name, and the morning is what that forecast
 said: each seal's fat, whether the pup goes unfed or lies out in the cold, and which holes shut. What
 two forecasts share is said once, under "Either way". If a button would lose the game, its forecast says
@@ -71,7 +77,8 @@ So do these:
   nothing, and no move but sleeping can end the game. What a new fjord holds is only tested, such as its
   6 fish to a ground and its crack for each gale.
 - **A press on a hole that's accepted takes just the strength that was offered,** and a course ends at
-  that hole (`rules/offer.stet`).
+  that hole. Every swim of it arrives, within the breath that the swimmers have when that swim starts
+  (`rules/offer.stet`).
 - **The grounds that spring counts** are the ones under the young seal's holes on its first morning.
 - **A forecast comes true:** each seal's fat, the milk, the cold, the gale, the holes in sight that shut,
   and the ending (`rules/forecast.stet`). It names a loss just when a seal would starve or be shut in,
@@ -98,9 +105,8 @@ or which rule a button calls.
   its warning sign. Each hole is pressed on three days, and the strength spent is compared with its words
   and its number. Its words are checked during animations too. The young seal's map is read back after
   each swim and each night in two fjords.
-- That a hole in sight is offered a course wherever there is one through known holes, on the breath
-  that the swimmers set out with, that it's the cheapest of those, and that it's accepted if she has the
-  strength. So are when "Home to sleep" is offered, and the advice.
+- That a hole in sight is offered a course wherever there is one, that it's the one described above,
+  and that it's accepted if she has the strength. So are when "Home to sleep" is offered, and the advice.
 - That no button erases a game that could still be won without asking, or changes one that its tab
   hasn't shown.
 - Making a fjord, writing and reading a save, loading a damaged one, and going back several days.

@@ -1,6 +1,8 @@
 // Finds the cheapest way to a hole, by way of others.
 import ./game { Game, Move, after_each }
+import ./promises
 import ./rulebook
+import ./sea { Count }
 
 // Some swims, one after another, and the strength that they take with the scraping.
 pub data Course { holes: List<Int>, cost: Int }
@@ -8,7 +10,9 @@ pub data Course { holes: List<Int>, cost: Int }
 pub fn Course.moves(self) -> List<Move> { @holes.map(hole => Move.swim(hole)) }
 
 // The cheapest course on which no swim turns back, however much strength is left. It only passes
-// through holes that the leader knows, though it may end at a new one.
+// through holes that the leader knows, though it may end at a new one. Each swim may use the breath
+// that the pup has gained by then, but each hole is reached by its own cheapest course, so none
+// makes a detour just to grow.
 pub fn cheapest(game: Game, to: Int) -> Course? {
   claim if result is some(found) {
     price(game, found.holes) == found.cost and last_stop(game, found.holes) == to
@@ -43,13 +47,21 @@ pub fn cheapest(game: Game, to: Int) -> Course? {
       }
 
       if settled.has(next) { continue }
-      cost = course.cost + (leg_cost(game, from, next) else continue)
-      if best[next] is some(other) and other.cost <= cost { continue }
+      cost = course.cost + (leg_cost(game, from, next, course.holes.size) else continue)
+      if best[next] is some(other) and not is_better(game, cost, course.holes.size + 1, other) {
+        continue
+      }
+
       best[next] = Course { holes: course.holes + [next], cost }
     }
   }
 
   none
+}
+
+// At the same cost, more swims leave the pup with more breath.
+fn is_better(game: Game, cost: Int, swims: Int, other: Course) -> Bool {
+  cost < other.cost or (cost == other.cost and game.is_pup_along and swims > other.holes.size)
 }
 
 fn nearest(best: [Course?], settled: Set<Int>) -> (Int, Course)? {
@@ -69,28 +81,30 @@ fn nearest(best: [Course?], settled: Set<Int>) -> (Int, Course)? {
   found
 }
 
-fn leg_cost(game: Game, from: Int, to: Int) -> Int? {
-  claim (result is not none) == rulebook.arrives(game, from, to)
-  claim if result is some(cost) { cost == rulebook.swim_cost(game, from, to) }
+fn leg_cost(game: Game, from: Int, to: Int, earlier_swims: Count) -> Int? {
+  spec breath = rulebook.breath_after(game, earlier_swims)
+  claim (result is not none) == rulebook.is_within(game, from, to, breath)
+  claim if result is some(cost) { cost == rulebook.arrival_cost(game, from, to) }
 
-  swim = game.leader().plan_swim(game.sea, from, to, game.breath())
+  swim = game.leader().plan_swim(game.sea, from, to, game.breath_after(earlier_swims))
   if not swim.arrives() { return none }
   game.travel_cost(swim) + game.sea.holes[to].ice
 }
 
 spec fn last_stop(game: Game, holes: [Int]) -> Int { holes.last() else game.leader().at }
 
-// What the rulebook would charge for each swim as things stand, added up. It's none if a swim would
-// turn back, or if a hole comes twice, since its ice would be gone by the second time.
+// What the rulebook would charge for each swim, added up. It's none if a swim would turn back on
+// the breath that they have by then, or if a hole comes twice, since its ice would be gone.
 pub spec fn price(game: Game, holes: [Int]) -> Int? {
   to = holes.last() else return 0
   earlier = holes[..holes.size - 1]
   from = last_stop(game, earlier)
-  if earlier.has(to) or to == game.leader().at or not rulebook.arrives(game, from, to) {
+  if earlier.has(to) or to == game.leader().at { return none }
+  if not rulebook.is_within(game, from, to, rulebook.breath_after(game, earlier.size)) {
     return none
   }
 
-  (try price(game, earlier)) + rulebook.swim_cost(game, from, to)
+  (try price(game, earlier)) + rulebook.arrival_cost(game, from, to)
 }
 
 // Each is a course to its own hole, by way of settled ones.
@@ -104,13 +118,14 @@ spec fn are_courses(game: Game, best: [Course?], settled: Set<Int>) -> Bool {
   }
 }
 
-// Each swim changes the game, but never what a later swim of the course costs.
+// Each swim changes the game, but only as the price has allowed for.
 pub proof fn costs_its_price(game: Game, holes: [Int]) {
   claim if price(game, holes) is some(cost)
       and after_each(game, holes.map(hole => Move.swim(hole))) is some(later) {
     later.strength == game.strength - cost
       and later.leader().at == last_stop(game, holes)
       and is_on_the_way(game, holes, later)
+      and not promises.turns_back(game, holes.map(hole => Move.swim(hole)))
   }
 
   if holes.size > 0 {
@@ -123,7 +138,9 @@ pub proof fn costs_its_price(game: Game, holes: [Int]) {
 
 spec fn is_on_the_way(game: Game, visited: [Int], later: Game) -> Bool {
   (later.season == game.season and later.is_pup_along == game.is_pup_along)
-    and (later.mother.breath == game.mother.breath and later.pup.breath >= game.pup.breath)
+    and later.mother.breath == game.mother.breath
+    and later.pup.breath
+      == rulebook.lungs_grown(game, if game.is_pup_along { 4 * visited.size } else { 0 })
     and (game.is_pup_along or later.routes == game.routes)
     and (every hole in game.leader().known { later.leader().known.has(hole) })
     and later.sea.spread == game.sea.spread

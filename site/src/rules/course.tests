@@ -2,7 +2,7 @@ import ./fjord { Fjord }
 import ./game { Route }
 import ./helpers { bank, far, near, played }
 import ./offer
-import ./sea { den }
+import ./sea { Hole, Spot, den }
 
 test "a hole beyond her breath is reached by way of another" {
   expect cheapest(played([]), far) == Course { holes: [bank, far], cost: (4 + 2) + 4 }
@@ -12,6 +12,19 @@ test "a hole beyond her breath is reached by way of another" {
 test "with the pup along, the course keeps to the pup's breath" {
   game = played([:sleep, :take_pup])
   expect cheapest(game, near)?.holes == [near] and cheapest(game, bank) is none
+}
+
+test "of two ways that cost the same, the pup is taken by the one with more swims" {
+  holes = [(0, 0, 0), (90, 0, 2), (180, 0, 0), (40, 80, 0), (140, 80, 0)].map(
+    ((x, y, ice)) => Hole { name: "Hole", origin: Spot { x, y }, ice }
+  )
+  start = Game(Fjord { holes, grounds: [], cracks: [] })
+
+  // She clears all but hole 1, which then has 3 steps of ice. Each swim with the pup takes 3.
+  game = start.after([:swim(3), :swim(4), :swim(2), :swim(den), :sleep, :take_pup])
+    else panic("a move was refused")
+  expect game.after([:swim(1), :swim(2)])?.strength == 30 - 9
+  expect cheapest(game, 2) == Course { holes: [3, 4, 2], cost: 9 }
 }
 
 test "a course costs what it says, and no swim with one stop is cheaper" (seed: u16, pick: u8) {

@@ -217,8 +217,12 @@ pub proof fn Game.swims_take_no_time(self, moves: [Move]) {
 }
 
 // The shortest breath among the seals who'd go on the next swim.
-pub fn Game.breath(self) -> Count {
-  if @is_pup_along { min(@mother.breath, @pup.breath) } else { @leader().breath }
+pub fn Game.breath(self) -> Count { @breath_after(0) }
+
+// What that will be after some more swims, each of which adds to the breath of a pup that's along.
+pub fn Game.breath_after(self, swims: Count) -> Count {
+  if not @is_pup_along { return @leader().breath }
+  min(@mother.breath, min(@pup.breath + swims * breath_per_swim, mother_breath))
 }
 
 // A pup slows its mother down. On its own, it swims a route that they practiced for half the cost.

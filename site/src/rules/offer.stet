@@ -22,6 +22,11 @@ pub fn offer(game: Game, hole: Int) -> Offer {
       and later.leader().at == (if result is :travel(_) { hole } else { game.leader().at })
   }
 
+  // Every swim of a course arrives.
+  claim if result is :travel(_) and after_each(game, result.moves()) is not none {
+    not promises.turns_back(game, result.moves())
+  }
+
   claim if promises.is_hidden(game, hole) { result.moves().is_empty() }
 
   leader = game.leader()

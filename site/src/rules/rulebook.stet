@@ -21,24 +21,33 @@ spec fn shortest_breath(game: Game) -> Int {
   if game.is_pup_along { min(game.mother.breath, game.pup.breath) } else { leader(game).breath }
 }
 
-// A hole that the leader knows has to be within a breath, and a strange one within half of one.
-pub spec fn arrives(game: Game, from: Int, to: Int) -> Bool {
-  if not game.sea.has_hole(from) or not is_open(game, to) { return false }
-  gap = lengths.gap(game.sea, from, to)
-  (if leader(game).known.has(to) { gap } else { 2 * gap }) <= shortest_breath(game)
+pub spec fn breath_after(game: Game, swims: Int) -> Int {
+  if not game.is_pup_along { return leader(game).breath }
+  min(game.mother.breath, lungs_grown(game, 4 * swims))
 }
 
-pub spec fn swim_cost(game: Game, from: Int, to: Int) -> Int {
+// A hole that the leader knows has to be within a breath, and a strange one within half of one.
+pub spec fn is_within(game: Game, from: Int, to: Int, breath: Int) -> Bool {
+  if not game.sea.has_hole(from) or not is_open(game, to) { return false }
   gap = lengths.gap(game.sea, from, to)
-  for_pup = if game.is_pup_along { 1 } else { 0 }
-  if not arrives(game, from, to) {
-    return (2 * min(gap, shortest_breath(game) / 2)).ceil_div(60) + for_pup
-  }
+  (if leader(game).known.has(to) { gap } else { 2 * gap }) <= breath
+}
 
+pub spec fn arrives(game: Game, from: Int, to: Int) -> Bool {
+  is_within(game, from, to, shortest_breath(game))
+}
+
+spec fn swim_cost(game: Game, from: Int, to: Int) -> Int {
+  if arrives(game, from, to) { return arrival_cost(game, from, to) }
+  out = min(lengths.gap(game.sea, from, to), shortest_breath(game) / 2)
+  (2 * out).ceil_div(60) + (if game.is_pup_along { 1 } else { 0 })
+}
+
+pub spec fn arrival_cost(game: Game, from: Int, to: Int) -> Int {
   is_practiced = game.routes.has(Route { low: min(from, to), high: max(from, to) })
-  full = gap.ceil_div(60)
+  full = lengths.gap(game.sea, from, to).ceil_div(60)
   (if game.season == :alone and is_practiced { full.ceil_div(2) } else { full })
-    + for_pup
+    + (if game.is_pup_along { 1 } else { 0 })
     + game.sea.holes[to].ice
 }
 
@@ -100,7 +109,7 @@ spec fn stayed_put(was: Game, now: Game) -> Bool {
   now.mother == was.mother and now.pup == was.pup and now.has_pup_swum == was.has_pup_swum
 }
 
-spec fn lungs_grown(game: Game, meters: Int) -> Int { min(game.pup.breath + meters, 240) }
+pub spec fn lungs_grown(game: Game, meters: Int) -> Int { min(game.pup.breath + meters, 240) }
 
 spec fn swam(was: Game, to: Int, now: Game) -> Bool {
   from = leader(was).at
