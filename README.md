@@ -13,7 +13,7 @@ It's written in Stet, whose pages are experimental. It has only been tried in Ch
 ## How to play
 
 Press a hole to swim there and scrape it clear. The number beside it is the strength that this takes.
-A press on a hole that has shut does nothing.
+A press on a hole that has shut does nothing, and a double click counts as one press.
 Fish at the green grounds, take the pup swimming, and go home to nurse it.
 
 A press takes the cheapest course, by way of holes that the seal knows. Each swim of a course may use

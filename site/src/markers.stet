@@ -20,7 +20,7 @@ pub view Markers(frame: Frame) {
 }
 
 // A marker is drawn as far as the animation has got. But a press acts on the game as it really
-// stands, so that's the one that its words and its cost are for.
+// stands, so that's the one that its words and its cost are for. A double click is one press.
 view Marker(frame: Frame, hole: Int) {
   live state = play.shown.sea.holes[hole]
   live at = frame.percent(frame.place(@state.origin, spread: F64(play.shown.sea.spread)))
@@ -35,7 +35,7 @@ view Marker(frame: Frame, hole: Int) {
     aria-label={@state.name}
     aria-description={words.prospect(play.game, hole)}
     disabled={not play.game.is_under_way()}
-    on.click={play.press_hole(hole)}
+    on.click={if event.click_count < 2 { play.press_hole(hole) }}
     on.pointerenter={play.point_at(hole)}
     on.pointerleave={play.point_at(none)}
     on.focus={play.point_at(hole)}
