@@ -1,0 +1,50 @@
+// A swim that would turn back takes two presses, and the first only gives its price.
+import test_tabs { BrowserTab, wait }
+import ./helpers { after_presses, hole, news, open_game, text_of }
+
+with test_tabs
+
+fn with_pup() -> BrowserTab { after_presses(["Sleep in the den", "Take pup"]) }
+
+fn figures(tab: BrowserTab) -> Text { text_of(tab, "#strength b, .pup small") }
+
+// Each hole that has the price of a try beside it.
+fn priced(tab: BrowserTab) -> Text { text_of(tab, ".marker:has(.try)") }
+
+test "a tap on a hole that's too far gives the price of a try, and only the next one tries" {
+  tab = open_game(is_animated: each(false, true))
+  tab.resize(375, 667)
+  for name in ["Sleep in the den", "Take pup"] { tab.tap(name) }
+  saved = tab.stored(:local, "winter")
+
+  tab.tap(hole("Anvil"))
+  expect tab.stored(:local, "winter") == saved and priced(tab) == "3 Anvil"
+  wait(3s)
+  expect figures(tab) == "30 | breath 103 m"
+  expect news(tab)
+    == "Anvil: 1 step of ice. It's 138 m, and the pup's breath lasts 103 m. Trying and turning back takes 3 strength. Press it again to try."
+
+  tab.tap(hole("Anvil"))
+  expect news(tab) == "They turned back after 51 m, while there was breath to spare."
+  expect figures(tab) == "27 | breath 107 m" and priced(tab) == ""
+
+  wait(1s)
+  tab.tap(hole("Anvil"))
+  expect figures(tab) == "27 | breath 107 m" and priced(tab) == "3 Anvil"
+}
+
+test "a press on another hole cancels a try, and giving a price is nothing to undo" {
+  tab = with_pup()
+  for name in ["Anvil", "Blue Eye", "Anvil"] { tab.click(hole(name)) }
+  expect figures(tab) == "30 | breath 103 m" and priced(tab) == "3 Anvil"
+  expect text_of(tab, "[aria-label='Blue Eye'], [aria-label='Anvil']") == "3 Anvil | Blue Eye"
+  tab.click("Undo")
+  expect text_of(tab, "#call_pup, [aria-label='Anvil'] .cost") == "4 | Take pup"
+  expect priced(tab) == ""
+}
+
+test "a double click on a hole that's too far only gives the price" {
+  tab = with_pup()
+  tab.double_click(hole("Anvil"))
+  expect figures(tab) == "30 | breath 103 m" and priced(tab) == "3 Anvil"
+}
