@@ -1,12 +1,13 @@
 // A press on a hole takes the strength that the page said it would, and no other.
 import json
-import random
-import test_tabs { BrowserTab, css, wait }
+import random { Rng }
+import test_tabs { BrowserTab, css, role, wait }
 import ./helpers { after_presses, hole, load, news, open_game, text_of }
 import ./rules/fjord { Fjord }
-import ./rules/game { Game }
+import ./rules/game { Game, Move }
 import ./rules/helpers as rules { won }
 import ./rules/journal { Journal }
+import ./rules/offer
 
 with test_tabs
 
@@ -91,4 +92,107 @@ test "a press takes what its words said, however far the animation has got" {
   }
 
   expect hurried >= 5
+}
+
+// The holes that a press would set out for and turn back from, with strength enough to try.
+fn too_far(game: Game) -> List<Int> {
+  List.filled_by(game.sea.holes.size, i => Int(i)).filter(i => {
+    offer.offer(game, i) is :attempt(_, cost) and cost <= game.strength and game.is_under_way()
+  })
+}
+
+// The first moves of a game that's won, up to where some holes are too far.
+fn to_far_holes(is_alone: Bool) -> List<Move> {
+  all_moves = won(1)
+  var game = Game(Fjord.from_seed(1))
+  for count, move in all_moves {
+    is_ready = if is_alone { game.season == :alone } else { game.is_pup_along }
+    if is_ready and game.strength >= 12 and too_far(game).size > 0 { return all_moves[..count] }
+    _ = game.play(move) catch _ { panic("a move was refused") }
+  }
+
+  panic("no hole was ever too far")
+}
+
+// Presses a hole in one of the four ways, and checks what that spent against what was shown before.
+// `priced` is the hole whose try the last press gave a price for. Returns whether they turned back.
+fn check_press(tab: BrowserTab, to: Int, edit priced: Int?, edit rng: Rng) -> Bool {
+  (was, saved) = (saved_game(tab), tab.stored(:local, "winter"))
+  name = was.sea.holes[to].name
+  shown = text_of(tab, "[aria-label='{name}'] :is(.cost, .try)")
+  match rng.below(4) {
+    0 => tab.click(hole(name))
+    1 => tab.double_click(hole(name))
+    2 => tab.tap(hole(name))
+    else => tab.press_in(hole(name), "enter")
+  }
+
+  now = saved_game(tab)
+  spent = was.strength - now.strength
+  has_turned_back = spent > 0 and now.leader().at != to
+  expect has_turned_back == (priced == to)
+  if spent > 0 and to != was.leader().at { expect shown == "{spent}" }
+
+  priced = if too_far(was).has(to) and not has_turned_back { some(to) } else { none }
+  if priced is not none {
+    expect tab.stored(:local, "winter") == saved
+    expect text_of(tab, "[aria-label='{name}'] .try") == "{price_in(news(tab))}"
+  }
+
+  has_turned_back
+}
+
+// Each of these comes between two presses on a hole.
+type Interruption = key | button | guide | bare_ice | reload | other_tab
+
+fn interrupt(tab: BrowserTab, how: Interruption, start: [Move], edit rng: Rng) {
+  match how {
+    :key => tab.press(["f", "p", "s", "u"][rng.below(4)])
+    :button => tab.click(css(["#fish", "#bedtime", "#undo"][rng.below(3)]))
+    :guide => {
+      tab.click(role(:button, "How to play"))
+      tab.press("escape")
+    }
+    :bare_ice => {
+      tab.point_at(css(".board"), 3.0, 3.0)
+      tab.click(css(".board"))
+    }
+    :reload => tab.reload()
+    :other_tab => {
+      load(tab, 1, start + [:sleep])
+      load(tab, 1, start)
+    }
+  }
+}
+
+test "no swim turns back unless the press before it gave its price, and each spends what it showed" {
+  set_time_limit(3m)
+  seed = each(1, 2)
+  start = to_far_holes(seed == 2)
+  tab = open_game()
+  load(tab, 1, start)
+  var rng = random.new(seed), priced: Int? = none, tries = 0, canceled = 0
+  for _ in 0..70 {
+    game = saved_game(tab)
+    in_sight =
+      List.filled_by(game.sea.holes.size, i => Int(i)).filter(i => offer.is_in_sight(game, i))
+    if too_far(game).is_empty() {
+      load(tab, 1, start)
+      priced = none
+    } else if priced is some(to) and rng.chance(0.4) {
+      interrupt(tab, Interruption.all[canceled % Interruption.all.size], start, edit rng)
+      (priced, canceled) = (none, canceled + 1)
+      if too_far(saved_game(tab)).has(to) { _ = check_press(tab, to, edit priced, edit rng) }
+    } else {
+      drawn = if rng.chance(0.2) { rng.choice(in_sight) } else { priced }
+      to = drawn else rng.choice(too_far(game)) else panic("no hole is too far")
+      if check_press(tab, to, edit priced, edit rng) { tries += 1 }
+    }
+
+    // The page offers a try just when the next press would make one.
+    expect tab.count(css(".try")) == (if priced is none { 0 } else { 1 })
+    expect news(tab).contains("again to try") == (priced is not none)
+  }
+
+  expect tries >= 5 and canceled >= Interruption.all.size
 }
