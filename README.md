@@ -22,6 +22,12 @@ the cheapest way to each hole on it, so it makes no detour just to grow. That's 
 called too far, though a lap or a dearer way would give the pup the breath for it. With the pup along, of
 two ways that cost the same, it takes the one with more swims. "Home to sleep" goes by the same course.
 
+A swim that would turn back takes two presses. The first spends and saves nothing. It says why the hole
+is too far, and puts the price of a try beside it, in a dashed box with an arrow. If the very next press
+is on the same hole, they try. A press anywhere else, a key for one of the day's buttons, a reload or
+another tab's save cancels it, and each further try takes two presses again. If there isn't the strength
+for a try, the press says so and offers none.
+
 Each button that ends the day has a forecast under its own name, and the morning is what that forecast
 said: each seal's fat, whether the pup goes unfed or lies out in the cold, and which holes shut. What
 two forecasts share is said once, under "Either way". If a button would lose the game, its forecast says
@@ -79,6 +85,9 @@ So do these:
 - **A press on a hole that's accepted takes just the strength that was offered,** and a course ends at
   that hole. Every swim of it arrives, within the breath that the swimmers have when that swim starts
   (`rules/offer.stet`).
+- **A press on a hole makes a swim that turns back only if it's been handed that swim's price,** for
+  that hole. A press that gives a price makes no move (`rules/offer.stet`). That the page shows the price,
+  and hands it on only to the very next press, is only tested.
 - **The grounds that spring counts** are the ones under the young seal's holes on its first morning.
 - **A forecast comes true:** each seal's fat, the milk, the cold, the gale, the holes in sight that shut,
   and the ending (`rules/forecast.stet`). It names a loss just when a seal would starve or be shut in,
@@ -105,6 +114,9 @@ or which rule a button calls.
   its warning sign. Each hole is pressed on three days, and the strength spent is compared with its words
   and its number. Its words are checked during animations too. The young seal's map is read back after
   each swim and each night in two fjords.
+- **No swim turns back unless the press before it gave its price.** Holes are pressed at random in both
+  winters, by mouse, touch and keyboard, with everything that cancels a try in between. A double click on
+  each hole is compared with a single one.
 - That a hole in sight is offered a course wherever there is one, that it's the one described above,
   and that it's accepted if she has the strength. So are when "Home to sleep" is offered, and the advice.
 - That no button erases a game that could still be won without asking, or changes one that its tab

@@ -10,37 +10,42 @@ import ./panel
 import ./play
 import ./playback
 import ./vista { Vista }
-import ./words
 
 var keys = shortcuts.Listener()
 
 view Page() {
   <main
-    class="game"
     on.keydown={
       if not event.repeat and @keys.press(event, orders.commands) is some(order) {
         orders.give(order)
       }
     }
   >
-    <Board/>
-    <Caption/>
-    <aside class="side">
-      <Vista/>
-      if play.game.is_under_way() or playback.is_playing {
-        <panel.Day game={play.shown}/>
-        <div class="dock">
-          <panel.Seals game={play.shown}/>
-          <Controls/>
-        </div>
-        if play.game.is_under_way() { <panel.Tonight game={play.game}/> }
-      } else {
-        <Outcome game={play.game}/>
-      }
-    </aside>
+    // A hole keeps its clicks to itself, so one that gets here is a press on something else.
+    <div class="game" role="presentation" on.click={if event.click_count < 2 { play.cancel_try() }}>
+      <Board/>
+      <Caption/>
+      <Side/>
+    </div>
     if guide.is_open { <Guide/> }
     <dialog.ConfirmDialog/>
   </main>
+}
+
+view Side() {
+  <aside class="side">
+    <Vista/>
+    if play.game.is_under_way() or playback.is_playing {
+      <panel.Day game={play.shown}/>
+      <div class="dock">
+        <panel.Seals game={play.shown}/>
+        <Controls/>
+      </div>
+      if play.game.is_under_way() { <panel.Tonight game={play.game}/> }
+    } else {
+      <Outcome game={play.game}/>
+    }
+  </aside>
 }
 
 view Caption() {
@@ -48,7 +53,7 @@ view Caption() {
 
   <div class="caption">
     <p id="news" role="status">
-      if play.aim is some(hole) { {words.prospect(play.game, hole)} } else { {play.news} }
+      if play.aim is some(hole) { {play.prospect(hole)} } else { {play.news} }
     </p>
     if play.game.is_under_way() {
       <p id="advice" class.urgent={@tip.is_urgent}>{@tip.text}</p>

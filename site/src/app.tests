@@ -42,7 +42,7 @@ test "the pup's map grows only with the swims that it finishes" {
   tab.hover(hole("Anvil"))
   expect news(tab)
     == "Anvil: 1 step of ice. It's 138 m, and the pup's breath lasts 103 m. Trying and turning back takes 3 strength."
-  tab.click(hole("Anvil"))
+  for _ in 0..2 { tab.click(hole("Anvil")) }
   expect news(tab) == "They turned back after 51 m, while there was breath to spare."
   expect text_of(tab, "#pups-map") == "Pup's map: 1 hole, 0 routes, 0 of 4 grounds"
   tab.click(hole("Cradle"))

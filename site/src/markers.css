@@ -7,6 +7,7 @@
   width: var(--width);
   height: calc(var(--width) / var(--aspect));
   margin: auto;
+  isolation: isolate;
   font-size: clamp(9px, 14 * var(--meter), 16px);
 }
 
@@ -43,7 +44,8 @@
 }
 
 .name,
-.cost {
+.cost,
+.try {
   position: absolute;
   font-weight: 600;
   line-height: 1.35;
@@ -69,7 +71,7 @@
   color: #085f68;
 }
 
-.fish :global(svg) {
+:is(.fish, .try) :global(svg) {
   width: 1.1em;
   height: 1.1em;
 }
@@ -83,6 +85,25 @@
   color: white;
   font-size: 0.92em;
   text-align: center;
+}
+
+/* The price of a try differs from a cost in its shape, its border and its arrow, as well as color. */
+.try {
+  bottom: 62%;
+  left: 76%;
+  display: flex;
+  align-items: center;
+  gap: 0.15em;
+  padding: 0 0.25em;
+  border: 2px dashed #c8233d;
+  border-radius: 2px;
+  background: white;
+  color: #a3122a;
+  font-size: max(1em, 11px);
+}
+
+.marker:has(.try) {
+  z-index: 1;
 }
 
 .closing .name {

@@ -4,7 +4,6 @@ import ./paint/frame { Frame }
 import ./play
 import ./playback
 import ./rules/offer
-import ./words
 
 pub view Markers(frame: Frame) {
   <div
@@ -19,8 +18,14 @@ pub view Markers(frame: Frame) {
   </div>
 }
 
+// A double click counts as one press.
+fn press(hole: Int, event: PointerEvent) {
+  event.stop_propagation()
+  if event.click_count < 2 { play.press_hole(hole) }
+}
+
 // A marker is drawn as far as the animation has got. But a press acts on the game as it really
-// stands, so that's the one that its words and its cost are for. A double click is one press.
+// stands, so that's the one that its words and its cost are for.
 view Marker(frame: Frame, hole: Int) {
   live state = play.shown.sea.holes[hole]
   live at = frame.percent(frame.place(@state.origin, spread: F64(play.shown.sea.spread)))
@@ -33,9 +38,9 @@ view Marker(frame: Frame, hole: Int) {
     style.left="{@at.x}%"
     style.top="{@at.y}%"
     aria-label={@state.name}
-    aria-description={words.prospect(play.game, hole)}
+    aria-description={play.prospect(hole)}
     disabled={not play.game.is_under_way()}
-    on.click={if event.click_count < 2 { play.press_hole(hole) }}
+    on.click={press(hole, event)}
     on.pointerenter={play.point_at(hole)}
     on.pointerleave={play.point_at(none)}
     on.focus={play.point_at(hole)}
@@ -45,6 +50,8 @@ view Marker(frame: Frame, hole: Int) {
         and @offered is :travel(course)
         and course.cost <= play.game.strength {
       <span class="cost">"{course.cost}"</span>
+    } else if play.quote is some(quote) and quote.hole == hole {
+      <span class="try"><Icon name={icons.iteration_cw}/>"{quote.cost}"</span>
     }
     <span class="name">
       {@state.name}

@@ -6,7 +6,7 @@ import ./playback
 import ./rules/fjord { Fjord, first_seed, last_seed }
 import ./rules/game { Move, lone_days }
 import ./rules/journal { Journal }
-import ./rules/offer
+import ./rules/offer { Quote }
 import ./words
 
 live saved =
@@ -30,7 +30,10 @@ pub var news = ""
 // The hole that the pointer or the focus is on.
 var pointed_at: Int? = none
 
-pub live aim = if @pointed_at is some(hole) and can_aim_at(hole) { some(hole) } else { none }
+// The price of a try, if the latest press gave one. It lasts only until the next press.
+pub var quote: Quote? = none
+
+pub live aim = if @pointed_at is some(hole) and can_aim_at(hole) { some(hole) } else { @quote?.hole }
 
 fn can_aim_at(hole: Int) -> Bool {
   @game.is_under_way()
@@ -41,12 +44,20 @@ fn can_aim_at(hole: Int) -> Bool {
 
 pub fn point_at(hole: Int?) { @pointed_at = hole }
 
+// What a press on a hole would do now.
+pub fn prospect(hole: Int) -> Text {
+  words.prospect(@game, hole) + (if @quote?.hole == hole { " Press it again to try." } else { "" })
+}
+
+pub fn cancel_try() { @quote = none }
+
 pub fn press_hole(hole: Int) {
-  offered = offer.offer(@game, hole)
-  if not offered.moves().is_empty() { return take_turn(offered.moves()) }
+  pressed = offer.press(@game, hole, @quote)
+  if not pressed.moves.is_empty() { return take_turn(pressed.moves) }
 
   @pointed_at = none
-  @news = if offered == :shut {
+  @quote = pressed.quote
+  @news = if offer.offer(@game, hole) == :shut {
     words.refusal(@game, :frozen_shut)
   } else {
     words.prospect(@game, hole)
@@ -56,6 +67,7 @@ pub fn press_hole(hole: Int) {
 // Makes all of the moves, or says why it can't and makes none of them.
 pub fn take_turn(moves: [Move]) {
   @pointed_at = none
+  cancel_try()
 
   var now = copy @game, report = "", beats = List<Beat>()
   for move in moves {
@@ -93,6 +105,7 @@ fn save(change: pure fn(edit Journal)) {
 fn start_afresh(message: Str) {
   playback.stop()
   @pointed_at = none
+  cancel_try()
   @news = message
 }
 

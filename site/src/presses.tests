@@ -52,6 +52,7 @@ test "each hole's press takes what its words and its number said" {
     price = price_in(tab.attribute(hole(state.name), "aria-description") else "")
     number = text_of(tab, "[aria-label='{state.name}'] .cost")
     tab.click(hole(state.name))
+    if too_far(game).has(i) { tab.click(hole(state.name)) }
     expect game.strength - strength(tab) == (if price <= game.strength { price } else { 0 })
     expect number == (if news(tab).contains("came up") { "{price}" } else { "" })
     pressed += 1
@@ -84,6 +85,7 @@ test "a press takes what its words said, however far the animation has got" {
     price = price_in(tab.attribute(hole(name), "aria-description") else "")
     hurried += tab.count(css(".markers.busy"))
     tab.press_in(hole(name), "enter")
+    if too_far(game).any(i => game.sea.holes[i].name == name) { tab.press("enter") }
     expect game.strength - saved_game(tab).strength
       == (if price <= game.strength { price } else { 0 })
 
@@ -102,9 +104,9 @@ fn too_far(game: Game) -> List<Int> {
 }
 
 // The first moves of a game that's won, up to where some holes are too far.
-fn to_far_holes(is_alone: Bool) -> List<Move> {
-  all_moves = won(1)
-  var game = Game(Fjord.from_seed(1))
+fn to_far_holes(seed: Int, is_alone: Bool) -> List<Move> {
+  all_moves = won(seed)
+  var game = Game(Fjord.from_seed(seed))
   for count, move in all_moves {
     is_ready = if is_alone { game.season == :alone } else { game.is_pup_along }
     if is_ready and game.strength >= 12 and too_far(game).size > 0 { return all_moves[..count] }
@@ -145,7 +147,7 @@ fn check_press(tab: BrowserTab, to: Int, edit priced: Int?, edit rng: Rng) -> Bo
 // Each of these comes between two presses on a hole.
 type Interruption = key | button | guide | bare_ice | reload | other_tab
 
-fn interrupt(tab: BrowserTab, how: Interruption, start: [Move], edit rng: Rng) {
+fn interrupt(tab: BrowserTab, how: Interruption, seed: Int, start: [Move], edit rng: Rng) {
   match how {
     :key => tab.press(["f", "p", "s", "u"][rng.below(4)])
     :button => tab.click(css(["#fish", "#bedtime", "#undo"][rng.below(3)]))
@@ -159,28 +161,28 @@ fn interrupt(tab: BrowserTab, how: Interruption, start: [Move], edit rng: Rng) {
     }
     :reload => tab.reload()
     :other_tab => {
-      load(tab, 1, start + [:sleep])
-      load(tab, 1, start)
+      load(tab, seed, start + [:sleep])
+      load(tab, seed, start)
     }
   }
 }
 
 test "no swim turns back unless the press before it gave its price, and each spends what it showed" {
   set_time_limit(3m)
-  seed = each(1, 2)
-  start = to_far_holes(seed == 2)
+  (seed, is_alone) = each((1, false), (6, true))
+  start = to_far_holes(seed, is_alone)
   tab = open_game()
-  load(tab, 1, start)
+  load(tab, seed, start)
   var rng = random.new(seed), priced: Int? = none, tries = 0, canceled = 0
   for _ in 0..70 {
     game = saved_game(tab)
     in_sight =
       List.filled_by(game.sea.holes.size, i => Int(i)).filter(i => offer.is_in_sight(game, i))
     if too_far(game).is_empty() {
-      load(tab, 1, start)
+      load(tab, seed, start)
       priced = none
     } else if priced is some(to) and rng.chance(0.4) {
-      interrupt(tab, Interruption.all[canceled % Interruption.all.size], start, edit rng)
+      interrupt(tab, Interruption.all[canceled % Interruption.all.size], seed, start, edit rng)
       (priced, canceled) = (none, canceled + 1)
       if too_far(saved_game(tab)).has(to) { _ = check_press(tab, to, edit priced, edit rng) }
     } else {

@@ -48,3 +48,48 @@ test "a double click on a hole that's too far only gives the price" {
   tab.double_click(hole("Anvil"))
   expect figures(tab) == "30 | breath 103 m" and priced(tab) == "3 Anvil"
 }
+
+test "a try that they haven't the strength for is explained, and isn't offered" {
+  tab = with_pup()
+
+  // Five tries take 3 each, and three more take 4 as the pup grows.
+  for _ in 0..2 * 8 { tab.click(hole("Whisker")) }
+  expect figures(tab) == "3 | breath 135 m"
+  for _ in 0..2 {
+    tab.click(hole("Whisker"))
+    expect news(tab).ends_with("Trying and turning back takes 4 strength, and only 3 is left.")
+    expect figures(tab) == "3 | breath 135 m" and priced(tab) == ""
+  }
+}
+
+test "a key that's refused cancels a try, but moving the focus or the pointer doesn't" {
+  tab = with_pup()
+  tab.press_in(hole("Anvil"), "enter")
+  tab.press("f")
+  expect news(tab) == "There are no fish here." and priced(tab) == ""
+  tab.press("space")
+  tab.press("tab")
+  tab.hover(hole("Cradle"))
+  expect figures(tab) == "30 | breath 103 m" and priced(tab) == "3 Anvil"
+  expect (tab.attribute(hole("Anvil"), "aria-description") else "").ends_with("again to try.")
+  tab.press_in(hole("Anvil"), "enter")
+  expect figures(tab) == "27 | breath 107 m"
+}
+
+test "a held Enter only gives the price" {
+  tab = with_pup()
+  tab.focus(hole("Anvil"))
+  tab.key_down("enter")
+  tab.key_repeat("enter")
+  tab.key_up("enter")
+  expect figures(tab) == "30 | breath 103 m" and priced(tab) == "3 Anvil"
+}
+
+test "another tab's save cancels a try, even if this tab didn't hear of it" {
+  tab = with_pup()
+  tab.click(hole("Anvil"))
+  saved = `{"seed":1,"turns":[{"moves":["sleep"]},{"moves":["sleep"]},{"moves":["take_pup"]}]}`
+  tab.store(:local, "winter", saved, is_heard: false)
+  tab.click(hole("Anvil"))
+  expect tab.stored(:local, "winter") == saved and priced(tab) == ""
+}

@@ -51,7 +51,7 @@ pub fn Offer.cost(self) -> Int {
   }
 }
 
-// All that a press on the hole does.
+// The moves that taking the offer makes.
 pub fn Offer.moves(self) -> List<Move> {
   match self {
     :here => [:fish]
@@ -59,6 +59,38 @@ pub fn Offer.moves(self) -> List<Move> {
     :travel(found) => found.moves()
     :attempt(swim, _) => [:swim(swim.to)]
   }
+}
+
+// The price of a try for a hole that's too far, as a press on that hole has given it.
+pub data Quote { hole: Int, cost: Int }
+
+// All that a press on a hole does. It may make some moves, or give a price and make none.
+pub data Press { moves: List<Move> = [], quote: Quote? = none }
+
+// `last_quote` is what the press just before this one gave.
+pub fn press(game: Game, hole: Int, last_quote: Quote?) -> Press {
+  // No swim turns back unless the press before gave just what it spends, for that very hole.
+  claim if after_each(game, result.moves) is some(later) and promises.turns_back(game, result.moves) {
+    last_quote == Quote { hole, cost: game.strength - later.strength }
+  }
+
+  // A press either takes the offer or makes no move, and only a try is ever held back.
+  claim result.moves == offer(game, hole).moves()
+    or (result.moves.is_empty() and offer(game, hole) is :attempt(_, _))
+
+  // Giving a price spends nothing.
+  claim if result.quote is some(given) {
+    given == Quote { hole, cost: offer(game, hole).cost() } and result.moves.is_empty()
+  }
+
+  offered = offer(game, hole)
+  if offered is :attempt(_, cost) {
+    if cost > game.strength { return Press {} }
+    quote = Quote { hole, cost }
+    if last_quote != quote { return Press { quote } }
+  }
+
+  Press { moves: offered.moves() }
 }
 
 // The mother can hear every crack in the fjord. The young seal has only its map, and the glimmer of

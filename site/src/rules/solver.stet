@@ -20,10 +20,10 @@ pub fn can_win(fjord: Fjord) -> Bool {
 }
 
 // The rules accept swims that the page doesn't offer, such as one for a hole that's out of sight.
-// So this is none unless each swim is just what a press on its hole would do.
+// So this is none unless each swim is just what one press on its hole would do.
 fn after_presses(take game: Game, moves: [Move]) -> Game? {
   for move in moves {
-    if move is :swim(to) and offer.offer(game, to).moves() != [move] { return none }
+    if move is :swim(to) and offer.press(game, to, none).moves != [move] { return none }
     _ = game.play(move) catch _ { return none }
   }
 
