@@ -102,3 +102,19 @@ test "on any screen, however far it's scrolled, the figures are in view with the
     )
   }
 }
+
+// The caption's news is whole, and nothing covers it or the hole.
+fn expect_news_in_view(tab: BrowserTab, screen: Screen, name: Str) {
+  (caption, said) = (tab.bounding_box(css(".caption")), tab.bounding_box(css("#news")))
+  expect said.y > caption.y - 1.0 and said.y + said.height < caption.y + caption.height + 1.0
+  expect_in_view(tab, screen, "[aria-label='{name}'], #news, .dock")
+}
+
+test "a small phone shows why a hole is too far, with the hole" {
+  phone = Screen { width: 375, height: 667 }
+  tab = open_game()
+  show_on(tab, phone)
+  for name in ["Sleep in the den", "Take pup", "Anvil"] { tab.tap(name) }
+  expect text_of(tab, "#news").contains("It's 138 m")
+  expect_news_in_view(tab, phone, "Anvil")
+}
