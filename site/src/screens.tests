@@ -1,8 +1,14 @@
 // What can be seen at once, on screens of each size.
 import test_tabs { BoundingBox, BrowserTab, css, wait }
 import ./helpers {
-  after_presses, open_game, open_in_spring, press_each, text_of, to_the_hungry_pup,
+  after_presses, hole, load, open_game, open_in_spring, press_each, text_of, to_the_hungry_pup,
 }
+
+import ./rules/fjord { Fjord }
+import ./rules/game { Game, Move }
+import ./rules/helpers as rules { won }
+import ./rules/offer
+import ./words
 
 with test_tabs
 
@@ -117,4 +123,59 @@ test "a small phone shows why a hole is too far, with the hole" {
   for name in ["Sleep in the den", "Take pup", "Anvil"] { tab.tap(name) }
   expect text_of(tab, "#news").contains("It's 138 m")
   expect_news_in_view(tab, phone, "Anvil")
+}
+
+// The holes that a press would give the price of a try for, with the size of their words, most
+// first.
+fn tries(game: Game) -> List<(Int, Text)> {
+  var found = List<(Int, Text)>()
+  for i, state in game.sea.holes {
+    if game.is_under_way() and offer.press(game, i, none).quote is not none {
+      found.push((words.prospect(game, i).size, state.name))
+    }
+  }
+
+  found.sorted().reversed()
+}
+
+// The first moves of a game that's won, up to where the most is said of a try, and the holes that
+// are then too far.
+fn wordiest_tries(seed: Int) -> (List<Move>, List<Text>) {
+  moves = won(seed)
+  var game = Game(Fjord.from_seed(seed)), wordiest = List<(Int, Text)>(), played = 0
+  for count, move in moves {
+    if tries(game).size > 1 and tries(game) > wordiest { (wordiest, played) = (tries(game), count) }
+    _ = game.play(move) catch _ { panic("a move was refused") }
+  }
+
+  (moves[..played], wordiest.map(((_, name)) => name))
+}
+
+const from_small_phone_up: List<(Int, Int)> = [
+  (375, 667), (375, 740), (390, 770), (390, 800), (412, 915), (600, 667),
+  (704, 667), (705, 667), (768, 1024), (1025, 667), (1280, 800),
+]
+
+test "from 375 by 667 up, the longest words for a press are in view with the whole map" {
+  set_time_limit(3m)
+  (moves, names) = wordiest_tries(10)
+  tab = open_game()
+  load(tab, 10, moves)
+  for (width, height) in from_small_phone_up {
+    screen = Screen { width, height }
+    show_on(tab, screen)
+    tab.tap(hole(names[0]))
+    expect text_of(tab, "#news").size > 180
+    expect_news_in_view(tab, screen, names[0])
+    expect_in_view(tab, screen, ".board, .caption, .dock")
+
+    // The player scrolls down through the caption and the page, and presses another hole.
+    for _ in 0..2 {
+      tab.scroll_by(css("#news"), 0.0, 100.0)
+      wait(300ms)
+    }
+
+    tab.tap(hole(names[1]))
+    expect_news_in_view(tab, screen, names[1])
+  }
 }
