@@ -33,7 +33,11 @@ var pointed_at: Int? = none
 // The price of a try, if the latest press gave one. It lasts only until the next press.
 pub var quote: Quote? = none
 
-pub live aim = if @pointed_at is some(hole) and can_aim_at(hole) { some(hole) } else { @quote?.hole }
+pub live aim = if @pointed_at is some(hole) and can_aim_at(hole) {
+  some(hole)
+} else {
+  @quote?.hole
+}
 
 fn can_aim_at(hole: Int) -> Bool {
   @game.is_under_way()

@@ -70,7 +70,8 @@ pub data Press { moves: List<Move> = [], quote: Quote? = none }
 // `last_quote` is what the press just before this one gave.
 pub fn press(game: Game, hole: Int, last_quote: Quote?) -> Press {
   // No swim turns back unless the press before gave just what it spends, for that very hole.
-  claim if after_each(game, result.moves) is some(later) and promises.turns_back(game, result.moves) {
+  claim if after_each(game, result.moves) is some(later)
+      and promises.turns_back(game, result.moves) {
     last_quote == Quote { hole, cost: game.strength - later.strength }
   }
 
