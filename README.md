@@ -43,7 +43,8 @@ The count of grounds on the pup's map is of those that its holes will be over wh
 begins. So it leaves out a ground that one of them has only drifted over since.
 
 The strength, each seal's fat and the pup's breath stay in view with the day's buttons, on any screen.
-From 390 by 800 up, the whole map fits with them. The forecasts may need a scroll.
+From 375 by 667 up, the whole map fits with them, and so does what the caption says of a press. The
+forecasts and the advice may need a scroll.
 
 | | |
 |-|-|
@@ -122,7 +123,7 @@ or which rule a button calls.
 - That no button erases a game that could still be won without asking, or changes one that its tab
   hasn't shown.
 - Making a fjord, writing and reading a save, loading a damaged one, and going back several days.
-- What's in view, on ten sizes of screen from 320 by 568 up. The animations' looks were only checked by eye.
+- What's in view, on sixteen sizes of screen from 320 by 568 up. The animations' looks were only checked by eye.
 
 ## The code
 

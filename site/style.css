@@ -160,6 +160,13 @@ dialog::backdrop {
   }
 }
 
+/* On a short phone the map gives up some height, so that the buttons don't cover the caption. */
+@media (orientation: portrait) and (min-height: 40rem), (max-width: 44rem) and (min-height: 40rem) {
+  .board {
+    max-height: calc(88dvh - 16.3rem);
+  }
+}
+
 @media (max-width: 64rem) {
   .caption {
     height: 4.4rem;

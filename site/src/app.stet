@@ -51,7 +51,14 @@ view Side() {
 view Caption() {
   live tip = advice(play.game, play.usual_morning)
 
-  <div class="caption">
+  // The caption may have been scrolled down to the advice.
+  task show_news {
+    restart on play.news, play.quote
+
+    Window.scroll("caption", 0, 0)
+  }
+
+  <div id="caption" class="caption">
     <p id="news" role="status">
       if play.aim is some(hole) { {play.prospect(hole)} } else { {play.news} }
     </p>

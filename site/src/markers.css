@@ -89,7 +89,7 @@
 
 /* The price of a try differs from a cost in its shape, its border and its arrow, as well as color. */
 .try {
-  bottom: 62%;
+  top: -12%;
   left: 76%;
   display: flex;
   align-items: center;

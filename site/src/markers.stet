@@ -51,7 +51,7 @@ view Marker(frame: Frame, hole: Int) {
         and course.cost <= play.game.strength {
       <span class="cost">"{course.cost}"</span>
     } else if play.quote is some(quote) and quote.hole == hole {
-      <span class="try"><Icon name={icons.iteration_cw}/>"{quote.cost}"</span>
+      <span class="try">"{quote.cost}"<Icon name={icons.iteration_cw}/></span>
     }
     <span class="name">
       {@state.name}

@@ -125,7 +125,11 @@ fn check_press(tab: BrowserTab, to: Int, edit priced: Int?, edit rng: Rng) -> Bo
   match rng.below(4) {
     0 => tab.click(hole(name))
     1 => tab.double_click(hole(name))
-    2 => tab.tap(hole(name))
+    2 => {
+      // A mouse that was left on another hole would bring that one's words back to the caption.
+      tab.hover(css("h1"))
+      tab.tap(hole(name))
+    }
     else => tab.press_in(hole(name), "enter")
   }
 
