@@ -1,4 +1,4 @@
-import test_tabs { BrowserTab, css }
+import test_tabs { BrowserTab, css, wait }
 import ./helpers { color_near, hole, load, news, open_game, open_in_spring, text_of }
 import ./rules/fjord { Fjord }
 import ./rules/helpers as rules { won }
@@ -96,4 +96,14 @@ test "the page warns before she starves, and afterward only a way back is offere
   expect news(tab) == "That can't be done now."
   tab.click("Go back three days")
   expect text_of(tab, "#day") == "Day 1 of 16"
+}
+
+test "by touch, the night that starved her can be taken back" {
+  tab = open_game()
+  tab.resize(375, 667)
+  for _ in 0..3 { tab.tap("Sleep in the den") }
+  expect text_of(tab, "#outcome") == "The mother has starved"
+  wait(1s)
+  tab.tap("Undo")
+  expect text_of(tab, "#day, .gauge b") == "Day 3 of 16 | 30 | 2 | 5"
 }
