@@ -1,7 +1,8 @@
 import test_tabs { BrowserTab, css, wait }
 import ./helpers { color_near, hole, load, news, open_game, open_in_spring, text_of }
+import ./orders
 import ./rules/fjord { Fjord }
-import ./rules/helpers as rules { won }
+import ./rules/helpers as rules { finished_by, won }
 import ./rules/robot
 
 with test_tabs
@@ -106,4 +107,25 @@ test "by touch, the night that starved her can be taken back" {
   wait(1s)
   tab.tap("Undo")
   expect text_of(tab, "#day, .gauge b") == "Day 3 of 16 | 30 | 2 | 5"
+}
+
+test "in spring and at every ending, a button does whatever a key does" {
+  set_time_limit(2m)
+  tab = open_game()
+  for ending in [none] + Ending.all.map(ending => some(ending)) {
+    moves = finished_by(ending)
+    load(tab, 1, moves)
+    (before, labels) = (tab.stored(:local, "winter"), tab.texts(css(".outcome button")))
+
+    var by_key = List<Text?>()
+    for command in orders.commands {
+      tab.press(command.keys)
+      if tab.stored(:local, "winter") != before { by_key.push(tab.stored(:local, "winter")) }
+      load(tab, 1, moves)
+    }
+
+    expect labels.has("Undo")
+    tab.tap("Undo")
+    expect by_key == [tab.stored(:local, "winter")] and news(tab) == "That's taken back."
+  }
 }

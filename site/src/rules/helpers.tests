@@ -1,5 +1,5 @@
 import ./fjord { Fjord }
-import ./game { Game, Move, nursing_days }
+import ./game { Ending, Game, Move, nursing_days }
 import ./sea { Ground, Hole, Spot, den }
 import ./solver
 
@@ -60,4 +60,42 @@ pub fn spring(lessons: Int = 0, last_nights_away: Int = 0) -> Game {
 // The moves that win both winters in one of the page's fjords.
 pub fn won(seed: Int) -> List<Move> {
   solver.winning_moves(Fjord.from_seed(seed)) else panic("fjord {seed} wasn't won")
+}
+
+// Makes those of some moves that are allowed, over and over, until the winter is over.
+fn dawdle(edit game: Game, edit moves: List<Move>, routine: [Move]) {
+  while game.is_under_way() {
+    for move in routine {
+      _ = game.play(move) catch _ { continue }
+      moves.push(move)
+    }
+  }
+}
+
+// The moves to spring and to each ending in the first fjord, on each day that it can be found on by
+// following a game that's won and then staying put. They're keyed by the ending and its day.
+pub fn finished_games() -> Map<(Ending?, Int), List<Move>> {
+  all_moves = won(1)
+  var found = Map<(Ending?, Int), List<Move>>(), so_far = Game(Fjord.from_seed(1))
+  routines: List<List<Move>> = [[:fish, :sleep], [:sleep]]
+  for count, move in all_moves {
+    for routine in routines {
+      var game = copy so_far, moves: List<Move> = all_moves[..count]
+      dawdle(edit game, edit moves, routine)
+      found[(game.ending, game.day)] = moves
+    }
+
+    _ = so_far.play(move) catch _ { panic("a move was refused") }
+  }
+
+  found
+}
+
+// One of those games, for spring or for an ending.
+pub fn finished_by(ending: Ending?) -> List<Move> {
+  for (how, _), moves in finished_games() {
+    if how == ending { return moves }
+  }
+
+  panic("no game ended that way")
 }
