@@ -34,8 +34,9 @@ two forecasts share is said once, under "Either way". If a button would lose the
 how, and it has a warning sign and a dashed border. It can still be pressed.
 
 The keys are **F** to fish, **P** to take or leave the pup, **S** to end the day as the first of
-those buttons does, and **U** to undo. Tab and Enter reach the holes. The game is saved in the browser
-after every press. A press in a tab that has missed another tab's save only brings it up to date.
+those buttons does, and **U** to undo. Spring and every ending have an Undo button too, which the second
+half of a double click doesn't press. Tab and Enter reach the holes. The game is saved in the browser
+after every move. A press in a tab that has missed another tab's save only brings it up to date.
 Starting again asks first, unless the game is won or hasn't begun. "Another fjord" can draw any of a
 million. None is left out for being hard, not even 369732 and 779702, where the solver rarely wins.
 

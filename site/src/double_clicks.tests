@@ -1,9 +1,9 @@
 // The second half of a double click is never a press that the player meant.
-import test_tabs { BrowserTab, css }
+import test_tabs { BrowserTab, css, wait }
 import ./helpers { hole, load, news, open_game, text_of }
 import ./rules/fjord { Fjord }
-import ./rules/game { Move }
-import ./rules/helpers as rules { won }
+import ./rules/game { Ending, Move }
+import ./rules/helpers as rules { finished_by, won }
 
 with test_tabs
 
@@ -49,4 +49,44 @@ test "a double click on any hole, or any of the day's buttons but Undo, does wha
   after_one = saves_after(tab, moves, target => tab.click(target))
   expect saves_after(tab, moves, target => tab.double_click(target)) == after_one
   expect Set.of(after_one).size > 3
+}
+
+// Double clicks the part of the button that ends the day where Undo will be next, if there is one.
+// Returns whether there was.
+fn double_click_over_undo(tab: BrowserTab, moves: [Move]) -> Bool {
+  show_last_evening(tab, moves)
+  bed = tab.bounding_box(css(".bed button:last-child"))
+  tab.click(css(".bed button:last-child"))
+  (ended, undo) = (tab.stored(:local, "winter"), tab.bounding_box("Undo"))
+  if not undo.overlaps(bed) { return false }
+
+  show_last_evening(tab, moves)
+  x = (max(bed.x, undo.x) + min(bed.x + bed.width, undo.x + undo.width)) / 2.0
+  y = (max(bed.y, undo.y) + min(bed.y + bed.height, undo.y + undo.height)) / 2.0
+  tab.point_at(css(".bed button:last-child"), x - bed.x, y - bed.y)
+  tab.double_click(css(".bed button:last-child"))
+  expect tab.stored(:local, "winter") == ended
+  true
+}
+
+// The panel is scrolled to the end of the forecasts, so it moves when they go.
+fn show_last_evening(tab: BrowserTab, moves: [Move]) {
+  load(tab, 1, moves[..moves.size - 1])
+  tab.scroll_by(css("#undo"), 0.0, 2000.0)
+  wait(1s)
+}
+
+test "the second half of a double click that ends a winter doesn't press Undo" {
+  set_time_limit(3m)
+  tab = open_game(is_animated: each(false, true))
+  var met = 0
+  for ending in [none, some(Ending.pup_starved)] {
+    moves = finished_by(ending)
+    for (width, height) in [(375, 667), (390, 800), (844, 390), (1024, 500), (1280, 800)] {
+      tab.resize(width, height)
+      if double_click_over_undo(tab, moves) { met += 1 }
+    }
+  }
+
+  expect met > 0
 }

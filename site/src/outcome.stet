@@ -49,7 +49,14 @@ pub view Outcome(game: Game) {
       <Figure label="Routes practiced">"{game.routes.size}"</Figure>
       <Figure label="Breath">"{game.pup.breath} m"</Figure>
     </dl>
-    <div class="choices"><Choices ending={game.ending}/></div>
+    <div class="choices">
+      <Choices ending={game.ending}/>
+      // This may have come up under the second half of a double click that ended the day.
+      <button on.click={if event.click_count < 2 { play.undo() }}>
+        <Icon name={icons.undo_2}/>
+        "Undo"
+      </button>
+    </div>
   </section>
 }
 
