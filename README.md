@@ -123,7 +123,9 @@ or which rule a button calls.
   and that it's accepted if she has the strength. So are when "Home to sleep" is offered, and the advice.
 - That no button erases a game that could still be won without asking, or changes one that its tab
   hasn't shown.
-- Making a fjord, writing and reading a save, loading a damaged one, and going back several days.
+- **Each button that goes back leads to its own morning.** They're pressed in spring and at every ending,
+  on 26 last days in all, and the save is compared with the one from that morning.
+- Making a fjord, writing and reading a save, and loading a damaged one.
 - What's in view, on sixteen sizes of screen from 320 by 568 up. The animations' looks were only checked by eye.
 
 ## The code

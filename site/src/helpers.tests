@@ -27,10 +27,13 @@ pub fn open_in_spring(teaches: Bool) -> BrowserTab {
   tab
 }
 
-// Replaces the saved game with one in which each of these moves was a press.
+// The save of a game in which each of these moves was a press.
+pub fn saved_text(seed: Int, moves: [Move]) -> Text {
+  json.encode(Journal { seed, turns: moves.map(move => Turn { moves: [move] }) })
+}
+
 pub fn load(tab: BrowserTab, seed: Int, moves: [Move]) {
-  journal = Journal { seed, turns: moves.map(move => Turn { moves: [move] }) }
-  tab.store(:local, "winter", json.encode(journal))
+  tab.store(:local, "winter", saved_text(seed, moves))
 }
 
 pub fn after_presses(names: [Text]) -> BrowserTab {

@@ -1,6 +1,6 @@
 // A swim that would turn back takes two presses, and the first only gives its price.
 import test_tabs { BrowserTab, wait }
-import ./helpers { after_presses, hole, news, open_game, text_of }
+import ./helpers { after_presses, hole, news, open_game, saved_text, text_of }
 
 with test_tabs
 
@@ -88,7 +88,7 @@ test "a held Enter only gives the price" {
 test "another tab's save cancels a try, even if this tab didn't hear of it" {
   tab = with_pup()
   tab.click(hole("Anvil"))
-  saved = `{"seed":1,"turns":[{"moves":["sleep"]},{"moves":["sleep"]},{"moves":["take_pup"]}]}`
+  saved = saved_text(1, [:sleep, :sleep, :take_pup])
   tab.store(:local, "winter", saved, is_heard: false)
   tab.click(hole("Anvil"))
   expect tab.stored(:local, "winter") == saved and priced(tab) == ""
