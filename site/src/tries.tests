@@ -93,3 +93,21 @@ test "another tab's save cancels a try, even if this tab didn't hear of it" {
   tab.click(hole("Anvil"))
   expect tab.stored(:local, "winter") == saved and priced(tab) == ""
 }
+
+test "a tab that has fallen behind catches up, and gives no price for a game that's gone" {
+  tab = with_pup()
+  saved = saved_text(1, [:sleep, :sleep])
+  tab.store(:local, "winter", saved, is_heard: false)
+  tab.click(hole("Anvil"))
+  expect news(tab) == "The game has moved on in another tab, so that wasn't done."
+  expect text_of(tab, "#day") == "Day 3 of 16" and priced(tab) == ""
+  expect tab.stored(:local, "winter") == saved
+}
+
+test "a try can be made while saves are failing" {
+  tab = after_presses(["Sleep in the den"])
+  tab.set_storage_full(true)
+  tab.click("Take pup")
+  for _ in 0..2 { tab.click(hole("Anvil")) }
+  expect figures(tab) == "27 | breath 107 m"
+}
