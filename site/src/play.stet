@@ -9,6 +9,8 @@ import ./rules/journal { Journal }
 import ./rules/offer { Quote }
 import ./words
 
+const moved_on = "The game has moved on in another tab, so that wasn't done."
+
 live saved =
   storage.slot("winter", Journal { seed: first_seed }, on.outside_change: start_afresh(""))
 
@@ -59,6 +61,11 @@ pub fn press_hole(hole: Int) {
   pressed = offer.press(@game, hole, @quote)
   if not pressed.moves.is_empty() { return take_turn(pressed.moves) }
 
+  // This press saves nothing, so it has to look for itself for a save that the tab has missed.
+  seen = copy @saved.value
+  @saved.read_again()
+  if @saved.value != seen { return start_afresh(moved_on) }
+
   @pointed_at = none
   @quote = pressed.quote
   @news = if offer.offer(@game, hole) == :shut {
@@ -100,9 +107,7 @@ fn save(change: pure fn(edit Journal)) {
     true
   })
 
-  if not was_current {
-    start_afresh("The game has moved on in another tab, so that wasn't done.")
-  }
+  if not was_current { start_afresh(moved_on) }
 }
 
 // The game is about to jump, so whatever was being acted out no longer leads to it.
