@@ -88,8 +88,9 @@ So do these:
   that hole. Every swim of it arrives, within the breath that the swimmers have when that swim starts
   (`rules/offer.stet`).
 - **A press on a hole makes a swim that turns back only if it's been handed that swim's price,** for
-  that hole. A press that gives a price makes no move (`rules/offer.stet`). That the page shows the price,
-  and hands it on only to the very next press, is only tested.
+  that hole. A press that gives a price makes no move, and "Home to sleep" never turns back
+  (`rules/offer.stet`). It's only tested that the page shows the price, that it hands it to the very next
+  press and no other, and that they then try.
 - **The grounds that spring counts** are the ones under the young seal's holes on its first morning.
 - **A forecast comes true:** each seal's fat, the milk, the cold, the gale, the holes in sight that shut,
   and the ending (`rules/forecast.stet`). It names a loss just when a seal would starve or be shut in,

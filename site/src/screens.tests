@@ -91,7 +91,7 @@ test "on any screen, however far it's scrolled, the figures are in view with the
     screen = Screen { width, height }
     show_on(tab, screen)
     expect not tab.overflows_horizontally(css("html"))
-    if width >= 390 and height >= 800 {
+    if width >= 375 and height >= 667 {
       expect_in_view(tab, screen, ".board, .caption, .gauge, .controls button")
     }
 

@@ -122,6 +122,7 @@ pub spec fn can_see(game: Game, hole: Int) -> Bool {
 // den to go to.
 pub fn bedtime(game: Game) -> List<Move> {
   claim ends_the_day(result)
+  claim if after_each(game, result) is not none { not promises.turns_back(game, result) }
 
   if game.season == :nursing and offer(game, den) is :travel(home) and home.cost <= game.strength {
     return home.moves() + [:sleep]
