@@ -60,6 +60,28 @@ forecasts and the advice may need a scroll.
 | Exploring | The young seal's map also shows an open hole that it has never been in, with a **?**, its ice and its fish, while it's within half a breath. It can swim there, and knows the hole only once it has. |
 | Losing | The game is lost on a morning when a seal has no fat, or the den has shut with the pup inside. |
 
+### The bear
+
+"Brave the bear", in the guide and at the win, starts this fjord afresh with a polar bear, and "Without
+the bear" does the opposite. Both ask first, as "Start over" does. Every other way of starting or going
+back keeps the choice, and so does a reload. A new player's game and an old save have no bear.
+
+The bear hunts in fjords 1 to 10,001, which can all be won with it. With the bear, "Another fjord" draws
+only from those. In any other fjord, starting with the bear draws one of them and says so.
+
+| | |
+|-|-|
+| Scent | A hole gains 1 each time that the seal you guide comes up in it, or 2 with the pup along. That counts arriving, every stop of a course, turning back and fishing, but not waking. The den never has any, and a hole that shuts loses all of its own. |
+| Each night | After the ice has thickened, a gale blows all scent away. Then the bear goes to the hole with the most, and of equals to the one that was come up in last. If none has any, it's away for the day. Then every hole's scent falls by 1. Each winter starts with no scent and the bear away, and spring has neither. |
+| By day | No seal can use the bear's hole, and courses go around it. The bear doesn't attend it, so it thickens like any other. |
+| Caught | The game is lost if the bear goes to the hole where the seal you guide is sleeping, even on a winter's last night. If that morning brings another loss too, the other is the one that's told. |
+
+The bear's hole shows no price, and a press on it only says why. Another hole's words blame the bear if
+it would have a course but for the bear, or if only the way around takes more strength than is left.
+A hole's scent is on the map and in its words. Each way to end the day forecasts where the bear will be,
+under its own name, and one that gets a seal caught is marked like any other loss. On the night before
+spring the forecast is that the bear will be away, unless the game would be lost.
+
 ## What's proved
 
 The brief's three rules hold for every move, in either winter of any fjord (`rules/promises.stet`).
