@@ -1,4 +1,5 @@
 // The whole game, as one value that only `Game.play` can change.
+import ./bear { Bear }
 import ./fat { Fat, most_fat }
 import ./fjord { Fjord }
 import ./promises
@@ -65,6 +66,7 @@ pub type Game {
   pub readonly is_pup_along: Bool = false,
   pub readonly has_pup_swum: Bool = false,
   pub readonly routes: List<Route> = [],
+  pub readonly bear: Bear? = none,
   pub readonly ending: Ending? = none,
 }
   // The seal who leads is always at an open hole, which it keeps from freezing.
@@ -108,14 +110,20 @@ spec fn is_tending(sea: Sea, seal: Seal) -> Bool {
   sea.is_open(seal.at) and sea.holes[seal.at].is_attended
 }
 
-pub fn Game.new(take fjord: Fjord) -> Game {
+pub fn Game.new(take fjord: Fjord, has_bear: Bool = false) -> Game {
   claim result.pup.known == [den] and result.routes.is_empty()
   claim promises.ice_is_new(fjord.holes, result.sea)
   claim result.fjord == fjord and rulebook.is_first_morning(result)
 
   sea = with_den_scraped(fjord.first_ice())
   mother = Seal.grown(mother_breath, sea)
-  Game { fjord, sea, mother, pup: Seal.newborn(newborn_breath) }
+  bear = fresh_bear(fjord, has_bear)
+  Game { fjord, sea, mother, pup: Seal.newborn(newborn_breath), bear }
+}
+
+// The bear is away, and there's no scent.
+fn fresh_bear(fjord: Fjord, has_bear: Bool) -> Bear? {
+  if has_bear { Bear(fjord.holes.size + fjord.cracks.size) } else { none }
 }
 
 fn with_den_scraped(take sea: Sea) -> Sea {
@@ -139,6 +147,15 @@ pub fn Game.full_strength(self) -> Count {
 
 pub fn Game.last_day(self) -> Int {
   if @season == :alone { lone_days } else { nursing_days }
+}
+
+pub fn Game.has_bear(self) -> Bool { @bear is not none }
+
+// Where the bear lies today. It's none if the bear is away, or the game has none.
+pub fn Game.bear_hole(self) -> Int? { (try @bear).at }
+
+pub fn Game.scent(self, hole: Int) -> Count {
+  if @bear is some(bear) { bear.scents[hole].amount } else { 0 }
 }
 
 // Whether there's a day's round to swim.
@@ -254,7 +271,13 @@ fn Game.swim(edit self, to: Int) -> Event {
   }
 
   @sea.scrape(swim.end())
+  @leave_scent()
   :swam(swim, scraped)
+}
+
+fn Game.leave_scent(edit self) {
+  (hole, amount) = (@leader().at, if @is_pup_along { 2 } else { 1 })
+  if edit @bear is some(bear) { bear.add_scent(hole, amount) }
 }
 
 fn Game.fish(edit self) -> Event {
@@ -267,6 +290,7 @@ fn Game.fish(edit self) -> Event {
   @strength -= fishing_cost
   @sea.take_fish(ground, count)
   if @season == :alone { @pup_fat += count } else { @mother_fat += count }
+  @leave_scent()
   :fished(count)
 }
 
@@ -301,15 +325,16 @@ fn Game.sleep(edit self) -> Event {
   if @season == :nursing { @pup.grow_lungs(breath_per_night, mother_breath) }
 
   hole = @leader().at
-  drift = @drift()
+  (drift, is_gale) = (@drift(), @is_gale_tonight())
   cracks_open = @sea.holes.size - @fjord.holes.size
-  crack = if @is_gale_tonight() { @fjord.cracks.get(cracks_open) } else { none }
+  crack = if is_gale { @fjord.cracks.get(cracks_open) } else { none }
 
   @sea.pass_night(drift)
   if crack is some(opened) { @sea.open_crack(opened) }
 
   // The seal wakes beside its hole, so that one is attended on the new day too.
   @sea.scrape(hole)
+  if edit @bear is some(bear) { bear.pass_night(@sea, is_gale) }
 
   // A pup that has slept in the den stays there until its mother calls it.
   if hole == den { @is_pup_along = false }
@@ -343,6 +368,7 @@ fn Game.turn_calendar(edit self) {
     @ending = :survived
   } else {
     @season = :spring
+    @bear = fresh_bear(@fjord, @has_bear())
   }
 }
 

@@ -24,8 +24,8 @@ pub fn straight_fjord() -> Fjord {
   }
 }
 
-pub fn played(moves: [Move]) -> Game {
-  Game(straight_fjord()).after(moves) else panic("a move was refused")
+pub fn played(moves: [Move], has_bear: Bool = false) -> Game {
+  Game(straight_fjord(), has_bear: has_bear).after(moves) else panic("a move was refused")
 }
 
 // Each of four holes round the den is over a ground of its own, so the winter is easy.

@@ -1,0 +1,47 @@
+import ./game { Game, Move }
+import ./helpers { bank, far, near, played }
+
+fn hunted(moves: [Move]) -> Game { played(moves, has_bear: true) }
+
+// The scent at the den, Near, Bank and Far.
+fn scents(game: Game) -> List<Int> { [den, near, bank, far].map(hole => Int(game.scent(hole))) }
+
+const fishing_day: List<Move> = [:swim(bank), :fish, :swim(den), :sleep]
+
+test "arriving, turning back and fishing each leave scent, but never at the den" {
+  expect scents(hunted([:swim(near), :swim(bank)])) == [0, 1, 1, 0]
+  expect scents(hunted([:swim(near), :swim(far)])) == [0, 2, 0, 0]
+  expect scents(hunted([:swim(bank), :fish, :swim(den), :swim(far)])) == [0, 0, 2, 0]
+}
+
+test "the pup doubles the scent while it's along" {
+  outing: List<Move> = [:sleep, :take_pup, :swim(near), :swim(far)]
+  expect scents(hunted(outing)) == [0, 4, 0, 0]
+  expect scents(hunted(outing + [:swim(den), :leave_pup, :swim(near)])) == [0, 5, 0, 0]
+}
+
+test "the bear goes to the most scent before it fades, and waking adds none" {
+  game = hunted([:swim(bank), :fish, :swim(near), :sleep])
+  expect game.bear_hole() == bank and scents(game) == [0, 0, 1, 0]
+
+  later = hunted([:swim(bank), :fish, :swim(near), :sleep, :sleep])
+  expect later.bear_hole() == bank and scents(later) == [0, 0, 0, 0]
+  expect later.after([:sleep]) is some(third) and third.bear_hole() is none
+}
+
+test "of equal scents, the bear takes the hole that was come up in last" {
+  expect hunted([:swim(near), :swim(bank), :swim(den), :sleep]).bear_hole() == bank
+  expect hunted([:swim(bank), :swim(near), :swim(den), :sleep]).bear_hole() == near
+}
+
+test "a gale blows the scent away before the bear can follow it" {
+  evening = hunted(fishing_day + [:sleep, :swim(near), :swim(den), :sleep, :swim(bank), :fish])
+  expect evening.day == 4 and evening.bear_hole() == near and evening.scent(bank) == 2
+  morning = evening.after([:sleep]) else panic("the night was refused")
+  expect morning.bear_hole() is none and scents(morning) == [0, 0, 0, 0]
+}
+
+test "a game without the bear has no scent" {
+  game = played(fishing_day)
+  expect game.bear_hole() is none and scents(game) == [0, 0, 0, 0]
+}
