@@ -5,6 +5,8 @@ import ./rules/offer { Offer }
 import ./rules/sea { den }
 import ./rules/seal { Swim }
 
+const bear_there = "The bear lies at this hole, so no seal can use it today."
+
 fn place(game: Game, hole: Int) -> Text {
   if hole == den { "the den" } else { game.sea.holes[hole].name }
 }
@@ -34,6 +36,7 @@ pub fn hole_state(game: Game, hole: Int) -> Text {
     parts.push("{game.sea.grounds[ground].fish} fish")
   }
 
+  if game.scent(hole) > 0 { parts.push("{game.scent(hole)} scent") }
   if not game.leader().knows(hole) { parts.push("never visited") }
   parts.join(", ")
 }
@@ -47,6 +50,9 @@ pub fn prospect(game: Game, hole: Int) -> Text {
     :out_of_sight => return "That hole is out of sight."
     :here => "{leader(game)} is here."
     :shut => "It won't open again this winter."
+    :bear_there => bear_there
+    :travel(course) if offer.is_cut_off_by_bear(game, hole) =>
+      "The bear is in the way. {the_way(game, course.holes)} takes {price}"
     :travel(course) => "{the_way(game, course.holes)} takes {price}"
     :attempt(swim, _) => "{why_too_far(game, swim)} Trying and turning back takes {price}"
   }
@@ -60,7 +66,9 @@ fn the_way(game: Game, holes: [Int]) -> Text {
 }
 
 fn why_too_far(game: Game, swim: Swim) -> Text {
-  if swim.gap <= game.breath() {
+  if offer.is_cut_off_by_bear(game, swim.to) {
+    "It's {swim.gap} m, too far for one swim, and the bear is in the way."
+  } else if swim.gap <= game.breath() {
     "It's {swim.gap} m, and a strange hole has to be within half a breath."
   } else if game.is_pup_along {
     "It's {swim.gap} m, and the pup's breath lasts {game.breath()} m."
@@ -115,6 +123,7 @@ pub fn refusal(game: Game, reason: Refusal) -> Text {
   match reason {
     :not_now | :no_such_swim => "That can't be done now."
     :frozen_shut => "That hole has frozen shut."
+    :bear_there => bear_there
     :too_tired => "{leader(game)} hasn't the strength for that today."
     :no_fish => "There are no fish here."
     :too_full => "{leader(game)} can't eat any more."

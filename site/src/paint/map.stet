@@ -86,7 +86,7 @@ fn Painter.paint_way(self, hole: Int) {
   offered = offer.offer(game, hole)
   start = @hole(game.leader().at)
   points: List<Point> = match offered {
-    :here | :shut | :out_of_sight => return
+    :here | :shut | :bear_there | :out_of_sight => return
     :travel(course) => [start] + course.holes.map(stop => @hole(stop))
     :attempt(swim, _) => [start, start.toward(@hole(hole), swim.part_reached())]
   }

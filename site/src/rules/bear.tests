@@ -1,5 +1,6 @@
-import ./game { Game, Move }
+import ./game { Game, Move, Refusal }
 import ./helpers { bank, far, near, played }
+import ./offer { Press, Quote }
 
 fn hunted(moves: [Move]) -> Game { played(moves, has_bear: true) }
 
@@ -39,6 +40,33 @@ test "a gale blows the scent away before the bear can follow it" {
   expect evening.day == 4 and evening.bear_hole() == near and evening.scent(bank) == 2
   morning = evening.after([:sleep]) else panic("the night was refused")
   expect morning.bear_hole() is none and scents(morning) == [0, 0, 0, 0]
+}
+
+test "no seal sets out for the bear's hole, and the bear doesn't keep it open" {
+  var game = hunted(fishing_day)
+  expect game.play(:swim(bank)) fails Refusal.bear_there
+  expect offer.offer(game, bank) == :bear_there
+  for quote in [none, some(Quote { hole: bank, cost: 0 })] {
+    expect offer.press(game, bank, quote) == Press {}
+  }
+
+  _ = game.play(:sleep)
+  expect game.bear_hole() == bank and game.sea.holes[bank].ice == 1
+}
+
+test "the bear is blamed for a hole only if it would be in reach without the bear" {
+  game = hunted(fishing_day)
+  expect offer.offer(game, far) is :attempt(_, 4) and offer.is_cut_off_by_bear(game, far)
+  expect not offer.is_cut_off_by_bear(game, near)
+
+  // The pup couldn't get there in any case.
+  expect not offer.is_cut_off_by_bear(hunted(fishing_day + [:take_pup]), far)
+}
+
+test "she can't go home to sleep if the bear lies on the only way" {
+  away: List<Move> = [:swim(bank), :fish, :swim(far), :sleep]
+  expect offer.bedtime(played(away)) == [:swim(bank), :swim(den), :sleep]
+  expect offer.bedtime(hunted(away)) == [:sleep] and offer.is_cut_off_by_bear(hunted(away), den)
 }
 
 test "a game without the bear has no scent" {

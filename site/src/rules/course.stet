@@ -12,7 +12,7 @@ pub fn Course.moves(self) -> List<Move> { @holes.map(hole => Move.swim(hole)) }
 // The cheapest course on which no swim turns back, however much strength is left. It only passes
 // through holes that the leader knows, though it may end at a new one. Each swim may use the breath
 // that the pup has gained by then, but each hole is reached by its own cheapest course, so none
-// makes a detour just to grow.
+// makes a detour just to grow. It keeps clear of the bear's hole.
 pub fn cheapest(game: Game, to: Int) -> Course? {
   claim if result is some(found) {
     price(game, found.holes) == found.cost and last_stop(game, found.holes) == to
@@ -86,6 +86,7 @@ fn leg_cost(game: Game, from: Int, to: Int, earlier_swims: Count) -> Int? {
   claim (result is not none) == rulebook.is_within(game, from, to, breath)
   claim if result is some(cost) { cost == rulebook.arrival_cost(game, from, to) }
 
+  if game.bear_hole() == to { return none }
   swim = game.leader().plan_swim(game.sea, from, to, game.breath_after(earlier_swims))
   if not swim.arrives() { return none }
   game.travel_cost(swim) + game.sea.holes[to].ice

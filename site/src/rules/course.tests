@@ -48,7 +48,7 @@ fn extended(game: Game, way: Way, to: Int) -> Way? {
   grown = min(game.pup.breath + 4 * way.swims, 240)
   breath = if game.is_pup_along { grown } else { game.leader().breath }
   needed = if game.leader().knows(to) { gap } else { 2 * gap }
-  if not game.sea.is_open(to) or needed > breath { return none }
+  if not game.sea.is_open(to) or needed > breath or game.bear_hole() == to { return none }
 
   is_practiced = game.season == :alone and game.routes.has(Route.between(way.to, to))
   for_length = gap.ceil_div(if is_practiced { 120 } else { 60 })
@@ -126,5 +126,19 @@ test "wherever the pup is taken, the courses from there count on its growing" (
     _ = check_courses(game)
     moves = offer.offer(game, Int(pick) % game.sea.holes.size).moves()
     game = game.after(moves) else game.after(start) else game
+  }
+}
+
+test "wherever the bear lies, the courses are the cheapest that go around it" (
+  seed: u16,
+  picks: List<u8>,
+) {
+  var game = Game(Fjord.from_seed(seed), has_bear: true)
+  for pick in picks {
+    _ = check_courses(game)
+    moves = offer.offer(game, Int(pick) % game.sea.holes.size).moves()
+    game = game.after(moves) else game
+    if pick % 2 == 0 { game = game.after(offer.bedtime(game)) else game }
+    if pick % 4 == 0 { game = game.after([:take_pup]) else game }
   }
 }

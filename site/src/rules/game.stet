@@ -37,6 +37,7 @@ pub type Refusal =
   | not_now
   | no_such_swim
   | frozen_shut
+  | bear_there
   | too_tired
   | no_fish
   | too_full
@@ -158,6 +159,9 @@ pub fn Game.scent(self, hole: Int) -> Count {
   if @bear is some(bear) { bear.scents[hole].amount } else { 0 }
 }
 
+// The same moment with no bear, to tell what difference it makes.
+pub fn Game.without_bear(self) -> Game { Game { ..self, bear: none } }
+
 // Whether there's a day's round to swim.
 pub fn Game.is_under_way(self) -> Bool { @ending is none and @season != :spring }
 
@@ -253,6 +257,7 @@ pub fn Game.travel_cost(self, swim: Swim) -> Count {
 fn Game.swim(edit self, to: Int) -> Event {
   if to == @leader().at or not @sea.has_hole(to) { fail Refusal.no_such_swim }
   if @leader().knows(to) and not @sea.is_open(to) { fail Refusal.frozen_shut }
+  if @bear_hole() == to { fail Refusal.bear_there }
 
   swim = @leader().plan_swim(@sea, @leader().at, to, @breath())
   scraped = @sea.holes[swim.end()].ice

@@ -10,6 +10,7 @@ pub type Offer =
   // The leader is in this hole already, so a press dives for fish.
   | here
   | shut
+  | bear_there
   | out_of_sight
   | travel(course: Course)
   // No course gets there, so the swimmers would set out straight for it and turn back.
@@ -33,6 +34,7 @@ pub fn offer(game: Game, hole: Int) -> Offer {
   if not is_in_sight(game, hole) { return :out_of_sight }
   if hole == leader.at { return :here }
   if not game.sea.is_open(hole) { return :shut }
+  if game.bear_hole() == hole { return :bear_there }
   if course.cheapest(game, hole) is some(found) {
     proof course.costs_its_price(game, found.holes)
     return :travel(found)
@@ -45,7 +47,7 @@ pub fn offer(game: Game, hole: Int) -> Offer {
 pub fn Offer.cost(self) -> Int {
   match self {
     :here => fishing_cost
-    :shut | :out_of_sight => 0
+    :shut | :bear_there | :out_of_sight => 0
     :travel(found) => found.cost
     :attempt(_, cost) => cost
   }
@@ -55,10 +57,19 @@ pub fn Offer.cost(self) -> Int {
 pub fn Offer.moves(self) -> List<Move> {
   match self {
     :here => [:fish]
-    :shut | :out_of_sight => []
+    :shut | :bear_there | :out_of_sight => []
     :travel(found) => found.moves()
     :attempt(swim, _) => [:swim(swim.to)]
   }
+}
+
+// Whether only the bear puts a hole out of reach. It leaves no course there, or else only one that
+// takes more strength than is left.
+pub fn is_cut_off_by_bear(game: Game, hole: Int) -> Bool {
+  if game.bear_hole() is none { return false }
+  clear = course.cheapest(game.without_bear(), hole) else return false
+  around = course.cheapest(game, hole) else return true
+  clear.cost <= game.strength < around.cost
 }
 
 // The price of a try for a hole that's too far, as a press on that hole has given it.

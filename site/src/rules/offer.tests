@@ -58,6 +58,10 @@ fn check_press(game: Game, hole: Int) -> Str {
     :here => "fish"
     :travel(_) => "travel"
     :attempt(_, _) => "attempt"
+    :bear_there => {
+      expect later == game and game.bear_hole() == hole
+      "bear"
+    }
     :shut => {
       expect later == game
       if game.leader().knows(hole) { "shut" } else { "shut and strange" }
