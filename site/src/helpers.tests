@@ -28,12 +28,12 @@ pub fn open_in_spring(teaches: Bool) -> BrowserTab {
 }
 
 // The save of a game in which each of these moves was a press.
-pub fn saved_text(seed: Int, moves: [Move]) -> Text {
-  json.encode(Journal { seed, turns: moves.map(move => Turn { moves: [move] }) })
+pub fn saved_text(seed: Int, moves: [Move], has_bear: Bool = false) -> Text {
+  json.encode(Journal { seed, has_bear, turns: moves.map(move => Turn { moves: [move] }) })
 }
 
-pub fn load(tab: BrowserTab, seed: Int, moves: [Move]) {
-  tab.store(:local, "winter", saved_text(seed, moves))
+pub fn load(tab: BrowserTab, seed: Int, moves: [Move], has_bear: Bool = false) {
+  tab.store(:local, "winter", saved_text(seed, moves, has_bear: has_bear))
 }
 
 pub fn after_presses(names: [Text]) -> BrowserTab {

@@ -61,7 +61,7 @@ view Pips(count: Int, most: Int, spending: Int = 0) {
   </div>
 }
 
-// A forecast for each way to end the day. If there are two, what they share is said once.
+// A forecast for each way to end the day. If there are two, the ice that they share is said once.
 pub view Tonight(game: Game) {
   live forecasts = orders.beds.filter_map(bed => orders.forecast_for(bed.order))
   live has_choice = @forecasts.size > 1
@@ -80,6 +80,9 @@ pub view Tonight(game: Game) {
               <li class="fatal"><Icon name={icons.triangle_alert}/>{warning}</li>
             }
             <li><Icon name={icons.moon}/>{words.fat_overnight(said)}</li>
+            if game.has_bear() {
+              <li class="bear"><Icon name={icons.paw_print}/>{words.bear_overnight(game, said)}</li>
+            }
             <Ice game={game} lost={lost} is_gale={game.is_gale_tonight() and not @has_choice}/>
           </ul>
         </section>

@@ -110,6 +110,8 @@ fn night_report(was: Game, now: Game) -> Text {
 
   var text = if now.sea.holes.size > was.sea.holes.size {
     "A gale drove the floes apart, and opened a crack called {place(now, now.sea.holes.size - 1)}."
+  } else if now.bear_hole() is some(hole) {
+    "The night passed, and the bear is at {place(now, hole)}."
   } else {
     "The night passed, and the ice crept in."
   }
@@ -149,6 +151,11 @@ pub fn fat_overnight(said: Forecast) -> Text {
 
   cold = if said.is_cold { " It's colder out of the den." } else { "" }
   "Her fat will be {said.mother_fat}, and the pup's {said.pup_fat}.{hunger}{cold}"
+}
+
+pub fn bear_overnight(game: Game, said: Forecast) -> Text {
+  hole = said.bear_hole else return "The bear will be away."
+  "The bear will be at {place(game, hole)}."
 }
 
 // How a night would lose the game, if it would.

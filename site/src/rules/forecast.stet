@@ -7,7 +7,7 @@ import ./sea { den }
 
 pub type Feeding = nursed | left_alone | no_fat_to_spare | weaned
 
-// `lost` has the holes in sight that will shut.
+// `lost` has the holes in sight that will shut, and `bear_hole` is none if the bear will be away.
 pub data Forecast {
   ending: Ending?,
   mother_fat: Fat,
@@ -15,6 +15,7 @@ pub data Forecast {
   feeding: Feeding,
   is_cold: Bool,
   lost: List<Int>,
+  bear_hole: Int?,
 }
 
 // The result is none if the moves would be refused.
@@ -39,6 +40,7 @@ pub fn forecast(game: Game, moves: [Move]) -> Forecast? {
     feeding: feeding(game, morning),
     is_cold: game.season == :nursing and morning.pup.at != den,
     lost: offer.holes_lost(game, morning),
+    bear_hole: morning.bear_hole(),
   }
 }
 
@@ -65,7 +67,7 @@ fn feeding(game: Game, morning: Game) -> Feeding {
 spec fn comes_true(said: Forecast, game: Game, evening: Game, morning: Game) -> Bool {
   is_nursing = game.season == :nursing
   got_milk = morning.pup_fat > rulebook.unfed_pup_fat(evening)
-  (said.ending == morning.ending)
+  (said.ending == morning.ending and said.bear_hole == morning.bear_hole())
     and (said.mother_fat == morning.mother_fat and said.pup_fat == morning.pup_fat)
     and said.is_cold == (is_nursing and evening.pup.at != den)
     and game.is_gale_tonight() == (morning.sea.spread == game.sea.spread + 5)

@@ -1,5 +1,6 @@
-// A game is saved as its seed and its moves, and played again from the start when it's loaded. So
-// even a save that was edited by hand can't lead to a game that breaks a rule.
+// A game is saved as its seed, its moves and whether it has the bear, and played again from the
+// start when it's loaded. So even a save that was edited by hand can't lead to a game that breaks a
+// rule.
 import json { Json }
 import ./fjord { Fjord }
 import ./game { Game, Move, after_each }
@@ -7,7 +8,7 @@ import ./game { Game, Move, after_each }
 // The moves that came from one press, which Undo takes back together.
 pub data Turn { moves: List<Move> }
 
-pub data Journal { seed: Int, turns: List<Turn> = [] }
+pub data Journal { seed: Int, has_bear: Bool = false, turns: List<Turn> = [] }
 pub Journal is Json
 
 // The game after all of the turns, or none if one of them would be refused.
@@ -18,7 +19,7 @@ spec fn replayed(start: Game, turns: [Turn]) -> Game? {
 
 // The game after the first `count` turns in the journal's fjord.
 spec fn Journal.first_turns(self, count: Int) -> Game? {
-  replayed(try first_morning(@seed), @turns[..count])
+  replayed(try first_morning(@seed, @has_bear), @turns[..count])
 }
 
 spec fn Journal.whole_game(self) -> Game? { @first_turns(@turns.size) }
@@ -32,7 +33,9 @@ proof fn Journal.earlier_turns_play(self, count: Int) {
   if count < @turns.size { @earlier_turns_play(count + 1) }
 }
 
-fn first_morning(seed: Int) -> Game? { Game(Fjord.from_seed(seed)) }
+fn first_morning(seed: Int, has_bear: Bool) -> Game? {
+  Game(Fjord.from_seed(seed), has_bear: has_bear)
+}
 
 pub fn Journal.game(self) -> Game {
   claim if @whole_game() is some(game) { result == game }
@@ -48,7 +51,7 @@ fn Journal.replay(self) -> (Game, Int) {
   claim @first_turns(result.1) == some(result.0)
   claim result.1 == @turns.size or @first_turns(result.1 + 1) is none
 
-  var game = Game(Fjord.from_seed(@seed))
+  var game = Game(Fjord.from_seed(@seed), has_bear: @has_bear)
   spec start = game
   for count, turn in @turns {
     invariant replayed(start, @turns[..count]) == some(game)
@@ -60,7 +63,7 @@ fn Journal.replay(self) -> (Game, Int) {
 }
 
 fn Journal.drop_refused_turns(edit self) {
-  claim @seed == old @seed and @whole_game() is not none
+  claim @seed == old @seed and @has_bear == old @has_bear and @whole_game() is not none
   claim @turns.size <= (old @turns).size and @turns == (old @turns)[..@turns.size]
   claim @turns.size == (old @turns).size or (old self).first_turns(@turns.size + 1) is none
   claim if (old self).whole_game() is not none { self == old self }
@@ -72,7 +75,7 @@ fn Journal.drop_refused_turns(edit self) {
 
 // The saved game becomes the one that the moves lead to, which is the one that was forecast.
 pub fn Journal.record(edit self, moves: [Move]) {
-  claim @seed == old @seed and @whole_game() is not none
+  claim @seed == old @seed and @has_bear == old @has_bear and @whole_game() is not none
   claim if (old self).whole_game() is some(was) {
     if after_each(was, moves) is some(now) {
       @whole_game() == some(now) and @turns == old @turns + [Turn { moves }]
@@ -93,7 +96,7 @@ pub fn Journal.record(edit self, moves: [Move]) {
 }
 
 pub fn Journal.undo(edit self) {
-  claim @seed == old @seed
+  claim @seed == old @seed and @has_bear == old @has_bear
   claim if (old self).whole_game() is not none {
     @turns == (old @turns)[..max((old @turns).size - 1, 0)]
   }
@@ -105,6 +108,8 @@ pub fn Journal.undo(edit self) {
 // Goes back to the start of the day that led to the latest night, `nights` times over. It stops at
 // spring, which is as far back as the young seal can go.
 pub fn Journal.rewind(edit self, nights: Int) {
+  claim @seed == old @seed and @has_bear == old @has_bear
+
   @drop_refused_turns()
 
   var left = nights

@@ -53,4 +53,5 @@ test "a game that was saved before still loads as it was left" {
   game = json.decode<Journal>(saved).game()
   expect (game.day, game.strength, game.mother_fat, game.pup_fat) == (5, 20, 6, 11)
   expect game.pup.breath == 120 and game.sea.holes[game.mother.at].name == "Groan"
+  expect not game.has_bear()
 }

@@ -1,0 +1,117 @@
+// Days with the bear, in the first fjord.
+import test_tabs { BrowserTab, css }
+import ./helpers { hole, load, news, open_game, press_each, text_of }
+import ./rules/fjord { Fjord }
+
+with test_tabs
+
+fn braved(names: [Text]) -> BrowserTab {
+  tab = open_game()
+  load(tab, 1, [], has_bear: true)
+  press_each(tab, names)
+  tab
+}
+
+fn words_of(tab: BrowserTab, name: Str) -> Text {
+  tab.attribute(hole(name), "aria-description") else panic("the hole has no words")
+}
+
+fn price_of(tab: BrowserTab, name: Str) -> Text {
+  text_of(tab, "[aria-label='{name}'] :is(.cost, .try)")
+}
+
+// Each hole whose words have some text.
+fn holes_saying(tab: BrowserTab, text: Str) -> List<Text> {
+  Fjord.from_seed(1).next_ice().holes.map(state => state.name).filter(name => {
+    tab.count(hole(name)) == 1 and words_of(tab, name).contains(text)
+  })
+}
+
+fn bear(tab: BrowserTab) -> Text { holes_saying(tab, "The bear lies at this hole").join(", ") }
+
+// Each hole with scent and how much it has, going by its words.
+fn scents(tab: BrowserTab) -> Text {
+  holes_saying(tab, " scent")
+    .map(name => {
+      amount = words_of(tab, name).cut_text(" scent").0.cut_last(' ').1 else ""
+      "{name} {amount}"
+    })
+    .join(", ")
+}
+
+fn forecasts(tab: BrowserTab) -> Text { text_of(tab, "#tonight .bear") }
+
+fn marked(tab: BrowserTab) -> Text { text_of(tab, "button:has(.mark svg)") }
+
+const home_by_cradle: List<Text> = ["Kettle", "Fish", "Home to sleep"]
+
+test "the bear takes the later of two equal scents, and a course goes around it" {
+  tab = braved(["Kettle", "Fish"])
+  expect forecasts(tab) == "The bear will be at Cradle. | The bear will be at Kettle."
+  tab.click(css("#bedtime"))
+  expect news(tab) == "The night passed, and the bear is at Cradle."
+
+  for _ in 0..2 {
+    expect text_of(tab, "#day") == "Day 2 of 16"
+    expect bear(tab) == "Cradle" and scents(tab) == "Cradle 1, Kettle 1"
+    saved = tab.stored(:local, "winter")
+    for _ in 0..2 { tab.click(hole("Cradle")) }
+    expect news(tab)
+      == "Cradle: 0 steps of ice, 1 scent. The bear lies at this hole, so no seal can use it today."
+    expect price_of(tab, "Cradle") == "" and text_of(tab, "#strength b") == "30"
+    expect tab.stored(:local, "winter") == saved
+    expect price_of(tab, "Kettle") == "9"
+    expect words_of(tab, "Kettle")
+      == "Kettle: 0 steps of ice, 4 fish, 1 scent. Going by Moonwell takes 9 strength."
+    tab.reload()
+  }
+}
+
+test "without the bear there's no word of it, and Kettle costs 5" {
+  tab = open_game()
+  press_each(tab, home_by_cradle)
+  expect price_of(tab, "Kettle") == "5" and scents(tab) == "" and bear(tab) == ""
+  expect not tab.screen().contains("bear")
+}
+
+test "the bear stays while the scent lasts, and its hole thickens" {
+  tab = braved(home_by_cradle + ["Sleep in the den"])
+  expect text_of(tab, "#day") == "Day 3 of 16" and bear(tab) == "Cradle" and scents(tab) == ""
+  expect words_of(tab, "Cradle").starts_with("Cradle: 1 step of ice.")
+  expect forecasts(tab) == "The bear will be away."
+  tab.click("Sleep in the den")
+  expect text_of(tab, "#day") == "Day 4 of 16" and bear(tab) == ""
+}
+
+test "the pup doubles the scent, turning back adds to it, and a gale blows it away" {
+  tab = braved(["Kettle", "Fish", "Moonwell"])
+  expect marked(tab) == ""
+  expect forecasts(tab) == "The bear will be at Kettle. | The bear will be at Kettle."
+  press_each(tab, ["Home to sleep"])
+  expect bear(tab) == "Kettle" and scents(tab) == "Kettle 1"
+
+  press_each(tab, ["Take pup", "Cradle", "Anvil", "Anvil"])
+  expect words_of(tab, "Cradle").ends_with("She is here.") and text_of(tab, "#strength b") == "24"
+  expect scents(tab) == "Cradle 4, Kettle 1"
+  press_each(tab, ["Home to sleep"])
+  expect text_of(tab, "#day") == "Day 3 of 16" and price_of(tab, "Kettle") == "9"
+  expect bear(tab) == "Cradle" and scents(tab) == "Cradle 3"
+
+  press_each(tab, ["Old Claw", "Fish", "Home to sleep"])
+  expect bear(tab) == "Cradle" and scents(tab) == "Cradle 2, Old Claw 1"
+  press_each(tab, ["Fox Step", "Fish"])
+  expect scents(tab).contains("Fox Step 2") and marked(tab) == ""
+  expect forecasts(tab) == "The bear will be away. | The bear will be away."
+  tab.click("Sleep here")
+  expect text_of(tab, "#day") == "Day 5 of 16" and bear(tab) == "" and scents(tab) == ""
+  expect words_of(tab, "Cradle").starts_with("Cradle: 2 steps of ice.")
+}
+
+test "a hole's words blame the bear when only the way around it is beyond her strength" {
+  tab = braved(home_by_cradle)
+  expect holes_saying(tab, "in the way") == []
+  press_each(tab, ["Anvil", "Den", "Anvil", "Den", "Anvil", "Den", "Anvil", "Den"])
+  expect holes_saying(tab, "in the way") == ["Kettle"]
+  expect words_of(tab, "Kettle")
+    .ends_with("The bear is in the way. Going by Moonwell takes 9 strength, and only 5 is left.")
+}
