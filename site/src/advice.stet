@@ -35,7 +35,9 @@ table danger(ending: Ending) -> Str? {
   :mother_starved => "She will starve tonight unless she eats."
   :pup_starved    => "The pup will starve tonight. It needs its mother beside it, with fat to spare."
   :den_frozen     => "The den's hole will shut tonight, with the pup inside."
+  :mother_caught  => "The bear will catch her tonight if she sleeps here."
   :young_starved  => "It will starve tonight unless it eats."
+  :young_caught   => "The bear will catch it tonight if it sleeps here."
   :survived       => none
 }
 

@@ -2,6 +2,7 @@
 import test_tabs { BrowserTab, css }
 import ./helpers { hole, load, news, open_game, press_each, text_of }
 import ./rules/fjord { Fjord }
+import ./rules/helpers as rules { won }
 
 with test_tabs
 
@@ -44,6 +45,42 @@ fn forecasts(tab: BrowserTab) -> Text { text_of(tab, "#tonight .bear") }
 fn marked(tab: BrowserTab) -> Text { text_of(tab, "button:has(.mark svg)") }
 
 const home_by_cradle: List<Text> = ["Kettle", "Fish", "Home to sleep"]
+
+test "a night at the hole with the most scent is marked, and she's caught there" {
+  tab = braved(["Kettle", "Fish"])
+  expect text_of(tab, "#strength b") == "20" and scents(tab) == "Cradle 1, Kettle 2"
+  expect marked(tab) == "Sleep here"
+  expect text_of(tab, "#tonight section:last-child .fatal") == "The bear will catch her."
+  tab.click("Sleep here")
+  expect text_of(tab, "#outcome") == "The bear has caught the mother"
+  expect text_of(tab, "#story").starts_with("She lasted until day 1. The bear goes to")
+  tab.click("Undo")
+  expect text_of(tab, "#strength b") == "20" and scents(tab) == "Cradle 1, Kettle 2"
+}
+
+test "the young seal starts with no scent, and is warned and caught at the first hole it sleeps in" {
+  moves = won(1, has_bear: true)
+  tab = open_game()
+  load(tab, 1, moves[..moves.find(:set_out) else panic("it never set out")], has_bear: true)
+  expect text_of(tab, "#outcome") == "Spring" and scents(tab) == "" and bear(tab) == ""
+  tab.click("Begin its first winter")
+  expect scents(tab) == "" and bear(tab) == "" and tab.count(css(".urgent")) == 0
+
+  tab.click(hole("Cradle"))
+  expect marked(tab) == "Sleep here"
+  expect text_of(tab, ".urgent") == "The bear will catch it tonight if it sleeps here."
+  tab.click("Sleep here")
+  expect text_of(tab, "#outcome") == "The bear has caught the young seal"
+  tab.click("Try this winter again")
+  expect text_of(tab, "#day") == "Day 1 of 8" and scents(tab) == ""
+  expect forecasts(tab) == "The bear will be away."
+}
+
+test "the advice warns of the bear when she's too tired to go home" {
+  tab = braved(["Kettle", "Raven", "Thimble", "Fish"])
+  expect text_of(tab, ".bed button") == "Sleep here" and marked(tab) == "Sleep here"
+  expect text_of(tab, ".urgent") == "The bear will catch her tonight if she sleeps here."
+}
 
 test "the bear takes the later of two equal scents, and a course goes around it" {
   tab = braved(["Kettle", "Fish"])

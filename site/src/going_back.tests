@@ -2,28 +2,32 @@
 import test_tabs { BrowserTab }
 import ./helpers { hole, load, open_game, saved_text, text_of }
 import ./rules/fjord { Fjord }
-import ./rules/game { Game, Move, Season }
+import ./rules/game { Ending, Game, Move, Season }
 import ./rules/helpers as rules { finished_games }
 
 with test_tabs
 
+// A game in the first fjord that has reached spring or an ending.
+data Finished { moves: List<Move>, has_bear: Bool }
+
 // The moves up to the start of a day, going by the game's own calendar and not by counting nights.
-fn to_morning(moves: [Move], season: Season, day: Int) -> List<Move> {
-  var game = Game(Fjord.from_seed(1))
-  for count, move in moves {
-    if game.season == season and game.day == day { return moves[..count] }
+fn Finished.to_morning(self, season: Season, day: Int) -> List<Move> {
+  var game = Game(Fjord.from_seed(1), has_bear: @has_bear)
+  for count, move in @moves {
+    if game.season == season and game.day == day { return @moves[..count] }
     _ = game.play(move) catch _ { panic("a move was refused") }
   }
 
   panic("that morning never came")
 }
 
-fn expect_morning(tab: BrowserTab, moves: [Move], button: Str, season: Season, day: Int) {
-  load(tab, 1, moves)
+fn expect_morning(tab: BrowserTab, game: Finished, button: Str, season: Season, day: Int) {
+  load(tab, 1, game.moves, has_bear: game.has_bear)
   tab.click(button)
   if button == "Start over" { tab.click("Give up") }
   expect text_of(tab, "#day") == "Day {day} of {if season == :alone { 8 } else { 16 }}"
-  expect tab.stored(:local, "winter") == saved_text(1, to_morning(moves, season, day))
+  expect tab.stored(:local, "winter")
+    == saved_text(1, game.to_morning(season, day), has_bear: game.has_bear)
 }
 
 test "every button that goes back leads to its morning, from every ending and whatever the day" {
@@ -31,23 +35,39 @@ test "every button that goes back leads to its morning, from every ending and wh
   tab = open_game()
   games = finished_games()
   for (ending, day), moves in games {
-    match ending {
-      none => expect_morning(tab, moves, "Go back three days", :nursing, 14)
-      some(:survived) => expect_morning(tab, moves, "Play this fjord again", :nursing, 1)
-      some(:young_starved) => {
-        expect_morning(tab, moves, "Try this winter again", :alone, 1)
-        expect_morning(tab, moves, "Go back to its mother", :nursing, 12)
-      }
-      some(:mother_starved | :pup_starved | :den_frozen) => {
-        expect_morning(tab, moves, "Go back three days", :nursing, day - 2)
-        expect_morning(tab, moves, "Start over", :nursing, 1)
-      }
-    }
+    expect_mornings(tab, Finished { moves, has_bear: false }, ending, day)
   }
 
   // A button that went back even one night too few would miss from the last day.
   expect games.has((some(:young_starved), 8)) and games.has((some(:mother_starved), 16))
   expect Set.of(games.keys().map(((ending, _)) => ending)).size == 6
+}
+
+test "with the bear they lead to the same mornings and keep it, and being caught is like starving" {
+  set_time_limit(3m)
+  tab = open_game()
+  games = finished_games(has_bear: true)
+  for (ending, day), moves in games {
+    expect_mornings(tab, Finished { moves, has_bear: true }, ending, day)
+  }
+
+  expect games.has((some(:mother_caught), 1)) and games.has((some(:mother_caught), 16))
+  expect games.has((some(:young_caught), 8)) and games.has((some(:survived), 8))
+}
+
+fn expect_mornings(tab: BrowserTab, game: Finished, ending: Ending?, day: Int) {
+  match ending {
+    none => expect_morning(tab, game, "Go back three days", :nursing, 14)
+    some(:survived) => expect_morning(tab, game, "Play this fjord again", :nursing, 1)
+    some(:young_starved | :young_caught) => {
+      expect_morning(tab, game, "Try this winter again", :alone, 1)
+      expect_morning(tab, game, "Go back to its mother", :nursing, 12)
+    }
+    some(:mother_starved | :pup_starved | :den_frozen | :mother_caught) => {
+      expect_morning(tab, game, "Go back three days", :nursing, max(day - 2, 1))
+      expect_morning(tab, game, "Start over", :nursing, 1)
+    }
+  }
 }
 
 test "a young seal that starved on day 6 tries again with all that it set out with" {

@@ -1,12 +1,12 @@
 // Whichever button ends the day, the morning is what the page said of that button beforehand. This
-// wanders through both winters of three fjords, and presses each button on every kind of evening
-// that it meets.
+// wanders through both winters of three fjords, and of one with the bear, and presses each button
+// on every kind of evening that it meets.
 import json
 import random { Rng }
 import test_tabs { BrowserTab, css }
 import ./helpers { open_game, text_of }
 import ./rules/game { Ending, Game, Move }
-import ./rules/helpers as rules { won }
+import ./rules/helpers as rules { needs_bear, won }
 import ./rules/journal { Journal, Turn }
 import ./rules/offer
 import ./rules/sea { den }
@@ -17,7 +17,9 @@ table warning(ending: Ending?) -> Str? {
   some(:mother_starved)   => "She will starve."
   some(:pup_starved)      => "The pup will starve."
   some(:den_frozen)       => "The den's hole will shut, with the pup inside."
+  some(:mother_caught)    => "The bear will catch her."
   some(:young_starved)    => "It will starve."
+  some(:young_caught)     => "The bear will catch it."
   some(:survived) or none => none
 }
 
@@ -53,6 +55,19 @@ fn kind(evening: Game) -> Text {
     + nights.map(night => night.ending?.name else "").join(" ")
 }
 
+// With the bear, an evening's kind goes by where it lies on each morning, and how the game ends.
+fn kind_with_bear(evening: Game) -> Text {
+  ways: List<List<Move>> = [offer.bedtime(evening), [:sleep]]
+  mornings = ways.map(moves => evening.after(moves) else panic("refused"))
+  fates = mornings.map(morning => {
+    at = morning.bear_hole()
+    "{morning.season.name} {morning.ending?.name else ""} {at is none} {at == morning.leader().at}"
+  })
+
+  "{ways[0].size > 1} {evening.is_gale_tonight()} {evening.day == evening.last_day()} "
+    + "{mornings[0].bear_hole() == mornings[1].bear_hole()} {fates.join(" ")}"
+}
+
 // Half of the swims are for fish, or she would nearly always starve before anything else happened.
 fn any_press(game: Game, edit rng: Rng) -> List<Move> {
   holes = List.filled_by(game.sea.holes.size, hole => Int(hole))
@@ -67,20 +82,20 @@ fn any_press(game: Game, edit rng: Rng) -> List<Move> {
 }
 
 // A saved game for each kind of evening, found by straying from each morning of a game that's won.
-fn evenings(seed: Int) -> List<Journal> {
+fn evenings(seed: Int, has_bear: Bool) -> List<Journal> {
   var days: List<List<Move>> = [[]]
-  for move in won(seed) {
+  for move in won(seed, has_bear: has_bear) {
     days[days.size - 1].push(move)
     if move is :sleep | :set_out { days.push([]) }
   }
 
   var rng = random.new(seed), found = Map<Text, Journal>()
   for walk in 0..40 * days.size {
-    var journal = Journal { seed, turns: days[..walk / 40].map(moves => Turn { moves }) }
+    var journal = Journal { seed, has_bear, turns: days[..walk / 40].map(moves => Turn { moves }) }
     var game = journal.game()
     for _ in 0..60 {
       if not game.is_under_way() { break }
-      _ = found.get_or_insert(kind(game), journal)
+      _ = found.get_or_insert(if has_bear { kind_with_bear(game) } else { kind(game) }, journal)
 
       moves = any_press(game, edit rng)
       if game.after(moves) is some(later) and later.is_under_way() {
@@ -125,7 +140,16 @@ fn check_button(tab: BrowserTab, journal: Journal, id: Str) -> Ending? {
   expect said.contains("unfed") == night.is_unfed
   expect said.contains("colder") == night.is_cold
   expect said.contains("gale") == night.is_gale
-  expect evening.sea.holes.map(hole => hole.name).filter(name => said.contains(name)) == night.shut
+
+  bear = if morning.bear_hole() is some(hole) {
+    "The bear will be at {morning.sea.holes[hole].name}."
+  } else {
+    "The bear will be away."
+  }
+
+  expect said.contains(bear) == journal.has_bear
+  names = evening.sea.holes.map(hole => hole.name)
+  expect names.filter(name => said.replace(bear, "").contains(name)) == night.shut
 
   expect is_marked == (warning(night.ending) is not none) and description == warning(night.ending)
   for ending in Ending.all {
@@ -135,11 +159,10 @@ fn check_button(tab: BrowserTab, journal: Journal, id: Str) -> Ending? {
   night.ending
 }
 
-test "every button's morning is what its forecast said, and none loses the game unmarked" {
-  set_time_limit(5m)
+fn check_evenings(seed: Int, has_bear: Bool) {
   tab = open_game()
   var endings = Set<Ending>()
-  for journal in evenings(each(1, 2, 654_321)) {
+  for journal in evenings(seed, has_bear) {
     for id in ["#bedtime", "#sleep_here"] {
       tab.store(:local, "winter", json.encode(journal))
       if tab.count(css(id)) == 0 { continue }
@@ -147,5 +170,17 @@ test "every button's morning is what its forecast said, and none loses the game 
     }
   }
 
-  expect Ending.all.all(ending => endings.has(ending))
+  for ending in Ending.all {
+    expect endings.has(ending) == (has_bear or not needs_bear(ending))
+  }
+}
+
+test "every button's morning is what its forecast said, and none loses the game unmarked" {
+  set_time_limit(5m)
+  check_evenings(each(1, 2, 654_321), false)
+}
+
+test "the bear goes where each button's forecast said, and catches no seal unmarked" {
+  set_time_limit(5m)
+  check_evenings(1, true)
 }

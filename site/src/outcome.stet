@@ -11,7 +11,9 @@ table title(ending: Ending?) -> Str {
   some(:mother_starved) => "The mother has starved"
   some(:pup_starved)    => "The pup has starved"
   some(:den_frozen)     => "The den has frozen shut"
+  some(:mother_caught)  => "The bear has caught the mother"
   some(:young_starved)  => "The young seal has starved"
+  some(:young_caught)   => "The bear has caught the young seal"
 }
 
 fn story(game: Game) -> Text {
@@ -22,6 +24,8 @@ fn story(game: Game) -> Text {
     :pup_starved => "It lasted until day {game.day}. She only has milk on nights when they're together and she has fat to spare."
     :den_frozen => "Nobody came to scrape its hole, and on day {game.day} the pup was shut in."
     :young_starved => "It lasted until day {game.day}. It burns {fat.young_burn} fat a night, so it has to go from one ground to another."
+    :mother_caught => "She lasted until day {game.day}. The bear goes to the hole with the most scent, so she has to sleep at another, or in the den."
+    :young_caught => "It lasted until day {game.day}. The bear goes to the hole with the most scent, so it has to fish at one hole and sleep at another."
   }
 }
 
@@ -79,7 +83,7 @@ view Choices(ending: Ending?) {
       </button>
       <button on.click={_ = await play.start_over()}>"Play this fjord again"</button>
     }
-    some(:young_starved) => {
+    some(:young_starved | :young_caught) => {
       <button class="primary" on.click={play.rewind(lone_days)}>"Try this winter again"</button>
       <button on.click={play.return_to_mother()}>"Go back to its mother"</button>
     }

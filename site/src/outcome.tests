@@ -2,7 +2,7 @@ import test_tabs { BrowserTab, css, wait }
 import ./helpers { color_near, hole, load, news, open_game, open_in_spring, text_of }
 import ./orders
 import ./rules/fjord { Fjord }
-import ./rules/helpers as rules { finished_by, won }
+import ./rules/helpers as rules { finished_by, needs_bear, won }
 import ./rules/robot
 
 with test_tabs
@@ -114,14 +114,14 @@ test "in spring and at every ending, a button does whatever a key does" {
   tab = open_game()
   for ending in [none] + Ending.all.map(ending => some(ending)) {
     moves = finished_by(ending)
-    load(tab, 1, moves)
+    load(tab, 1, moves, has_bear: needs_bear(ending))
     (before, labels) = (tab.stored(:local, "winter"), tab.texts(css(".outcome button")))
 
     var by_key = List<Text?>()
     for command in orders.commands {
       tab.press(command.keys)
       if tab.stored(:local, "winter") != before { by_key.push(tab.stored(:local, "winter")) }
-      load(tab, 1, moves)
+      load(tab, 1, moves, has_bear: needs_bear(ending))
     }
 
     expect labels.has("Undo")

@@ -164,6 +164,6 @@ fn begin(fjord_seed: Int) -> Bool {
   }
 
   start_afresh("The sea has frozen, and a pup is born in the snow.")
-  save(journal => { journal = Journal { seed: fjord_seed } })
+  save(journal => { journal = Journal { seed: fjord_seed, has_bear: journal.has_bear } })
   true
 }

@@ -163,7 +163,9 @@ pub table warning(ending: Ending?) -> Str? {
   some(:mother_starved)   => "She will starve."
   some(:pup_starved)      => "The pup will starve."
   some(:den_frozen)       => "The den's hole will shut, with the pup inside."
+  some(:mother_caught)    => "The bear will catch her."
   some(:young_starved)    => "It will starve."
+  some(:young_caught)     => "The bear will catch it."
   some(:survived) or none => none
 }
 

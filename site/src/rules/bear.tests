@@ -69,6 +69,14 @@ test "she can't go home to sleep if the bear lies on the only way" {
   expect offer.bedtime(hunted(away)) == [:sleep] and offer.is_cut_off_by_bear(hunted(away), den)
 }
 
+test "a seal that sleeps where the bear goes is caught, unless it starves that night" {
+  expect hunted([:swim(near), :sleep]).ending == :mother_caught
+  expect hunted([:sleep, :take_pup, :swim(near), :sleep]).ending == :mother_caught
+
+  starved = hunted([:sleep, :sleep, :swim(near), :sleep])
+  expect starved.ending == :mother_starved and starved.bear_hole() == near
+}
+
 test "a game without the bear has no scent" {
   game = played(fishing_day)
   expect game.bear_hole() is none and scents(game) == [0, 0, 0, 0]

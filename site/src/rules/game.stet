@@ -47,7 +47,14 @@ pub type Refusal =
 // The player guides the mother until spring, and then the young seal through its first winter.
 pub type Season = nursing | spring | alone
 
-pub type Ending = mother_starved | pup_starved | den_frozen | young_starved | survived
+pub type Ending =
+  | mother_starved
+  | pup_starved
+  | den_frozen
+  | mother_caught
+  | young_starved
+  | young_caught
+  | survived
 
 // A gap that the mother and her pup have crossed together. It has no direction.
 pub data Route { low: Int, high: Int }
@@ -378,14 +385,16 @@ fn Game.turn_calendar(edit self) {
 }
 
 fn Game.misfortune(self) -> Ending? {
+  is_caught = @bear_hole() == @leader().at
   if @season == :alone {
-    return if @pup_fat == 0 { :young_starved } else { none }
+    if @pup_fat == 0 { return :young_starved }
+    return if is_caught { :young_caught } else { none }
   }
 
   if @mother_fat == 0 { return :mother_starved }
   if @pup_fat == 0 { return :pup_starved }
   if not @sea.is_open(@pup.at) { return :den_frozen }
-  none
+  if is_caught { :mother_caught } else { none }
 }
 
 // The young seal keeps its breath and its map, and has put on fat. Everything else starts afresh.

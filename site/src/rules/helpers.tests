@@ -58,8 +58,8 @@ pub fn spring(lessons: Int = 0, last_nights_away: Int = 0) -> Game {
 }
 
 // The moves that win both winters in one of the page's fjords.
-pub fn won(seed: Int) -> List<Move> {
-  solver.winning_moves(Fjord.from_seed(seed)) else panic("fjord {seed} wasn't won")
+pub fn won(seed: Int, has_bear: Bool = false) -> List<Move> {
+  solver.winning_moves(Fjord.from_seed(seed), has_bear) else panic("fjord {seed} wasn't won")
 }
 
 // Makes those of some moves that are allowed, over and over, until the winter is over.
@@ -74,10 +74,14 @@ fn dawdle(edit game: Game, edit moves: List<Move>, routine: [Move]) {
 
 // The moves to spring and to each ending in the first fjord, on each day that it can be found on by
 // following a game that's won and then staying put. They're keyed by the ending and its day.
-pub fn finished_games() -> Map<(Ending?, Int), List<Move>> {
-  all_moves = won(1)
-  var found = Map<(Ending?, Int), List<Move>>(), so_far = Game(Fjord.from_seed(1))
-  routines: List<List<Move>> = [[:fish, :sleep], [:sleep]]
+pub fn finished_games(has_bear: Bool = false) -> Map<(Ending?, Int), List<Move>> {
+  all_moves = won(1, has_bear: has_bear)
+  var found = Map<(Ending?, Int), List<Move>>()
+  var so_far = Game(Fjord.from_seed(1), has_bear: has_bear)
+  var routines: List<List<Move>> = [[:fish, :sleep], [:sleep]]
+
+  // A swim for Cradle leaves scent where the seal will sleep, whether or not it gets there.
+  if has_bear { routines.push([:swim(1), :sleep]) }
   for count, move in all_moves {
     for routine in routines {
       var game = copy so_far, moves: List<Move> = all_moves[..count]
@@ -91,9 +95,11 @@ pub fn finished_games() -> Map<(Ending?, Int), List<Move>> {
   found
 }
 
-// One of those games, for spring or for an ending.
+pub fn needs_bear(ending: Ending?) -> Bool { ending is some(:mother_caught | :young_caught) }
+
+// One of those games, for spring or for an ending. It has the bear only if the ending needs it.
 pub fn finished_by(ending: Ending?) -> List<Move> {
-  for (how, _), moves in finished_games() {
+  for (how, _), moves in finished_games(has_bear: needs_bear(ending)) {
     if how == ending { return moves }
   }
 

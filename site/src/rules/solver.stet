@@ -14,9 +14,9 @@ const nursery = 1
 
 // Whether some moves were found that win both winters. They're played again from the start, so
 // nothing rests on the search being right.
-pub fn can_win(fjord: Fjord) -> Bool {
-  moves = winning_moves(fjord) else return false
-  after_presses(Game(fjord), moves)?.ending == :survived
+pub fn can_win(fjord: Fjord, has_bear: Bool = false) -> Bool {
+  moves = winning_moves(fjord, has_bear) else return false
+  after_presses(Game(fjord, has_bear: has_bear), moves)?.ending == :survived
 }
 
 // The rules accept swims that the page doesn't offer, such as one for a hole that's out of sight.
@@ -30,10 +30,10 @@ fn after_presses(take game: Game, moves: [Move]) -> Game? {
   game
 }
 
-pub fn winning_moves(fjord: Fjord) -> List<Move>? {
+pub fn winning_moves(fjord: Fjord, has_bear: Bool) -> List<Move>? {
   var rng = random.new(1)
   for attempt in 0..most_attempts {
-    var game = Game(fjord), moves = List<Move>()
+    var game = Game(fjord, has_bear: has_bear), moves = List<Move>()
     while game.ending is none {
       // With many tries it always takes the day's best round, which in a hard fjord is a trap.
       round = best_round(game, 6 + 4 * (attempt % 6), edit rng)
@@ -83,7 +83,18 @@ fn Round.imagine(edit self, fishing_holes: [Int], edit rng: Rng) {
     if @game.mother.at == den and (@game.has_pup_swum or rng.chance(0.5)) { @give_lessons() }
   }
 
+  if @game.has_bear() { @slip_away(edit rng) }
   @try_move(:sleep)
+}
+
+// Moves on to a hole nearby, if the bear would come to this one tonight.
+fn Round.slip_away(edit self, edit rng: Rng) {
+  here = @game.leader().at
+  if @game.after([:sleep])?.bear_hole() != here { return }
+  nearby = List
+    .filled_by(@game.sea.holes.size, hole => Int(hole))
+    .filter(hole => hole != here and @game.sea.gap(here, hole) <= @game.breath())
+  @try_course(rng.choice(nearby) else den)
 }
 
 // Spends what's left of the day on the pup's lungs. A swim there and back takes about 6.
