@@ -8,8 +8,7 @@ with test_tabs
 
 fn braved(names: [Text]) -> BrowserTab {
   tab = open_game()
-  load(tab, 1, [], has_bear: true)
-  press_each(tab, names)
+  press_each(tab, ["How to play", "Brave the bear"] + names)
   tab
 }
 

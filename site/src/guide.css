@@ -26,6 +26,7 @@ li {
 li:nth-child(2) { --tint: #5fd6c4 }
 li:nth-child(3) { --tint: #c3b2f5 }
 li:nth-child(4) { --tint: var(--gold) }
+li:nth-child(5) { --tint: #ffb08a }
 
 li :global(svg) {
   flex: none;

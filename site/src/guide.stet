@@ -5,15 +5,23 @@ import widgets/shortcuts
 import ./orders
 import ./play
 import ./rules/game { nursing_days }
+import ./words
 
 pub var is_open = not play.can_undo
 
 pub fn open() { @is_open = true }
 
-action leave_game(is_for_new_fjord: Bool) {
+type NextGame = same | new_fjord | bear_switched
+
+action leave_game(next: NextGame) {
   skip if running
 
-  has_left = if is_for_new_fjord { await play.find_new_fjord() } else { await play.start_over() }
+  has_left = match next {
+    :same => await play.start_over()
+    :new_fjord => await play.find_new_fjord()
+    :bear_switched => await play.switch_bear()
+  }
+
   if has_left { @is_open = false }
 }
 
@@ -34,13 +42,17 @@ pub view Guide() {
       <Point icon={icons.waypoints} title="Show the pup the way.">
         "It can only swim the shortest gaps at first. After spring you'll guide it alone, and its map will be just the holes that you took it to."
       </Point>
+      <Point icon={icons.paw_print} title="A bear, if you dare.">
+        "Coming up in a hole leaves scent, which fades. Each night the bear goes to the most: it catches a seal asleep there, and blocks that hole all day. The den is safe."
+      </Point>
     </ul>
     if play.can_undo {
       <shortcuts.Sheet class="wide-only" commands={orders.commands}/>
     }
     <footer>
-      if play.can_undo { <button on.click={leave_game(false)}>"Start over"</button> }
-      <button on.click={leave_game(true)}>"Another fjord"</button>
+      if play.can_undo { <button on.click={leave_game(:same)}>"Start over"</button> }
+      <button on.click={leave_game(:new_fjord)}>"Another fjord"</button>
+      <button on.click={leave_game(:bear_switched)}>{words.bear_switch(play.game)}</button>
       <button class="primary" on.click={@is_open = false}>
         if play.can_undo { "Back to the ice" } else { "Begin" }
       </button>

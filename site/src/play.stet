@@ -3,7 +3,7 @@ import storage
 import widgets/dialog
 import ./paint/scene { Beat, Scene }
 import ./playback
-import ./rules/fjord { Fjord, first_seed, last_seed }
+import ./rules/fjord { Fjord, first_seed, rolls, seed_to_start }
 import ./rules/game { Move, lone_days }
 import ./rules/journal { Journal }
 import ./rules/offer { Quote }
@@ -143,14 +143,14 @@ pub fn return_to_mother() {
   })
 }
 
-// These two return false if the player would rather keep the game that they have.
-pub fn start_over() -> Bool { await begin(@seed) }
+// These three return false if the player would rather keep the game that they have.
+pub fn start_over() -> Bool { await begin(@seed, @game.has_bear()) }
 
-pub fn find_new_fjord() -> Bool {
-  await begin(first_seed + 1 + Random.below(last_seed - first_seed))
-}
+pub fn find_new_fjord() -> Bool { await begin(none, @game.has_bear()) }
 
-fn begin(fjord_seed: Int) -> Bool {
+pub fn switch_bear() -> Bool { await begin(@seed, not @game.has_bear()) }
+
+fn begin(wanted_seed: Int?, has_bear: Bool) -> Bool {
   // A game that's lost can still be taken back and won.
   if @can_undo
       and @game.ending != :survived
@@ -163,7 +163,15 @@ fn begin(fjord_seed: Int) -> Bool {
     return false
   }
 
-  start_afresh("The sea has frozen, and a pup is born in the snow.")
-  save(journal => { journal = Journal { seed: fjord_seed, has_bear: journal.has_bear } })
+  fjord_seed = seed_to_start(wanted_seed, has_bear, Random.below(rolls))
+  start_afresh(
+    if wanted_seed is some(wanted) and wanted != fjord_seed {
+      "The bear doesn't hunt there, so this is another fjord."
+    } else {
+      "The sea has frozen, and a pup is born in the snow."
+    }
+  )
+
+  save(journal => { journal = Journal { seed: fjord_seed, has_bear } })
   true
 }

@@ -75,7 +75,7 @@ fn press_every_button(stage: Stage, prepare: fn(BrowserTab), check: fn(BrowserTa
   expect text_of(tab, "#day, #outcome") == stage.heading
 
   var buttons = tab.texts(css(".controls button, .choices button")).map(text => (false, text))
-  buttons.push((true, "Another fjord"))
+  buttons.extend([(true, "Another fjord"), (true, "Brave the bear")])
   if stage != :unbegun { buttons.push((true, "Start over")) }
 
   for (is_in_guide, text) in buttons {

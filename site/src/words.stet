@@ -134,6 +134,11 @@ pub fn refusal(game: Game, reason: Refusal) -> Text {
   }
 }
 
+// The words on the button that starts afresh with the other choice.
+pub fn bear_switch(game: Game) -> Str {
+  if game.has_bear() { "Without the bear" } else { "Brave the bear" }
+}
+
 pub fn map_size(game: Game) -> Text {
   holes = Int(game.pup.known.size).with_noun("hole", "holes")
   routes = Int(game.routes.size).with_noun("route", "routes")

@@ -1,12 +1,17 @@
 // Makes a fjord from a seed: where its holes and fish are, and where the gales will crack it.
 import math
 import random { Rng }
-import ./sea { Ground, Hole, Sea, Spot }
+import ./sea { Count, Ground, Hole, Sea, Spot }
 
 // The page starts in the first of these fjords, and draws a new one from the rest. Each of them can
 // be won, as slow/every_fjord.stet shows, so run that after a change to the rules or to this file.
 pub const first_seed = 1
 pub const last_seed = 1_000_001
+
+// The fjords up to this one can be won with the bear too.
+pub const last_bear_seed = 10_001
+
+pub const rolls = last_seed - first_seed
 
 // Before the drift, every hole is inside an ellipse with these radii.
 pub const half_width = 400
@@ -30,6 +35,17 @@ const ground_names: List<Text> = ["Cod Bank", "Shrimp Deep", "Sculpin Reef", "Ca
 
 // The first of the `cracks` is opened by the first gale, and so on.
 pub data Fjord { holes: List<Hole>, grounds: List<Ground>, cracks: List<Hole> }
+
+// The fjord for a new game. That's the `wanted` one if it will do, and otherwise `roll` draws one,
+// as a random number below `rolls`.
+pub fn seed_to_start(wanted: Int?, has_bear: Bool, roll: Count) -> Int {
+  claim if has_bear { 1 <= result <= 10_001 } else { result == wanted or 1 <= result <= 1_000_001 }
+  claim if wanted is some(seed) and (not has_bear or 1 <= seed <= 10_001) { result == seed }
+
+  last = if has_bear { last_bear_seed } else { last_seed }
+  if wanted is some(seed) and (not has_bear or first_seed <= seed <= last) { return seed }
+  first_seed + 1 + roll % (last - first_seed)
+}
 
 pub fn Fjord.from_seed(seed: Int) -> Fjord {
   var rng = random.new(seed)

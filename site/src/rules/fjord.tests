@@ -43,3 +43,9 @@ test "the seeds give the fjords that they always have" {
   expect [1, 2, 654_321, last_seed].map(seed => fingerprint(Fjord.from_seed(seed)))
     == [769_455, 409_067, 9_277, 247_717]
 }
+
+test "the rolls draw every fjord but the first, or with the bear every one of its own" {
+  for (has_bear, last) in [(false, 1_000_001), (true, 10_001)] {
+    expect [0, 1, rolls - 1].map(roll => seed_to_start(none, has_bear, roll)) == [2, 3, last]
+  }
+}

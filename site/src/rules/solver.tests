@@ -1,4 +1,4 @@
-import ./fjord { first_seed, last_seed }
+import ./fjord { first_seed, last_bear_seed, last_seed }
 import ./helpers
 
 // slow/every_fjord.stet tries all of them.
@@ -6,6 +6,12 @@ test "a hundred fjords from all over the page's range can be won" {
   set_time_limit(2m)
   seed = first_seed + each(0..=100) * (last_seed - first_seed) / 100
   expect can_win(Fjord.from_seed(seed))
+}
+
+test "a hundred fjords from all over the bear's range can be won with it" {
+  set_time_limit(2m)
+  seed = first_seed + each(0..=100) * (last_bear_seed - first_seed) / 100
+  expect can_win(Fjord.from_seed(seed), has_bear: true)
 }
 
 test "two of the hardest fjords can be won" {
