@@ -1,6 +1,6 @@
 // Days with the bear, in the first fjord.
-import test_tabs { BrowserTab, css }
-import ./helpers { hole, load, news, open_game, press_each, text_of }
+import test_tabs { BrowserTab, TestColor, css }
+import ./helpers { color_near, hole, load, news, open_game, press_each, text_of }
 import ./rules/fjord { Fjord }
 import ./rules/helpers as rules { won }
 
@@ -29,11 +29,14 @@ fn holes_saying(tab: BrowserTab, text: Str) -> List<Text> {
 
 fn bear(tab: BrowserTab) -> Text { holes_saying(tab, "The bear lies at this hole").join(", ") }
 
-// Each hole with scent and how much it has, going by its words.
+// Each hole with scent and how much it has. Its words and its tag on the map have to agree.
 fn scents(tab: BrowserTab) -> Text {
-  holes_saying(tab, " scent")
+  names = holes_saying(tab, " scent")
+  expect tab.count(css(".scent")) == names.size
+  names
     .map(name => {
       amount = words_of(tab, name).cut_text(" scent").0.cut_last(' ').1 else ""
+      expect text_of(tab, "[aria-label='{name}'] .scent:has(svg)") == amount
       "{name} {amount}"
     })
     .join(", ")
@@ -150,4 +153,13 @@ test "a hole's words blame the bear when only the way around it is beyond her st
   expect holes_saying(tab, "in the way") == ["Kettle"]
   expect words_of(tab, "Kettle")
     .ends_with("The bear is in the way. Going by Moonwell takes 9 strength, and only 5 is left.")
+}
+
+test "the bear is painted at its hole and at no other, until it goes away" {
+  fur = TestColor { r: 255, g: 246, b: 220, a: 255 }
+  tab = braved(home_by_cradle)
+  expect color_near(tab, "Cradle", 0.0, -25.0) == fur
+  expect color_near(tab, "Kettle", 0.0, -25.0) != fur
+  press_each(tab, ["Sleep in the den", "Sleep in the den"])
+  expect color_near(tab, "Cradle", 0.0, -25.0) != fur
 }

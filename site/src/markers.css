@@ -16,8 +16,8 @@
   width: calc(72 * var(--meter));
   height: calc(72 * var(--meter));
   min-height: 0;
+  margin: calc(-36 * var(--meter));
   padding: 0;
-  translate: -50% -50%;
   border-radius: 50%;
   background: none;
   color: #12305c;
@@ -104,6 +104,35 @@
 
 .marker:has(.try) {
   z-index: 1;
+}
+
+/* Scent differs from a cost and from the fish in its side, its shape and its paw, as well as color.
+   It lies under every hole's name and price, so long as a marker has no transform. */
+.scent {
+  position: absolute;
+  z-index: -1;
+  display: flex;
+  align-items: center;
+  gap: 0.1em;
+  padding: 0 0.1em;
+  border: 1px solid #7a3300;
+  border-radius: 2px;
+  background: #ffe2c2;
+  color: #5c2600;
+  font-weight: 700;
+  line-height: 1.1;
+  pointer-events: none;
+}
+
+.scent.left { right: 80%; top: 50%; translate: 0 -50% }
+.scent.corner { right: 68%; bottom: 68% }
+.scent.top { right: 28%; bottom: 82% }
+.scent.right { left: 80%; top: 64%; translate: 0 -50% }
+
+.scent :global(svg) {
+  width: 0.9em;
+  height: 0.9em;
+  fill: currentColor;
 }
 
 .closing .name {

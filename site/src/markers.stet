@@ -1,9 +1,12 @@
 // A button lies over each hole on the map, so that the keyboard and a screen reader can use it too.
 import icons { Icon }
 import ./paint/frame { Frame }
+import ./paint/geometry { Point }
 import ./play
 import ./playback
+import ./rules/game { Game }
 import ./rules/offer
+import ./tags
 
 pub view Markers(frame: Frame) {
   <div
@@ -16,6 +19,16 @@ pub view Markers(frame: Frame) {
       if offer.is_in_sight(play.shown, hole) { <Marker frame={frame} hole={hole}/> }
     }
   </div>
+}
+
+fn scent_side(frame: Frame, game: Game, hole: Int) -> tags.Side {
+  places = game.sea.holes.map(state => frame.place(state.origin, spread: F64(game.sea.spread)))
+  var others = List<Point>()
+  for other, place in places {
+    if other != hole and offer.is_in_sight(game, other) { others.push(place) }
+  }
+
+  tags.clearest_side(places[hole], others, game.bear_hole() == hole)
 }
 
 // A double click counts as one press.
@@ -52,6 +65,9 @@ view Marker(frame: Frame, hole: Int) {
       <span class="cost">"{course.cost}"</span>
     } else if play.quote is some(quote) and quote.hole == hole {
       <span class="try">"{quote.cost}"<Icon name={icons.iteration_cw}/></span>
+    }
+    if play.shown.scent(hole) > 0 {
+      <span class="scent {scent_side(frame, play.shown, hole).name}"><Icon name={icons.paw_print}/>"{play.shown.scent(hole)}"</span>
     }
     <span class="name">
       {@state.name}

@@ -76,7 +76,7 @@ pub fn paint_ground(pen: Pen, at: Point, ground: Ground, time: F64) {
   reach = F64(ground_radius)
   glow(pen, at, reach + 10.0, rgb(30, 175, 165), 0.42, core: 0.55)
   dashed(pen, 1.0, 7.0, 0.0, () => ring(pen, at, reach, "rgb(10 110 115 / 0.7)", 1.8))
-  paint_arched(pen, at, reach + 7.0, ground.name.upper_ascii())
+  paint_ground_name(pen, at, ground)
 
   for fish in 0..ground.fish {
     angle = F64(fish) * 2.4 + time * mix(0.18, 0.3, noise(fish, 1))
@@ -84,6 +84,10 @@ pub fn paint_ground(pen: Pen, at: Point, ground: Ground, time: F64) {
     wiggle = 0.18 * (time * 5.0 + F64(fish)).sin()
     placed(pen, place, angle + pi / 2.0 + wiggle, 1.0, () => paint_fish(pen, "rgb(8 85 100 / 0.7)"))
   }
+}
+
+pub fn paint_ground_name(pen: Pen, at: Point, ground: Ground) {
+  paint_arched(pen, at, F64(ground_radius) + 7.0, ground.name.upper_ascii())
 }
 
 pub fn paint_fish(pen: Pen, color: Str) {

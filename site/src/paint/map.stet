@@ -4,6 +4,7 @@ import math { pi, tau }
 import ../rules/offer
 import ../rules/sea { den }
 import ../rules/seal { Swim }
+import ./bear
 import ./fog
 import ./frame { Frame }
 import ./geometry { Point, noise, point, polar, ramp }
@@ -33,6 +34,7 @@ pub fn paint(pen: Pen, canvas: Point, frame: Frame, scene: Scene, aim: Int?) {
   }
 
   painter.paint_holes()
+  painter.paint_bear()
   painter.paint_seals()
   weather.paint_snow(pen, frame, scene)
 }
@@ -54,6 +56,17 @@ fn Painter.paint_holes(self) {
   for hole in 0..game.sea.holes.size {
     if offer.is_in_sight(game, hole) {
       holes.paint_hole(@pen, @hole(hole), @scene.ice(hole), game.pup.knows(hole))
+    }
+  }
+}
+
+// The grounds' names are painted again, in case the bear is over one.
+fn Painter.paint_bear(self) {
+  hole = @scene.game().bear_hole() else return
+  bear.paint(@pen, @hole(hole), @scene.time)
+  for i, ground in @scene.game().sea.grounds {
+    if offer.is_ground_in_sight(@scene.game(), i) {
+      holes.paint_ground_name(@pen, @frame.place(ground.middle), ground)
     }
   }
 }
