@@ -2,6 +2,7 @@
 import ./rules/fat
 import ./rules/game { Ending, Game, breath_per_swim, mother_breath }
 import ./rules/offer
+import ./rules/sea { den }
 
 pub data Advice { text: Text, is_urgent: Bool = false }
 
@@ -26,8 +27,11 @@ const for_young_seal =
   "Gold routes cost half. A hole with a ? is new, and has to be within half a breath."
 
 fn fishing_hole_at_risk(game: Game, morning: Game) -> Text? {
-  hole =
-    try offer.holes_lost(game, morning).first_where(lost => game.sea.ground_under(lost) is not none)
+  // The bear's hole can't be scraped, so there's nothing to advise.
+  hole = try offer.holes_lost(game, morning).first_where(lost => {
+    game.sea.ground_under(lost) is not none and game.bear_hole() != lost
+  })
+
   game.sea.holes[hole].name
 }
 
@@ -54,6 +58,10 @@ fn for_mother(game: Game) -> Text {
   }
 
   if game.routes.is_empty() {
+    if is_bear_nearest(game) {
+      return "The pup can swim now, but the bear is at the nearest hole."
+    }
+
     return "The pup can swim now. Take it from the den to the nearest hole."
   }
 
@@ -62,6 +70,17 @@ fn for_mother(game: Game) -> Text {
   }
 
   "Every hole and route that you show the pup will make its first winter easier."
+}
+
+fn is_bear_nearest(game: Game) -> Bool {
+  hole = game.bear_hole() else return false
+  for other in 1..game.sea.holes.size {
+    if game.sea.is_open(other) and game.sea.gap(den, other) < game.sea.gap(den, hole) {
+      return false
+    }
+  }
+
+  true
 }
 
 fn for_first_day(game: Game) -> Text {

@@ -2,10 +2,11 @@ import ./rules/fjord { Fjord }
 import ./rules/game { Move }
 import ./rules/helpers { bank, near, played, won }
 
-fn heard_after(moves: [Move]) -> Text {
-  game = played(moves)
-  advice(game, game.after(offer.bedtime(game)) else game).text
+fn heard_after(moves: [Move], has_bear: Bool = false) -> Text {
+  heard_in(played(moves, has_bear: has_bear))
 }
+
+fn heard_in(game: Game) -> Text { advice(game, game.after(offer.bedtime(game)) else game).text }
 
 test "the advice leads a new player through the first days" {
   fed: List<Move> = [:swim(bank), :fish]
@@ -22,6 +23,20 @@ test "the advice leads a new player through the first days" {
 
 test "the advice warns of a fishing hole that's about to shut" {
   expect heard_after([:swim(near), :sleep, :sleep]).starts_with("Bank has fish under it")
+}
+
+test "the advice doesn't send the pup to the bear" {
+  fed: List<Move> = [:swim(bank), :fish]
+  expect heard_after(fed + [:swim(0), :sleep], has_bear: true).ends_with("to the nearest hole.")
+  by_near: List<Move> = [:swim(near), :swim(0), :swim(near), :swim(0), :sleep]
+  expect heard_after(fed + by_near, has_bear: true).ends_with("the bear is at the nearest hole.")
+}
+
+test "the advice doesn't ask for the bear's hole to be scraped" {
+  game = helpers.bear_on_the_last_step()
+  expect game.sea.holes[1].shuts_tonight() and game.bear_hole() == 1
+  expect heard_in(game) == for_young_seal
+  expect heard_in(game.without_bear()).contains("will shut tonight unless it's scraped")
 }
 
 test "the meters that the advice promises are what the next swim adds" {

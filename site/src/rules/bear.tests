@@ -77,6 +77,13 @@ test "a seal that sleeps where the bear goes is caught, unless it starves that n
   expect starved.ending == :mother_starved and starved.bear_hole() == near
 }
 
+test "a hole that shuts loses its scent before the bear chooses" {
+  game = helpers.bear_on_the_last_step()
+  expect game.bear_hole() == 1 and game.scent(1) == 8 - 5 and game.sea.holes[1].ice == 4
+  morning = game.after([:sleep]) else panic("the night was refused")
+  expect not morning.sea.is_open(1) and morning.scent(1) == 0 and morning.bear_hole() == 4
+}
+
 test "a game without the bear has no scent" {
   game = played(fishing_day)
   expect game.bear_hole() is none and scents(game) == [0, 0, 0, 0]

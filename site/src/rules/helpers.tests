@@ -57,6 +57,25 @@ pub fn spring(lessons: Int = 0, last_nights_away: Int = 0) -> Game {
   game
 }
 
+// Day 6 of the young seal's winter. It left so much scent at hole 1 on its first day that the bear
+// has been there ever since, and that hole is about to shut.
+pub fn bear_on_the_last_step() -> Game {
+  var game = Game(rich_fjord(), has_bear: true)
+  for day in 1..=nursing_days {
+    // She takes the pup to each hole in turn, so she's never going where the bear is.
+    hole = 1 + day % 4
+    var moves: List<Move> = [:swim(hole), :fish, :swim(den)]
+    if day > 12 { moves = [Move.take_pup] + moves }
+    game = game.after(moves + [:sleep]) else panic("a move was refused on day {day}")
+  }
+
+  var moves: List<Move> = [:set_out]
+  for _ in 0..8 { moves.extend([:swim(1), :swim(den)]) }
+  moves.push(:sleep)
+  for day in 2..=5 { moves.extend([:swim(2 + day % 3), :fish, :swim(den), :sleep]) }
+  game.after(moves) else panic("a move was refused in its own winter")
+}
+
 // The moves that win both winters in one of the page's fjords.
 pub fn won(seed: Int, has_bear: Bool = false) -> List<Move> {
   solver.winning_moves(Fjord.from_seed(seed), has_bear) else panic("fjord {seed} wasn't won")
