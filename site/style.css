@@ -48,6 +48,12 @@ dialog {
   background: #0e2140;
 }
 
+@media (max-width: 30rem) {
+  dialog.guide {
+    padding: 1rem;
+  }
+}
+
 dialog::backdrop {
   background: transparent;
   backdrop-filter: none;
@@ -134,6 +140,11 @@ dialog::backdrop {
   .side > header,
   .day {
     order: -1;
+  }
+
+  /* Once a winter is over there's no advice, so the caption gives its room to the outcome. */
+  .game:has(.outcome) .caption {
+    height: auto;
   }
 
   /* The day's heading lies over the close-up's deep water. */

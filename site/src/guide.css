@@ -48,3 +48,25 @@ footer {
 footer .primary {
   flex: 1;
 }
+
+/* On a small screen the words are set closer, so that the buttons are in view with all of them. */
+@media (max-width: 30rem), (max-height: 46rem) {
+  h2 {
+    font-size: 1.6rem;
+  }
+
+  .lead {
+    font-size: 1rem;
+  }
+
+  ul {
+    gap: 0.5rem;
+    margin: 0.7rem 0;
+    font-size: 0.8125rem;
+    line-height: 1.3;
+  }
+
+  li {
+    gap: 0.6rem;
+  }
+}

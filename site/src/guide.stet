@@ -43,7 +43,7 @@ pub view Guide() {
         "It can only swim the shortest gaps at first. After spring you'll guide it alone, and its map will be just the holes that you took it to."
       </Point>
       <Point icon={icons.paw_print} title="A bear, if you dare.">
-        "Coming up in a hole leaves scent, which fades. Each night the bear goes to the most: it catches a seal asleep there, and blocks that hole all day. The den is safe."
+        "Coming up in any hole but the den leaves scent, until it fades or a gale blows. Each night the bear goes to the most. It catches a seal asleep there, and blocks that hole all day."
       </Point>
     </ul>
     if play.can_undo {

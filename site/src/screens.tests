@@ -5,8 +5,8 @@ import ./helpers {
 }
 
 import ./rules/fjord { Fjord }
-import ./rules/game { Game, Move }
-import ./rules/helpers as rules { won }
+import ./rules/game { Ending, Game, Move }
+import ./rules/helpers as rules { finished_by, needs_bear, won }
 import ./rules/offer
 import ./words
 
@@ -177,5 +177,58 @@ test "from 375 by 667 up, the longest words for a press are in view with the who
 
     tab.tap(hole(names[1]))
     expect_news_in_view(tab, screen, names[1])
+  }
+}
+
+test "a small phone shows the bear's day, and then all of the ending when she's caught" {
+  set_time_limit(2m)
+  phone = Screen { width: 375, height: 667 }
+  tab = open_game()
+  show_on(tab, phone)
+  for name in ["How to play", "Brave the bear", "Kettle"] { tab.tap(name) }
+  for id in ["#fish", "#bedtime"] { tab.tap(css(id)) }
+  expect text_of(tab, ".marker:has(.scent)") == "1 Cradle | 9 1 Kettle 4"
+  expect_in_view(tab, phone, ".board, .caption, .gauge, .controls button")
+  expect_in_view(tab, phone, "#news, #advice, .dock")
+  for box in tab.bounding_boxes(css(".cost, .name")) {
+    expect tab.bounding_boxes(css(".scent")).filter(scent => scent.overlaps(box)) == []
+  }
+
+  for name in ["Undo", "Sleep here"] { tab.tap(name) }
+  expect text_of(tab, "#outcome") == "The bear has caught the mother"
+  expect_in_view(tab, phone, whole_outcome)
+}
+
+const whole_outcome = "h1, .board, #news, #outcome, #story, .outcome h3, dt, dd, .choices button"
+
+test "a small phone shows all of spring and of every ending, even if the page had been scrolled" {
+  set_time_limit(3m)
+  phone = Screen { width: 375, height: 667 }
+  tab = open_game()
+  show_on(tab, phone)
+  for ending in [none] + Ending.all.map(ending => some(ending)) {
+    moves = finished_by(ending)
+    load(tab, 1, moves[..moves.size - 1], has_bear: needs_bear(ending))
+    scroll(tab, 2000.0)
+    tab.tap(css(".bed button:last-child"))
+    wait(1s)
+    expect_in_view(tab, phone, whole_outcome)
+    expect not tab.overflows_horizontally(css("html"))
+  }
+}
+
+test "a small phone shows all of the guide, with its buttons" {
+  set_time_limit(2m)
+  phone = Screen { width: 375, height: 667 }
+  tab = open_game()
+  show_on(tab, phone)
+  for moves in [List<Move>(), [:sleep]] {
+    load(tab, 1, moves, has_bear: true)
+    tab.tap("How to play")
+    wait(1s)
+    expect_in_view(tab, phone, ".guide :is(h2, .lead, li, button)")
+    (guide, footer) = (tab.bounding_box(css(".guide")), tab.bounding_box(css(".guide footer")))
+    expect footer.y + footer.height < guide.y + guide.height
+    tab.press("escape")
   }
 }

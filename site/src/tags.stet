@@ -29,7 +29,7 @@ fn taken_by(hole: Point) -> List<Box> {
 // The side of a hole on which the others are least in the way. The bear stands over the top of its
 // own hole, which has no price on the right.
 pub fn clearest_side(hole: Point, others: [Point], has_bear: Bool) -> Side {
-  sides: List<Side> = if has_bear { [:left, :right] } else { [:left, :corner, :top] }
+  sides: List<Side> = if has_bear { [:right, :left] } else { [:left, :corner, :top] }
   taken = others.flat_map(taken_by)
   clearest = sides.min_by(side => {
     tag = Box { middle: hole + point(side.east, side.south), size: point(54, 38) }
