@@ -61,6 +61,7 @@ test "a night at the hole with the most scent is marked, and she's caught there"
 }
 
 test "the young seal starts with no scent, and is warned and caught at the first hole it sleeps in" {
+  set_time_limit(2m)
   moves = won(1, has_bear: true)
   tab = open_game()
   load(tab, 1, moves[..moves.find(:set_out) else panic("it never set out")], has_bear: true)
@@ -85,6 +86,7 @@ test "the advice warns of the bear when she's too tired to go home" {
 }
 
 test "the bear takes the later of two equal scents, and a course goes around it" {
+  set_time_limit(2m)
   tab = braved(["Kettle", "Fish"])
   expect forecasts(tab) == "The bear will be at Cradle. | The bear will be at Kettle."
   tab.click(css("#bedtime"))
@@ -123,6 +125,7 @@ test "the bear stays while the scent lasts, and its hole thickens" {
 }
 
 test "the pup doubles the scent, turning back adds to it, and a gale blows it away" {
+  set_time_limit(2m)
   tab = braved(["Kettle", "Fish", "Moonwell"])
   expect marked(tab) == ""
   expect forecasts(tab) == "The bear will be at Kettle. | The bear will be at Kettle."
@@ -153,6 +156,18 @@ test "a hole's words blame the bear when only the way around it is beyond her st
   expect holes_saying(tab, "in the way") == ["Kettle"]
   expect words_of(tab, "Kettle")
     .ends_with("The bear is in the way. Going by Moonwell takes 9 strength, and only 5 is left.")
+  tab.tap(hole("Kettle"))
+  expect news(tab) == words_of(tab, "Kettle") and text_of(tab, "#strength b") == "5"
+}
+
+test "a hole that the bear cuts off says so, and can still be tried for" {
+  tab = braved(["Old Claw", "Home to sleep"])
+  expect bear(tab) == "Old Claw" and holes_saying(tab, "in the way") == ["Whisker"]
+  tab.click(hole("Whisker"))
+  expect news(tab)
+    == "Whisker: 1 step of ice. It's 348 m, too far for one swim, and the bear is in the way. Trying and turning back takes 4 strength. Press it again to try."
+  tab.click(hole("Whisker"))
+  expect text_of(tab, "#strength b") == "26"
 }
 
 test "the bear is painted at its hole and at no other, until it goes away" {

@@ -51,18 +51,18 @@ test "a double click on any hole, or any of the day's buttons but Undo, does wha
   expect Set.of(after_one).size > 3
 }
 
-// Double clicks the part of the button that ends the day where Undo will be next, if there is one.
-// Returns whether there was.
-fn double_click_over_undo(tab: BrowserTab, moves: [Move]) -> Bool {
+// Double clicks the part of the button that ends the day where `button` will be next, if there is
+// one. Returns whether there was.
+fn double_click_over(tab: BrowserTab, moves: [Move], button: Str) -> Bool {
   show_last_evening(tab, moves)
   bed = tab.bounding_box(css(".bed button:last-child"))
   tab.click(css(".bed button:last-child"))
-  (ended, undo) = (tab.stored(:local, "winter"), tab.bounding_box("Undo"))
-  if not undo.overlaps(bed) { return false }
+  (ended, next) = (tab.stored(:local, "winter"), tab.bounding_box(button))
+  if not next.overlaps(bed) { return false }
 
   show_last_evening(tab, moves)
-  x = (max(bed.x, undo.x) + min(bed.x + bed.width, undo.x + undo.width)) / 2.0
-  y = (max(bed.y, undo.y) + min(bed.y + bed.height, undo.y + undo.height)) / 2.0
+  x = (max(bed.x, next.x) + min(bed.x + bed.width, next.x + next.width)) / 2.0
+  y = (max(bed.y, next.y) + min(bed.y + bed.height, next.y + next.height)) / 2.0
   tab.point_at(css(".bed button:last-child"), x - bed.x, y - bed.y)
   tab.double_click(css(".bed button:last-child"))
   expect tab.stored(:local, "winter") == ended
@@ -84,9 +84,25 @@ test "the second half of a double click that ends a winter doesn't press Undo" {
     moves = finished_by(ending)
     for (width, height) in [(375, 667), (390, 800), (844, 390), (1024, 500), (1280, 800)] {
       tab.resize(width, height)
-      if double_click_over_undo(tab, moves) { met += 1 }
+      if double_click_over(tab, moves, "Undo") { met += 1 }
     }
   }
 
   expect met > 0
+}
+
+test "nor does it press another button, though on a phone they come up where the day's were" {
+  set_time_limit(2m)
+  tab = open_game()
+  tab.resize(375, 640)
+  var met = 0
+  for ending in [none, some(Ending.pup_starved), some(Ending.survived)] {
+    moves = finished_by(ending)
+    load(tab, 1, moves)
+    for button in tab.texts(css(".choices button")) {
+      if button != "Undo" and double_click_over(tab, moves, button) { met += 1 }
+    }
+  }
+
+  expect met >= 2
 }

@@ -59,7 +59,10 @@ pub fn cancel_try() { @quote = none }
 
 pub fn press_hole(hole: Int) {
   pressed = offer.press(@game, hole, @quote)
-  if not pressed.moves.is_empty() { return take_turn(pressed.moves) }
+
+  // A way around the bear that's too tiring would be refused, so the press gives its words instead.
+  is_too_tiring = offer.offer(@game, hole) is :travel(_) and offer.is_cut_off_by_bear(@game, hole)
+  if not pressed.moves.is_empty() and not is_too_tiring { return take_turn(pressed.moves) }
 
   // This press saves nothing, so it has to look for itself for a save that the tab has missed.
   seen = copy @saved.value

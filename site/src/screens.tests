@@ -1,4 +1,5 @@
 // What can be seen at once, on screens of each size.
+import random
 import test_tabs { BoundingBox, BrowserTab, css, wait }
 import ./helpers {
   after_presses, hole, load, open_game, open_in_spring, press_each, text_of, to_the_hungry_pup,
@@ -231,4 +232,46 @@ test "a small phone shows all of the guide, with its buttons" {
     expect footer.y + footer.height < guide.y + guide.height
     tab.press("escape")
   }
+}
+
+// The moves up to where a press says the most about the bear, and the hole to press. They're found
+// by wandering from each morning of a game that's won.
+fn wordiest_about_bear(seed: Int, is_try: Bool) -> (List<Move>, Text) {
+  var rng = random.new(seed), longest = 0, found: (List<Move>, Text) = ([], "")
+  all_moves = won(seed, has_bear: true)
+  start = Game(Fjord.from_seed(seed), has_bear: true)
+  for count, move in all_moves {
+    if move != :sleep { continue }
+    var moves: List<Move> = all_moves[..count + 1]
+    var game = start.after(moves) else panic("a move was refused")
+    for _ in 0..6 {
+      for i, state in game.sea.holes {
+        if not game.is_under_way() or not offer.is_cut_off_by_bear(game, i) { continue }
+        size = words.prospect(game, i).size
+        if (offer.press(game, i, none).quote is not none) == is_try and size > longest {
+          (longest, found) = (size, (moves, state.name))
+        }
+      }
+
+      step = [Move.take_pup, :swim(rng.below(game.sea.holes.size))][min(rng.below(4), 1)]
+      game = game.after([step]) else continue
+      moves.push(step)
+    }
+  }
+
+  found
+}
+
+test "a small phone shows the longest words for a hole that the bear cuts off" {
+  set_time_limit(2m)
+  phone = Screen { width: 375, height: 667 }
+  (is_try, least) = each((true, 180), (false, 130))
+  (moves, name) = wordiest_about_bear(15, is_try)
+  tab = open_game()
+  load(tab, 15, moves, has_bear: true)
+  show_on(tab, phone)
+  tab.tap(hole(name))
+  said = text_of(tab, "#news")
+  expect said.contains("bear is in the way") and said.size > least
+  expect_news_in_view(tab, phone, name)
 }
