@@ -67,7 +67,9 @@ view Marker(frame: Frame, hole: Int) {
       <span class="try">"{quote.cost}"<Icon name={icons.iteration_cw}/></span>
     }
     if play.shown.scent(hole) > 0 {
-      <span class="scent {scent_side(frame, play.shown, hole).name}"><Icon name={icons.paw_print}/>"{play.shown.scent(hole)}"</span>
+      <span class="scent {scent_side(frame, play.shown, hole).name}">
+        <Icon name={icons.paw_print}/>"{play.shown.scent(hole)}"
+      </span>
     }
     <span class="name">
       {@state.name}

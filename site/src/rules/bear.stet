@@ -28,6 +28,22 @@ pub fn Bear.add_scent(edit self, hole: Int, amount: Count) {
 
 // `sea` is as it is once the night's ice has thickened.
 pub fn Bear.pass_night(edit self, sea: Sea, is_gale: Bool) {
+  spec was = old @scents
+  claim @scents.size == was.size and every hole, scent in was {
+    found = amount_left(scent, sea, hole, is_gale)
+    @scents[hole] == Scent { ..scent, amount: max(found - 1, 0) } and match @at {
+      none => found == 0
+      some(at) => hole == at
+        or found < amount_left(was[at], sea, at, is_gale)
+        or (found == amount_left(was[at], sea, at, is_gale)
+          and scent.last_visit < was[at].last_visit)
+    }
+  }
+
+  claim if @at is some(at) {
+    0 <= at < was.size and amount_left(was[at], sea, at, is_gale) > 0
+  }
+
   for hole, edit scent in @scents {
     if is_gale or not sea.is_open(hole) { scent.amount = 0 }
   }
@@ -36,7 +52,19 @@ pub fn Bear.pass_night(edit self, sea: Sea, is_gale: Bool) {
   for edit scent in @scents { scent.amount = max(scent.amount - 1, 0) }
 }
 
+spec fn amount_left(scent: Scent, sea: Sea, hole: Int, is_gale: Bool) -> Int {
+  if is_gale or not sea.is_open(hole) { 0 } else { scent.amount }
+}
+
 fn strongest(scents: [Scent]) -> Int? {
+  claim if result is some(hole) {
+    0 <= hole < scents.size
+      and scents[hole].amount > 0
+      and every other in scents { not is_stronger(other, scents[hole]) }
+  } else {
+    every scent in scents { scent.amount == 0 }
+  }
+
   var found: Int? = none
   for hole, scent in scents {
     if scent.amount == 0 { continue }

@@ -1,5 +1,6 @@
 // Finds the cheapest way to a hole, by way of others.
 import ./game { Game, Move, after_each }
+import ./lengths
 import ./promises
 import ./rulebook
 import ./sea { Count }
@@ -134,11 +135,30 @@ pub proof fn costs_its_price(game: Game, holes: [Int]) {
     costs_its_price(game, earlier)
     prove holes.map(hole => Move.swim(hole))[..holes.size - 1]
       == earlier.map(hole => Move.swim(hole))
+
+    // The last swim starts from a game in which its hole is as near and as free as it was.
+    to = holes[holes.size - 1]
+    if price(game, holes) is not none
+        and after_each(game, earlier.map(hole => Move.swim(hole))) is some(before) {
+      from = last_stop(game, earlier)
+      prove is_on_the_way(game, earlier, before) and before.leader().at == from
+      prove lengths.gap(before.sea, from, to) == lengths.gap(game.sea, from, to)
+      prove rulebook.arrives(before, from, to)
+      prove rulebook.arrival_cost(before, from, to) == rulebook.arrival_cost(game, from, to)
+      if after_each(game, holes.map(hole => Move.swim(hole))) is some(later) {
+        prove later.leader().at == to and later.bear?.at == before.bear?.at
+        prove promises.ice_holds_by_day(before, later)
+        prove every hole in before.leader().known { later.leader().known.has(hole) }
+        prove game.is_pup_along or later.routes == before.routes
+        prove every hole: Int { holes.has(hole) == (earlier.has(hole) or hole == to) }
+      }
+    }
   }
 }
 
 spec fn is_on_the_way(game: Game, visited: [Int], later: Game) -> Bool {
   (later.season == game.season and later.is_pup_along == game.is_pup_along)
+    and later.bear?.at == game.bear?.at
     and later.mother.breath == game.mother.breath
     and later.pup.breath
       == rulebook.lungs_grown(game, if game.is_pup_along { 4 * visited.size } else { 0 })

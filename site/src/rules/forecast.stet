@@ -67,7 +67,7 @@ fn feeding(game: Game, morning: Game) -> Feeding {
 spec fn comes_true(said: Forecast, game: Game, evening: Game, morning: Game) -> Bool {
   is_nursing = game.season == :nursing
   got_milk = morning.pup_fat > rulebook.unfed_pup_fat(evening)
-  (said.ending == morning.ending and said.bear_hole == morning.bear_hole())
+  (said.ending == morning.ending and said.bear_hole == morning.bear?.at)
     and (said.mother_fat == morning.mother_fat and said.pup_fat == morning.pup_fat)
     and said.is_cold == (is_nursing and evening.pup.at != den)
     and game.is_gale_tonight() == (morning.sea.spread == game.sea.spread + 5)
@@ -83,10 +83,13 @@ spec fn comes_true(said: Forecast, game: Game, evening: Game, morning: Game) -> 
     }
 }
 
-// No seal starves or is shut in unless the forecast said so, and it never raises a false alarm.
+// No seal starves, is shut in or is caught unless the forecast said so, and it never raises a false
+// alarm.
 spec fn gives_fair_warning(said: Forecast, game: Game, morning: Game) -> Bool {
   are_safe = morning.pup_fat > 0
     and morning.sea.is_open(morning.pup.at)
-    and (game.season == :alone or morning.mother_fat > 0)
+    and morning.bear?.at != morning.pup.at
+    and (game.season == :alone
+      or (morning.mother_fat > 0 and morning.bear?.at != morning.mother.at))
   are_safe == (said.ending is none or said.ending == :survived)
 }

@@ -103,15 +103,35 @@ pub type Game {
   claim @sea.grounds.size == @fjord.grounds.size
     and every i, ground in @sea.grounds { ground.middle == @fjord.grounds[i].middle }
 
+  // A seal is only ever where the bear is once the game is lost.
+  claim if @ending is none or @ending == :survived {
+    @bear?.at != (if @season == :alone { @pup.at } else { @mother.at })
+  }
+
+  claim if @bear is some(bear) {
+    bear.scents.size == @fjord.holes.size + @fjord.cracks.size
+      and is_on_the_trail(bear, @sea, if @season == :alone { @pup } else { @mother })
+      and if @season == :spring { rulebook.is_unscented(bear) }
+  }
+
   // These hold for any way to change a game that's added later, too.
   claim every pub method { promises.pup_learns_by_visiting(old self, self) }
   claim every pub method { promises.pup_loses_nothing(old self, self) }
+  claim every pub method { (@bear is none) == (old @bear is none) }
 
 // The sea has the fjord's holes, and then as many of its cracks as have opened.
 spec fn has_holes_of(fjord: Fjord, sea: Sea) -> Bool {
   all = fjord.holes + fjord.cracks
   fjord.holes.size <= sea.holes.size <= all.size
     and every i, hole in sea.holes { hole.origin == all[i].origin }
+}
+
+// The bear and its scents are only at open holes that the seal has been in, and never at the den.
+spec fn is_on_the_trail(bear: Bear, sea: Sea, seal: Seal) -> Bool {
+  (if bear.at is some(hole) { hole != den and sea.is_open(hole) and seal.known.has(hole) })
+    and every hole, scent in bear.scents {
+      if scent.amount > 0 { hole != den and sea.is_open(hole) and seal.known.has(hole) }
+    }
 }
 
 spec fn is_tending(sea: Sea, seal: Seal) -> Bool {
@@ -122,6 +142,7 @@ pub fn Game.new(take fjord: Fjord, has_bear: Bool = false) -> Game {
   claim result.pup.known == [den] and result.routes.is_empty()
   claim promises.ice_is_new(fjord.holes, result.sea)
   claim result.fjord == fjord and rulebook.is_first_morning(result)
+  claim (result.bear is not none) == has_bear
 
   sea = with_den_scraped(fjord.first_ice())
   mother = Seal.grown(mother_breath, sea)
@@ -190,6 +211,9 @@ pub fn Game.play(edit self, move: Move) -> Event {
   claim if succeeds and move == :set_out { promises.summer_keeps_the_pup(old self, self) }
   claim if succeeds and move == :set_out { promises.ice_is_new(@fjord.holes + @fjord.cracks, @sea) }
 
+  claim if succeeds { rulebook.bear_follows(old self, move, self) }
+  claim if succeeds { promises.keeps_clear_of_the_bear(old self, move, self) }
+
   // Only a night can end the game, so no loss comes from a press that has no forecast.
   claim if move != :sleep { @ending == old @ending }
 
@@ -236,6 +260,7 @@ fn after_one(game: Game, move: Move) -> Game? {
 pub proof fn Game.swims_take_no_time(self, moves: [Move]) {
   claim if moves.all(move => move is :swim(_)) and after_each(self, moves) is some(later) {
     later.season == @season
+      and later.bear_hole() == @bear_hole()
       and later.day == @day
       and later.sea.spread == @sea.spread
       and later.mother_fat == @mother_fat
@@ -262,6 +287,8 @@ pub fn Game.travel_cost(self, swim: Swim) -> Count {
 }
 
 fn Game.swim(edit self, to: Int) -> Event {
+  proved require @is_under_way()
+
   if to == @leader().at or not @sea.has_hole(to) { fail Refusal.no_such_swim }
   if @leader().knows(to) and not @sea.is_open(to) { fail Refusal.frozen_shut }
   if @bear_hole() == to { fail Refusal.bear_there }
@@ -288,11 +315,15 @@ fn Game.swim(edit self, to: Int) -> Event {
 }
 
 fn Game.leave_scent(edit self) {
+  proved require @season != :spring
+
   (hole, amount) = (@leader().at, if @is_pup_along { 2 } else { 1 })
   if edit @bear is some(bear) { bear.add_scent(hole, amount) }
 }
 
 fn Game.fish(edit self) -> Event {
+  proved require @is_under_way()
+
   ground = @sea.ground_under(@leader().at) else fail Refusal.no_fish
   if @sea.grounds[ground].fish == 0 { fail Refusal.no_fish }
   if @leader_fat() == most_fat { fail Refusal.too_full }
@@ -333,6 +364,8 @@ pub fn Game.drift(self) -> Count {
 }
 
 fn Game.sleep(edit self) -> Event {
+  proved require @is_under_way()
+
   @feed()
   if @season == :nursing { @pup.grow_lungs(breath_per_night, mother_breath) }
 
@@ -347,6 +380,9 @@ fn Game.sleep(edit self) -> Event {
   // The seal wakes beside its hole, so that one is attended on the new day too.
   @sea.scrape(hole)
   if edit @bear is some(bear) { bear.pass_night(@sea, is_gale) }
+  if @bear?.at == hole {
+    @ending = if @season == :alone { :young_caught } else { :mother_caught }
+  }
 
   // A pup that has slept in the den stays there until its mother calls it.
   if hole == den { @is_pup_along = false }
@@ -379,26 +415,27 @@ fn Game.turn_calendar(edit self) {
   } else if @season == :alone {
     @ending = :survived
   } else {
-    @season = :spring
     @bear = fresh_bear(@fjord, @has_bear())
+    @season = :spring
   }
 }
 
+// If the bear has already ended the game tonight, any other loss is told in its place.
 fn Game.misfortune(self) -> Ending? {
-  is_caught = @bear_hole() == @leader().at
   if @season == :alone {
-    if @pup_fat == 0 { return :young_starved }
-    return if is_caught { :young_caught } else { none }
+    return if @pup_fat == 0 { :young_starved } else { @ending }
   }
 
   if @mother_fat == 0 { return :mother_starved }
   if @pup_fat == 0 { return :pup_starved }
   if not @sea.is_open(@pup.at) { return :den_frozen }
-  if is_caught { :mother_caught } else { none }
+  @ending
 }
 
 // The young seal keeps its breath and its map, and has put on fat. Everything else starts afresh.
 fn Game.set_out(edit self) -> Event {
+  proved require @season == :spring
+
   @sea = with_den_scraped(@fjord.next_ice())
   @pup.return_to_birthplace()
   @pup_fat = min(@pup_fat + fat.summer_fat, most_fat)

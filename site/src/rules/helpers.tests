@@ -72,7 +72,10 @@ pub fn bear_on_the_last_step() -> Game {
   var moves: List<Move> = [:set_out]
   for _ in 0..8 { moves.extend([:swim(1), :swim(den)]) }
   moves.push(:sleep)
-  for day in 2..=5 { moves.extend([:swim(2 + day % 3), :fish, :swim(den), :sleep]) }
+  for day in 2..=5 {
+    moves.extend([:swim(2 + day % 3), :fish, :swim(den), :sleep])
+  }
+
   game.after(moves) else panic("a move was refused in its own winter")
 }
 

@@ -30,6 +30,9 @@ pub fn offer(game: Game, hole: Int) -> Offer {
 
   claim if promises.is_hidden(game, hole) { result.moves().is_empty() }
 
+  // The bear's hole has no price and no try.
+  claim if game.is_under_way() { (result == :bear_there) == (game.bear?.at == hole) }
+
   leader = game.leader()
   if not is_in_sight(game, hole) { return :out_of_sight }
   if hole == leader.at { return :here }
@@ -89,6 +92,8 @@ pub fn press(game: Game, hole: Int, last_quote: Quote?) -> Press {
   // A press either takes the offer or makes no move, and only a try is ever held back.
   claim result.moves == offer(game, hole).moves()
     or (result.moves.is_empty() and offer(game, hole) is :attempt(_, _))
+
+  claim if game.is_under_way() and game.bear?.at == hole { result == Press {} }
 
   // Giving a price spends nothing.
   claim if result.quote is some(given) {

@@ -131,6 +131,13 @@ pub spec fn is_hidden(game: Game, hole: Int) -> Bool {
     and not (game.season == :alone and rulebook.arrives(game, game.pup.at, hole))
 }
 
+// No seal sets out for the hole where the bear lies, and none is in it after any move of the day,
+// whether it arrived or turned back.
+pub spec fn keeps_clear_of_the_bear(was: Game, move: Move, now: Game) -> Bool {
+  hole = was.bear?.at else return true
+  move != :swim(hole) and now.pup.at != hole and (now.season == :alone or now.mother.at != hole)
+}
+
 // Whether any of some moves is a swim for a hole that's beyond the breath that the swimmers have
 // when that swim starts, or that leaves them anywhere but in that hole.
 pub spec fn turns_back(game: Game, moves: [Move]) -> Bool {

@@ -1,5 +1,6 @@
 // The table of rules in README.md, which `Game.play` is proved to follow. The numbers are written
 // out, and not taken from the game's constants, so that a slip in one of those is caught.
+import ./bear { Bear }
 import ./game { Ending, Game, Move, Route }
 import ./lengths
 import ./sea { den }
@@ -27,8 +28,9 @@ pub spec fn breath_after(game: Game, swims: Int) -> Int {
 }
 
 // A hole that the leader knows has to be within a breath, and a strange one within half of one.
+// The bear's is never in reach.
 pub spec fn is_within(game: Game, from: Int, to: Int, breath: Int) -> Bool {
-  if not game.sea.has_hole(from) or not is_open(game, to) { return false }
+  if not game.sea.has_hole(from) or not is_open(game, to) or game.bear?.at == to { return false }
   gap = lengths.gap(game.sea, from, to)
   (if leader(game).known.has(to) { gap } else { 2 * gap }) <= breath
 }
@@ -61,6 +63,7 @@ pub spec fn allows(game: Game, move: Move) -> Bool {
   match move {
     :swim(to) => game.sea.has_hole(to)
       and to != at
+      and game.bear?.at != to
       and (is_open(game, to) or not leader(game).known.has(to))
       and swim_cost(game, at, to) <= game.strength
     :fish => lengths.ground_under(game.sea, at) is some(ground)
@@ -80,6 +83,7 @@ pub spec fn is_first_morning(game: Game) -> Bool {
     and (game.pup.at == den and game.pup.breath == 100 and game.pup_fat == 4)
     and not (game.is_pup_along or game.has_pup_swum)
     and game.sea.grounds == game.fjord.grounds
+    and (if game.bear is some(bear) { is_unscented(bear) })
     and every hole: Int { game.mother.known.has(hole) == game.sea.has_hole(hole) }
 }
 
@@ -177,13 +181,16 @@ spec fn fed(was: Game, now: Game) -> Bool {
 
 // How the game is lost, going by what a player can see on the morning after a night.
 pub spec fn loss(morning: Game) -> Ending? {
+  is_caught = morning.bear?.at == leader(morning).at
   if morning.season == :alone {
-    return if morning.pup_fat == 0 { :young_starved } else { none }
+    if morning.pup_fat == 0 { return :young_starved }
+    return if is_caught { :young_caught } else { none }
   }
 
   if morning.mother_fat == 0 { return :mother_starved }
   if morning.pup_fat == 0 { return :pup_starved }
-  if is_open(morning, morning.pup.at) { none } else { :den_frozen }
+  if not is_open(morning, morning.pup.at) { return :den_frozen }
+  if is_caught { :mother_caught } else { none }
 }
 
 spec fn turned_calendar(was: Game, now: Game) -> Bool {
@@ -199,4 +206,62 @@ spec fn set_out(was: Game, now: Game) -> Bool {
   (now.season == :alone and now.day == 1 and now.strength == 20)
     and now.pup_fat == min(was.pup_fat + 4, 12)
     and now.sea.grounds == was.fjord.grounds
+}
+
+// What an accepted move does to the bear and the scent.
+pub spec fn bear_follows(was: Game, move: Move, now: Game) -> Bool {
+  before = was.bear else return now.bear is none
+  after = now.bear else return false
+  match move {
+    :swim(_) | :fish => came_up(before, leader(now).at, if was.is_pup_along { 2 } else { 1 }, after)
+    :take_pup | :leave_pup => after == before
+    :sleep => hunted(was, before, now, after)
+    :set_out => is_unscented(after)
+  }
+}
+
+// The bear is away, and no hole has scent.
+pub spec fn is_unscented(bear: Bear) -> Bool {
+  bear.at is none and every scent in bear.scents { scent.amount == 0 }
+}
+
+// The hole gains its scent and becomes the latest, unless it's the den. The bear stays put.
+spec fn came_up(before: Bear, at: Int, gain: Int, after: Bear) -> Bool {
+  if at == den { return after == before }
+  after.at == before.at
+    and after.scents[at].amount == before.scents[at].amount + gain
+    and every hole, scent in before.scents {
+      hole == at or (after.scents[hole] == scent and scent.last_visit < after.scents[at].last_visit)
+    }
+}
+
+// The scent that the bear finds at a hole, once the ice has thickened and any gale has blown.
+spec fn scent_found(was: Game, before: Bear, now: Game, hole: Int) -> Int {
+  if is_gale(was) or not is_open(now, hole) { 0 } else { before.scents[hole].amount }
+}
+
+// Whether a hole has some scent, and each of the others has less or was come up in earlier.
+spec fn draws_bear(was: Game, before: Bear, now: Game, hole: Int) -> Bool {
+  most = scent_found(was, before, now, hole)
+  most > 0 and every other, scent in before.scents {
+    found = scent_found(was, before, now, other)
+    other == hole
+      or found < most
+      or (found == most and scent.last_visit < before.scents[hole].last_visit)
+  }
+}
+
+spec fn hunted(was: Game, before: Bear, now: Game, after: Bear) -> Bool {
+  // Spring only comes if the bear didn't go to her on the last night.
+  if now.season == :spring {
+    return is_unscented(after) and not draws_bear(was, before, now, was.mother.at)
+  }
+
+  (if after.at is some(hole) { draws_bear(was, before, now, hole) })
+    and every hole, scent in before.scents {
+      found = scent_found(was, before, now, hole)
+      (found == 0 or after.at is not none)
+        and after.scents[hole].amount == max(found - 1, 0)
+        and after.scents[hole].last_visit == scent.last_visit
+    }
 }
