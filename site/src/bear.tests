@@ -178,3 +178,20 @@ test "the bear is painted at its hole and at no other, until it goes away" {
   press_each(tab, ["Sleep in the den", "Sleep in the den"])
   expect color_near(tab, "Cradle", 0.0, -25.0) != fur
 }
+
+test "both winters can be won with the bear by presses on the page" {
+  set_time_limit(3m)
+  tab = braved([])
+  holes = Fjord.from_seed(1).next_ice().holes
+  for move in won(1, has_bear: true) {
+    match move {
+      :swim(to) => tab.click(hole(holes[to].name))
+      :fish => tab.press("f")
+      :take_pup | :leave_pup => tab.press("p")
+      :sleep => tab.click(css(".bed button:last-child"))
+      :set_out => tab.click("Begin its first winter")
+    }
+  }
+
+  expect text_of(tab, "#outcome") == "A map of its own" and tab.is_visible("Without the bear")
+}

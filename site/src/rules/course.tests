@@ -106,9 +106,9 @@ fn check_courses(game: Game) -> Int {
 
 test "all through both winters, a course is found if there is one, and none is cheaper" {
   set_time_limit(2m)
-  seed = each(1..=4)
-  var game = Game(Fjord.from_seed(seed)), growing = 0
-  for move in helpers.won(seed) {
+  (seed, has_bear) = (each(1..=4), each(false, true))
+  var game = Game(Fjord.from_seed(seed), has_bear: has_bear), growing = 0
+  for move in helpers.won(seed, has_bear: has_bear) {
     growing += check_courses(game)
     _ = game.play(move)
   }

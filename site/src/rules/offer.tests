@@ -76,9 +76,10 @@ fn check_press(game: Game, hole: Int) -> Str {
 test "all through both winters, a press on any hole costs what was offered, and ends there" {
   set_time_limit(2m)
   var kinds = Set<(game.Season, Text)>()
+  has_bear = each(false, true)
   for seed in 1..=6 {
-    var now = Game(Fjord.from_seed(seed))
-    for move in helpers.won(seed) {
+    var now = Game(Fjord.from_seed(seed), has_bear: has_bear)
+    for move in helpers.won(seed, has_bear: has_bear) {
       if now.is_under_way() {
         for hole in 0..now.sea.holes.size { kinds.add((now.season, check_press(now, hole))) }
       }
@@ -87,7 +88,7 @@ test "all through both winters, a press on any hole costs what was offered, and 
     }
   }
 
-  expect kinds.size == 2 * 6
+  expect kinds.size == 2 * (if has_bear { 7 } else { 6 })
 }
 
 test "the young seal sees its own holes, and strange ones within half a breath of it" {
