@@ -6,7 +6,7 @@ then guide the young seal through 8 days of its own, with only the map that you 
     stet run --watch    # serves it at http://127.0.0.1:8080
     stet test           # needs Node 22.15 or later, and Chromium
     stet prove
-    stet build slow/every_fjord.stet && tmp/every_fjord    # wins every fjord, in about 7 minutes
+    stet build slow/every_fjord.stet && tmp/every_fjord    # wins every fjord, in about 8 minutes
 
 It's written in Stet, whose pages are experimental. It has only been tried in Chromium.
 
@@ -29,23 +29,25 @@ another tab's save cancels it, and each further try takes two presses again. If 
 for a try, the press says so and offers none.
 
 Each button that ends the day has a forecast under its own name, and the morning is what that forecast
-said: each seal's fat, whether the pup goes unfed or lies out in the cold, and which holes shut. What
-two forecasts share is said once, under "Either way". If a button would lose the game, its forecast says
-how, and it has a warning sign and a dashed border. It can still be pressed.
+said: each seal's fat, whether the pup goes unfed or lies out in the cold, and which holes shut. A gale,
+or a hole that shuts in both forecasts, is said once, under "Either way". If a button would lose the
+game, its forecast says how, and it has a warning sign and a dashed border. It can still be pressed.
 
 The keys are **F** to fish, **P** to take or leave the pup, **S** to end the day as the first of
 those buttons does, and **U** to undo. Spring and every ending have an Undo button too, which the second
 half of a double click doesn't press. Tab and Enter reach the holes. The game is saved in the browser
 after every move. A press in a tab that has missed another tab's save only brings it up to date.
-Starting again asks first, unless the game is won or hasn't begun. "Another fjord" can draw any of a
-million. None is left out for being hard, not even 369732 and 779702, where the solver rarely wins.
+Starting again asks first, unless the game is won or hasn't begun. Without the bear, "Another fjord" can
+draw any of a million. None is left out for being hard, not even 369732 and 779702, where the solver
+rarely wins.
 
 The count of grounds on the pup's map is of those that its holes will be over when its own winter
 begins. So it leaves out a ground that one of them has only drifted over since.
 
 The strength, each seal's fat and the pup's breath stay in view with the day's buttons, on any screen.
 From 375 by 667 up, the whole map fits with them, and so does what the caption says of a press. The
-forecasts and the advice may need a scroll.
+forecasts and the advice may need a scroll. At 375 by 667 the whole guide fits too, and spring and each
+ending show their title and buttons under the map.
 
 | | |
 |-|-|
@@ -58,7 +60,7 @@ forecasts and the advice may need a scroll.
 | Lengths | They're whole meters, rounded down. So by exact geometry a seal can swim about 2 m past its breath. |
 | The second winter | The ice forms afresh, with its holes where they first were. A route that the pup practiced costs half, rounded up. |
 | Exploring | The young seal's map also shows an open hole that it has never been in, with a **?**, its ice and its fish, while it's within half a breath. It can swim there, and knows the hole only once it has. |
-| Losing | The game is lost on a morning when a seal has no fat, or the den has shut with the pup inside. |
+| Losing | The game is lost on a morning when a seal has no fat, or the den has shut with the pup inside, or the bear has caught a seal. |
 
 ### The bear
 
@@ -78,9 +80,10 @@ only from those. In any other fjord, starting with the bear draws one of them an
 
 The bear's hole shows no price, and a press on it only says why. Another hole's words blame the bear if
 it would have a course but for the bear, or if only the way around takes more strength than is left.
-A hole's scent is on the map and in its words. Each way to end the day forecasts where the bear will be,
-under its own name, and one that gets a seal caught is marked like any other loss. On the night before
-spring the forecast is that the bear will be away, unless the game would be lost.
+A hole's scent is in its words, and on the map in a square tag with a paw. Each way to end the day
+forecasts where the bear will be, under its own name, and one that gets a seal caught is marked like any
+other loss. On the night before spring the forecast is that the bear will be away, unless the game would
+be lost.
 
 ## What's proved
 
@@ -106,6 +109,11 @@ So do these:
 - **The table above,** and which moves are accepted (`rules/rulebook.stet`). A refused move changes
   nothing, and no move but sleeping can end the game. What a new fjord holds is only tested, such as its
   6 fish to a ground and its crack for each gale.
+- **The bear's table.** No seal sets out for, comes up in or turns back to the hole where the bear lies,
+  and a press on that hole makes no move and gives no price of a try. The bear and the scent are only at
+  open holes that the seal you guide has been in, so they give away nothing that's out of sight.
+- **A new game with the bear is given one of fjords 1 to 10,001,** and keeps the one that was asked for if
+  it's among them (`rules/fjord.stet`). That the buttons start their games this way is only tested.
 - **A press on a hole that's accepted takes just the strength that was offered,** and a course ends at
   that hole. Every swim of it arrives, within the breath that the swimmers have when that swim starts
   (`rules/offer.stet`).
@@ -115,11 +123,12 @@ So do these:
   press and no other, and that they then try.
 - **The grounds that spring counts** are the ones under the young seal's holes on its first morning.
 - **A forecast comes true:** each seal's fat, the milk, the cold, the gale, the holes in sight that shut,
-  and the ending (`rules/forecast.stet`). It names a loss just when a seal would starve or be shut in,
-  and every loss has words of warning.
+  where the bear is, and the ending (`rules/forecast.stet`). It names a loss just when a seal would starve,
+  be shut in or be caught, and every loss has words of warning.
 - **Saving a turn gives the game that its moves lead to,** which is the one that was forecast, and Undo
-  drops just the last turn (`rules/journal.stet`). A save holds only a seed and moves, so one that was
-  edited by hand still goes through the same rules.
+  drops just the last turn (`rules/journal.stet`). No move, Undo or going back changes the choice of the
+  bear. A save holds only a seed, that choice and moves, so one that was edited by hand still goes through
+  the same rules.
 
 **Where the proofs stop.** They're about calls that return, so they don't rule out a panic or a hang.
 Indexes, overflow and a fjord's having an open den are checked at run time where they aren't proved.
@@ -130,26 +139,31 @@ or which rule a button calls.
 ## What's only tested
 
 - **Every fjord can be won.** `slow/every_fjord.stet` finds winning moves for each of the 1,000,001 that
-  the page can draw, and plays them again to check that presses on the page would make them. It runs as
-  native code and outside the gate, so run it after changing a rule, what a press offers or the making of
-  a fjord. The gate wins about a hundred of them, and fails if any of four sample fjords changes. The
-  solver knows the whole fjord, so this shows that winning is possible, and not that it's easy.
+  the page can draw, and with the bear for each of its 10,001. It plays them again to check that presses
+  on the page would make them. It runs as native code and outside the gate, so run it after changing a
+  rule, what a press offers or the making of a fjord. The gate wins about a hundred each way, and fails if
+  any of four sample fjords changes. The solver knows the whole fjord, so this shows that winning is
+  possible, and not that it's easy.
 - **The page says what the rules worked out.** Each button that ends the day is pressed on some 240
-  kinds of evening, from both winters of three fjords, and the morning is compared with its forecast and
-  its warning sign. Each hole is pressed on three days, and the strength spent is compared with its words
-  and its number. Its words are checked during animations too. The young seal's map is read back after
-  each swim and each night in two fjords.
+  kinds of evening, from both winters of three fjords, and on 60 more with the bear. The morning is
+  compared with its forecast and its warning sign. Each hole is pressed on three days, and the strength
+  spent is compared with its words and its number. Its words are checked during animations too. The
+  young seal's map is read back after each swim and each night in two fjords.
 - **No swim turns back unless the press before it gave its price.** Holes are pressed at random in both
   winters, by mouse, touch and keyboard, with everything that cancels a try in between. A double click on
   each hole is compared with a single one.
 - That a hole in sight is offered a course wherever there is one, that it's the one described above,
-  and that it's accepted if she has the strength. So are when "Home to sleep" is offered, and the advice.
+  and that it's accepted if she has the strength. So are when "Home to sleep" is offered, when a hole's
+  words blame the bear, and the advice.
 - That no button erases a game that could still be won without asking, or changes one that its tab
   hasn't shown.
 - **Each button that goes back leads to its own morning.** They're pressed in spring and at every ending,
-  on 26 last days in all, and the save is compared with the one from that morning.
+  on 26 last days without the bear and 43 with it, and the save is compared with the one from that
+  morning.
 - Making a fjord, writing and reading a save, and loading a damaged one.
-- What's in view, on sixteen sizes of screen from 320 by 568 up. The animations' looks were only checked by eye.
+- What's in view, on sixteen sizes of screen from 320 by 568 up. The animations' looks were only checked
+  by eye, and so was the bear's. It's painted under the names and the prices, and a scent's tag lies under
+  them too, on the side of its hole that has the most room.
 
 ## The code
 
