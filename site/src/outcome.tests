@@ -112,6 +112,9 @@ test "by touch, the night that starved her can be taken back" {
 test "in spring and at every ending, a button does whatever a key does" {
   set_time_limit(2m)
   tab = open_game()
+
+  // A mouse that was left on a hole would bring that one's words to the caption.
+  tab.hover(css("h1"))
   for ending in [none] + Ending.all.map(ending => some(ending)) {
     moves = finished_by(ending)
     load(tab, 1, moves, has_bear: needs_bear(ending))
