@@ -22,6 +22,16 @@ the cheapest way to each hole on it, so it makes no detour just to grow. That's 
 called too far, though a lap or a dearer way would give the pup the breath for it. With the pup along, of
 two ways that cost the same, it takes the one with more swims. "Home to sleep" goes by the same course.
 
+With no fish under the seal you guide, "Fish" offers the nearest ones, as in "Fish at Kettle". One press
+takes the usual course there and dives, just as two presses on that hole would. The button's number is the
+strength for both, and one Undo takes both back. The nearest fish are at the hole with the cheapest course,
+of those over a ground with at least one fish. Of equals it's the one with more fish, and then the name
+that's first in the alphabet. The young seal is only offered a hole that's on its map, even one with a **?**.
+
+If the seal is full, or can get to no fish, or hasn't the strength for the course and the dive together, the
+button is a grayed "Fish". A press spends nothing, and gives the first of those reasons that's true. With
+fish under the seal the button only dives, and so does a press on the seal's own hole, fish or no fish.
+
 A swim that would turn back takes two presses. The first spends and saves nothing. It says why the hole
 is too far, and puts the price of a try beside it, in a dashed box with an arrow. If the very next press
 is on the same hole, they try. A press anywhere else, a key for one of the day's buttons, a reload or
@@ -33,7 +43,7 @@ said: each seal's fat, whether the pup goes unfed or lies out in the cold, and w
 or a hole that shuts in both forecasts, is said once, under "Either way". If a button would lose the
 game, its forecast says how, and it has a warning sign and a dashed border. It can still be pressed.
 
-The keys are **F** to fish, **P** to take or leave the pup, **S** to end the day as the first of
+The keys are **F** for the "Fish" button, **P** to take or leave the pup, **S** to end the day as the first of
 those buttons does, and **U** to undo. Spring and every ending have an Undo button too, which the second
 half of a double click doesn't press. Tab and Enter reach the holes. The game is saved in the browser
 after every move. A press in a tab that has missed another tab's save only brings it up to date.
