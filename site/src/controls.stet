@@ -2,7 +2,6 @@
 import icons { Icon }
 import ./orders { Order }
 import ./play
-import ./rules/game { fishing_cost }
 import ./rules/offer
 import ./rules/sea { den }
 import ./words
@@ -15,7 +14,12 @@ fn press(order: Order, event: PointerEvent) {
 pub view Controls() {
   <div class="controls">
     <OrderButton order={:fish} icon={icons.fish_symbol}>
-      "Fish" <small>"{fishing_cost}"</small>
+      if play.meal is :trip(trip) {
+        "Fish at {play.game.sea.holes[trip.hole].name}"
+      } else {
+        "Fish"
+      }
+      <small>"{play.meal.cost()}"</small>
     </OrderButton>
     if play.game.season == :nursing {
       <OrderButton order={:call_pup} icon={icons.heart}>

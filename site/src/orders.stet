@@ -9,7 +9,7 @@ import ./rules/sea { den }
 pub type Order = fish | call_pup | bedtime | sleep_here | undo
 
 pub const commands: List<Command<Order>> = [
-  Command { id: :fish, label: "Dive for fish", keys: "f" },
+  Command { id: :fish, label: "Dive for the nearest fish", keys: "f" },
   Command { id: :call_pup, label: "Take or leave the pup", keys: "p" },
   Command { id: :bedtime, label: "End the day", keys: "s" },
   Command { id: :undo, label: "Undo", keys: "u" },
@@ -31,7 +31,7 @@ pub live beds: List<Bed> = if @is_going_home {
 
 fn moves(order: Order) -> List<Move> {
   match order {
-    :fish => [:fish]
+    :fish => play.meal.moves()
     :call_pup => [if play.game.is_pup_along { :leave_pup } else { :take_pup }]
     :bedtime => offer.bedtime(play.game)
     :sleep_here => [:sleep]
@@ -49,5 +49,9 @@ pub fn is_possible(order: Order) -> Bool {
 }
 
 pub fn give(order: Order) {
-  if order == :undo { play.undo() } else { play.take_turn(moves(order)) }
+  match order {
+    :undo => play.undo()
+    :fish => play.go_fishing()
+    else => play.take_turn(moves(order))
+  }
 }

@@ -6,6 +6,7 @@ import ./playback
 import ./rules/fjord { Fjord, first_seed, rolls, seed_to_start }
 import ./rules/game { Move, lone_days }
 import ./rules/journal { Journal }
+import ./rules/meal { next_meal }
 import ./rules/offer { Quote }
 import ./words
 
@@ -25,6 +26,9 @@ pub live shown = @beat.now
 
 // The game as it would be if the day ended now in the usual way.
 pub live usual_morning = @game.after(offer.bedtime(@game)) else @game
+
+// What the "Fish" button offers.
+pub live meal = next_meal(@game)
 
 // What came of the latest press.
 pub var news = ""
@@ -64,18 +68,30 @@ pub fn press_hole(hole: Int) {
   is_too_tiring = offer.offer(@game, hole) is :travel(_) and offer.is_cut_off_by_bear(@game, hole)
   if not pressed.moves.is_empty() and not is_too_tiring { return take_turn(pressed.moves) }
 
-  // This press saves nothing, so it has to look for itself for a save that the tab has missed.
+  message = if offer.offer(@game, hole) == :shut {
+    words.refusal(@game, :frozen_shut)
+  } else {
+    words.prospect(@game, hole)
+  }
+
+  explain(message, quote: pressed.quote)
+}
+
+pub fn go_fishing() {
+  if words.why_no_trip(@game, @meal) is some(reason) { return explain(reason) }
+  take_turn(@meal.moves())
+}
+
+// Answers a press that makes no move. It saves nothing, so it has to look for itself for a save that
+// the tab has missed.
+fn explain(message: Str, quote: Quote? = none) {
   seen = copy @saved.value
   @saved.read_again()
   if @saved.value != seen { return start_afresh(moved_on) }
 
   @pointed_at = none
-  @quote = pressed.quote
-  @news = if offer.offer(@game, hole) == :shut {
-    words.refusal(@game, :frozen_shut)
-  } else {
-    words.prospect(@game, hole)
-  }
+  @quote = quote
+  @news = message
 }
 
 // Makes all of the moves, or says why it can't and makes none of them.

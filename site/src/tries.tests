@@ -66,7 +66,7 @@ test "a key that's refused cancels a try, but moving the focus or the pointer do
   tab = with_pup()
   tab.press_in(hole("Anvil"), "enter")
   tab.press("f")
-  expect news(tab) == "There are no fish here." and priced(tab) == ""
+  expect news(tab) == "They can get to no fish." and priced(tab) == ""
   tab.press("space")
   tab.press("tab")
   tab.hover(hole("Cradle"))

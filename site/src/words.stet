@@ -1,6 +1,7 @@
 // The sentences that tell the player what a press would do, and what it did.
 import ./rules/forecast { Forecast }
 import ./rules/game { Ending, Event, Game, Refusal, first_swim_day }
+import ./rules/meal { Meal }
 import ./rules/offer { Offer }
 import ./rules/sea { den }
 import ./rules/seal { Swim }
@@ -131,6 +132,17 @@ pub fn refusal(game: Game, reason: Refusal) -> Text {
     :too_full => "{leader(game)} can't eat any more."
     :pup_too_young => "The pup is too young to swim until day {first_swim_day}."
     :not_at_den => "She has to be at the den for that."
+  }
+}
+
+// Why the "Fish" button offers no trip, if there are no fish under the leader.
+pub fn why_no_trip(game: Game, meal: Meal) -> Text? {
+  match meal {
+    :dive | :trip(_) => none
+    :too_full => refusal(game, :too_full)
+    :out_of_reach => "{swimmers(game)} can get to no fish."
+    :too_tiring(trip) =>
+      "{refusal(game, :too_tired)} Fishing at {place(game, trip.hole)} would take {trip.cost()}."
   }
 }
 
