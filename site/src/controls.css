@@ -15,6 +15,38 @@ button {
   padding-inline: 0.6rem;
 }
 
+/* The first row is shared out whatever "Fish" says, so no button moves under a second press. */
+.controls > button {
+  flex: 1 1 0;
+  gap: 0.3rem;
+  padding-inline: 0.4rem;
+}
+
+.controls > #fish {
+  flex-grow: 3;
+  min-width: 0;
+  padding-block: 0;
+}
+
+/* Where there isn't the width, the hole's name takes a second line. */
+.words {
+  flex: 1 1 0;
+  max-width: max-content;
+  line-height: 1.1;
+  white-space: normal;
+}
+
+.place {
+  white-space: nowrap;
+}
+
+/* On the narrowest phones, the icon gives its room to the name too. */
+@media (max-width: 22rem) {
+  #fish:has(.place) :global(svg) {
+    display: none;
+  }
+}
+
 .primary {
   flex-grow: 4;
   font-weight: 600;

@@ -14,11 +14,12 @@ fn press(order: Order, event: PointerEvent) {
 pub view Controls() {
   <div class="controls">
     <OrderButton order={:fish} icon={icons.fish_symbol}>
-      if play.meal is :trip(trip) {
-        "Fish at {play.game.sea.holes[trip.hole].name}"
-      } else {
+      <span class="words">
         "Fish"
-      }
+        if play.meal is :trip(trip) {
+          " at " <span class="place">{play.game.sea.holes[trip.hole].name}</span>
+        }
+      </span>
       <small>"{play.meal.cost()}"</small>
     </OrderButton>
     if play.game.season == :nursing {

@@ -8,6 +8,7 @@ import ./helpers {
 import ./rules/fjord { Fjord }
 import ./rules/game { Ending, Game, Move }
 import ./rules/helpers as rules { finished_by, needs_bear, won }
+import ./rules/meal { next_meal }
 import ./rules/offer
 import ./words
 
@@ -274,4 +275,67 @@ test "a small phone shows the longest words for a hole that the bear cuts off" {
   said = text_of(tab, "#news")
   expect said.contains("bear is in the way") and said.size > least
   expect_news_in_view(tab, phone, name)
+}
+
+// The button's icon, words and number are whole, and the day's buttons still take two rows.
+fn expect_whole_fish_button(tab: BrowserTab, screen: Screen) {
+  expect_in_view(tab, screen, ".gauge, .controls button")
+  expect_in_view(tab, screen, "#fish > :is(.words, small)")
+  button = tab.bounding_box(css("#fish"))
+  for box in tab.bounding_boxes(css("#fish :is(svg, .words, .place, small)")) {
+    expect button.x <= box.x and box.x + box.width <= button.x + button.width
+    expect button.y <= box.y and box.y + box.height <= button.y + button.height
+  }
+
+  expect button.height == 40.0 and tab.bounding_box(css("#undo")).y == button.y
+}
+
+test "a small phone shows the trip to the nearest fish, with the other buttons and the whole map" {
+  phone = Screen { width: 375, height: 667 }
+  tab = after_presses(["Fish", "Home to sleep", "Fish"])
+  show_on(tab, phone)
+  expect text_of(tab, "#fish") == "Fish at Fox Step 14"
+  expect_whole_fish_button(tab, phone)
+  expect_in_view(tab, phone, "h1, .board, .caption, .gauge, #pups-map, .controls button")
+
+  // A second press lands on the button that the first one did, though its words are shorter now.
+  boxes = tab.bounding_boxes(css(".controls > button"))
+  tab.tap(css("#fish"))
+  expect text_of(tab, "#fish") == "Fish 3"
+  expect tab.bounding_boxes(css(".controls > button")) == boxes
+}
+
+// A fjord, and the moves up to where "Leave pup" is beside a trip of 10 or more to the named hole.
+fn to_wide_trip(name: Str) -> (Int, List<Move>) {
+  for seed in 1..=200 {
+    moves = won(seed)
+    var game = Game(Fjord.from_seed(seed))
+    for count, move in moves {
+      if game.is_pup_along
+          and next_meal(game) is :trip(trip)
+          and trip.cost() >= 10
+          and game.sea.holes[trip.hole].name == name {
+        return (seed, moves[..count])
+      }
+
+      _ = game.play(move) catch _ { panic("a move was refused") }
+    }
+  }
+
+  panic("no trip went there")
+}
+
+test "on any screen, the longest names fit the button for the nearest fish" {
+  set_time_limit(3m)
+  name = each("Moonwell", "Old Claw")
+  (seed, moves) = to_wide_trip(name)
+  tab = open_game()
+  load(tab, seed, moves)
+  expect text_of(tab, "#fish .words, #call_pup") == "Fish at {name} | Leave pup"
+  for (width, height) in sizes {
+    screen = Screen { width, height }
+    show_on(tab, screen)
+    expect_whole_fish_button(tab, screen)
+    if width >= 375 and height >= 667 { expect_in_view(tab, screen, ".board, .caption, .dock") }
+  }
 }
