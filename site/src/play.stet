@@ -82,8 +82,8 @@ pub fn go_fishing() {
   take_turn(@meal.moves())
 }
 
-// Answers a press that makes no move. It saves nothing, so it has to look for itself for a save that
-// the tab has missed.
+// Answers a press that makes no move. It saves nothing, so it has to look for itself for a save
+// that the tab has missed.
 fn explain(message: Str, quote: Quote? = none) {
   seen = copy @saved.value
   @saved.read_again()

@@ -156,9 +156,37 @@ pub proof fn costs_its_price(game: Game, holes: [Int]) {
   }
 }
 
+// No swim of a course is refused, if there's the strength for all of them.
+pub proof fn is_accepted(game: Game, holes: [Int]) {
+  claim if game.is_under_way() and price(game, holes) is some(cost) and cost <= game.strength {
+    promises.are_allowed(game, holes.map(hole => Move.swim(hole)))
+  }
+
+  if holes.size > 0
+      and game.is_under_way()
+      and price(game, holes) is some(cost)
+      and cost <= game.strength {
+    (earlier, to) = (holes[..holes.size - 1], holes[holes.size - 1])
+    from = last_stop(game, earlier)
+    prove rulebook.arrival_cost(game, from, to) >= 0
+    is_accepted(game, earlier)
+    costs_its_price(game, earlier)
+    prove holes.map(hole => Move.swim(hole))[..holes.size - 1]
+      == earlier.map(hole => Move.swim(hole))
+
+    if after_each(game, earlier.map(hole => Move.swim(hole))) is some(before) {
+      prove is_on_the_way(game, earlier, before) and before.leader().at == from
+      prove lengths.gap(before.sea, from, to) == lengths.gap(game.sea, from, to)
+      prove rulebook.arrives(before, from, to)
+      prove rulebook.arrival_cost(before, from, to) == rulebook.arrival_cost(game, from, to)
+      prove rulebook.allows(before, :swim(to))
+    }
+  }
+}
+
 spec fn is_on_the_way(game: Game, visited: [Int], later: Game) -> Bool {
   (later.season == game.season and later.is_pup_along == game.is_pup_along)
-    and later.bear?.at == game.bear?.at
+    and (later.bear?.at == game.bear?.at and later.ending == game.ending)
     and later.mother.breath == game.mother.breath
     and later.pup.breath
       == rulebook.lungs_grown(game, if game.is_pup_along { 4 * visited.size } else { 0 })

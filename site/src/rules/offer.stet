@@ -28,6 +28,11 @@ pub fn offer(game: Game, hole: Int) -> Offer {
     not promises.turns_back(game, result.moves())
   }
 
+  // A course is accepted if there's the strength for it.
+  claim if game.is_under_way() and result is :travel(found) and found.cost <= game.strength {
+    promises.are_allowed(game, found.moves())
+  }
+
   claim if promises.is_hidden(game, hole) { result.moves().is_empty() }
 
   // The bear's hole has no price and no try.
@@ -40,6 +45,7 @@ pub fn offer(game: Game, hole: Int) -> Offer {
   if game.bear_hole() == hole { return :bear_there }
   if course.cheapest(game, hole) is some(found) {
     proof course.costs_its_price(game, found.holes)
+    proof course.is_accepted(game, found.holes)
     return :travel(found)
   }
 

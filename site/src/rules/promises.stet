@@ -149,3 +149,11 @@ pub spec fn turns_back(game: Game, moves: [Move]) -> Bool {
       and after_each(game, moves) is some(now)
       and not (rulebook.arrives(was, was.leader().at, to) and now.leader().at == to))
 }
+
+// Whether the rules allow each of some moves, in the game that the ones before it lead to.
+pub spec fn are_allowed(game: Game, moves: [Move]) -> Bool {
+  last = moves.last() else return true
+  earlier = moves[..moves.size - 1]
+  are_allowed(game, earlier)
+    and if after_each(game, earlier) is some(was) { rulebook.allows(was, last) }
+}
