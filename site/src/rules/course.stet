@@ -168,18 +168,14 @@ pub proof fn is_accepted(game: Game, holes: [Int]) {
       and cost <= game.strength {
     (earlier, to) = (holes[..holes.size - 1], holes[holes.size - 1])
     from = last_stop(game, earlier)
-    prove rulebook.arrival_cost(game, from, to) >= 0
     is_accepted(game, earlier)
     costs_its_price(game, earlier)
-    prove holes.map(hole => Move.swim(hole))[..holes.size - 1]
-      == earlier.map(hole => Move.swim(hole))
 
     if after_each(game, earlier.map(hole => Move.swim(hole))) is some(before) {
       prove is_on_the_way(game, earlier, before) and before.leader().at == from
       prove lengths.gap(before.sea, from, to) == lengths.gap(game.sea, from, to)
       prove rulebook.arrives(before, from, to)
       prove rulebook.arrival_cost(before, from, to) == rulebook.arrival_cost(game, from, to)
-      prove rulebook.allows(before, :swim(to))
     }
   }
 }
