@@ -26,7 +26,8 @@ With no fish under the seal you guide, "Fish" offers the nearest ones, as in "Fi
 takes the usual course there and dives, just as two presses on that hole would. The button's number is the
 strength for both, and one Undo takes both back. The nearest fish are at the hole with the cheapest course,
 of those over a ground with at least one fish. Of equals it's the one with more fish, and then the name
-that's first in the alphabet. The young seal is only offered a hole that's on its map, even one with a **?**.
+that's first in the alphabet. The young seal is offered only holes that its map shows, which include
+those with a **?**.
 
 If the seal is full, or can get to no fish, or hasn't the strength for the course and the dive together, the
 button is a grayed "Fish". A press spends nothing, and gives the first of those reasons that's true. With
@@ -43,7 +44,7 @@ said: each seal's fat, whether the pup goes unfed or lies out in the cold, and w
 or a hole that shuts in both forecasts, is said once, under "Either way". If a button would lose the
 game, its forecast says how, and it has a warning sign and a dashed border. It can still be pressed.
 
-The keys are **F** for the "Fish" button, **P** to take or leave the pup, **S** to end the day as the first of
+The keys are **F** to press "Fish", **P** to take or leave the pup, **S** to end the day as the first of
 those buttons does, and **U** to undo. Spring and every ending have an Undo button too, which the second
 half of a double click doesn't press. Tab and Enter reach the holes. The game is saved in the browser
 after every move. A press in a tab that has missed another tab's save only brings it up to date.
@@ -125,8 +126,14 @@ So do these:
 - **A new game with the bear is given one of fjords 1 to 10,001,** and keeps the one that was asked for if
   it's among them (`rules/fjord.stet`). That the buttons start their games this way is only tested.
 - **A press on a hole that's accepted takes just the strength that was offered,** and a course ends at
-  that hole. Every swim of it arrives, within the breath that the swimmers have when that swim starts
-  (`rules/offer.stet`).
+  that hole. Every swim of it arrives, within the breath that the swimmers have when that swim starts,
+  and none is refused if there's the strength for the course (`rules/offer.stet`).
+- **"Fish" spends just the strength that it offers, and the seal eats at the hole that it names**
+  (`rules/meal.stet`). No swim of the trip turns back, and neither a swim nor the dive is refused. The hole
+  is the nearest as described above, going by what a press on each hole would cost. It's never the bear's,
+  or one that's out of sight. A trip is offered whenever there are no fish under the seal and none of the
+  three reasons holds, and otherwise the reason is the first that's true. That the button shows this offer
+  and makes its moves as one turn is only tested.
 - **A press on a hole makes a swim that turns back only if it's been handed that swim's price,** for
   that hole. A press that gives a price makes no move, and "Home to sleep" never turns back
   (`rules/offer.stet`). It's only tested that the page shows the price, that it hands it to the very next
@@ -136,9 +143,9 @@ So do these:
   where the bear is, and the ending (`rules/forecast.stet`). It names a loss just when a seal would starve,
   be shut in or be caught, and every loss has words of warning.
 - **Saving a turn gives the game that its moves lead to,** which is the one that was forecast, and Undo
-  drops just the last turn (`rules/journal.stet`). No move, Undo or going back changes the choice of the
-  bear. A save holds only a seed, that choice and moves, so one that was edited by hand still goes through
-  the same rules.
+  drops just the last turn (`rules/journal.stet`). A turn is saved whole or not at all. No move, Undo or
+  going back changes the choice of the bear. A save holds only a seed, that choice and moves, so one that
+  was edited by hand still goes through the same rules.
 
 **Where the proofs stop.** They're about calls that return, so they don't rule out a panic or a hang.
 Indexes, overflow and a fjord's having an open den are checked at run time where they aren't proved.
@@ -162,9 +169,11 @@ or which rule a button calls.
 - **No swim turns back unless the press before it gave its price.** Holes are pressed at random in both
   winters, by mouse, touch and keyboard, with everything that cancels a try in between. A double click on
   each hole is compared with a single one.
-- That a hole in sight is offered a course wherever there is one, that it's the one described above,
-  and that it's accepted if she has the strength. So are when "Home to sleep" is offered, when a hole's
-  words blame the bear, and the advice.
+- **The "Fish" button does what it says.** It's pressed all through both winters, with the bear and
+  without, and its name and number are compared with the save, as is one Undo. The trip is compared with
+  two presses on its hole in 60 fjords.
+- That a hole in sight is offered a course wherever there is one, and that it's the one described above.
+  So are when "Home to sleep" is offered, when a hole's words blame the bear, and the advice.
 - That no button erases a game that could still be won without asking, or changes one that its tab
   hasn't shown.
 - **Each button that goes back leads to its own morning.** They're pressed in spring and at every ending,
