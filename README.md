@@ -98,17 +98,19 @@ be lost.
 
 ## What's proved
 
-The brief's three rules hold for every move, in either winter of any fjord (`rules/promises.stet`).
+The proofs are of the rules, in `site/src/rules/`. What the page draws and says, which hole or rule a
+press reaches, and keeping the save in the browser are only tested.
+
+The three rules in SPEC.md hold for every move, in either winter of any fjord (`promises.stet`).
 
 1. **No seal outswims its breath.** Every swim starts from an open hole that the swimmer knows, and
-   ends in an open hole within its breath, counting both ways if it turns back. A swim arrives just
-   when its hole is open and near enough, which is half a breath if the leader doesn't know it. A pup
-   that follows its mother can spend its whole breath on a hole that she knows. A length is the straight
-   line between two holes, stretched by the drift and rounded down to whole meters, which hides less
-   than 3 m so long as the drift hasn't doubled it (`rules/lengths.stet`).
+   ends in an open hole within its breath, counting both ways if it turns back. It arrives just when its
+   hole is open and near enough. That's a whole breath if the seal you guide knows the hole, even if a
+   pup that's along doesn't, and otherwise half of one. Lengths are rounded down, which hides less than
+   3 m so long as the drift hasn't doubled them (`lengths.stet`).
 2. **An unattended hole gains exactly one step of ice each night,** until it's shut, and an attended
    one stays clear. Each winter starts with only the den attended, and a hole that a gale opens starts
-   unattended. By day, the only hole that changes is the one that the leader is in.
+   unattended. By day, the only hole that changes is the one that the seal you guide is in.
 3. **The pup knows only holes that it has been in.** It's born knowing the den, and gains a route just
    when it crosses one beside its mother. It never loses a hole, a route or any breath. The summer
    leaves all three as they were, and each hole on its map is the same place in the second winter.
@@ -117,41 +119,43 @@ The brief's three rules hold for every move, in either winter of any fjord (`rul
 
 So do these:
 
-- **The table above,** and which moves are accepted (`rules/rulebook.stet`). A refused move changes
-  nothing, and no move but sleeping can end the game. What a new fjord holds is only tested, such as its
-  6 fish to a ground and its crack for each gale.
+- **The table under "How to play",** and which moves are accepted (`rulebook.stet`). A refused move
+  changes nothing, and only sleeping can end the game. A night's burn stops at no fat, and the milk comes
+  after it, so a thin pup that's nursed can burn less than the table says. What a new fjord holds is only
+  tested, such as its 6 fish to a ground and its crack for each gale.
 - **The bear's table.** No seal sets out for, comes up in or turns back to the hole where the bear lies,
-  and a press on that hole makes no move and gives no price of a try. The bear and the scent are only at
-  open holes that the seal you guide has been in, so they give away nothing that's out of sight.
-- **A new game with the bear is given one of fjords 1 to 10,001,** and keeps the one that was asked for if
-  it's among them (`rules/fjord.stet`). That the buttons start their games this way is only tested.
-- **A press on a hole that's accepted takes just the strength that was offered,** and a course ends at
-  that hole. Every swim of it arrives, within the breath that the swimmers have when that swim starts,
-  and none is refused if there's the strength for the course (`rules/offer.stet`).
+  and a press on that hole makes no move and offers no try. The bear and the scent are only at open holes
+  that the seal you guide has been in, so they give away nothing that's out of sight.
+- **A new game with the bear is in one of fjords 1 to 10,001,** and it's the one that was asked for if
+  that's among them (`fjord.stet`).
+- **A press on a hole spends just the strength that was offered,** if it's accepted. A course ends at that
+  hole, none of its swims turns back, and it's accepted if there's the strength for it (`offer.stet`).
 - **"Fish" spends just the strength that it offers, and the seal eats at the hole that it names**
-  (`rules/meal.stet`). No swim of the trip turns back, and neither a swim nor the dive is refused. The hole
-  is the nearest as described above, going by what a press on each hole would cost. It's never the bear's,
-  or one that's out of sight. A trip is offered whenever there are no fish under the seal and none of the
-  three reasons holds, and otherwise the reason is the first that's true. That the button shows this offer
-  and makes its moves as one turn is only tested.
-- **A press on a hole makes a swim that turns back only if it's been handed that swim's price,** for
-  that hole. A press that gives a price makes no move, and "Home to sleep" never turns back
-  (`rules/offer.stet`). It's only tested that the page shows the price, that it hands it to the very next
-  press and no other, and that they then try.
+  (`meal.stet`). No swim of the trip turns back, and no part of it is refused. It never names the bear's
+  hole, or one that's out of sight.
+- **"Fish" picks the nearest of the fish that a press on a hole has a course to,** with ties settled as
+  above. With no fish under the seal, it either offers that trip or gives the first of its three reasons
+  that's true. "Can get to no fish" means only that no such course was found.
+- **A press on a hole turns back only if it's told that the press before gave that try's price,** for that
+  hole. A press that gives a price makes no move, and "Home to sleep" never turns back (`offer.stet`).
 - **The grounds that spring counts** are the ones under the young seal's holes on its first morning.
-- **A forecast comes true:** each seal's fat, the milk, the cold, the gale, the holes in sight that shut,
-  where the bear is, and the ending (`rules/forecast.stet`). It names a loss just when a seal would starve,
-  be shut in or be caught, and every loss has words of warning.
-- **Saving a turn gives the game that its moves lead to,** which is the one that was forecast, and Undo
-  drops just the last turn (`rules/journal.stet`). A turn is saved whole or not at all. No move, Undo or
-  going back changes the choice of the bear. A save holds only a seed, that choice and moves, so one that
-  was edited by hand still goes through the same rules.
+- **A forecast comes true:** each seal's fat, whether the pup is fed, the cold, the gale, the holes in
+  sight that shut, where the bear is, and the ending (`forecast.stet`). It names a loss just when a seal
+  would starve, be shut in or be caught, and every loss has words of warning.
+- **A turn is added to the save whole or not at all,** and the saved game is then the one that its moves
+  lead to. Undo drops just the last turn. No move, Undo or going back changes the choice of the bear
+  (`journal.stet`). A save holds only the fjord's number, that choice and the moves, so even one that was
+  edited by hand goes through the same rules.
 
-**Where the proofs stop.** They're about calls that return, so they don't rule out a panic or a hang.
-Indexes, overflow and a fjord's having an open den are checked at run time where they aren't proved.
-The summer isn't a swim or a night: the young seal is put back in the den, and the ice is replaced. The
-claims on saving and Undo leave out a save that has a refused turn. No claim says what a view draws,
-or which rule a button calls.
+**Where the proofs stop.**
+
+- Finding a course, and its being the cheapest, are only tested. That goes for a press on a hole, "Fish" and
+  "Home to sleep" alike. With the pup along, several presses can sometimes get to a hole or to fish for
+  less than one press does, or where one press finds no way. REVIEWS.md has examples.
+- The proofs don't rule out a crash or a hang. Indexes, overflow and a fjord's having an open den are
+  checked as the game runs, where they aren't proved.
+- The summer isn't a swim or a night: the young seal is put back in the den, and the ice is replaced.
+- The proofs of saving and Undo leave out a damaged save that has a turn which the rules refuse.
 
 ## What's only tested
 
