@@ -58,3 +58,59 @@ left and gone back to), full and blocked storage, damaged saves, and a save of 4
 - **Should a damaged save be told of?** One that's cut short opens as a new game, and one with a refused
   turn opens just before that turn. Neither says a word. When a save fails there is a notice, but its
   "Dismiss" is dark on dark and can hardly be read.
+
+## 2027-01-09, a second review, of 86e7af0
+
+Two more small bugs were found, both in the page, and Undo takes back either. The code hasn't changed since
+the review above, whose bugs weren't tried again. Inputs start as they do there.
+
+**Tried, where that review didn't look:**
+
+- The advice, at 8 million moments of random play in 300 fjords, by calling its code. The examples below
+  were then seen in Chromium.
+- The map after the gales, in both winters of 100 won games on three screens: what lies over each hole and
+  price, what the map's edge cuts off, and the same with each try's price showing.
+- 3,700 random presses, keys, waits and turns of the screen, most with the animations running. Nothing
+  threw an error, and a reload always showed the same game.
+- Double clicks on the buttons of the guide, its question, spring and three endings, on four screens. Keys
+  with Ctrl, Alt or Caps Lock, and after the focused button has gone. Large type, and forced colors.
+- That every fjord can be won. `slow/every_fjord.stet` won them all, with the bear and without, and Chromium
+  makes the same 1,000,001 fjords as the native code that it runs as.
+
+### Bugs
+
+1. **The advice can say to dive when that dive loses the game.**
+   - Input: press Old Claw, "Sleep here" three times, F and Thimble. She has 8 strength and 11 fat, and
+     "Home to sleep" takes 7 and saves the pup. The advice is "There are fish below. Press this hole again to
+     dive." Do so.
+   - Right: the advice doesn't ask for the dive, or says what it would cost. No owner would want the game's
+     own advice to trade the pup for one fish.
+   - Seen: she catches 1 fish and has 5 strength, too little to get home. Only then is there a warning, and
+     the pup starves.
+   - With the bear it's far more common. Press S, Raven and Kettle, where "Sleep here" is safe, and dive as
+     advised. She has 3 strength, every swim takes 4 or more, and the bear catches her. In the random play,
+     about 1 in 70 of the advised dives turned a safe night into a loss that no four moves could avoid.
+2. **On a phone, the price of a try can cover another hole, and a tap on that hole then makes the try.**
+   - Input: set `winter` in localStorage to `{"seed":34,"has_bear":false,"turns":[]}`, and reload. By touch
+     at 375 by 667, press "Begin", "Sleep in the den", "Take pup" and Raven. Then tap the middle of Whisker.
+   - Right: Raven's try is canceled, Whisker's price is given, and nothing is spent. README.md says that "a
+     press anywhere else" cancels a try.
+   - Seen: "They turned back after 51 m", for 3 strength. Raven's dashed box hides the lower half of
+     Whisker, and a tap 2 pixels higher goes right. Beside a gale's crack it can hide most of a hole, or the
+     den. A box lay over another hole's middle at some time in 24 of the 100 games at 375 by 667, in 2 at 390
+     by 844, and in none at 1280 by 800.
+
+### For the owner to decide
+
+- **Should the advice check that what it says is so?** Press Thimble, "Sleep here" twice, S, Fox Step, F and
+  S. It says "The pup can swim now. Take it from the den to the nearest hole." But Cradle has shut, and the
+  pup's 112 m of breath reach no hole: Anvil is 147 m away. Nothing says that tries which turn back would
+  grow its breath enough. More rarely, where two holes share a ground, it says that one "has fish under it"
+  while the map shows 0.
+- **Should a small phone on its side fit the map?** README.md promises that only from 375 by 667 up. At 667 by
+  375, the first screen shows under half of the map, and the den is behind the figures. The caption is 140
+  pixels below the screen, so "Take pup" on day 1 seems to do nothing, and the advice is out of view.
+- **Should spring light a ground that it doesn't count?** README.md explains the count, but the page says
+  "What's lit on the map is all that it will know next winter". In fjord 234, a pup that knew Old Claw and
+  Groan had two grounds lit and named, beside "Grounds known: 1 of 4". More were lit than counted in 54 of
+  86,806 springs.
