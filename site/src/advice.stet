@@ -8,13 +8,17 @@ pub data Advice { text: Text, is_urgent: Bool = false }
 
 // `morning` is the game as it would be if the day ended now in the usual way.
 pub fn advice(game: Game, morning: Game) -> Advice {
+  // A player who dives as advised still has a button that ends the day safely.
+  claim if result.text == ask_for_dive {
+    game.after([:fish]) is some(fed)
+      and (is_safe(fed.after(offer.bedtime(fed))) or is_safe(fed.after([:sleep])))
+  }
+
   if morning.ending is some(ending) and danger(ending) is some(text) {
     return Advice { text, is_urgent: true }
   }
 
-  if game.after([:fish]) is not none {
-    return Advice { text: "There are fish below. Press this hole again to dive." }
-  }
+  if game.after([:fish]) is not none { return Advice { text: ask_for_dive } }
 
   if fishing_hole_at_risk(game, morning) is some(name) {
     return Advice { text: "{name} has fish under it, and will shut tonight unless it's scraped." }
@@ -22,6 +26,12 @@ pub fn advice(game: Game, morning: Game) -> Advice {
 
   Advice { text: if game.season == :alone { for_young_seal } else { for_mother(game) } }
 }
+
+spec fn is_safe(morning: Game?) -> Bool {
+  morning is some(game) and (game.ending is none or game.ending == :survived)
+}
+
+const ask_for_dive = "There are fish below. Press this hole again to dive."
 
 const for_young_seal =
   "Gold routes cost half. A hole with a ? is new, and has to be within half a breath."

@@ -1,6 +1,11 @@
 // The advice asks for a dive only if the day can still end safely after it.
+import random
 import test_tabs { BrowserTab, css }
 import ./helpers { after_presses, load, open_game, press_each, text_of }
+import ./rules/fjord { Fjord }
+import ./rules/game { Ending, Game, Move, Season }
+import ./rules/helpers as rules { won }
+import ./rules/offer
 
 with test_tabs
 
@@ -32,4 +37,79 @@ test "the advice warns of a dive that would bring the bear" {
 test "the advice still asks for a dive that's safe" {
   tab = after_presses(["Kettle"])
   expect text_of(tab, "#advice") == asks_for_dive and tab.count(css(".urgent")) == 0
+}
+
+// The season, what the usual end of the day would bring before a dive and after it, and whether
+// there'd still be a way home.
+data Kind { season: Season, before: Ending?, after: Ending?, has_way_home: Bool }
+
+// The moves up to one dive of each kind, found by wandering from the mornings of a game that's won.
+fn dives_of_each_kind(seed: Int, has_bear: Bool) -> Map<Kind, List<Move>> {
+  var rng = random.new(seed), found = Map<Kind, List<Move>>()
+  all_moves = won(seed, has_bear: has_bear)
+  start = Game(Fjord.from_seed(seed), has_bear: has_bear)
+  for count, move in all_moves {
+    if move != :sleep { continue }
+    var moves: List<Move> = all_moves[..count + 1]
+    var game = start.after(moves) else panic("a move was refused")
+    for _ in 0..150 {
+      if game.after([:fish]) is some(fed) {
+        kind = Kind {
+          season: game.season,
+          before: game.after(offer.bedtime(game))?.ending,
+          after: fed.after(offer.bedtime(fed))?.ending,
+          has_way_home: offer.bedtime(fed).size > 1,
+        }
+
+        _ = found.get_or_insert(kind, moves)
+      }
+
+      steps: List<Move> = match rng.below(12) {
+        0 => [:sleep]
+        1..=3 => [:fish]
+        else => offer.offer(game, rng.below(game.sea.holes.size)).moves()
+      }
+
+      later = game.after(steps) else continue
+      if later.is_under_way() { (game, moves) = (later, moves + steps) }
+    }
+  }
+
+  found
+}
+
+// What the advice has to say of a loss that a button warns of in these words.
+table foretold(warning: Str) -> Str {
+  "The pup will starve."     => "the pup would starve"
+  "The den's hole will shut, with the pup inside." => "the den's hole would shut"
+  "The bear will catch her." => "the bear would catch her if she slept here"
+  "The bear will catch it."  => "the bear would catch it if it slept here"
+  else                       => "a loss that no dive can bring"
+}
+
+test "before any dive, the advice agrees with the warning signs on the buttons after it" {
+  set_time_limit(3m)
+  tab = open_game()
+  var warnings = Set<Text>(), asked = 0, tonight = 0
+  for (seed, has_bear) in [(1, false), (2, true), (3, true)] {
+    for _, moves in dives_of_each_kind(seed, has_bear) {
+      load(tab, seed, moves, has_bear: has_bear)
+      (said, is_urgent) = (text_of(tab, "#advice"), tab.count(css(".urgent")) == 1)
+      was_fatal = tab.count(css("#bedtime.fatal")) == 1
+      tab.press("f")
+      if was_fatal {
+        expect is_urgent and said.contains("tonight")
+        tonight += 1
+      } else if tab.count(css(".bed button:not(.fatal)")) > 0 {
+        expect said == asks_for_dive and not is_urgent
+        asked += 1
+      } else {
+        warning = tab.attribute(css("#bedtime"), "aria-description") else ""
+        expect said.starts_with("After a dive {foretold(warning)}") and is_urgent
+        warnings.add(warning)
+      }
+    }
+  }
+
+  expect warnings.size == 4 and asked >= 6 and tonight >= 6
 }
