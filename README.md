@@ -44,6 +44,11 @@ said: each seal's fat, whether the pup goes unfed or lies out in the cold, and w
 or a hole that shuts in both forecasts, is said once, under "Either way". If a button would lose the
 game, its forecast says how, and it has a warning sign and a dashed border. It can still be pressed.
 
+The advice under the map warns first of a loss tonight. Next, where there are fish to dive for, it asks
+for a dive, unless every button that ends the day would lose the game after one. Then it's an urgent
+warning that says how, and diving still takes one press. It looks no further than those buttons. So it
+can warn of a dive that one more swim would make safe, and ask for one that loses on a later day.
+
 The keys are **F** to press "Fish", **P** to take or leave the pup, **S** to end the day as the first of
 those buttons does, and **U** to undo. Spring and every ending have an Undo button too, which the second
 half of a double click doesn't press. Tab and Enter reach the holes. The game is saved in the browser
@@ -98,8 +103,8 @@ be lost.
 
 ## What's proved
 
-The proofs are of the rules, in `site/src/rules/`. What the page draws and says, which hole or rule a
-press reaches, and keeping the save in the browser are only tested.
+The proofs are of the rules, in `site/src/rules/`, and of one piece of advice. What else the page draws
+and says, which hole or rule a press reaches, and keeping the save in the browser are only tested.
 
 The three rules in SPEC.md hold for every move, in either winter of any fjord (`promises.stet`).
 
@@ -142,6 +147,8 @@ So do these:
 - **A forecast comes true:** each seal's fat, whether the pup is fed, the cold, the gale, the holes in
   sight that shut, where the bear is, and the ending (`forecast.stet`). It names a loss just when a seal
   would starve, be shut in or be caught, and every loss has words of warning.
+- **After a dive that the advice asks for, sleeping there or going home to sleep is safe** for that night
+  (`advice.stet`). That it does ask when a dive is safe, and the words of its warning, are only tested.
 - **A turn is added to the save whole or not at all,** and the saved game is then the one that its moves
   lead to. Undo drops just the last turn. No move, Undo or going back changes the choice of the bear
   (`journal.stet`). A save holds only the fjord's number, that choice and the moves, so even one that was
@@ -177,7 +184,7 @@ So do these:
   without, and its name and number are compared with the save, as is one Undo. The trip is compared with
   two presses on its hole in 60 fjords.
 - That a hole in sight is offered a course wherever there is one, and that it's the one described above.
-  So are when "Home to sleep" is offered, when a hole's words blame the bear, and the advice.
+  So are when "Home to sleep" is offered, when a hole's words blame the bear, and the rest of the advice.
 - That no button erases a game that could still be won without asking, or changes one that its tab
   hasn't shown.
 - **Each button that goes back leads to its own morning.** They're pressed in spring and at every ending,

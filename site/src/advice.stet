@@ -18,7 +18,13 @@ pub fn advice(game: Game, morning: Game) -> Advice {
     return Advice { text, is_urgent: true }
   }
 
-  if game.after([:fish]) is not none { return Advice { text: ask_for_dive } }
+  if game.after([:fish]) is some(fed) {
+    loss = loss_by_every_button(fed) else return Advice { text: ask_for_dive }
+    return Advice {
+      text: "After a dive {loss}. Ending the day then would lose the game.",
+      is_urgent: true,
+    }
+  }
 
   if fishing_hole_at_risk(game, morning) is some(name) {
     return Advice { text: "{name} has fish under it, and will shut tonight unless it's scraped." }
@@ -53,6 +59,25 @@ table danger(ending: Ending) -> Str? {
   :young_starved  => "It will starve tonight unless it eats."
   :young_caught   => "The bear will catch it tonight if it sleeps here."
   :survived       => none
+}
+
+// How the game would be lost, if each of the buttons that end the day would lose it.
+fn loss_by_every_button(game: Game) -> Str? {
+  if game.after(offer.bedtime(game)) is some(morning) and foreseen(morning.ending) is none {
+    return none
+  }
+
+  foreseen((game.after([:sleep]) else panic("a seal can always sleep where it is")).ending)
+}
+
+table foreseen(ending: Ending?) -> Str? {
+  some(:mother_starved)   => "she would starve"
+  some(:pup_starved)      => "the pup would starve"
+  some(:den_frozen)       => "the den's hole would shut, with the pup inside"
+  some(:mother_caught)    => "the bear would catch her if she slept here"
+  some(:young_starved)    => "it would starve"
+  some(:young_caught)     => "the bear would catch it if it slept here"
+  some(:survived) or none => none
 }
 
 fn for_mother(game: Game) -> Text {

@@ -91,7 +91,7 @@ test "before any dive, the advice agrees with the warning signs on the buttons a
   set_time_limit(3m)
   tab = open_game()
   var warnings = Set<Text>(), asked = 0, tonight = 0
-  for (seed, has_bear) in [(1, false), (2, true), (3, true)] {
+  for (seed, has_bear) in [(8, false), (2, true), (3, true)] {
     for _, moves in dives_of_each_kind(seed, has_bear) {
       load(tab, seed, moves, has_bear: has_bear)
       (said, is_urgent) = (text_of(tab, "#advice"), tab.count(css(".urgent")) == 1)
