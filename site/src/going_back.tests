@@ -1,6 +1,7 @@
 // Each button that goes back leads to its own morning, however and whenever the winter ended.
 import test_tabs { BrowserTab }
-import ./helpers { hole, load, open_game, saved_text, text_of }
+import ./helpers { after_presses, hole, load, open_game, press_each, saved_text, text_of }
+
 import ./rules/fjord { Fjord }
 import ./rules/game { Ending, Game, Move, Season }
 import ./rules/helpers as rules { finished_games }
@@ -83,4 +84,19 @@ test "a young seal that starved on day 6 tries again with all that it set out wi
   expect text_of(tab, "#day, #strength b") == "Day 1 of 8 | 20"
   expect text_of(tab, figures) == set_out_with
   expect (tab.attribute(hole("Den"), "aria-description") else "").ends_with("It is here.")
+}
+
+test "going back three days from a loss asks first, and declining changes nothing" {
+  tab = after_presses(["Old Claw", "Sleep here", "Sleep here", "Sleep here", "Fish", "Thimble"])
+  press_each(tab, ["Thimble", "Sleep here"])
+  (saved, shown) = (tab.stored(:local, "winter"), tab.screen())
+  expect text_of(tab, "#outcome") == "The pup has starved"
+
+  tab.click("Go back three days")
+  expect text_of(tab, "dialog h2") == "Go back to day 2?"
+  tab.click("Keep playing")
+  expect tab.stored(:local, "winter") == saved and tab.screen() == shown
+
+  press_each(tab, ["Go back three days", "Go back"])
+  expect text_of(tab, "#day, .gauge b") == "Day 2 of 16 | 30 | 7 | 3"
 }
