@@ -64,6 +64,11 @@ pub fn text_of(tab: BrowserTab, selector: Str) -> Text { tab.texts(css(selector)
 
 pub fn news(tab: BrowserTab) -> Text { text_of(tab, "#news") }
 
+pub fn is_asking(tab: BrowserTab) -> Bool { tab.count(css("[role=alertdialog]")) > 0 }
+
+// Says yes to the question that's open, whatever its words are.
+pub fn accept(tab: BrowserTab) { tab.click(css("[role=alertdialog] button:last-child")) }
+
 // The map's color near a hole's button. The offset is in meters, and the button is 72 across.
 pub fn color_near(tab: BrowserTab, name: Str, east: F64, south: F64) -> TestColor {
   wait(300ms)

@@ -1,7 +1,9 @@
 // No press spoils or erases a saved game without the player's knowing.
 import json
 import test_tabs { BrowserTab, css, role }
-import ./helpers { after_presses, load, news, open_game, press_each, text_of, to_the_hungry_pup }
+import ./helpers {
+  accept, after_presses, is_asking, load, news, open_game, press_each, text_of, to_the_hungry_pup,
+}
 import ./rules/game { Move }
 import ./rules/helpers as rules { won }
 import ./rules/journal { Journal, Turn }
@@ -66,9 +68,9 @@ fn moves_to(stage: Stage) -> List<Move> {
   }
 }
 
-// Loads a stage, and presses each button that it has in turn, with those in the guide. The answer
-// to any question is yes. `check` is told whether there was one.
-fn press_every_button(stage: Stage, prepare: fn(BrowserTab), check: fn(BrowserTab, Bool)) {
+// Loads a stage afresh for each button that it has, with those in the guide. `press` is given the
+// button, and its words.
+fn for_every_button(stage: Stage, press: fn(BrowserTab, Str, Str)) {
   tab = open_game()
   moves = moves_to(stage)
   load(tab, 1, moves)
@@ -81,39 +83,45 @@ fn press_every_button(stage: Stage, prepare: fn(BrowserTab), check: fn(BrowserTa
   for (is_in_guide, text) in buttons {
     load(tab, 1, moves)
     if is_in_guide { tab.click(role(:button, "How to play")) }
-    prepare(tab)
-    tab.click(css(if is_in_guide { ".guide button" } else { ".side button" }, text: text))
-    was_asked = tab.count(role(:button, "Give up")) > 0
-    if was_asked { tab.click("Give up") }
-    check(tab, was_asked)
+    press(tab, css(if is_in_guide { ".guide button" } else { ".side button" }, text: text), text)
     if tab.count(css(".guide")) > 0 { tab.press("escape") }
   }
 }
 
-test "no button changes a saved game that its tab hasn't shown" {
-  set_time_limit(2m)
-  elsewhere: List<Move> = [:swim(2), :swim(0)]
-  press_every_button(
-    each(Stage.all),
-    tab => { _ = save_unheard(tab, elsewhere) },
-    (tab, _) => {
-      saved = json.decode<Journal>(tab.stored(:local, "winter") else "") catch _ {
-        panic("unreadable")
-      }
-
-      expect saved.seed == 1 and saved.turns.flat_map(turn => turn.moves) == elsewhere
-    },
-  )
+fn saved_moves(tab: BrowserTab) -> List<Move> {
+  saved = json.decode<Journal>(tab.stored(:local, "winter") else "") catch _ { panic("unreadable") }
+  saved.turns.flat_map(turn => turn.moves)
 }
 
-test "no button erases a game that could still be won, unless it has asked" {
+test "no button changes a saved game that its tab hasn't shown" {
   set_time_limit(2m)
+  for_every_button(each(Stage.all), (tab, button, _) => {
+    saved = save_unheard(tab, [:swim(2), :swim(0)])
+    tab.click(button)
+    if is_asking(tab) { accept(tab) }
+    expect tab.stored(:local, "winter") == saved
+  })
+}
+
+test "no button but Undo erases a move of a game that isn't won, until the player agrees" {
+  set_time_limit(3m)
   stage = each(Stage.nursing, Stage.pup_lost, Stage.spring, Stage.young_lost)
-  press_every_button(
-    stage,
-    _ => {},
-    (tab, was_asked) => {
-      expect (tab.stored(:local, "winter") else "").contains(`"turns":[]`) == was_asked
-    },
-  )
+  for_every_button(stage, (tab, button, words) => {
+    if words == "Undo" { return }
+    (saved, played) = (tab.stored(:local, "winter"), saved_moves(tab))
+    tab.click(button)
+    was_asked = is_asking(tab)
+    if was_asked {
+      expect tab.stored(:local, "winter") == saved
+      tab.click("Keep playing")
+      expect tab.stored(:local, "winter") == saved
+      tab.click(button)
+      accept(tab)
+    }
+
+    now = saved_moves(tab)
+    is_all_kept = now.size >= played.size and now[..played.size] == played
+    expect is_all_kept or was_asked
+    expect not (is_all_kept and was_asked)
+  })
 }
