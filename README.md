@@ -53,7 +53,8 @@ The keys are **F** to press "Fish", **P** to take or leave the pup, **S** to end
 those buttons does, and **U** to undo. Spring and every ending have an Undo button too, which the second
 half of a double click doesn't press. Tab and Enter reach the holes. The game is saved in the browser
 after every move. A press in a tab that has missed another tab's save only brings it up to date.
-Starting again asks first, unless the game is won or hasn't begun. Without the bear, "Another fjord" can
+Starting again asks first, unless the game is won or hasn't begun. "Go back three days", "Try this winter
+again" and "Go back to its mother" always ask, and name the day that they go back to. Without the bear, "Another fjord" can
 draw any of a million. None is left out for being hard, not even 369732 and 779702, where the solver
 rarely wins.
 
@@ -185,11 +186,11 @@ So do these:
   two presses on its hole in 60 fjords.
 - That a hole in sight is offered a course wherever there is one, and that it's the one described above.
   So are when "Home to sleep" is offered, when a hole's words blame the bear, and the rest of the advice.
-- That no button erases a game that could still be won without asking, or changes one that its tab
-  hasn't shown.
+- That no button but Undo erases a move without asking, unless the game is won, and that none changes a
+  game that its tab hasn't shown.
 - **Each button that goes back leads to its own morning.** They're pressed in spring and at every ending,
   on 26 last days without the bear and 43 with it, and the save is compared with the one from that
-  morning.
+  morning. So is the day that the question names.
 - Making a fjord, writing and reading a save, and loading a damaged one.
 - What's in view, on sixteen sizes of screen from 320 by 568 up. The animations' looks were only checked
   by eye, and so was the bear's. It's painted under the names and the prices, and a scent's tag lies under

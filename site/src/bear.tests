@@ -75,6 +75,7 @@ test "the young seal starts with no scent, and is warned and caught at the first
   tab.click("Sleep here")
   expect text_of(tab, "#outcome") == "The bear has caught the young seal"
   tab.click("Try this winter again")
+  tab.click("Go back")
   expect text_of(tab, "#day") == "Day 1 of 8" and scents(tab) == ""
   expect forecasts(tab) == "The bear will be away."
 }

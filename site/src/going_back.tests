@@ -1,6 +1,8 @@
 // Each button that goes back leads to its own morning, however and whenever the winter ended.
 import test_tabs { BrowserTab }
-import ./helpers { after_presses, hole, load, open_game, press_each, saved_text, text_of }
+import ./helpers {
+  accept, after_presses, hole, is_asking, load, open_game, press_each, saved_text, text_of,
+}
 
 import ./rules/fjord { Fjord }
 import ./rules/game { Ending, Game, Move, Season }
@@ -22,10 +24,21 @@ fn Finished.to_morning(self, season: Season, day: Int) -> List<Move> {
   panic("that morning never came")
 }
 
+fn question(button: Str, day: Int) -> Text {
+  match button {
+    "Go back three days" => "Go back to day {day}?"
+    "Try this winter again" => "Go back to day {day} of its winter?"
+    "Go back to its mother" => "Go back to day {day} of its mother's winter?"
+    "Start over" => "Give up this winter?"
+    else => ""
+  }
+}
+
 fn expect_morning(tab: BrowserTab, game: Finished, button: Str, season: Season, day: Int) {
   load(tab, 1, game.moves, has_bear: game.has_bear)
   tab.click(button)
-  if button == "Start over" { tab.click("Give up") }
+  expect text_of(tab, "dialog h2") == question(button, day)
+  if is_asking(tab) { accept(tab) }
   expect text_of(tab, "#day") == "Day {day} of {if season == :alone { 8 } else { 16 }}"
   expect tab.stored(:local, "winter")
     == saved_text(1, game.to_morning(season, day), has_bear: game.has_bear)
@@ -80,7 +93,7 @@ test "a young seal that starved on day 6 tries again with all that it set out wi
   set_out_with = text_of(tab, figures)
 
   load(tab, 1, moves)
-  tab.click("Try this winter again")
+  press_each(tab, ["Try this winter again", "Go back"])
   expect text_of(tab, "#day, #strength b") == "Day 1 of 8 | 20"
   expect text_of(tab, figures) == set_out_with
   expect (tab.attribute(hole("Den"), "aria-description") else "").ends_with("It is here.")

@@ -76,7 +76,7 @@ view Choices(ending: Ending?) {
         <Icon name={icons.snowflake}/>
         "Begin its first winter"
       </button>
-      <button on.click={play.rewind(3)}>"Go back three days"</button>
+      <button on.click={await play.rewind(3)}>"Go back three days"</button>
     }
     some(:survived) => {
       <button class="primary" on.click={_ = await play.find_new_fjord()}>
@@ -86,11 +86,13 @@ view Choices(ending: Ending?) {
       <button on.click={_ = await play.switch_bear()}>{words.bear_switch(play.game)}</button>
     }
     some(:young_starved | :young_caught) => {
-      <button class="primary" on.click={play.rewind(lone_days)}>"Try this winter again"</button>
-      <button on.click={play.return_to_mother()}>"Go back to its mother"</button>
+      <button class="primary" on.click={await play.rewind(lone_days)}>
+        "Try this winter again"
+      </button>
+      <button on.click={await play.return_to_mother()}>"Go back to its mother"</button>
     }
     some(_) => {
-      <button class="primary" on.click={play.rewind(3)}>"Go back three days"</button>
+      <button class="primary" on.click={await play.rewind(3)}>"Go back three days"</button>
       <button on.click={_ = await play.start_over()}>"Start over"</button>
     }
   }

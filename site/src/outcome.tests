@@ -62,10 +62,12 @@ test "a pup that never swam sees only the den, and can go back to its mother" {
   for _ in 0..3 { tab.press("s") }
   expect text_of(tab, "#outcome") == "The young seal has starved"
   tab.click("Try this winter again")
+  tab.click("Go back")
   expect text_of(tab, "#day") == "Day 1 of 8"
 
   for _ in 0..3 { tab.press("s") }
   tab.click("Go back to its mother")
+  tab.click("Go back")
   expect text_of(tab, "#day") == "Day 12 of 16"
 }
 
@@ -82,6 +84,7 @@ test "spring doesn't count a ground that the pup's hole only drifted over late i
 test "from spring, the last three days can be played again" {
   tab = open_in_spring(true)
   tab.click("Go back three days")
+  tab.click("Go back")
   expect text_of(tab, "#day") == "Day 14 of 16"
 }
 
@@ -96,6 +99,7 @@ test "the page warns before she starves, and afterward only a way back is offere
   tab.press("s")
   expect news(tab) == "That can't be done now."
   tab.click("Go back three days")
+  tab.click("Go back")
   expect text_of(tab, "#day") == "Day 1 of 16"
 }
 

@@ -148,18 +148,31 @@ pub fn undo() {
 }
 
 pub fn rewind(nights: Int) {
-  start_afresh("It's an earlier morning.")
-  save(journal => journal.rewind(nights))
+  var earlier = copy @saved.value
+  earlier.rewind(nights)
+  await go_back(earlier, "It's an earlier morning.")
 }
 
 // Goes back from the young seal's winter to the last few days of its mother's.
 pub fn return_to_mother() {
-  start_afresh("There are five days left to show the pup the way.")
-  save(journal => {
-    journal.rewind(lone_days)
-    journal.undo()
-    journal.rewind(5)
-  })
+  var earlier = copy @saved.value
+  earlier.rewind(lone_days)
+  earlier.undo()
+  earlier.rewind(5)
+  await go_back(earlier, "There are five days left to show the pup the way.")
+}
+
+fn go_back(earlier: Journal, message: Str) {
+  if await dialog.confirm(
+    words.going_back(@game, earlier.game()),
+    detail: "All that was played since that morning will be lost, and Undo won't bring it back.",
+    accept: "Go back",
+    decline: "Keep playing",
+    is_destructive: true,
+  ) {
+    start_afresh(message)
+    save(journal => { journal = copy earlier })
+  }
 }
 
 // These three return false if the player would rather keep the game that they have.

@@ -219,6 +219,28 @@ test "a small phone shows all of spring and of every ending, even if the page ha
   }
 }
 
+test "a double click on a button that goes back only asks, and a small phone shows the question" {
+  set_time_limit(3m)
+  phone = Screen { width: 375, height: 667 }
+  tab = open_game()
+  show_on(tab, phone)
+  for (ending, button) in [
+    (none, "Go back three days"),
+    (some(Ending.pup_starved), "Go back three days"),
+    (some(Ending.young_starved), "Try this winter again"),
+    (some(Ending.young_starved), "Go back to its mother"),
+  ] {
+    load(tab, 1, finished_by(ending))
+    saved = tab.stored(:local, "winter")
+    wait(1s)
+    tab.double_click(button)
+    wait(1s)
+    expect tab.stored(:local, "winter") == saved and tab.count(css("dialog button")) == 2
+    expect_in_view(tab, phone, "dialog :is(h2, p, button)")
+    tab.tap("Keep playing")
+  }
+}
+
 test "a small phone shows all of the guide, with its buttons" {
   set_time_limit(2m)
   phone = Screen { width: 375, height: 667 }

@@ -151,6 +151,13 @@ pub fn bear_switch(game: Game) -> Str {
   if game.has_bear() { "Without the bear" } else { "Brave the bear" }
 }
 
+// The question that's asked before going back to an earlier morning.
+pub fn going_back(game: Game, earlier: Game) -> Text {
+  if game.season != :alone { return "Go back to day {earlier.day}?" }
+  whose = if earlier.season == :alone { "its" } else { "its mother's" }
+  "Go back to day {earlier.day} of {whose} winter?"
+}
+
 pub fn map_size(game: Game) -> Text {
   holes = Int(game.pup.known.size).with_noun("hole", "holes")
   routes = Int(game.routes.size).with_noun("route", "routes")
