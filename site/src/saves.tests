@@ -1,6 +1,6 @@
 // No press spoils or erases a saved game without the player's knowing.
 import json
-import test_tabs { BrowserTab, css, role }
+import test_tabs { BrowserTab, css, open_tab, role, wait }
 import ./helpers {
   accept, after_presses, is_asking, load, news, open_game, press_each, text_of, to_the_hungry_pup,
 }
@@ -9,6 +9,8 @@ import ./rules/helpers as rules { won }
 import ./rules/journal { Journal, Turn }
 
 with test_tabs
+
+const moved_on = "The game has moved on in another tab, so that wasn't done."
 
 // Another tab saves a game, and this one doesn't hear of it, as happens while it's frozen.
 fn save_unheard(tab: BrowserTab, moves: [Move]) -> Text {
@@ -23,7 +25,7 @@ test "a tab that has fallen behind doesn't sleep through a night that it never f
   tab.click("Sleep here")
   expect tab.stored(:local, "winter") == saved
   expect text_of(tab, "#day") == "Day 3 of 16"
-  expect news(tab) == "The game has moved on in another tab, so that wasn't done."
+  expect news(tab) == moved_on
   tab.click("Undo")
   expect text_of(tab, "#day") == "Day 2 of 16"
 }
@@ -44,6 +46,35 @@ test "after a loss, Start over asks first, and the game can still be taken up ag
   tab.click("Keep playing")
   tab.press("u")
   expect text_of(tab, "#day") == "Day 4 of 16"
+}
+
+test "giving up doesn't erase a game that another tab began while the question was open" {
+  first = after_presses(["Kettle", "How to play", "Start over"])
+  second = open_tab("/")
+  press_each(second, ["How to play", "Brave the bear", "Give up"])
+  for key in ["f", "s"] { second.press(key) }
+  wait(10s)
+  saved = second.stored(:local, "winter")
+
+  first.click("Give up")
+  expect first.stored(:local, "winter") == saved
+  for tab in [first, second] {
+    expect text_of(tab, "#day") == "Day 2 of 16" and tab.count(css(".bear")) > 0
+  }
+
+  expect news(first) == moved_on and first.count(css("dialog")) == 0
+}
+
+test "if another tab presses Undo during a question about going back, only the Undo is done" {
+  first = after_presses(to_the_hungry_pup)
+  before_the_night = first.stored(:local, "winter")
+  press_each(first, ["Sleep here", "Go back three days"])
+  open_tab("/").click("Undo")
+  wait(1s)
+
+  first.click("Go back")
+  expect first.stored(:local, "winter") == before_the_night
+  expect text_of(first, "#day") == "Day 4 of 16" and news(first) == moved_on
 }
 
 table Stage  | heading: Str {
