@@ -2,7 +2,8 @@
 import json
 import test_tabs { BrowserTab, css, open_tab, role, wait }
 import ./helpers {
-  accept, after_presses, is_asking, load, news, open_game, press_each, text_of, to_the_hungry_pup,
+  accept, after_presses, is_asking, load, news, open_game, press_each, saved_text, text_of,
+  to_the_hungry_pup,
 }
 import ./rules/game { Move }
 import ./rules/helpers as rules { won }
@@ -154,5 +155,28 @@ test "no button but Undo erases a move of a game that isn't won, until the playe
     is_all_kept = now.size >= played.size and now[..played.size] == played
     expect is_all_kept or was_asked
     expect not (is_all_kept and was_asked)
+  })
+}
+
+// What another tab does to the save while a question is open.
+type Meanwhile = heard | unheard | put_back
+
+test "no yes counts if the save has changed since its question was asked" {
+  set_time_limit(3m)
+  (stage, meanwhile) = (each(Stage.pup_lost, Stage.spring, Stage.young_lost), each(Meanwhile.all))
+  for_every_button(stage, (tab, button, _) => {
+    asked_of = tab.stored(:local, "winter")
+    tab.click(button)
+    if not is_asking(tab) { return }
+
+    elsewhere = saved_text(2, [:sleep], has_bear: true)
+    tab.store(:local, "winter", elsewhere, is_heard: meanwhile != :unheard)
+    if meanwhile == :put_back { tab.store(:local, "winter", asked_of) }
+    saved = tab.stored(:local, "winter")
+    accept(tab)
+    expect tab.stored(:local, "winter") == saved
+    expect news(tab) == moved_on and tab.count(css("dialog")) == 0
+    expect text_of(tab, "#day, #outcome")
+      == (if meanwhile == :put_back { stage.heading } else { "Day 2 of 16" })
   })
 }
