@@ -52,11 +52,15 @@ can warn of a dive that one more swim would make safe, and ask for one that lose
 The keys are **F** to press "Fish", **P** to take or leave the pup, **S** to end the day as the first of
 those buttons does, and **U** to undo. Spring and every ending have an Undo button too, which the second
 half of a double click doesn't press. Tab and Enter reach the holes. The game is saved in the browser
-after every move. A press in a tab that has missed another tab's save only brings it up to date.
+after every move. A tab that has missed another tab's save never writes over it. A press there that would
+have changed the game brings the tab up to date instead, but one that its old game refuses may only be
+refused, and leave it behind.
+
 Starting again asks first, unless the game is won or hasn't begun. "Go back three days", "Try this winter
-again" and "Go back to its mother" always ask, and name the day that they go back to. Without the bear, "Another fjord" can
-draw any of a million. None is left out for being hard, not even 369732 and 779702, where the solver
-rarely wins.
+again" and "Go back to its mother" always ask, and name the day that they go back to. If the saved game
+changes while any question is open, accepting changes nothing, and the caption says that the game has
+moved on in another tab. Without the bear, "Another fjord" can draw any of a million. None is left out for
+being hard, not even 369732 and 779702, where the solver rarely wins.
 
 The count of grounds on the pup's map is of those that its holes will be over when its own winter
 begins. So it leaves out a ground that one of them has only drifted over since.
@@ -187,7 +191,7 @@ So do these:
 - That a hole in sight is offered a course wherever there is one, and that it's the one described above.
   So are when "Home to sleep" is offered, when a hole's words blame the bear, and the rest of the advice.
 - That no button but Undo erases a move without asking, unless the game is won, and that none changes a
-  game that its tab hasn't shown.
+  game that its tab hasn't shown. Every question is also accepted after another tab's save.
 - **Each button that goes back leads to its own morning.** They're pressed in spring and at every ending,
   on 26 last days without the bear and 43 with it, and the save is compared with the one from that
   morning. So is the day that the question names.

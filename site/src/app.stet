@@ -11,6 +11,9 @@ import ./play
 import ./playback
 import ./vista { Vista }
 
+// No question goes around the check that the game hasn't moved on while it was open.
+claim never uses dialog.confirm except [play.ask]
+
 var keys = shortcuts.Listener()
 
 view Page() {
@@ -20,6 +23,7 @@ view Page() {
         orders.give(order)
       }
     }
+    on.pointermove={play.follow_pointer(event)}
   >
     // A hole keeps its clicks to itself, so one that gets here is a press on something else.
     <div class="game" role="presentation" on.click={if event.click_count < 2 { play.cancel_try() }}>

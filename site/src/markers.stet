@@ -54,7 +54,7 @@ view Marker(frame: Frame, hole: Int) {
     aria-description={play.prospect(hole)}
     disabled={not play.game.is_under_way()}
     on.click={press(hole, event)}
-    on.pointerenter={play.point_at(hole)}
+    on.pointerenter={play.enter(hole, event)}
     on.pointerleave={play.point_at(none)}
     on.focus={play.point_at(hole)}
     on.blur={play.point_at(none)}

@@ -12,8 +12,15 @@ import ./words
 
 const moved_on = "The game has moved on in another tab, so that wasn't done."
 
-live saved =
-  storage.slot("winter", Journal { seed: first_seed }, on.outside_change: start_afresh(""))
+live saved = storage.slot("winter", Journal { seed: first_seed }, on.outside_change: catch_up())
+
+// How many of other tabs' saves this one has heard of.
+var saves_heard = 0
+
+fn catch_up() {
+  @saves_heard += 1
+  start_afresh("")
+}
 
 live seed = @saved.value.seed
 pub live fjord = Fjord.from_seed(@seed)
@@ -53,6 +60,17 @@ fn can_aim_at(hole: Int) -> Bool {
 }
 
 pub fn point_at(hole: Int?) { @pointed_at = hole }
+
+// Where in the window the pointer last moved to.
+var pointer = (0.0, 0.0)
+
+pub fn follow_pointer(event: PointerEvent) { @pointer = (event.client_x, event.client_y) }
+
+// A hole can come up under a mouse that's at rest, as a question closes. Its words mustn't then
+// hide the news that the answer was too late.
+pub fn enter(hole: Int, event: PointerEvent) {
+  if @news != moved_on or @pointer != (event.client_x, event.client_y) { point_at(hole) }
+}
 
 // What a press on a hole would do now.
 pub fn prospect(hole: Int) -> Text {
@@ -163,16 +181,35 @@ pub fn return_to_mother() {
 }
 
 fn go_back(earlier: Journal, message: Str) {
-  if await dialog.confirm(
+  answer = await ask(
     words.going_back(@game, earlier.game()),
+    "Go back",
     detail: "All that was played since that morning will be lost, and Undo won't bring it back.",
-    accept: "Go back",
+  )
+
+  if answer != :yes { return }
+  start_afresh(message)
+  save(journal => { journal = copy earlier })
+}
+
+// A yes is too late if another tab has saved since the question was asked, because it was about a
+// game that's gone.
+type Answer = yes | no | too_late
+
+fn ask(question: Str, accept: Str, detail: Str = "") -> Answer {
+  heard_before = @saves_heard
+  is_accepted = await dialog.confirm(
+    question,
+    detail: detail,
+    accept: accept,
     decline: "Keep playing",
     is_destructive: true,
-  ) {
-    start_afresh(message)
-    save(journal => { journal = copy earlier })
-  }
+  )
+
+  if not is_accepted { return :no }
+  if @saves_heard == heard_before { return :yes }
+  start_afresh(moved_on)
+  :too_late
 }
 
 // These three return false if the player would rather keep the game that they have.
@@ -184,15 +221,9 @@ pub fn switch_bear() -> Bool { await begin(@seed, not @game.has_bear()) }
 
 fn begin(wanted_seed: Int?, has_bear: Bool) -> Bool {
   // A game that's lost can still be taken back and won.
-  if @can_undo
-      and @game.ending != :survived
-      and not await dialog.confirm(
-        "Give up this winter?",
-        accept: "Give up",
-        decline: "Keep playing",
-        is_destructive: true,
-      ) {
-    return false
+  if @can_undo and @game.ending != :survived {
+    answer = await ask("Give up this winter?", "Give up")
+    if answer != :yes { return answer != :no }
   }
 
   fjord_seed = seed_to_start(wanted_seed, has_bear, Random.below(rolls))

@@ -1,6 +1,6 @@
 // No press spoils or erases a saved game without the player's knowing.
 import json
-import test_tabs { BrowserTab, css, open_tab, role, wait }
+import test_tabs { BoundingBox, BrowserTab, becomes_true, css, open_tab, role, wait }
 import ./helpers {
   accept, after_presses, is_asking, load, news, open_game, press_each, saved_text, text_of,
   to_the_hungry_pup,
@@ -179,4 +179,36 @@ test "no yes counts if the save has changed since its question was asked" {
     expect text_of(tab, "#day, #outcome")
       == (if meanwhile == :put_back { stage.heading } else { "Day 2 of 16" })
   })
+}
+
+test "a hole that comes up under the mouse doesn't hide that a yes was too late" {
+  set_time_limit(2m)
+  tab = open_game()
+  load(tab, 1, moves_to(:spring))
+  tab.click("Go back three days")
+  wait(1s)
+  yes = role(:button, "Go back")
+  (x, y) = load_hole_under(tab, tab.bounding_box(yes))
+  tab.point_at(yes, x, y)
+  tab.pointer_down()
+  tab.pointer_up()
+  expect becomes_true(5s, () => tab.count(css(".marker:hover")) == 1) and news(tab) == moved_on
+
+  tab.hover(css("h1"))
+  tab.hover("Cradle")
+  expect news(tab).starts_with("Cradle: ")
+}
+
+// Another tab saves a game that has a hole under the box. Returns the place in the box that's over
+// the hole's middle.
+fn load_hole_under(tab: BrowserTab, box: BoundingBox) -> (F64, F64) {
+  for seed in 2..=40 {
+    load(tab, seed, [:sleep])
+    for hole in tab.bounding_boxes(css(".marker:has(.cost)")) {
+      (x, y) = (hole.x + hole.width / 2.0 - box.x, hole.y + hole.height / 2.0 - box.y)
+      if 4.0 < x < box.width - 4.0 and 4.0 < y < box.height - 4.0 { return (x, y) }
+    }
+  }
+
+  panic("no hole was under it")
 }

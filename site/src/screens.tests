@@ -241,6 +241,25 @@ test "a double click on a button that goes back only asks, and a small phone sho
   }
 }
 
+test "a small phone shows that a yes came too late" {
+  set_time_limit(2m)
+  phone = Screen { width: 375, height: 667 }
+  tab = open_game()
+  show_on(tab, phone)
+  ways: List<List<Text>> = [["How to play", "Another fjord"], ["Go back three days"]]
+  for buttons in ways {
+    load(tab, 1, [])
+    scroll(tab, 2000.0)
+    load(tab, 1, finished_by(none))
+    for button in buttons { tab.tap(button) }
+    load(tab, 1, [:sleep], has_bear: true)
+    wait(1s)
+    tab.tap(css("[role=alertdialog] button:last-child"))
+    expect text_of(tab, "#news").contains("has moved on") and tab.count(css("dialog")) == 0
+    expect_news_in_view(tab, phone, "Den")
+  }
+}
+
 test "a small phone shows all of the guide, with its buttons" {
   set_time_limit(2m)
   phone = Screen { width: 375, height: 667 }
