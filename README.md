@@ -16,6 +16,9 @@ Press a hole to swim there and scrape it clear. The number beside it is the stre
 A press on a hole that has shut does nothing, and a double click counts as one press.
 Fish at the green grounds, take the pup swimming, and go home to nurse it.
 
+A tap in a hole's circle is for that hole, whatever lies over it. The circle is 72 m across, a little wider
+than the ring that shows the ice, and it's outlined under the mouse.
+
 A press takes the cheapest course, by way of holes that the seal knows. Each swim of a course may use
 the breath that the pup will have by then, up to its 240 m. A course comes up in no hole twice, and goes
 the cheapest way to each hole on it, so it makes no detour just to grow. That's its limit: a hole can be
@@ -34,10 +37,10 @@ button is a grayed "Fish". A press spends nothing, and gives the first of those 
 fish under the seal the button only dives, and so does a press on the seal's own hole, fish or no fish.
 
 A swim that would turn back takes two presses. The first spends and saves nothing. It says why the hole
-is too far, and puts the price of a try beside it, in a dashed box with an arrow. If the very next press
-is on the same hole, they try. A press anywhere else, a key for one of the day's buttons, a reload or
-another tab's save cancels it, and each further try takes two presses again. If there isn't the strength
-for a try, the press says so and offers none.
+is too far, and puts the price of a try beside it, in a dashed box with an arrow. The box keeps off the
+other holes where there's room. If the very next press is on the same hole, they try. A press anywhere
+else, a key for one of the day's buttons, a reload or another tab's save cancels it, and each further try
+takes two presses again. If there isn't the strength for a try, the press says so and offers none.
 
 Each button that ends the day has a forecast under its own name, and the morning is what that forecast
 said: each seal's fat, whether the pup goes unfed or lies out in the cold, and which holes shut. A gale,

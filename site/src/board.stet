@@ -3,13 +3,14 @@ import browser
 import ./markers { Markers }
 import ./paint/floes
 import ./paint/frame { Frame }
-import ./paint/geometry { Point }
+import ./paint/geometry { Point, point }
 import ./paint/ice
 import ./paint/map
 import ./paint/pen { sharpen }
 import ./play
 
 var is_tall = is_window_tall()
+var board_size = point(1, 1)
 
 live frame = Frame.around(play.fjord, @is_tall)
 live all_floes = floes.cut_ice(play.fjord.holes.map(hole => @frame.place(hole.origin)))
@@ -24,6 +25,11 @@ task follow_window {
     await Window.wait_for(["resize"])
     @is_tall = is_window_tall()
   }
+}
+
+fn keep_measured(board: HTMLElement) {
+  ResizeObserver(_ => @board_size = point(F64(board.client_width), F64(board.client_height)))
+    .observe(board)
 }
 
 fn keep_ice_painted(canvas: HTMLCanvasElement) {
@@ -49,7 +55,7 @@ fn keep_map_painted(canvas: HTMLCanvasElement) {
 }
 
 pub view Board() {
-  <div class="board">
+  <div class="board" on.mount={keep_measured(element)}>
     <canvas aria-hidden="true" on.mount={await keep_ice_painted(element)}></canvas>
     <canvas
       id="map"
@@ -57,6 +63,6 @@ pub view Board() {
       aria-label="A map of the sea ice"
       on.mount={await keep_map_painted(element)}
     ></canvas>
-    <Markers frame={@frame}/>
+    <Markers frame={@frame} board={@board_size}/>
   </div>
 }

@@ -43,6 +43,15 @@
   outline: 3px solid #14386b;
 }
 
+/* A press goes to the topmost part under it. So every hole's circle, which paints nothing, lies over
+   every name and price. That holds so long as a marker has no z-index or transform of its own. */
+.circle {
+  position: absolute;
+  inset: 0;
+  z-index: 3;
+  border-radius: 50%;
+}
+
 .name,
 .cost,
 .try {
@@ -89,12 +98,15 @@
 
 /* The price of a try differs from a cost in its shape, its border and its arrow, as well as color. */
 .try {
-  top: -12%;
-  left: 76%;
+  top: calc(50% + var(--south) * var(--meter));
+  left: calc(50% + var(--east) * var(--meter));
+  z-index: 2;
+  translate: -50% -50%;
   display: flex;
   align-items: center;
+  justify-content: center;
   gap: 0.15em;
-  padding: 0 0.25em;
+  width: calc(2.4em + 4px);
   border: 2px dashed #c8233d;
   border-radius: 2px;
   background: white;
@@ -102,7 +114,7 @@
   font-size: max(1em, 11px);
 }
 
-.marker:has(.try) {
+.marker:has(.try) > .name {
   z-index: 1;
 }
 

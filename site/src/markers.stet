@@ -1,4 +1,5 @@
 // A button lies over each hole on the map, so that the keyboard and a screen reader can use it too.
+import browser
 import icons { Icon }
 import ./paint/frame { Frame }
 import ./paint/geometry { Point }
@@ -8,38 +9,68 @@ import ./rules/game { Game }
 import ./rules/offer
 import ./tags
 
-pub view Markers(frame: Frame) {
+// `board` is the size in pixels of the box that the frame is fitted to.
+pub view Markers(frame: Frame, board: Point) {
   <div
     class="markers"
+    role="presentation"
     class.busy={playback.is_playing}
     style.--aspect="{frame.size.x / frame.size.y}"
     style.--meters="{frame.size.x}"
+    on.pointerdown={@touched = hole_touched(event)}
+    on.pointercancel={@touched = none}
   >
     for hole in 0..play.shown.sea.holes.size {
-      if offer.is_in_sight(play.shown, hole) { <Marker frame={frame} hole={hole}/> }
+      if offer.is_in_sight(play.shown, hole) { <Marker frame={frame} board={board} hole={hole}/> }
     }
   </div>
 }
 
-fn scent_side(frame: Frame, game: Game, hole: Int) -> tags.Side {
-  places = game.sea.holes.map(state => frame.place(state.origin, spread: F64(game.sea.spread)))
+// Where a hole is drawn, and where the others that are in sight are.
+fn places(frame: Frame, game: Game, hole: Int) -> (Point, List<Point>) {
+  all = game.sea.holes.map(state => frame.place(state.origin, spread: F64(game.sea.spread)))
   var others = List<Point>()
-  for other, place in places {
+  for other, place in all {
     if other != hole and offer.is_in_sight(game, other) { others.push(place) }
   }
 
-  tags.clearest_side(places[hole], others, game.bear_hole() == hole)
+  (all[hole], others)
 }
 
-// A double click counts as one press.
+fn scent_side(frame: Frame, game: Game, hole: Int) -> tags.Side {
+  (at, others) = places(frame, game, hole)
+  tags.clearest_side(at, others, game.bear_hole() == hole)
+}
+
+fn try_offset(frame: Frame, board: Point, game: Game, hole: Int) -> Point {
+  (at, others) = places(frame, game, hole)
+  tags.try_offset(at, others, frame, board)
+}
+
+// The hole that a finger came down on. A browser gives a tap to whichever button nearby it thinks
+// was meant, even if the finger is on another.
+var touched: Int? = none
+
+fn hole_touched(event: PointerEvent) -> Int? {
+  if not event.touch { return none }
+  marker = try document.element_from_point(event.client_x, event.client_y)?.closest(".marker")
+  (try marker.get_attribute("value")).to_int()
+}
+
+// A double click counts as one press. A key's press has no clicks, and no finger.
 fn press(hole: Int, event: PointerEvent) {
   event.stop_propagation()
-  if event.click_count < 2 { play.press_hole(hole) }
+  under_finger = @touched.take()
+  match event.click_count {
+    0 => play.press_hole(hole)
+    1 => play.press_hole(under_finger else hole)
+    else => {}
+  }
 }
 
 // A marker is drawn as far as the animation has got. But a press acts on the game as it really
 // stands, so that's the one that its words and its cost are for.
-view Marker(frame: Frame, hole: Int) {
+view Marker(frame: Frame, board: Point, hole: Int) {
   live state = play.shown.sea.holes[hole]
   live at = frame.percent(frame.place(@state.origin, spread: F64(play.shown.sea.spread)))
   live offered = offer.offer(play.game, hole)
@@ -50,6 +81,7 @@ view Marker(frame: Frame, hole: Int) {
     class.closing={@state.shuts_tonight()}
     style.left="{@at.x}%"
     style.top="{@at.y}%"
+    value="{hole}"
     aria-label={@state.name}
     aria-description={play.prospect(hole)}
     disabled={not play.game.is_under_way()}
@@ -59,12 +91,16 @@ view Marker(frame: Frame, hole: Int) {
     on.focus={play.point_at(hole)}
     on.blur={play.point_at(none)}
   >
+    <span class="circle"></span>
     if play.game.is_under_way()
         and @offered is :travel(course)
         and course.cost <= play.game.strength {
       <span class="cost">"{course.cost}"</span>
     } else if play.quote is some(quote) and quote.hole == hole {
-      <span class="try">"{quote.cost}"<Icon name={icons.iteration_cw}/></span>
+      offset = try_offset(frame, board, play.shown, hole)
+      <span class="try" style.--east="{offset.x}" style.--south="{offset.y}">
+        "{quote.cost}"<Icon name={icons.iteration_cw}/>
+      </span>
     }
     if play.shown.scent(hole) > 0 {
       <span class="scent {scent_side(frame, play.shown, hole).name}">

@@ -1,5 +1,6 @@
-// Finds room for the tag that shows a hole's scent. The sizes are in meters, as they are on a small
-// phone, where the map is most crowded.
+// Finds room beside a hole for the tag that shows its scent, and for the price of a try. The sizes
+// are in meters. All but the try's are as they are on a small phone, where the map is most crowded.
+import ./paint/frame { Frame }
 import ./paint/geometry { Point, point }
 
 // markers.css puts the tag's middle at about this offset from its hole.
@@ -15,6 +16,17 @@ data Box { middle: Point, size: Point }
 fn Box.overlap(self, other: Box) -> F64 {
   (apart, reach) = (@middle - other.middle, (@size + other.size) / 2.0)
   max(reach.x - apart.x.abs(), 0.0) * max(reach.y - apart.y.abs(), 0.0)
+}
+
+fn Box.distance_to(self, at: Point) -> F64 {
+  apart = at - @middle
+  max(apart.x.abs() - @size.x / 2.0, 0.0).hypot(max(apart.y.abs() - @size.y / 2.0, 0.0))
+}
+
+// How far this box sticks out of another.
+fn Box.overhang(self, outer: Box) -> F64 {
+  (apart, room) = (@middle - outer.middle, (outer.size - @size) / 2.0)
+  max(max(apart.x.abs() - room.x, apart.y.abs() - room.y), 0.0)
 }
 
 // A hole, its price and its name.
@@ -42,3 +54,46 @@ pub fn clearest_side(hole: Point, others: [Point], has_bear: Bool) -> Side {
 expect clearest_side(Point {}, [point(200, 0)], false) == :left
 expect clearest_side(Point {}, [point(-85, 20)], false) == :top
 expect clearest_side(Point {}, [point(-85, 20)], true) == :right
+
+// A hole's circle has this radius. Its own try's box comes closer, as far as the water's edge.
+const circle_radius = 36.0
+const try_gap = 19.0
+
+// Where the middle of a try's box goes, from its hole. It's at the upper right, unless it would
+// then be on another hole or off the board, whose size is in pixels.
+pub fn try_offset(hole: Point, others: [Point], frame: Frame, board: Point) -> Point {
+  scale = frame.scale_in(board)
+  in_view = Box { middle: frame.middle(), size: board / scale }
+
+  // This is the size that markers.css gives the box.
+  em = (14.0 * scale).clamp(11.0, 16.0)
+  size = point(2.4 * em + 4.0, 1.35 * em + 4.0) / scale
+
+  reach = size / 2.0 + point(try_gap, try_gap)
+  usual = point(reach.x, size.y / 2.0 - 45.0)
+  taken = others.flat_map(taken_by) + taken_by(hole)
+  best = ([usual] + places_around(reach)).min_by(offset => {
+    box = Box { middle: hole + offset, size }
+    intrusion = others.sum(other => max(circle_radius - box.distance_to(other), 0.0))
+    (
+      (intrusion + box.overhang(in_view)).ceil().to_int_clamped(),
+      offset != usual,
+      taken.sum(other => other.overlap(box).to_int_clamped()),
+    )
+  })
+
+  best else panic("there are no places")
+}
+
+// Places along the four sides of a rectangle, which reaches this far from its middle.
+fn places_around(reach: Point) -> List<Point> {
+  var places = List<Point>()
+  for step in -8..8 {
+    along = F64(step) / 8.0
+    for (x, y) in [(1.0, along), (along, -1.0), (-1.0, -along), (-along, 1.0)] {
+      places.push(point(x * reach.x, y * reach.y))
+    }
+  }
+
+  places
+}

@@ -8,6 +8,7 @@ import ./rules/fjord { Fjord }
 import ./rules/game { Game, Move }
 import ./rules/offer
 import ./rules/robot
+import ./rules/sea { den }
 
 with test_tabs
 
@@ -19,6 +20,14 @@ fn tap_at(tab: BrowserTab, at: Point) {
   board = tab.bounding_box(css(".board"))
   tab.finger_down(css(".board"), at.x - board.x, at.y - board.y)
   tab.finger_up()
+}
+
+fn click_at(tab: BrowserTab, at: Point) {
+  board = tab.bounding_box(css(".board"))
+  tab.point_at(css(".board"), at.x - board.x, at.y - board.y)
+  tab.pointer_down()
+  tab.pointer_up()
+  tab.hover(css("h1"))
 }
 
 fn open_on_phone() -> BrowserTab {
@@ -52,8 +61,10 @@ fn morning(seed: Int, day: Int, has_pup: Bool) -> Morning {
   var played = copy start
   days = robot.play_season(edit played, 100, teaches: false)
   var moves = days[..day - 1].flat_map(round => round)
+  woken = start.after(moves) else panic("a move was refused")
+  if woken.mother.at != den { moves.extend(offer.offer(woken, den).moves()) }
   if has_pup { moves.push(:take_pup) }
-  game = start.after(moves) else panic("she didn't wake in the den")
+  game = start.after(moves) else panic("she couldn't get to the pup")
 
   var too_far = List<Text>()
   for i, state in game.sea.holes {
@@ -134,20 +145,20 @@ fn outcome(tab: BrowserTab) -> (Text, Text, Text?) {
   (news(tab), text_of(tab, ".marker:has(.try)"), tab.stored(:local, "winter"))
 }
 
-// A tap at each place does just what Enter does on its hole.
+// A tap at each place does just what Enter does on its hole, and so does a click at some of them.
 fn expect_taps(tab: BrowserTab, morning: Morning, priced: Str?, places: [(Point, Text)]) {
-  for (at, name) in places {
+  for i, (at, name) in places {
     show(tab, morning, priced)
     tab.press_in(hole(name), "enter")
     by_key = outcome(tab)
     show(tab, morning, priced)
-    tap_at(tab, at)
+    if i % 4 == 3 { click_at(tab, at) } else { tap_at(tab, at) }
     expect outcome(tab) == by_key
   }
 }
 
 const crowded_mornings: List<(Int, Int, Text?)> = [
-  (34, 2, "Raven"), (1, 2, none), (3, 5, none), (7, 13, "Groan"),
+  (34, 2, "Raven"), (1, 2, none), (3, 5, none), (7, 13, "Thunder"),
 ]
 
 test "a tap anywhere in a hole's circle is for that hole, whatever lies over it or beside it" {
@@ -191,8 +202,9 @@ test "a try's box is beside its hole, and off the others and on the map wherever
   var tried = 0
   for (seed, day) in [(34, 2), (1, 2), (3, 5), (7, 13), (12, 9)] {
     shown = morning(seed, day, true)
+    show(tab, shown, none)
     for name in shown.too_far {
-      show(tab, shown, name)
+      tab.press_in(hole(name), "enter")
       (box, own) = (tab.bounding_box(css(".try")), tab.bounding_box(hole(name)))
       others = tab.bounding_boxes(css(".marker")).filter(circle => circle != own)
       board = tab.bounding_box(css(".board"))
