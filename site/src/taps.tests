@@ -52,6 +52,16 @@ test "a tap on Whisker cancels the try for Raven, which is beside it" {
   expect text_of(tab, "#strength b") == "27"
 }
 
+test "a tap on the name Sigh goes to Sigh, and not to Raven under it" {
+  tab = open_on_phone()
+  tab.tap("Sleep in the den")
+
+  // Which hole a browser would choose for this tap can turn on a single pixel.
+  name = tab.bounding_box(css("[aria-label='Sigh'] .name"))
+  tap_at(tab, middle(name) + point(0, each(0.0, 1.0, 2.0)))
+  expect news(tab).starts_with("She came up at Sigh") and text_of(tab, "#strength b") == "21"
+}
+
 // A morning with the pup along or not, and the names of the holes that are then too far.
 data Morning { seed: Int, moves: List<Move>, too_far: List<Text> }
 
