@@ -99,8 +99,9 @@ fn distance(box: BoundingBox, corner: F64, at: Point) -> F64 {
   point(max(x, 0.0), max(y, 0.0)).length() + min(max(x, y), 0.0) - corner
 }
 
-// A hole's circle, name or price.
-data Part { hole: Text, box: BoundingBox, corner: F64, is_circle: Bool = false }
+type Kind = circle | name | price
+
+data Part { hole: Text, kind: Kind, box: BoundingBox, corner: F64 }
 
 fn Part.distance_to(self, at: Point) -> F64 { distance(@box, @corner, at) }
 
@@ -111,13 +112,16 @@ fn parts(tab: BrowserTab, morning: Morning, priced: Str?) -> List<Part> {
 
   // The holes are drawn in order, except that one with a try's price is drawn over the rest.
   for name in game.sea.holes.map(state => state.name).sorted_by(name => priced == name[..]) {
-    for box in tab.bounding_boxes(css("[aria-label='{name}'] :is(.cost, .try, .name)")) {
-      is_try = priced == name[..] and box == tab.bounding_box(css(".try"))
-      labels.push(Part { hole: name, box, corner: if is_try { 2.0 } else { box.height / 2.0 } })
+    for (class, kind) in [("cost", Kind.price), ("name", :name), ("try", :price)] {
+      target = css("[aria-label='{name}'] .{class}")
+      if tab.count(target) == 0 { continue }
+      box = tab.bounding_box(target)
+      corner = if class == "try" { 2.0 } else { box.height / 2.0 }
+      labels.push(Part { hole: name, kind, box, corner })
     }
 
     box = tab.bounding_box(hole(name))
-    circles.push(Part { hole: name, box, corner: box.width / 2.0, is_circle: true })
+    circles.push(Part { hole: name, kind: :circle, box, corner: box.width / 2.0 })
   }
 
   labels + circles
@@ -155,15 +159,28 @@ fn outcome(tab: BrowserTab) -> (Text, Text, Text?) {
   (news(tab), text_of(tab, ".marker:has(.try)"), tab.stored(:local, "winter"))
 }
 
-// A tap at each place does just what Enter does on its hole, and so does a click at some of them.
-fn expect_taps(tab: BrowserTab, morning: Morning, priced: Str?, places: [(Point, Text)]) {
+// A press does just what Enter does on the named hole.
+fn expect_press(tab: BrowserTab, morning: Morning, priced: Str?, name: Str, press: fn()) {
+  show(tab, morning, priced)
+  tab.press_in(hole(name), "enter")
+  by_key = outcome(tab)
+  show(tab, morning, priced)
+  press()
+  expect outcome(tab) == by_key
+}
+
+// Presses crowded places on the wanted parts, most by touch and some with the mouse.
+fn expect_presses(seed: Int, day: Int, priced: Str?, is_wanted: fn(Part) -> Bool) {
+  tab = open_on_phone()
+  shown = morning(seed, day, priced is not none)
+  show(tab, shown, priced)
+  var rng = random.new(seed)
+  places = crowded_places(parts(tab, shown, priced), is_wanted, edit rng)
+  expect places.size >= 10
   for i, (at, name) in places {
-    show(tab, morning, priced)
-    tab.press_in(hole(name), "enter")
-    by_key = outcome(tab)
-    show(tab, morning, priced)
-    if i % 4 == 3 { click_at(tab, at) } else { tap_at(tab, at) }
-    expect outcome(tab) == by_key
+    expect_press(tab, shown, priced, name, () => {
+      if i % 4 == 3 { click_at(tab, at) } else { tap_at(tab, at) }
+    })
   }
 }
 
@@ -174,13 +191,13 @@ const crowded_mornings: List<(Int, Int, Text?)> = [
 test "a tap anywhere in a hole's circle is for that hole, whatever lies over it or beside it" {
   set_time_limit(3m)
   (seed, day, priced) = each(crowded_mornings)
-  tab = open_on_phone()
-  shown = morning(seed, day, priced is not none)
-  show(tab, shown, priced)
-  var rng = random.new(seed)
-  places = crowded_places(parts(tab, shown, priced), part => part.is_circle, edit rng)
-  expect places.size >= 10
-  expect_taps(tab, shown, priced, places)
+  expect_presses(seed, day, priced, part => part.kind == :circle)
+}
+
+test "outside the circles, a tap on what shows of a name or a price is for its own hole" {
+  set_time_limit(3m)
+  (seed, day, priced) = each(crowded_mornings)
+  expect_presses(seed, day, priced, part => part.kind != :circle)
 }
 
 // Whether a box is wholly on the map, and at least `margin` from each of some circles.
