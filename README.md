@@ -17,7 +17,9 @@ A press on a hole that has shut does nothing, and a double click counts as one p
 Fish at the green grounds, take the pup swimming, and go home to nurse it.
 
 A tap in a hole's circle is for that hole, whatever lies over it. The circle is 72 m across, a little wider
-than the ring that shows the ice, and it's outlined under the mouse.
+than the ring that shows the ice, and it's outlined under the mouse. Outside the circles, a tap on a name or
+a price is for its own hole, and where two overlap it's for the one on top. A finger on bare ice that has
+just missed a hole still presses it.
 
 A press takes the cheapest course, by way of holes that the seal knows. Each swim of a course may use
 the breath that the pup will have by then, up to its 240 m. A course comes up in no hole twice, and goes
@@ -188,6 +190,9 @@ So do these:
 - **No swim turns back unless the press before it gave its price.** Holes are pressed at random in both
   winters, by mouse, touch and keyboard, with everything that cancels a try in between. A double click on
   each hole is compared with a single one.
+- **A tap is for the hole that it's on.** On a small phone, crowded places on circles, names and prices are
+  tapped or clicked on four mornings, and compared with Enter on that hole. Near misses are tapped on two.
+  The box of every try on five mornings is checked on four screens.
 - **The "Fish" button does what it says.** It's pressed all through both winters, with the bear and
   without, and its name and number are compared with the save, as is one Undo. The trip is compared with
   two presses on its hole in 60 fjords.

@@ -70,7 +70,6 @@
   gap: 0.35em;
   padding: 0 0.45em;
   background: #f4f9ffb0;
-  pointer-events: none;
 }
 
 .fish {
@@ -158,6 +157,7 @@
 
 .shut .name {
   top: 76%;
+  padding: 0;
   background: none;
   color: #52719d;
   font-weight: 400;

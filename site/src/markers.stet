@@ -1,6 +1,6 @@
 // A button lies over each hole on the map, so that the keyboard and a screen reader can use it too.
-import browser
 import icons { Icon }
+import ./finger
 import ./paint/frame { Frame }
 import ./paint/geometry { Point }
 import ./play
@@ -17,8 +17,12 @@ pub view Markers(frame: Frame, board: Point) {
     class.busy={playback.is_playing}
     style.--aspect="{frame.size.x / frame.size.y}"
     style.--meters="{frame.size.x}"
-    on.pointerdown={@touched = hole_touched(event)}
+    on.pointerdown={
+      is_tap = event.touch and play.game.is_under_way()
+      @touched = if is_tap { finger.hole_touched(event, frame, play.shown) } else { none }
+    }
     on.pointercancel={@touched = none}
+    on.click={if @touched is some(hole) { press(hole, event) }}
   >
     for hole in 0..play.shown.sea.holes.size {
       if offer.is_in_sight(play.shown, hole) { <Marker frame={frame} board={board} hole={hole}/> }
@@ -47,15 +51,8 @@ fn try_offset(frame: Frame, board: Point, game: Game, hole: Int) -> Point {
   tags.try_offset(at, others, frame, board)
 }
 
-// The hole that a finger came down on. A browser gives a tap to whichever button nearby it thinks
-// was meant, even if the finger is on another.
+// The hole that the latest tap is for, if that isn't left to the browser.
 var touched: Int? = none
-
-fn hole_touched(event: PointerEvent) -> Int? {
-  if not event.touch { return none }
-  marker = try document.element_from_point(event.client_x, event.client_y)?.closest(".marker")
-  (try marker.get_attribute("value")).to_int()
-}
 
 // A double click counts as one press. A key's press has no clicks, and no finger.
 fn press(hole: Int, event: PointerEvent) {

@@ -56,7 +56,7 @@ expect clearest_side(Point {}, [point(-85, 20)], false) == :top
 expect clearest_side(Point {}, [point(-85, 20)], true) == :right
 
 // A hole's circle has this radius. Its own try's box comes closer, as far as the water's edge.
-const circle_radius = 36.0
+pub const circle_radius = 36.0
 const try_gap = 19.0
 
 // Where the middle of a try's box goes, from its hole. It's at the upper right, unless it would

@@ -127,9 +127,13 @@ fn parts(tab: BrowserTab, morning: Morning, priced: Str?) -> List<Part> {
   labels + circles
 }
 
-// The part that a place is on. It's none if that's in doubt, within a pixel of an edge.
+// Chromium looks for what's under a square pixel, so a place this near to an edge is on either
+// side.
+const doubt = 1.5
+
+// The part that a place is on, unless that's in doubt.
 fn part_at(all: [Part], at: Point) -> Part? {
-  part = try all.last_where(part => part.distance_to(at) < 1.0)
+  part = try all.last_where(part => part.distance_to(at) < doubt)
   if part.distance_to(at) < -1.0 { part } else { none }
 }
 
@@ -198,6 +202,31 @@ test "outside the circles, a tap on what shows of a name or a price is for its o
   set_time_limit(3m)
   (seed, day, priced) = each(crowded_mornings)
   expect_presses(seed, day, priced, part => part.kind != :circle)
+}
+
+test "a finger that just misses a hole still presses it, even if another's name is nearer" {
+  set_time_limit(3m)
+  tab = open_on_phone()
+  shown = morning(each(1, 34), 2, true)
+  show(tab, shown, none)
+  all = parts(tab, shown, none)
+  var rng = random.new(1), places = List<(Point, Text)>()
+  for circle in all.filter(part => part.kind == :circle) {
+    for _ in 0..60 {
+      at = middle(circle.box)
+        + polar(rng.float() * math.tau, circle.corner + 2.0 + 4.0 * rng.float())
+      near = all.filter(part => part.hole != circle.hole and part.distance_to(at) < 12.0)
+      if all.all(part => part.distance_to(at) > doubt)
+          and near.all(part => part.kind == :name)
+          and near.any(part => part.distance_to(at) < circle.distance_to(at)) {
+        places.push((at, circle.hole))
+      }
+    }
+  }
+
+  for (at, name) in rng.sample(places, 12) {
+    expect_press(tab, shown, none, name, () => tap_at(tab, at))
+  }
 }
 
 // Whether a box is wholly on the map, and at least `margin` from each of some circles.
