@@ -111,6 +111,20 @@ forecasts where the bear will be, under its own name, and one that gets a seal c
 other loss. On the night before spring the forecast is that the bear will be away, unless the game would
 be lost.
 
+### Limits
+
+- With the pup along, "Fish" can say that they can get to no fish, though several presses would get there.
+- With the pup along, one press can cost more than the same trip made hole by hole.
+- A pup with little fat can swim and lie out for nothing, since its fat stops at 0 before the milk is added.
+- The advice can say to take the pup to the nearest hole when its breath reaches none.
+- Where two holes share a ground, the advice can say that one has fish under it while the map shows 0.
+- Spring can light a ground that it doesn't count, though it says that what's lit is what the pup will know.
+- On a small phone on its side, such as 667 by 375, over half of the map and all of the caption are out of
+  view until the page is scrolled, so a refused press can seem to do nothing.
+- Nothing is said of a damaged save: one that's cut short opens as a new game, and one with a refused turn
+  opens just before that turn.
+- The notice that a save has failed has a "Dismiss" that's dark on dark, and hard to read.
+
 ## What's proved
 
 The proofs are of the rules, in `site/src/rules/`, and of one piece of advice. What else the page draws
@@ -157,8 +171,9 @@ So do these:
 - **A forecast comes true:** each seal's fat, whether the pup is fed, the cold, the gale, the holes in
   sight that shut, where the bear is, and the ending (`forecast.stet`). It names a loss just when a seal
   would starve, be shut in or be caught, and every loss has words of warning.
-- **After a dive that the advice asks for, sleeping there or going home to sleep is safe** for that night
-  (`advice.stet`). That it does ask when a dive is safe, and the words of its warning, are only tested.
+- **If the advice says to press the hole again to dive, then after that dive at least one of "Sleep here" and
+  "Home to sleep" doesn't lose the game that night** (`advice.stet`). That it does say so when a dive is safe,
+  and what its warnings say, are only tested.
 - **A turn is added to the save whole or not at all,** and the saved game is then the one that its moves
   lead to. Undo drops just the last turn. No move, Undo or going back changes the choice of the bear
   (`journal.stet`). A save holds only the fjord's number, that choice and the moves, so even one that was
@@ -198,6 +213,8 @@ So do these:
   two presses on its hole in 60 fjords.
 - That a hole in sight is offered a course wherever there is one, and that it's the one described above.
   So are when "Home to sleep" is offered, when a hole's words blame the bear, and the rest of the advice.
+- **The advice before a dive agrees with the buttons after it.** Each kind of dive that's met by wandering
+  through both winters of three fjords is made on the page, and the warning signs are compared.
 - That no button but Undo erases a move without asking, unless the game is won, and that none changes a
   game that its tab hasn't shown. Every question is also accepted after another tab's save.
 - **Each button that goes back leads to its own morning.** They're pressed in spring and at every ending,
@@ -215,6 +232,7 @@ So do these:
 | `rules/` | The game, with no vars or views. Start at `game.stet`. `promises`, `rulebook` and `lengths` are only for claims, and `solver` is only for tests and `slow/`. |
 | `paint/` | The map and the close-up, each painted from a `Scene`. |
 | `play.stet`, `playback.stet` | The saved game, and the moves that are still being acted out. |
+| `finger.stet`, `tags.stet` | Which hole a tap is for, and where there's room beside a hole for a scent or a try's price. |
 | The rest | The views and their words. `app.stet` puts them together. |
 
 The page uses Stet's look, icons, dialogs and shortcuts. It leaves out tooltips and toasts, since one
