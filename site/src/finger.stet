@@ -10,11 +10,13 @@ import ./tags
 // A finger that's within this many pixels of a hole's circle has only just missed it.
 const near_miss = 12.0
 
-// `event` is the finger's coming down, as the box that covers the frame hears it. The result is none
-// if the browser's choice should stand.
+// `event` is the finger's coming down, as the box that covers the frame hears it. The result is
+// none if the browser's choice should stand.
 pub fn hole_touched(event: PointerEvent, frame: Frame, game: Game) -> Int? {
   under = try document.element_from_point(event.client_x, event.client_y)
-  if under.closest(".marker") is some(marker) { return (try marker.get_attribute("value")).to_int() }
+  if under.closest(".marker") is some(marker) {
+    return (try marker.get_attribute("value")).to_int()
+  }
 
   // On bare ice the browser may choose a circle or a price. But names are wide, and mustn't draw a
   // near miss away from a hole.
