@@ -1,5 +1,5 @@
 import test_tabs { BrowserTab, becomes_true, css }
-import ./helpers { hole, news, open_game, text_of }
+import ./helpers { after_presses, hole, news, open_game, text_of }
 
 with test_tabs
 
@@ -31,6 +31,13 @@ test "sleeping away from the den leaves the pup unfed" {
   tab.click(hole("Anvil"))
   tab.click("Sleep here")
   expect figures(tab) == "Day 2 of 16 | 30 | 7 | 3"
+}
+
+test "the pup joins her and leaves her at the den, for no strength" {
+  tab = after_presses(["S", "P"])
+  expect news(tab) == "The pup slipped into the water after her."
+  tab.press("p")
+  expect news(tab) == "The pup hauled out into the den." and text_of(tab, "#strength b") == "30"
 }
 
 test "the pup's map grows only with the swims that it finishes" {

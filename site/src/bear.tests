@@ -86,6 +86,18 @@ test "the advice warns of the bear when she's too tired to go home" {
   expect text_of(tab, ".urgent") == "The bear will catch her tonight if she sleeps here."
 }
 
+test "if she would both starve and be caught, it's the starving that's forecast and told" {
+  tab = braved(["S", "S", "Cradle"])
+  said = tab.texts(css("#tonight section")).first_where(part => part.starts_with("Sleep here"))
+    else panic("there's no forecast")
+  expect said.contains("She will starve.") and said.contains("The bear will be at Cradle.")
+  expect not said.contains("catch")
+  tab.click("Sleep here")
+  expect text_of(tab, "#outcome") == "The mother has starved"
+  expect text_of(tab, "#story")
+    == "She lasted until day 3. The fish come back only one a night, so she needs holes open at several grounds."
+}
+
 test "the bear takes the later of two equal scents, and a course goes around it" {
   set_time_limit(2m)
   tab = braved(["Kettle", "Fish"])

@@ -42,10 +42,11 @@ pub fn after_presses(names: [Text]) -> BrowserTab {
   tab
 }
 
-// Each name is a hole's, or a button's words.
+// Each name is a hole's, a button's words or a key.
 pub fn press_each(tab: BrowserTab, names: [Text]) {
   for name in names {
     match name {
+      "F" | "P" | "S" => tab.press(name.lower_ascii())
       "Fish" => tab.click(css("#fish"))
       "Home to sleep" => tab.click(css("#bedtime"))
       else => tab.click(name)

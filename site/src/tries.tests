@@ -33,6 +33,21 @@ test "a tap on a hole that's too far gives the price of a try, and only the next
   expect figures(tab) == "27 | breath 107 m" and priced(tab) == "3 Anvil"
 }
 
+test "a strange hole beyond half of her breath can only be tried for" {
+  tab = after_presses(["F", "Sleep here", "S", "S", "S", "Groan"])
+  expect news(tab)
+    == "Groan: 1 step of ice, never visited. It's 195 m, and a strange hole has to be within half a breath. Trying and turning back takes 4 strength. Press it again to try."
+  tab.click(hole("Groan"))
+  expect news(tab) == "She turned back after 120 m, while there was breath to spare."
+  expect text_of(tab, "#strength b") == "26"
+}
+
+test "a hole beyond her whole breath says how long that lasts" {
+  tab = after_presses(["S", "S", "F", "Sleep here", "Sleep here", "Groan"])
+  expect news(tab).contains("It's 403 m, and a breath lasts 240 m.")
+  expect text_of(tab, "#strength b") == "30"
+}
+
 test "a press on another hole cancels a try, and giving a price is nothing to undo" {
   tab = with_pup()
   for name in ["Anvil", "Blue Eye", "Anvil"] { tab.click(hole(name)) }
