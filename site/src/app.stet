@@ -1,7 +1,7 @@
 import widgets/dialog
 import widgets/shortcuts
-import ./advice { advice }
 import ./board { Board }
+import ./caption { Caption }
 import ./controls { Controls }
 import ./guide { Guide }
 import ./orders
@@ -23,10 +23,14 @@ view Page() {
         orders.give(order)
       }
     }
-    on.pointermove={play.follow_pointer(event)}
+    on.pointermove={caption.follow_pointer(event)}
   >
     // A hole keeps its clicks to itself, so one that gets here is a press on something else.
-    <div class="game" role="presentation" on.click={if event.click_count < 2 { play.cancel_try() }}>
+    <div
+      class="game"
+      role="presentation"
+      on.click={if event.click_count < 2 { caption.cancel_try() }}
+    >
       <Board/>
       <Caption/>
       <Side/>
@@ -50,24 +54,4 @@ view Side() {
       <Outcome game={play.game}/>
     }
   </aside>
-}
-
-view Caption() {
-  live tip = advice(play.game, play.usual_morning)
-
-  // The caption may have been scrolled down to the advice.
-  task show_news {
-    restart on play.news, play.quote
-
-    Window.scroll("caption", 0, 0)
-  }
-
-  <div id="caption" class="caption">
-    <p id="news" role="status">
-      if play.aim is some(hole) { {play.prospect(hole)} } else { {play.news} }
-    </p>
-    if play.game.is_under_way() {
-      <p id="advice" class.urgent={@tip.is_urgent}>{@tip.text}</p>
-    }
-  </div>
 }

@@ -1,5 +1,6 @@
 // The map: one canvas for the floes, and another over it for all that moves.
 import browser
+import ./caption
 import ./markers { Markers }
 import ./paint/floes
 import ./paint/frame { Frame }
@@ -50,7 +51,7 @@ fn keep_map_painted(canvas: HTMLCanvasElement) {
   pen = canvas.get_context("2d") else return
   loop {
     now = await Window.next_frame()
-    play.with_scene(now, scene => map.paint(pen, sharpen(canvas), @frame, scene, play.aim))
+    play.with_scene(now, scene => map.paint(pen, sharpen(canvas), @frame, scene, caption.aim))
   }
 }
 

@@ -1,5 +1,6 @@
 // A button lies over each hole on the map, so that the keyboard and a screen reader can use it too.
 import icons { Icon }
+import ./caption
 import ./finger
 import ./paint/frame { Frame }
 import ./paint/geometry { Point }
@@ -80,20 +81,20 @@ view Marker(frame: Frame, board: Point, hole: Int) {
     style.top="{@at.y}%"
     value="{hole}"
     aria-label={@state.name}
-    aria-description={play.prospect(hole)}
+    aria-description={caption.prospect(hole)}
     disabled={not play.game.is_under_way()}
     on.click={press(hole, event)}
-    on.pointerenter={play.enter(hole, event)}
-    on.pointerleave={play.point_at(none)}
-    on.focus={play.point_at(hole)}
-    on.blur={play.point_at(none)}
+    on.pointerenter={caption.enter(hole, event)}
+    on.pointerleave={caption.point_at(none)}
+    on.focus={caption.point_at(hole)}
+    on.blur={caption.point_at(none)}
   >
     <span class="circle"></span>
     if play.game.is_under_way()
         and @offered is :travel(course)
         and course.cost <= play.game.strength {
       <span class="cost">"{course.cost}"</span>
-    } else if play.quote is some(quote) and quote.hole == hole {
+    } else if caption.quote is some(quote) and quote.hole == hole {
       offset = try_offset(frame, board, play.shown, hole)
       <span class="try" style.--east="{offset.x}" style.--south="{offset.y}">
         "{quote.cost}"<Icon name={icons.iteration_cw}/>

@@ -1,5 +1,6 @@
 // The side panel on a day of swimming: how the seals are, and what the night will bring.
 import icons { Icon }
+import ./caption
 import ./orders
 import ./play
 import ./rules/fat { most_fat }
@@ -26,7 +27,7 @@ pub view Day(game: Game) {
 }
 
 pub view Seals(game: Game) {
-  live planned = if play.aim is some(hole) { offer.offer(play.game, hole).cost() } else { 0 }
+  live planned = if caption.aim is some(hole) { offer.offer(play.game, hole).cost() } else { 0 }
 
   <section class="seals">
     <div id="strength" class="gauge strength">

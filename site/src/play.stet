@@ -1,6 +1,7 @@
 // The game in progress, which is saved in the browser after every turn.
 import storage
 import widgets/dialog
+import ./caption { News }
 import ./paint/scene { Beat, Scene }
 import ./playback
 import ./rules/fjord { Fjord, first_seed, rolls, seed_to_start }
@@ -10,8 +11,6 @@ import ./rules/meal { next_meal }
 import ./rules/offer { Quote }
 import ./words
 
-const moved_on = "The game has moved on in another tab, so that wasn't done."
-
 live saved = storage.slot("winter", Journal { seed: first_seed }, on.outside_change: catch_up())
 
 // How many of other tabs' saves this one has heard of.
@@ -19,7 +18,7 @@ var saves_heard = 0
 
 fn catch_up() {
   @saves_heard += 1
-  start_afresh("")
+  start_afresh(:said(""))
 }
 
 live seed = @saved.value.seed
@@ -37,50 +36,8 @@ pub live usual_morning = @game.after(offer.bedtime(@game)) else @game
 // What the "Fish" button offers.
 pub live meal = next_meal(@game)
 
-// What came of the latest press.
-pub var news = ""
-
-// The hole that the pointer or the focus is on.
-var pointed_at: Int? = none
-
-// The price of a try, if the latest press gave one. It lasts only until the next press.
-pub var quote: Quote? = none
-
-pub live aim = if @pointed_at is some(hole) and can_aim_at(hole) {
-  some(hole)
-} else {
-  @quote?.hole
-}
-
-fn can_aim_at(hole: Int) -> Bool {
-  @game.is_under_way()
-    and @game.sea.has_hole(hole)
-    and hole != @game.leader().at
-    and offer.is_in_sight(@game, hole)
-}
-
-pub fn point_at(hole: Int?) { @pointed_at = hole }
-
-// Where in the window the pointer last moved to.
-var pointer = (0.0, 0.0)
-
-pub fn follow_pointer(event: PointerEvent) { @pointer = (event.client_x, event.client_y) }
-
-// A hole can come up under a mouse that's at rest, as a question closes. Its words mustn't then
-// hide the news that the answer was too late.
-pub fn enter(hole: Int, event: PointerEvent) {
-  if @news != moved_on or @pointer != (event.client_x, event.client_y) { point_at(hole) }
-}
-
-// What a press on a hole would do now.
-pub fn prospect(hole: Int) -> Text {
-  words.prospect(@game, hole) + (if @quote?.hole == hole { " Press it again to try." } else { "" })
-}
-
-pub fn cancel_try() { @quote = none }
-
 pub fn press_hole(hole: Int) {
-  pressed = offer.press(@game, hole, @quote)
+  pressed = offer.press(@game, hole, caption.quote)
 
   // A way around the bear that's too tiring would be refused, so the press gives its words instead.
   is_too_tiring = offer.offer(@game, hole) is :travel(_) and offer.is_cut_off_by_bear(@game, hole)
@@ -105,23 +62,18 @@ pub fn go_fishing() {
 fn explain(message: Str, quote: Quote? = none) {
   seen = copy @saved.value
   @saved.read_again()
-  if @saved.value != seen { return start_afresh(moved_on) }
+  if @saved.value != seen { return start_afresh(:too_late) }
 
-  @pointed_at = none
-  @quote = quote
-  @news = message
+  caption.tell(:said(message), quote: quote)
 }
 
 // Makes all of the moves, or says why it can't and makes none of them.
 pub fn take_turn(moves: [Move]) {
-  @pointed_at = none
-  cancel_try()
-
   var now = copy @game, report = "", beats = List<Beat>()
   for move in moves {
     was = copy now
     event = now.play(move) catch reason {
-      @news = words.refusal(@game, reason)
+      caption.tell(:said(words.refusal(@game, reason)))
       return
     }
 
@@ -129,7 +81,7 @@ pub fn take_turn(moves: [Move]) {
     beats.extend(scene.beats_for(was, event, now))
   }
 
-  @news = report
+  caption.tell(:said(report))
   playback.add(beats)
   save(journal => journal.record(moves))
 }
@@ -144,15 +96,13 @@ fn save(change: pure fn(edit Journal)) {
     true
   })
 
-  if not was_current { start_afresh(moved_on) }
+  if not was_current { start_afresh(:too_late) }
 }
 
 // The game is about to jump, so whatever was being acted out no longer leads to it.
-fn start_afresh(message: Str) {
+fn start_afresh(take news: News) {
   playback.stop()
-  @pointed_at = none
-  cancel_try()
-  @news = message
+  caption.tell(news)
 }
 
 pub fn with_scene(milliseconds: F64, paint: fn(Scene)) {
@@ -161,7 +111,9 @@ pub fn with_scene(milliseconds: F64, paint: fn(Scene)) {
 }
 
 pub fn undo() {
-  start_afresh(if @can_undo { "That's taken back." } else { "There's nothing to take back." })
+  start_afresh(
+    :said(if @can_undo { "That's taken back." } else { "There's nothing to take back." })
+  )
   save(journal => journal.undo())
 }
 
@@ -188,7 +140,7 @@ fn go_back(earlier: Journal, message: Str) {
   )
 
   if answer != :yes { return }
-  start_afresh(message)
+  start_afresh(:said(message))
   save(journal => { journal = copy earlier })
 }
 
@@ -208,7 +160,7 @@ fn ask(question: Str, accept: Str, detail: Str = "") -> Answer {
 
   if not is_accepted { return :no }
   if @saves_heard == heard_before { return :yes }
-  start_afresh(moved_on)
+  start_afresh(:too_late)
   :too_late
 }
 
@@ -228,11 +180,13 @@ fn begin(wanted_seed: Int?, has_bear: Bool) -> Bool {
 
   fjord_seed = seed_to_start(wanted_seed, has_bear, Random.below(rolls))
   start_afresh(
-    if wanted_seed is some(wanted) and wanted != fjord_seed {
-      "The bear doesn't hunt there, so this is another fjord."
-    } else {
-      "The sea has frozen, and a pup is born in the snow."
-    }
+    :said(
+      if wanted_seed is some(wanted) and wanted != fjord_seed {
+        "The bear doesn't hunt there, so this is another fjord."
+      } else {
+        "The sea has frozen, and a pup is born in the snow."
+      }
+    )
   )
 
   save(journal => { journal = Journal { seed: fjord_seed, has_bear } })
