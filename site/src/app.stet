@@ -9,6 +9,7 @@ import ./outcome { Outcome }
 import ./panel
 import ./play
 import ./playback
+import ./save
 import ./vista { Vista }
 
 // No question goes around the check that the game hasn't moved on while it was open.
@@ -43,15 +44,15 @@ view Page() {
 view Side() {
   <aside class="side">
     <Vista/>
-    if play.game.is_under_way() or playback.is_playing {
-      <panel.Day game={play.shown}/>
+    if save.game.is_under_way() or playback.is_playing {
+      <panel.Day game={playback.shown}/>
       <div class="dock">
-        <panel.Seals game={play.shown}/>
+        <panel.Seals game={playback.shown}/>
         <Controls/>
       </div>
-      if play.game.is_under_way() { <panel.Tonight game={play.game}/> }
+      if save.game.is_under_way() { <panel.Tonight game={save.game}/> }
     } else {
-      <Outcome game={play.game}/>
+      <Outcome game={save.game}/>
     }
   </aside>
 }

@@ -8,13 +8,14 @@ import ./paint/geometry { Point, point }
 import ./paint/ice
 import ./paint/map
 import ./paint/pen { sharpen }
-import ./play
+import ./playback
+import ./save
 
 var is_tall = is_window_tall()
 var board_size = point(1, 1)
 
-live frame = Frame.around(play.fjord, @is_tall)
-live all_floes = floes.cut_ice(play.fjord.holes.map(hole => @frame.place(hole.origin)))
+live frame = Frame.around(save.fjord, @is_tall)
+live all_floes = floes.cut_ice(save.fjord.holes.map(hole => @frame.place(hole.origin)))
 
 fn is_window_tall() -> Bool {
   (width, height) = Window.size()
@@ -39,7 +40,7 @@ fn keep_ice_painted(canvas: HTMLCanvasElement) {
   loop {
     now = await Window.next_frame()
     size = sharpen(canvas)
-    play.with_scene(now, scene => {
+    playback.with_scene(now, scene => {
       wanted = (size, @frame, scene.spread())
       if painted != wanted { ice.paint(pen, size, @frame, @all_floes, scene.spread()) }
       painted = wanted
@@ -51,7 +52,7 @@ fn keep_map_painted(canvas: HTMLCanvasElement) {
   pen = canvas.get_context("2d") else return
   loop {
     now = await Window.next_frame()
-    play.with_scene(now, scene => map.paint(pen, sharpen(canvas), @frame, scene, caption.aim))
+    playback.with_scene(now, scene => map.paint(pen, sharpen(canvas), @frame, scene, caption.aim))
   }
 }
 

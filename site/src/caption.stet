@@ -3,6 +3,7 @@
 import ./advice { advice }
 import ./play
 import ./rules/offer { Quote }
+import ./save
 import ./words
 
 // What came of the latest press. It's `too_late` if another tab had saved first.
@@ -27,10 +28,10 @@ pub live aim = if @pointed_at is some(hole) and can_aim_at(hole) {
 }
 
 fn can_aim_at(hole: Int) -> Bool {
-  play.game.is_under_way()
-    and play.game.sea.has_hole(hole)
-    and hole != play.game.leader().at
-    and offer.is_in_sight(play.game, hole)
+  save.game.is_under_way()
+    and save.game.sea.has_hole(hole)
+    and hole != save.game.leader().at
+    and offer.is_in_sight(save.game, hole)
 }
 
 // Replaces all that the caption was saying of a hole or of an earlier press.
@@ -54,7 +55,7 @@ pub fn enter(hole: Int, event: PointerEvent) {
 
 // What a press on a hole would do now.
 pub fn prospect(hole: Int) -> Text {
-  words.prospect(play.game, hole)
+  words.prospect(save.game, hole)
     + (if @quote?.hole == hole { " Press it again to try." } else { "" })
 }
 
@@ -66,7 +67,7 @@ fn News.text(self) -> Text {
 }
 
 pub view Caption() {
-  live tip = advice(play.game, play.usual_morning)
+  live tip = advice(save.game, play.usual_morning)
 
   // The caption may have been scrolled down to the advice.
   task show_news {
@@ -79,7 +80,7 @@ pub view Caption() {
     <p id="news" role="status">
       if @aim is some(hole) { {prospect(hole)} } else { {@news.text()} }
     </p>
-    if play.game.is_under_way() {
+    if save.game.is_under_way() {
       <p id="advice" class.urgent={@tip.is_urgent}>{@tip.text}</p>
     }
   </div>

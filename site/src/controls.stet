@@ -4,6 +4,7 @@ import ./orders { Order }
 import ./play
 import ./rules/offer
 import ./rules/sea { den }
+import ./save
 import ./words
 
 // A double click would cost a whole day, so only Undo counts its second press.
@@ -17,14 +18,14 @@ pub view Controls() {
       <span class="words">
         "Fish"
         if play.meal is :trip(trip) {
-          " at " <span class="place">{play.game.sea.holes[trip.hole].name}</span>
+          " at " <span class="place">{save.game.sea.holes[trip.hole].name}</span>
         }
       </span>
       <small>"{play.meal.cost()}"</small>
     </OrderButton>
-    if play.game.season == :nursing {
+    if save.game.season == :nursing {
       <OrderButton order={:call_pup} icon={icons.heart}>
-        if play.game.is_pup_along { "Leave pup" } else { "Take pup" }
+        if save.game.is_pup_along { "Leave pup" } else { "Take pup" }
       </OrderButton>
     }
     <OrderButton order={:undo} icon={icons.undo_2}>"Undo"</OrderButton>
@@ -34,7 +35,7 @@ pub view Controls() {
         <OrderButton order={bed.order} icon={if is_usual { icons.moon } else { none }}>
           {bed.label}
           if is_usual and orders.is_going_home {
-            <small>"{offer.offer(play.game, den).cost()}"</small>
+            <small>"{offer.offer(save.game, den).cost()}"</small>
           }
         </OrderButton>
       }

@@ -5,9 +5,10 @@ import widgets/shortcuts
 import ./orders
 import ./play
 import ./rules/game { nursing_days }
+import ./save
 import ./words
 
-pub var is_open = not play.can_undo
+pub var is_open = not save.can_undo
 
 pub fn open() { @is_open = true }
 
@@ -46,15 +47,15 @@ pub view Guide() {
         "Coming up in any hole but the den leaves scent, until it fades or a gale blows. Each night the bear goes to the most. It catches a seal asleep there, and blocks that hole all day."
       </Point>
     </ul>
-    if play.can_undo {
+    if save.can_undo {
       <shortcuts.Sheet class="wide-only" commands={orders.commands}/>
     }
     <footer>
-      if play.can_undo { <button on.click={leave_game(:same)}>"Start over"</button> }
+      if save.can_undo { <button on.click={leave_game(:same)}>"Start over"</button> }
       <button on.click={leave_game(:new_fjord)}>"Another fjord"</button>
-      <button on.click={leave_game(:bear_switched)}>{words.bear_switch(play.game)}</button>
+      <button on.click={leave_game(:bear_switched)}>{words.bear_switch(save.game)}</button>
       <button class="primary" on.click={@is_open = false}>
-        if play.can_undo { "Back to the ice" } else { "Begin" }
+        if save.can_undo { "Back to the ice" } else { "Begin" }
       </button>
     </footer>
   </dialog.Dialog>

@@ -8,6 +8,7 @@ import ./play
 import ./playback
 import ./rules/game { Game }
 import ./rules/offer
+import ./save
 import ./tags
 
 // `board` is the size in pixels of the box that the frame is fitted to.
@@ -19,14 +20,16 @@ pub view Markers(frame: Frame, board: Point) {
     style.--aspect="{frame.size.x / frame.size.y}"
     style.--meters="{frame.size.x}"
     on.pointerdown={
-      is_tap = event.touch and play.game.is_under_way()
-      @touched = if is_tap { finger.hole_touched(event, frame, play.shown) } else { none }
+      is_tap = event.touch and save.game.is_under_way()
+      @touched = if is_tap { finger.hole_touched(event, frame, playback.shown) } else { none }
     }
     on.pointercancel={@touched = none}
     on.click={if @touched is some(hole) { press(hole, event) }}
   >
-    for hole in 0..play.shown.sea.holes.size {
-      if offer.is_in_sight(play.shown, hole) { <Marker frame={frame} board={board} hole={hole}/> }
+    for hole in 0..playback.shown.sea.holes.size {
+      if offer.is_in_sight(playback.shown, hole) {
+        <Marker frame={frame} board={board} hole={hole}/>
+      }
     }
   </div>
 }
@@ -69,9 +72,9 @@ fn press(hole: Int, event: PointerEvent) {
 // A marker is drawn as far as the animation has got. But a press acts on the game as it really
 // stands, so that's the one that its words and its cost are for.
 view Marker(frame: Frame, board: Point, hole: Int) {
-  live state = play.shown.sea.holes[hole]
-  live at = frame.percent(frame.place(@state.origin, spread: F64(play.shown.sea.spread)))
-  live offered = offer.offer(play.game, hole)
+  live state = playback.shown.sea.holes[hole]
+  live at = frame.percent(frame.place(@state.origin, spread: F64(playback.shown.sea.spread)))
+  live offered = offer.offer(save.game, hole)
 
   <button
     class="plain marker"
@@ -82,7 +85,7 @@ view Marker(frame: Frame, board: Point, hole: Int) {
     value="{hole}"
     aria-label={@state.name}
     aria-description={caption.prospect(hole)}
-    disabled={not play.game.is_under_way()}
+    disabled={not save.game.is_under_way()}
     on.click={press(hole, event)}
     on.pointerenter={caption.enter(hole, event)}
     on.pointerleave={caption.point_at(none)}
@@ -90,27 +93,27 @@ view Marker(frame: Frame, board: Point, hole: Int) {
     on.blur={caption.point_at(none)}
   >
     <span class="circle"></span>
-    if play.game.is_under_way()
+    if save.game.is_under_way()
         and @offered is :travel(course)
-        and course.cost <= play.game.strength {
+        and course.cost <= save.game.strength {
       <span class="cost">"{course.cost}"</span>
     } else if caption.quote is some(quote) and quote.hole == hole {
-      offset = try_offset(frame, board, play.shown, hole)
+      offset = try_offset(frame, board, playback.shown, hole)
       <span class="try" style.--east="{offset.x}" style.--south="{offset.y}">
         "{quote.cost}"<Icon name={icons.iteration_cw}/>
       </span>
     }
-    if play.shown.scent(hole) > 0 {
-      <span class="scent {scent_side(frame, play.shown, hole).name}">
-        <Icon name={icons.paw_print}/>"{play.shown.scent(hole)}"
+    if playback.shown.scent(hole) > 0 {
+      <span class="scent {scent_side(frame, playback.shown, hole).name}">
+        <Icon name={icons.paw_print}/>"{playback.shown.scent(hole)}"
       </span>
     }
     <span class="name">
       {@state.name}
-      if @state.is_open() and not play.shown.leader().knows(hole) { "?" }
-      if @state.is_open() and play.shown.sea.ground_under(hole) is some(ground) {
+      if @state.is_open() and not playback.shown.leader().knows(hole) { "?" }
+      if @state.is_open() and playback.shown.sea.ground_under(hole) is some(ground) {
         <span class="fish">
-          <Icon name={icons.fish_symbol}/>"{play.shown.sea.grounds[ground].fish}"
+          <Icon name={icons.fish_symbol}/>"{playback.shown.sea.grounds[ground].fish}"
         </span>
       }
     </span>

@@ -5,6 +5,7 @@ import ./rules/forecast { Forecast, forecast }
 import ./rules/game { Move }
 import ./rules/offer
 import ./rules/sea { den }
+import ./save
 
 pub type Order = fish | call_pup | bedtime | sleep_here | undo
 
@@ -15,7 +16,7 @@ pub const commands: List<Command<Order>> = [
   Command { id: :undo, label: "Undo", keys: "u" },
 ]
 
-pub live is_going_home = offer.bedtime(play.game).size > 1
+pub live is_going_home = offer.bedtime(save.game).size > 1
 
 // An order that ends the day, with the words on its button and over its forecast.
 pub data Bed { key order: Order, label: Text }
@@ -23,7 +24,7 @@ pub data Bed { key order: Order, label: Text }
 // Each of these gets a button and a forecast, so there's never one without the other.
 pub live beds: List<Bed> = if @is_going_home {
   [Bed { order: :bedtime, label: "Home to sleep" }, Bed { order: :sleep_here, label: "Sleep here" }]
-} else if play.game.season == :nursing and play.game.mother.at == den {
+} else if save.game.season == :nursing and save.game.mother.at == den {
   [Bed { order: :bedtime, label: "Sleep in the den" }]
 } else {
   [Bed { order: :bedtime, label: "Sleep here" }]
@@ -32,8 +33,8 @@ pub live beds: List<Bed> = if @is_going_home {
 fn moves(order: Order) -> List<Move> {
   match order {
     :fish => play.meal.moves()
-    :call_pup => [if play.game.is_pup_along { :leave_pup } else { :take_pup }]
-    :bedtime => offer.bedtime(play.game)
+    :call_pup => [if save.game.is_pup_along { :leave_pup } else { :take_pup }]
+    :bedtime => offer.bedtime(save.game)
     :sleep_here => [:sleep]
     :undo => []
   }
@@ -41,11 +42,11 @@ fn moves(order: Order) -> List<Move> {
 
 // This is none if the order doesn't end the day, or would be refused.
 pub fn forecast_for(order: Order) -> Forecast? {
-  if order is :bedtime | :sleep_here { forecast(play.game, moves(order)) } else { none }
+  if order is :bedtime | :sleep_here { forecast(save.game, moves(order)) } else { none }
 }
 
 pub fn is_possible(order: Order) -> Bool {
-  if order == :undo { play.can_undo } else { play.game.after(moves(order)) is not none }
+  if order == :undo { save.can_undo } else { save.game.after(moves(order)) is not none }
 }
 
 pub fn give(order: Order) {

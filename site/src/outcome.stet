@@ -4,6 +4,7 @@ import ./play
 import ./rules/fat
 import ./rules/game { Ending, Game, lone_days }
 import ./rules/offer
+import ./save
 import ./words
 
 table title(ending: Ending?) -> Str {
@@ -83,7 +84,7 @@ view Choices(ending: Ending?) {
         "Find another fjord"
       </button>
       <button on.click={_ = await play.start_over()}>"Play this fjord again"</button>
-      <button on.click={_ = await play.switch_bear()}>{words.bear_switch(play.game)}</button>
+      <button on.click={_ = await play.switch_bear()}>{words.bear_switch(save.game)}</button>
     }
     some(:young_starved | :young_caught) => {
       <button class="primary" on.click={await play.rewind(lone_days)}>

@@ -2,11 +2,11 @@
 import icons { Icon }
 import ./caption
 import ./orders
-import ./play
 import ./rules/fat { most_fat }
 import ./rules/forecast
 import ./rules/game { Game, gale_every }
 import ./rules/offer
+import ./save
 import ./words
 
 pub view Day(game: Game) {
@@ -27,7 +27,7 @@ pub view Day(game: Game) {
 }
 
 pub view Seals(game: Game) {
-  live planned = if caption.aim is some(hole) { offer.offer(play.game, hole).cost() } else { 0 }
+  live planned = if caption.aim is some(hole) { offer.offer(save.game, hole).cost() } else { 0 }
 
   <section class="seals">
     <div id="strength" class="gauge strength">

@@ -4,13 +4,13 @@ import icons { Icon }
 import ./guide
 import ./paint/closeup
 import ./paint/pen { sharpen }
-import ./play
+import ./playback
 
 fn keep_painted(canvas: HTMLCanvasElement) {
   pen = canvas.get_context("2d") else return
   loop {
     now = await Window.next_frame()
-    play.with_scene(now, scene => closeup.paint(pen, sharpen(canvas), scene))
+    playback.with_scene(now, scene => closeup.paint(pen, sharpen(canvas), scene))
   }
 }
 
