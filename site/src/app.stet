@@ -7,13 +7,13 @@ import ./guide { Guide }
 import ./orders
 import ./outcome { Outcome }
 import ./panel
-import ./play
 import ./playback
+import ./questions
 import ./save
 import ./vista { Vista }
 
 // No question goes around the check that the game hasn't moved on while it was open.
-claim never uses dialog.confirm except [play.ask]
+claim never uses dialog.confirm except [questions.ask]
 
 var keys = shortcuts.Listener()
 

@@ -3,7 +3,7 @@ import icons { Icon }
 import widgets/dialog
 import widgets/shortcuts
 import ./orders
-import ./play
+import ./questions
 import ./rules/game { nursing_days }
 import ./save
 import ./words
@@ -18,9 +18,9 @@ action leave_game(next: NextGame) {
   skip if running
 
   has_left = match next {
-    :same => await play.start_over()
-    :new_fjord => await play.find_new_fjord()
-    :bear_switched => await play.switch_bear()
+    :same => await questions.start_over()
+    :new_fjord => await questions.find_new_fjord()
+    :bear_switched => await questions.switch_bear()
   }
 
   if has_left { @is_open = false }

@@ -1,8 +1,9 @@
 // The side panel when a winter is over: in spring, or at one of the endings.
 import icons { Icon }
 import ./play
+import ./questions
 import ./rules/fat
-import ./rules/game { Ending, Game, lone_days }
+import ./rules/game { Ending, Game }
 import ./rules/offer
 import ./save
 import ./words
@@ -77,24 +78,24 @@ view Choices(ending: Ending?) {
         <Icon name={icons.snowflake}/>
         "Begin its first winter"
       </button>
-      <button on.click={await play.rewind(3)}>"Go back three days"</button>
+      <button on.click={await questions.go_back_three_days()}>"Go back three days"</button>
     }
     some(:survived) => {
-      <button class="primary" on.click={_ = await play.find_new_fjord()}>
+      <button class="primary" on.click={_ = await questions.find_new_fjord()}>
         "Find another fjord"
       </button>
-      <button on.click={_ = await play.start_over()}>"Play this fjord again"</button>
-      <button on.click={_ = await play.switch_bear()}>{words.bear_switch(save.game)}</button>
+      <button on.click={_ = await questions.start_over()}>"Play this fjord again"</button>
+      <button on.click={_ = await questions.switch_bear()}>{words.bear_switch(save.game)}</button>
     }
     some(:young_starved | :young_caught) => {
-      <button class="primary" on.click={await play.rewind(lone_days)}>
+      <button class="primary" on.click={await questions.try_winter_again()}>
         "Try this winter again"
       </button>
-      <button on.click={await play.return_to_mother()}>"Go back to its mother"</button>
+      <button on.click={await questions.return_to_mother()}>"Go back to its mother"</button>
     }
     some(_) => {
-      <button class="primary" on.click={await play.rewind(3)}>"Go back three days"</button>
-      <button on.click={_ = await play.start_over()}>"Start over"</button>
+      <button class="primary" on.click={await questions.go_back_three_days()}>"Go back three days"</button>
+      <button on.click={_ = await questions.start_over()}>"Start over"</button>
     }
   }
 }

@@ -3,7 +3,7 @@
 // rule.
 import json { Json }
 import ./fjord { Fjord }
-import ./game { Game, Move, after_each }
+import ./game { Game, Move, after_each, lone_days }
 
 // The moves that came from one press, which Undo takes back together.
 pub data Turn { moves: List<Move> }
@@ -105,8 +105,8 @@ pub fn Journal.undo(edit self) {
   _ = @turns.pop()
 }
 
-// Goes back to the start of the day that led to the latest night, `nights` times over. It stops at
-// spring, which is as far back as the young seal can go.
+// Goes back to the start of the day that led to the latest night, `nights` times over. In the young
+// seal's winter, it goes no further back than the first morning.
 pub fn Journal.rewind(edit self, nights: Int) {
   claim @seed == old @seed and @has_bear == old @has_bear
 
@@ -121,4 +121,14 @@ pub fn Journal.rewind(edit self, nights: Int) {
 
     _ = @turns.pop()
   }
+}
+
+// Goes back from the young seal's winter to spring, and then by some nights of its mother's.
+pub fn Journal.rewind_past_summer(edit self, nights: Int) {
+  claim @seed == old @seed and @has_bear == old @has_bear
+
+  // `rewind` stops at the turn in which the young seal set out, so that one is undone by itself.
+  @rewind(lone_days)
+  @undo()
+  @rewind(nights)
 }
