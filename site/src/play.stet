@@ -16,19 +16,11 @@ pub live meal = next_meal(save.game)
 
 pub fn press_hole(hole: Int) {
   pressed = offer.press(save.game, hole, caption.quote)
-
-  // A way around the bear that's too tiring would be refused, so the press gives its words instead.
-  is_too_tiring =
-    offer.offer(save.game, hole) is :travel(_) and offer.is_cut_off_by_bear(save.game, hole)
-  if not pressed.moves.is_empty() and not is_too_tiring { return take_turn(pressed.moves) }
-
-  message = if offer.offer(save.game, hole) == :shut {
-    words.refusal(save.game, :frozen_shut)
-  } else {
-    words.prospect(save.game, hole)
+  if words.why_no_move(save.game, hole, pressed) is some(reason) {
+    return explain(reason, quote: pressed.quote)
   }
 
-  explain(message, quote: pressed.quote)
+  take_turn(pressed.moves)
 }
 
 pub fn go_fishing() {

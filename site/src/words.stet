@@ -2,7 +2,7 @@
 import ./rules/forecast { Forecast }
 import ./rules/game { Ending, Event, Game, Refusal, first_swim_day }
 import ./rules/meal { Meal }
-import ./rules/offer { Offer }
+import ./rules/offer { Press }
 import ./rules/sea { den }
 import ./rules/seal { Swim }
 
@@ -132,6 +132,20 @@ pub fn refusal(game: Game, reason: Refusal) -> Text {
     :too_full => "{leader(game)} can't eat any more."
     :pup_too_young => "The pup is too young to swim until day {first_swim_day}."
     :not_at_den => "She has to be at the den for that."
+  }
+}
+
+// What a press on a hole says in place of making a move. If this is none, its moves go to the rules,
+// which may yet refuse them.
+pub fn why_no_move(game: Game, hole: Int, pressed: Press) -> Text? {
+  match offer.offer(game, hole) {
+    :shut => refusal(game, :frozen_shut)
+    :bear_there | :out_of_sight => prospect(game, hole)
+    :attempt(_, _) if pressed.moves.is_empty() => prospect(game, hole)
+
+    // The rules would only say that this way is too tiring, and not that the bear is to blame.
+    :travel(_) if offer.is_cut_off_by_bear(game, hole) => prospect(game, hole)
+    :here | :travel(_) | :attempt(_, _) => none
   }
 }
 
