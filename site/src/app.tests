@@ -1,5 +1,5 @@
 import test_tabs { BrowserTab, becomes_true, css }
-import ./helpers { after_presses, hole, news, open_game, text_of }
+import ./helpers { after_presses, hole, news, open_game, store, text_of }
 
 with test_tabs
 
@@ -117,7 +117,7 @@ test "two tabs play the same game" {
 
 test "a save that can't be read gives a new game, and a full disk doesn't stop play" {
   tab = open_game()
-  tab.store(:local, "winter", "\{ nonsense")
+  store(tab, "\{ nonsense")
   tab.reload()
   tab.click("Begin")
   tab.set_storage_full(true)

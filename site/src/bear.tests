@@ -1,6 +1,6 @@
 // Days with the bear, in the first fjord.
 import test_tabs { BrowserTab, TestColor, css }
-import ./helpers { color_near, hole, load, news, open_game, press_each, text_of }
+import ./helpers { color_near, hole, load, news, open_game, press_each, stored, text_of }
 import ./rules/fjord { Fjord }
 import ./rules/helpers as rules { won }
 
@@ -108,12 +108,12 @@ test "the bear takes the later of two equal scents, and a course goes around it"
   for _ in 0..2 {
     expect text_of(tab, "#day") == "Day 2 of 16"
     expect bear(tab) == "Cradle" and scents(tab) == "Cradle 1, Kettle 1"
-    saved = tab.stored(:local, "winter")
+    saved = stored(tab)
     for _ in 0..2 { tab.click(hole("Cradle")) }
     expect news(tab)
       == "Cradle: 0 steps of ice, 1 scent. The bear lies at this hole, so no seal can use it today."
     expect price_of(tab, "Cradle") == "" and text_of(tab, "#strength b") == "30"
-    expect tab.stored(:local, "winter") == saved
+    expect stored(tab) == saved
     expect price_of(tab, "Kettle") == "9"
     expect words_of(tab, "Kettle")
       == "Kettle: 0 steps of ice, 4 fish, 1 scent. Going by Moonwell takes 9 strength."

@@ -1,5 +1,5 @@
 // With the pup along, a press goes by the breath that it will have at each hole on the way.
-import test_tabs { BrowserTab, css }
+import test_tabs { BrowserTab }
 import ./helpers { after_presses, hole, news, press_each, text_of }
 
 with test_tabs

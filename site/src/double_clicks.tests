@@ -1,6 +1,6 @@
 // The second half of a double click is never a press that the player meant.
 import test_tabs { BrowserTab, css, wait }
-import ./helpers { hole, load, news, open_game, text_of }
+import ./helpers { hole, load, news, open_game, stored, text_of }
 import ./rules/fjord { Fjord }
 import ./rules/game { Ending, Move }
 import ./rules/helpers as rules { finished_by, won }
@@ -35,7 +35,7 @@ fn saves_after(tab: BrowserTab, moves: [Move], press: fn(Str)) -> List<Text?> {
   for target in targets.filter(target => tab.count(target) == 1) {
     load(tab, 1, moves)
     press(target)
-    saves.push(tab.stored(:local, "winter"))
+    saves.push(stored(tab))
   }
 
   saves
@@ -57,7 +57,7 @@ fn double_click_over(tab: BrowserTab, moves: [Move], button: Str) -> Bool {
   show_last_evening(tab, moves)
   bed = tab.bounding_box(css(".bed button:last-child"))
   tab.click(css(".bed button:last-child"))
-  (ended, next) = (tab.stored(:local, "winter"), tab.bounding_box(button))
+  (ended, next) = (stored(tab), tab.bounding_box(button))
   if not next.overlaps(bed) { return false }
 
   show_last_evening(tab, moves)
@@ -65,7 +65,7 @@ fn double_click_over(tab: BrowserTab, moves: [Move], button: Str) -> Bool {
   y = (max(bed.y, next.y) + min(bed.y + bed.height, next.y + next.height)) / 2.0
   tab.point_at(css(".bed button:last-child"), x - bed.x, y - bed.y)
   tab.double_click(css(".bed button:last-child"))
-  expect tab.stored(:local, "winter") == ended
+  expect stored(tab) == ended
   true
 }
 

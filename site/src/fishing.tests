@@ -1,20 +1,17 @@
 // With no fish under the seal, "Fish" goes to the nearest ones.
-import json
 import test_tabs { BrowserTab, css }
-import ./helpers { after_presses, hole, load, news, open_game, press_each, saved_text, text_of }
-import ./rules/game { Game }
+import ./helpers {
+  after_presses, hole, load, moved_on, news, open_game, press_each, save_unheard, saved_game,
+  saved_journal, saved_text, stored, text_of,
+}
 import ./rules/helpers as rules { finished_by, won }
-import ./rules/journal { Journal }
+import ./rules/game { Season }
 
 with test_tabs
 
 // The button's words and its number.
 fn button(tab: BrowserTab) -> Text {
   text_of(tab, "#fish") + (if tab.count(css("#fish.unavailable")) == 1 { ", grayed" } else { "" })
-}
-
-fn saved_game(tab: BrowserTab) -> Game {
-  json.decode<Journal>(tab.stored(:local, "winter") else "").game()
 }
 
 // Where the seal that's guided is, its strength and its fat.
@@ -30,12 +27,12 @@ fn marker(tab: BrowserTab, name: Str) -> Text { text_of(tab, "[aria-label='{name
 // What's said of a press on the grayed button, and of F. Neither spends anything.
 fn refusal(tab: BrowserTab) -> Text {
   expect button(tab) == "Fish 3, grayed"
-  saved = tab.stored(:local, "winter")
+  saved = stored(tab)
   tab.click(css("#fish"))
   said = news(tab)
   tab.reload()
   tab.press("f")
-  expect news(tab) == said and tab.stored(:local, "winter") == saved
+  expect news(tab) == said and stored(tab) == saved
   said
 }
 
@@ -102,8 +99,7 @@ test "the pup comes along once it has the breath, and learns the way" {
   expect text_of(tab, "#pups-map") == "Pup's map: 4 holes, 3 routes, 1 of 4 grounds"
 
   // These are the den, Anvil and Old Claw.
-  journal = json.decode<Journal>(tab.stored(:local, "winter") else "")
-  expect journal.turns.last()?.moves == [:swim(0), :swim(2), :swim(8), :fish]
+  expect saved_journal(tab).turns.last()?.moves == [:swim(0), :swim(2), :swim(8), :fish]
 }
 
 test "it passes over the bear's hole, and leaves scent all the way" {
@@ -133,16 +129,15 @@ test "F goes nowhere in spring" {
   load(tab, 1, moves)
   tab.press("f")
   expect news(tab) == "That can't be done now."
-  expect tab.stored(:local, "winter") == saved_text(1, moves)
+  expect stored(tab) == saved_text(1, moves)
 }
 
 test "in a tab that has fallen behind, the button only catches up, whether or not it's grayed" {
   tab = after_presses(each(List<Text>(), ["Sleep in the den", "Take pup"]))
-  saved = saved_text(1, [:sleep, :sleep])
-  tab.store(:local, "winter", saved, is_heard: false)
+  saved = save_unheard(tab, [:sleep, :sleep])
   tab.click(css("#fish"))
-  expect news(tab) == "The game has moved on in another tab, so that wasn't done."
-  expect tab.stored(:local, "winter") == saved and text_of(tab, "#day") == "Day 3 of 16"
+  expect news(tab) == moved_on
+  expect stored(tab) == saved and text_of(tab, "#day") == "Day 3 of 16"
 }
 
 // Returns whether the button offered a trip.
@@ -168,7 +163,7 @@ test "all through both winters, it spends what it shows, and the seal eats where
   (seed, has_bear) = each((2, false), (3, true))
   moves = won(seed, has_bear: has_bear)
   tab = open_game()
-  var trips = List<game.Season>()
+  var trips = List<Season>()
   spring = moves.find(:set_out) else panic("it never set out")
   for count in 0..moves.size {
     // The first winter is far longer, so it's only sampled.

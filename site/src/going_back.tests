@@ -1,9 +1,8 @@
 // Each button that goes back leads to its own morning, however and whenever the winter ended.
 import test_tabs { BrowserTab }
 import ./helpers {
-  accept, after_presses, hole, is_asking, load, open_game, press_each, saved_text, text_of,
+  accept, after_presses, hole, is_asking, load, open_game, press_each, saved_text, stored, text_of,
 }
-
 import ./rules/fjord { Fjord }
 import ./rules/game { Ending, Game, Move, Season }
 import ./rules/helpers as rules { finished_games }
@@ -40,8 +39,7 @@ fn expect_morning(tab: BrowserTab, game: Finished, button: Str, season: Season, 
   expect text_of(tab, "dialog h2") == question(button, day)
   if is_asking(tab) { accept(tab) }
   expect text_of(tab, "#day") == "Day {day} of {if season == :alone { 8 } else { 16 }}"
-  expect tab.stored(:local, "winter")
-    == saved_text(1, game.to_morning(season, day), has_bear: game.has_bear)
+  expect stored(tab) == saved_text(1, game.to_morning(season, day), has_bear: game.has_bear)
 }
 
 test "every button that goes back leads to its morning, from every ending and whatever the day" {
@@ -102,13 +100,13 @@ test "a young seal that starved on day 6 tries again with all that it set out wi
 test "going back three days from a loss asks first, and declining changes nothing" {
   tab = after_presses(["Old Claw", "Sleep here", "Sleep here", "Sleep here", "Fish", "Thimble"])
   press_each(tab, ["Thimble", "Sleep here"])
-  (saved, shown) = (tab.stored(:local, "winter"), tab.screen())
+  (saved, shown) = (stored(tab), tab.screen())
   expect text_of(tab, "#outcome") == "The pup has starved"
 
   tab.click("Go back three days")
   expect text_of(tab, "dialog h2") == "Go back to day 2?"
   tab.click("Keep playing")
-  expect tab.stored(:local, "winter") == saved and tab.screen() == shown
+  expect stored(tab) == saved and tab.screen() == shown
 
   press_each(tab, ["Go back three days", "Go back"])
   expect text_of(tab, "#day, .gauge b") == "Day 2 of 16 | 30 | 7 | 3"

@@ -22,10 +22,27 @@ pub fn open_in_spring(teaches: Bool) -> BrowserTab {
   var game = Game(Fjord.from_seed(1))
   turns = robot.play_season(edit game, 200, teaches: teaches).map(moves => Turn { moves })
   tab = open_game()
-  tab.store(:local, "winter", json.encode(Journal { seed: 1, turns }))
+  store(tab, json.encode(Journal { seed: 1, turns }))
   tab.reload()
   tab
 }
+
+const save_key = "winter"
+
+// The save's text, or none if nothing has been saved.
+pub fn stored(tab: BrowserTab) -> Text? { tab.stored(:local, save_key) }
+
+// Writes the save as another tab would.
+pub fn store(tab: BrowserTab, text: Str?, is_heard: Bool = true) {
+  tab.store(:local, save_key, text, is_heard: is_heard)
+}
+
+pub fn saved_journal(tab: BrowserTab) -> Journal {
+  json.try_decode<Journal>(stored(tab) else "") else panic("the save can't be read")
+}
+
+// The game as it really stands, while the figures on the page may lag behind it.
+pub fn saved_game(tab: BrowserTab) -> Game { saved_journal(tab).game() }
 
 // The save of a game in which each of these moves was a press.
 pub fn saved_text(seed: Int, moves: [Move], has_bear: Bool = false) -> Text {
@@ -33,8 +50,17 @@ pub fn saved_text(seed: Int, moves: [Move], has_bear: Bool = false) -> Text {
 }
 
 pub fn load(tab: BrowserTab, seed: Int, moves: [Move], has_bear: Bool = false) {
-  tab.store(:local, "winter", saved_text(seed, moves, has_bear: has_bear))
+  store(tab, saved_text(seed, moves, has_bear: has_bear))
 }
+
+// Another tab saves a game, and this one doesn't hear of it, as happens while it's frozen.
+pub fn save_unheard(tab: BrowserTab, moves: [Move]) -> Text {
+  saved = saved_text(1, moves)
+  store(tab, saved, is_heard: false)
+  saved
+}
+
+pub const moved_on = "The game has moved on in another tab, so that wasn't done."
 
 pub fn after_presses(names: [Text]) -> BrowserTab {
   tab = open_game()

@@ -4,7 +4,7 @@
 import json
 import random { Rng }
 import test_tabs { BrowserTab, css }
-import ./helpers { open_game, text_of }
+import ./helpers { open_game, saved_game, store, text_of }
 import ./rules/game { Ending, Game, Move }
 import ./rules/helpers as rules { needs_bear, won }
 import ./rules/journal { Journal, Turn }
@@ -129,7 +129,7 @@ fn check_button(tab: BrowserTab, journal: Journal, id: Str) -> Ending? {
   tab.click(css(id))
 
   evening = journal.game()
-  morning = json.decode<Journal>(tab.stored(:local, "winter") else "").game()
+  morning = saved_game(tab)
   night = night_between(evening, morning)
   if evening.season == :alone {
     expect said.contains("Its fat will be {morning.pup_fat}.")
@@ -164,7 +164,7 @@ fn check_evenings(seed: Int, has_bear: Bool) {
   var endings = Set<Ending>()
   for journal in evenings(seed, has_bear) {
     for id in ["#bedtime", "#sleep_here"] {
-      tab.store(:local, "winter", json.encode(journal))
+      store(tab, json.encode(journal))
       if tab.count(css(id)) == 0 { continue }
       if check_button(tab, journal, id) is some(ending) { endings.add(ending) }
     }

@@ -94,7 +94,9 @@ view Choices(ending: Ending?) {
       <button on.click={await questions.return_to_mother()}>"Go back to its mother"</button>
     }
     some(_) => {
-      <button class="primary" on.click={await questions.go_back_three_days()}>"Go back three days"</button>
+      <button class="primary" on.click={await questions.go_back_three_days()}>
+        "Go back three days"
+      </button>
       <button on.click={_ = await questions.start_over()}>"Start over"</button>
     }
   }

@@ -1,5 +1,5 @@
 import test_tabs { BrowserTab, css, wait }
-import ./helpers { color_near, hole, load, news, open_game, open_in_spring, text_of }
+import ./helpers { color_near, hole, load, news, open_game, open_in_spring, stored, text_of }
 import ./orders
 import ./rules/fjord { Fjord }
 import ./rules/helpers as rules { finished_by, needs_bear, won }
@@ -45,7 +45,7 @@ test "both winters can be played through on the page" {
 
   tab.click("Find another fjord")
   expect text_of(tab, "#day") == "Day 1 of 16" and tab.count(css(".marker")) == 14
-  expect not (tab.stored(:local, "winter") else "").contains(`"seed":1,`)
+  expect not (stored(tab) else "").contains(`"seed":1,`)
 }
 
 test "a pup that never swam sees only the den, and can go back to its mother" {
@@ -122,17 +122,17 @@ test "in spring and at every ending, a button does whatever a key does" {
   for ending in [none] + Ending.all.map(ending => some(ending)) {
     moves = finished_by(ending)
     load(tab, 1, moves, has_bear: needs_bear(ending))
-    (before, labels) = (tab.stored(:local, "winter"), tab.texts(css(".outcome button")))
+    (before, labels) = (stored(tab), tab.texts(css(".outcome button")))
 
     var by_key = List<Text?>()
     for command in orders.commands {
       tab.press(command.keys)
-      if tab.stored(:local, "winter") != before { by_key.push(tab.stored(:local, "winter")) }
+      if stored(tab) != before { by_key.push(stored(tab)) }
       load(tab, 1, moves, has_bear: needs_bear(ending))
     }
 
     expect labels.has("Undo")
     tab.tap("Undo")
-    expect by_key == [tab.stored(:local, "winter")] and news(tab) == "That's taken back."
+    expect by_key == [stored(tab)] and news(tab) == "That's taken back."
   }
 }

@@ -1,12 +1,10 @@
 // A press on a hole takes the strength that the page said it would, and no other.
-import json
 import random { Rng }
 import test_tabs { BrowserTab, css, role, wait }
-import ./helpers { after_presses, hole, load, news, open_game, text_of }
+import ./helpers { after_presses, hole, load, news, open_game, saved_game, stored, text_of }
 import ./rules/fjord { Fjord }
 import ./rules/game { Game, Move }
 import ./rules/helpers as rules { won }
-import ./rules/journal { Journal }
 import ./rules/offer
 
 with test_tabs
@@ -18,12 +16,12 @@ fn strength(tab: BrowserTab) -> Int {
 test "a press on a crack that shut before she ever saw it does nothing" {
   two_days: List<Text> = ["Kettle", "Fish", "Home to sleep", "Old Claw", "Fish", "Home to sleep"]
   tab = after_presses(two_days + two_days + two_days + two_days)
-  saved = tab.stored(:local, "winter")
+  saved = stored(tab)
   tab.hover(hole("Groan"))
   expect news(tab) == "Groan: frozen shut. It won't open again this winter."
   tab.click(hole("Groan"))
   expect news(tab) == "That hole has frozen shut." and strength(tab) == 30
-  expect tab.stored(:local, "winter") == saved
+  expect stored(tab) == saved
 }
 
 // The number in "… takes 7 strength", or 0 if the words name none.
@@ -59,11 +57,6 @@ test "each hole's press takes what its words and its number said" {
   }
 
   expect pressed >= 3
-}
-
-// The figures on the page lag behind, so this goes by the game that's saved.
-fn saved_game(tab: BrowserTab) -> Game {
-  json.decode<Journal>(tab.stored(:local, "winter") else "").game()
 }
 
 test "a press takes what its words said, however far the animation has got" {
@@ -119,7 +112,7 @@ fn to_far_holes(seed: Int, is_alone: Bool) -> List<Move> {
 // Presses a hole in one of the four ways, and checks what that spent against what was shown before.
 // `priced` is the hole whose try the last press gave a price for. Returns whether they turned back.
 fn check_press(tab: BrowserTab, to: Int, edit priced: Int?, edit rng: Rng) -> Bool {
-  (was, saved) = (saved_game(tab), tab.stored(:local, "winter"))
+  (was, saved) = (saved_game(tab), stored(tab))
   name = was.sea.holes[to].name
   shown = text_of(tab, "[aria-label='{name}'] :is(.cost, .try)")
   match rng.below(4) {
@@ -141,7 +134,7 @@ fn check_press(tab: BrowserTab, to: Int, edit priced: Int?, edit rng: Rng) -> Bo
 
   priced = if too_far(was).has(to) and not has_turned_back { some(to) } else { none }
   if priced is not none {
-    expect tab.stored(:local, "winter") == saved
+    expect stored(tab) == saved
     expect text_of(tab, "[aria-label='{name}'] .try") == "{price_in(news(tab))}"
   }
 

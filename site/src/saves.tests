@@ -1,30 +1,19 @@
 // No press spoils or erases a saved game without the player's knowing.
-import json
 import test_tabs { BoundingBox, BrowserTab, becomes_true, css, open_tab, role, wait }
 import ./helpers {
-  accept, after_presses, is_asking, load, news, open_game, press_each, saved_text, text_of,
-  to_the_hungry_pup,
+  accept, after_presses, is_asking, load, moved_on, news, open_game, press_each, save_unheard,
+  saved_journal, saved_text, store, stored, text_of, to_the_hungry_pup,
 }
 import ./rules/game { Move }
 import ./rules/helpers as rules { won }
-import ./rules/journal { Journal, Turn }
 
 with test_tabs
-
-const moved_on = "The game has moved on in another tab, so that wasn't done."
-
-// Another tab saves a game, and this one doesn't hear of it, as happens while it's frozen.
-fn save_unheard(tab: BrowserTab, moves: [Move]) -> Text {
-  saved = json.encode(Journal { seed: 1, turns: moves.map(move => Turn { moves: [move] }) })
-  tab.store(:local, "winter", saved, is_heard: false)
-  saved
-}
 
 test "a tab that has fallen behind doesn't sleep through a night that it never forecast" {
   tab = after_presses(["Kettle"])
   saved = save_unheard(tab, [:sleep, :sleep])
   tab.click("Sleep here")
-  expect tab.stored(:local, "winter") == saved
+  expect stored(tab) == saved
   expect text_of(tab, "#day") == "Day 3 of 16"
   expect news(tab) == moved_on
   tab.click("Undo")
@@ -55,10 +44,10 @@ test "giving up doesn't erase a game that another tab began while the question w
   press_each(second, ["How to play", "Brave the bear", "Give up"])
   for key in ["f", "s"] { second.press(key) }
   wait(10s)
-  saved = second.stored(:local, "winter")
+  saved = stored(second)
 
   first.click("Give up")
-  expect first.stored(:local, "winter") == saved
+  expect stored(first) == saved
   for tab in [first, second] {
     expect text_of(tab, "#day") == "Day 2 of 16" and tab.count(css(".bear")) > 0
   }
@@ -68,13 +57,13 @@ test "giving up doesn't erase a game that another tab began while the question w
 
 test "if another tab presses Undo during a question about going back, only the Undo is done" {
   first = after_presses(to_the_hungry_pup)
-  before_the_night = first.stored(:local, "winter")
+  before_the_night = stored(first)
   press_each(first, ["Sleep here", "Go back three days"])
   open_tab("/").click("Undo")
   wait(1s)
 
   first.click("Go back")
-  expect first.stored(:local, "winter") == before_the_night
+  expect stored(first) == before_the_night
   expect text_of(first, "#day") == "Day 4 of 16" and news(first) == moved_on
 }
 
@@ -121,8 +110,7 @@ fn for_every_button(stage: Stage, press: fn(BrowserTab, Str, Str)) {
 }
 
 fn saved_moves(tab: BrowserTab) -> List<Move> {
-  saved = json.decode<Journal>(tab.stored(:local, "winter") else "") catch _ { panic("unreadable") }
-  saved.turns.flat_map(turn => turn.moves)
+  saved_journal(tab).turns.flat_map(turn => turn.moves)
 }
 
 test "no button changes a saved game that its tab hasn't shown" {
@@ -131,7 +119,7 @@ test "no button changes a saved game that its tab hasn't shown" {
     saved = save_unheard(tab, [:swim(2), :swim(0)])
     tab.click(button)
     if is_asking(tab) { accept(tab) }
-    expect tab.stored(:local, "winter") == saved
+    expect stored(tab) == saved
   })
 }
 
@@ -140,13 +128,13 @@ test "no button but Undo erases a move of a game that isn't won, until the playe
   stage = each(Stage.nursing, Stage.pup_lost, Stage.spring, Stage.young_lost)
   for_every_button(stage, (tab, button, words) => {
     if words == "Undo" { return }
-    (saved, played) = (tab.stored(:local, "winter"), saved_moves(tab))
+    (saved, played) = (stored(tab), saved_moves(tab))
     tab.click(button)
     was_asked = is_asking(tab)
     if was_asked {
-      expect tab.stored(:local, "winter") == saved
+      expect stored(tab) == saved
       tab.click("Keep playing")
-      expect tab.stored(:local, "winter") == saved
+      expect stored(tab) == saved
       tab.click(button)
       accept(tab)
     }
@@ -165,16 +153,16 @@ test "no yes counts if the save has changed since its question was asked" {
   set_time_limit(3m)
   (stage, meanwhile) = (each(Stage.pup_lost, Stage.spring, Stage.young_lost), each(Meanwhile.all))
   for_every_button(stage, (tab, button, _) => {
-    asked_of = tab.stored(:local, "winter")
+    asked_of = stored(tab)
     tab.click(button)
     if not is_asking(tab) { return }
 
     elsewhere = saved_text(2, [:sleep], has_bear: true)
-    tab.store(:local, "winter", elsewhere, is_heard: meanwhile != :unheard)
-    if meanwhile == :put_back { tab.store(:local, "winter", asked_of) }
-    saved = tab.stored(:local, "winter")
+    store(tab, elsewhere, is_heard: meanwhile != :unheard)
+    if meanwhile == :put_back { store(tab, asked_of) }
+    saved = stored(tab)
     accept(tab)
-    expect tab.stored(:local, "winter") == saved
+    expect stored(tab) == saved
     expect news(tab) == moved_on and tab.count(css("dialog")) == 0
     expect text_of(tab, "#day, #outcome")
       == (if meanwhile == :put_back { stage.heading } else { "Day 2 of 16" })

@@ -2,9 +2,9 @@
 import random
 import test_tabs { BoundingBox, BrowserTab, css, wait }
 import ./helpers {
-  after_presses, hole, load, open_game, open_in_spring, press_each, text_of, to_the_hungry_pup,
+  after_presses, hole, load, open_game, open_in_spring, press_each, stored, text_of,
+  to_the_hungry_pup,
 }
-
 import ./rules/fjord { Fjord }
 import ./rules/game { Ending, Game, Move }
 import ./rules/helpers as rules { finished_by, needs_bear, won }
@@ -231,11 +231,11 @@ test "a double click on a button that goes back only asks, and a small phone sho
     (some(Ending.young_starved), "Go back to its mother"),
   ] {
     load(tab, 1, finished_by(ending))
-    saved = tab.stored(:local, "winter")
+    saved = stored(tab)
     wait(1s)
     tab.double_click(button)
     wait(1s)
-    expect tab.stored(:local, "winter") == saved and tab.count(css("dialog button")) == 2
+    expect stored(tab) == saved and tab.count(css("dialog button")) == 2
     expect_in_view(tab, phone, "dialog :is(h2, p, button)")
     tab.tap("Keep playing")
   }

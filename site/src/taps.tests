@@ -2,7 +2,7 @@
 import math
 import random { Rng }
 import test_tabs { BoundingBox, BrowserTab, css, wait }
-import ./helpers { hole, load, news, open_game, text_of }
+import ./helpers { hole, load, news, open_game, stored, text_of }
 import ./paint/geometry { Point, point, polar }
 import ./rules/fjord { Fjord }
 import ./rules/game { Game, Move }
@@ -160,7 +160,7 @@ fn crowded_places(all: [Part], is_wanted: fn(Part) -> Bool, edit rng: Rng) -> Li
 }
 
 fn outcome(tab: BrowserTab) -> (Text, Text, Text?) {
-  (news(tab), text_of(tab, ".marker:has(.try)"), tab.stored(:local, "winter"))
+  (news(tab), text_of(tab, ".marker:has(.try)"), stored(tab))
 }
 
 // A press does just what Enter does on the named hole.

@@ -1,6 +1,6 @@
 // A swim that would turn back takes two presses, and the first only gives its price.
 import test_tabs { BrowserTab, wait }
-import ./helpers { after_presses, hole, news, open_game, saved_text, text_of }
+import ./helpers { after_presses, hole, moved_on, news, open_game, save_unheard, stored, text_of }
 
 with test_tabs
 
@@ -15,10 +15,10 @@ test "a tap on a hole that's too far gives the price of a try, and only the next
   tab = open_game(is_animated: each(false, true))
   tab.resize(375, 667)
   for name in ["Sleep in the den", "Take pup"] { tab.tap(name) }
-  saved = tab.stored(:local, "winter")
+  saved = stored(tab)
 
   tab.tap(hole("Anvil"))
-  expect tab.stored(:local, "winter") == saved and priced(tab) == "3 Anvil"
+  expect stored(tab) == saved and priced(tab) == "3 Anvil"
   wait(3s)
   expect figures(tab) == "30 | breath 103 m"
   expect news(tab)
@@ -103,20 +103,18 @@ test "a held Enter only gives the price" {
 test "another tab's save cancels a try, even if this tab didn't hear of it" {
   tab = with_pup()
   tab.click(hole("Anvil"))
-  saved = saved_text(1, [:sleep, :sleep, :take_pup])
-  tab.store(:local, "winter", saved, is_heard: false)
+  saved = save_unheard(tab, [:sleep, :sleep, :take_pup])
   tab.click(hole("Anvil"))
-  expect tab.stored(:local, "winter") == saved and priced(tab) == ""
+  expect stored(tab) == saved and priced(tab) == ""
 }
 
 test "a tab that has fallen behind catches up, and gives no price for a game that's gone" {
   tab = with_pup()
-  saved = saved_text(1, [:sleep, :sleep])
-  tab.store(:local, "winter", saved, is_heard: false)
+  saved = save_unheard(tab, [:sleep, :sleep])
   tab.click(hole("Anvil"))
-  expect news(tab) == "The game has moved on in another tab, so that wasn't done."
+  expect news(tab) == moved_on
   expect text_of(tab, "#day") == "Day 3 of 16" and priced(tab) == ""
-  expect tab.stored(:local, "winter") == saved
+  expect stored(tab) == saved
 }
 
 test "a try can be made while saves are failing" {

@@ -135,8 +135,8 @@ pub fn refusal(game: Game, reason: Refusal) -> Text {
   }
 }
 
-// What a press on a hole says in place of making a move. If this is none, its moves go to the rules,
-// which may yet refuse them.
+// What a press on a hole says in place of making a move. If this is none, its moves go to the
+// rules, which may yet refuse them.
 pub fn why_no_move(game: Game, hole: Int, pressed: Press) -> Text? {
   match offer.offer(game, hole) {
     :shut => refusal(game, :frozen_shut)
