@@ -2,7 +2,7 @@
 import test_tabs { BrowserTab, TestColor, css }
 import ./helpers { color_near, hole, load, news, open_game, press_each, stored, text_of }
 import ./rules/fjord { Fjord }
-import ./rules/helpers as rules { won }
+import ./rules/helpers as rules { to_spring, won }
 
 with test_tabs
 
@@ -62,9 +62,8 @@ test "a night at the hole with the most scent is marked, and she's caught there"
 
 test "the young seal starts with no scent, and is warned and caught at the first hole it sleeps in" {
   set_time_limit(2m)
-  moves = won(1, has_bear: true)
   tab = open_game()
-  load(tab, 1, moves[..moves.find(:set_out) else panic("it never set out")], has_bear: true)
+  load(tab, 1, to_spring(won(1, has_bear: true)), has_bear: true)
   expect text_of(tab, "#outcome") == "Spring" and scents(tab) == "" and bear(tab) == ""
   tab.click("Begin its first winter")
   expect scents(tab) == "" and bear(tab) == "" and tab.count(css(".urgent")) == 0

@@ -3,7 +3,7 @@ import test_tabs { BrowserTab, css, wait }
 import ./helpers { hole, load, news, open_game, stored, text_of }
 import ./rules/fjord { Fjord }
 import ./rules/game { Ending, Move }
-import ./rules/helpers as rules { finished_by, won }
+import ./rules/helpers as rules { finished_by, to_first_winter, won }
 
 with test_tabs
 
@@ -17,11 +17,10 @@ test "a double click on a hole swims there, and doesn't fish as well" {
 type Day = first | with_pup | alone
 
 fn moves_to(day: Day) -> List<Move> {
-  all_moves = won(1)
   match day {
     :first => [:swim(1)]
     :with_pup => [:sleep, :take_pup]
-    :alone => all_moves[..(all_moves.find(:set_out) else panic("it never set out")) + 1]
+    :alone => to_first_winter(won(1))
   }
 }
 

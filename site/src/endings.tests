@@ -1,7 +1,7 @@
 // What's said before an ending, at it, and on going back from it.
 import test_tabs { css }
 import ./helpers { accept, after_presses, load, news, open_game, press_each, text_of }
-import ./rules/helpers as rules { won }
+import ./rules/helpers as rules { to_first_winter, to_spring, won }
 
 with test_tabs
 
@@ -34,9 +34,9 @@ test "a pup that will starve is warned of, and then told of" {
 }
 
 test "the caption tells of the spring, and then of the next freeze" {
-  moves = won(1)
+  spring = to_spring(won(1))
   tab = open_game()
-  load(tab, 1, moves[..(moves.find(:set_out) else panic("it never set out")) - 1])
+  load(tab, 1, spring[..spring.size - 1])
   expect text_of(tab, "#day") == "Day 16 of 16"
   tab.click(css(".bed button:last-child"))
   expect news(tab) == "The sun is back, and the long winter is over."
@@ -45,9 +45,8 @@ test "the caption tells of the spring, and then of the next freeze" {
 }
 
 test "a young seal that will starve is warned of and told of, and can go back to its mother" {
-  moves = won(1)
   tab = open_game()
-  load(tab, 1, moves[..(moves.find(:set_out) else panic("it never set out")) + 1])
+  load(tab, 1, to_first_winter(won(1)))
   expect text_of(tab, ".pup b") == "12"
   press_each(tab, ["S", "S"])
   expect text_of(tab, "#advice.urgent") == "It will starve tonight unless it eats."

@@ -4,7 +4,7 @@ import ./helpers {
   after_presses, hole, load, moved_on, news, open_game, press_each, save_unheard, saved_game,
   saved_journal, saved_text, stored, text_of,
 }
-import ./rules/helpers as rules { finished_by, won }
+import ./rules/helpers as rules { finished_by, to_first_winter, to_spring, won }
 import ./rules/game { Season }
 
 with test_tabs
@@ -113,9 +113,8 @@ test "it passes over the bear's hole, and leaves scent all the way" {
 }
 
 test "a young seal that's full isn't sent to fish, but is once it's hungry" {
-  moves = won(1)
   tab = open_game()
-  load(tab, 1, moves[..(moves.find(:set_out) else panic("it never set out")) + 1])
+  load(tab, 1, to_first_winter(won(1)))
   expect seal(tab) == "Den, 20, 12" and refusal(tab) == "It can't eat any more."
   tab.press("s")
   expect marker(tab, "Old Claw") == "7 Old Claw 7" and button(tab) == "Fish at Old Claw 10"
@@ -164,7 +163,7 @@ test "all through both winters, it spends what it shows, and the seal eats where
   moves = won(seed, has_bear: has_bear)
   tab = open_game()
   var trips = List<Season>()
-  spring = moves.find(:set_out) else panic("it never set out")
+  spring = to_spring(moves).size
   for count in 0..moves.size {
     // The first winter is far longer, so it's only sampled.
     if count <= spring and count % 5 != 0 { continue }

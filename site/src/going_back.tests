@@ -5,7 +5,7 @@ import ./helpers {
 }
 import ./rules/fjord { Fjord }
 import ./rules/game { Ending, Game, Move, Season }
-import ./rules/helpers as rules { finished_games }
+import ./rules/helpers as rules { finished_games, to_spring }
 
 with test_tabs
 
@@ -86,7 +86,7 @@ test "a young seal that starved on day 6 tries again with all that it set out wi
   moves = finished_games().get((some(:young_starved), 6)) else panic("it didn't starve that day")
   figures = "#day, #strength b, .pup b, .pup small, #pups-map, .marker"
   tab = open_game()
-  load(tab, 1, moves[..moves.find(:set_out) else panic("it never set out")])
+  load(tab, 1, to_spring(moves))
   tab.click("Begin its first winter")
   set_out_with = text_of(tab, figures)
 

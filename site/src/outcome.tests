@@ -2,7 +2,7 @@ import test_tabs { BrowserTab, css, wait }
 import ./helpers { color_near, hole, load, news, open_game, open_in_spring, stored, text_of }
 import ./orders
 import ./rules/fjord { Fjord }
-import ./rules/helpers as rules { finished_by, needs_bear, won }
+import ./rules/helpers as rules { finished_by, needs_bear, to_spring, won }
 import ./rules/robot
 
 with test_tabs
@@ -73,8 +73,7 @@ test "a pup that never swam sees only the den, and can go back to its mother" {
 
 test "spring doesn't count a ground that the pup's hole only drifted over late in the winter" {
   tab = open_game()
-  moves = won(1907)
-  load(tab, 1907, moves[..moves.find(:set_out) else panic("it never set out")])
+  load(tab, 1907, to_spring(won(1907)))
   expect tab.count(css(".marker .fish")) == 2 and tab.texts(css("dd"))[1] == "1 of 4"
   expect text_of(tab, "#story").contains("One fishing ground won't be enough")
   tab.click("Begin its first winter")

@@ -4,7 +4,7 @@ import test_tabs { BrowserTab, css, role, wait }
 import ./helpers { after_presses, hole, load, news, open_game, saved_game, stored, text_of }
 import ./rules/fjord { Fjord }
 import ./rules/game { Game, Move }
-import ./rules/helpers as rules { won }
+import ./rules/helpers as rules { holes_to_try, won }
 import ./rules/offer
 
 with test_tabs
@@ -50,7 +50,7 @@ test "each hole's press takes what its words and its number said" {
     price = price_in(tab.attribute(hole(state.name), "aria-description") else "")
     number = text_of(tab, "[aria-label='{state.name}'] .cost")
     tab.click(hole(state.name))
-    if too_far(game).has(i) { tab.click(hole(state.name)) }
+    if holes_to_try(game).has(i) { tab.click(hole(state.name)) }
     expect game.strength - strength(tab) == (if price <= game.strength { price } else { 0 })
     expect number == (if news(tab).contains("came up") { "{price}" } else { "" })
     pressed += 1
@@ -78,7 +78,7 @@ test "a press takes what its words said, however far the animation has got" {
     price = price_in(tab.attribute(hole(name), "aria-description") else "")
     hurried += tab.count(css(".markers.busy"))
     tab.press_in(hole(name), "enter")
-    if too_far(game).any(i => game.sea.holes[i].name == name) { tab.press("enter") }
+    if holes_to_try(game).any(i => game.sea.holes[i].name == name) { tab.press("enter") }
     expect game.strength - saved_game(tab).strength
       == (if price <= game.strength { price } else { 0 })
 
@@ -89,20 +89,16 @@ test "a press takes what its words said, however far the animation has got" {
   expect hurried >= 5
 }
 
-// The holes that a press would set out for and turn back from, with strength enough to try.
-fn too_far(game: Game) -> List<Int> {
-  List.filled_by(game.sea.holes.size, i => Int(i)).filter(i => {
-    offer.offer(game, i) is :attempt(_, cost) and cost <= game.strength and game.is_under_way()
-  })
-}
-
 // The first moves of a game that's won, up to where some holes are too far.
 fn to_far_holes(seed: Int, is_alone: Bool) -> List<Move> {
   all_moves = won(seed)
   var game = Game(Fjord.from_seed(seed))
   for count, move in all_moves {
     is_ready = if is_alone { game.season == :alone } else { game.is_pup_along }
-    if is_ready and game.strength >= 12 and too_far(game).size > 0 { return all_moves[..count] }
+    if is_ready and game.strength >= 12 and holes_to_try(game).size > 0 {
+      return all_moves[..count]
+    }
+
     _ = game.play(move) catch _ { panic("a move was refused") }
   }
 
@@ -132,7 +128,7 @@ fn check_press(tab: BrowserTab, to: Int, edit priced: Int?, edit rng: Rng) -> Bo
   expect has_turned_back == (priced == to)
   if spent > 0 and to != was.leader().at { expect shown == "{spent}" }
 
-  priced = if too_far(was).has(to) and not has_turned_back { some(to) } else { none }
+  priced = if holes_to_try(was).has(to) and not has_turned_back { some(to) } else { none }
   if priced is not none {
     expect stored(tab) == saved
     expect text_of(tab, "[aria-label='{name}'] .try") == "{price_in(news(tab))}"
@@ -175,16 +171,16 @@ test "no swim turns back unless the press before it gave its price, and each spe
     game = saved_game(tab)
     in_sight =
       List.filled_by(game.sea.holes.size, i => Int(i)).filter(i => offer.is_in_sight(game, i))
-    if too_far(game).is_empty() {
+    if holes_to_try(game).is_empty() {
       load(tab, seed, start)
       priced = none
     } else if priced is some(to) and rng.chance(0.4) {
       interrupt(tab, Interruption.all[canceled % Interruption.all.size], seed, start, edit rng)
       (priced, canceled) = (none, canceled + 1)
-      if too_far(saved_game(tab)).has(to) { _ = check_press(tab, to, edit priced, edit rng) }
+      if holes_to_try(saved_game(tab)).has(to) { _ = check_press(tab, to, edit priced, edit rng) }
     } else {
       drawn = if rng.chance(0.2) { rng.choice(in_sight) } else { priced }
-      to = drawn else rng.choice(too_far(game)) else panic("no hole is too far")
+      to = drawn else rng.choice(holes_to_try(game)) else panic("no hole is too far")
       if check_press(tab, to, edit priced, edit rng) { tries += 1 }
     }
 

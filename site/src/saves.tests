@@ -5,7 +5,7 @@ import ./helpers {
   saved_journal, saved_text, store, stored, text_of, to_the_hungry_pup,
 }
 import ./rules/game { Move }
-import ./rules/helpers as rules { won }
+import ./rules/helpers as rules { to_first_winter, to_spring, won }
 
 with test_tabs
 
@@ -77,15 +77,13 @@ table Stage  | heading: Str {
 }
 
 fn moves_to(stage: Stage) -> List<Move> {
-  all_moves = won(1)
-  spring = all_moves.find(:set_out) else panic("it never set out")
   match stage {
     :unbegun => []
     :nursing => [:sleep, :swim(1)]
     :pup_lost => [:swim(1), :swim(4), :fish, :sleep, :fish, :sleep, :sleep, :sleep]
-    :spring => all_moves[..spring]
-    :young_lost => all_moves[..spring + 1] + [:sleep, :sleep, :sleep]
-    :survived => all_moves
+    :spring => to_spring(won(1))
+    :young_lost => to_first_winter(won(1)) + [:sleep, :sleep, :sleep]
+    :survived => won(1)
   }
 }
 

@@ -7,7 +7,7 @@ import ./helpers {
 }
 import ./rules/fjord { Fjord }
 import ./rules/game { Ending, Game, Move }
-import ./rules/helpers as rules { finished_by, needs_bear, won }
+import ./rules/helpers as rules { finished_by, holes_to_try, needs_bear, won }
 import ./rules/meal { next_meal }
 import ./rules/offer
 import ./words
@@ -127,17 +127,10 @@ test "a small phone shows why a hole is too far, with the hole" {
   expect_news_in_view(tab, phone, "Anvil")
 }
 
-// The holes that a press would give the price of a try for, with the size of their words, most
-// first.
-fn tries(game: Game) -> List<(Int, Text)> {
-  var found = List<(Int, Text)>()
-  for i, state in game.sea.holes {
-    if game.is_under_way() and offer.press(game, i, none).quote is not none {
-      found.push((words.prospect(game, i).size, state.name))
-    }
-  }
-
-  found.sorted().reversed()
+// The holes that can be tried for, by the size of their words and then their names, most first.
+fn tries_by_words(game: Game) -> List<(Int, Text)> {
+  sized = holes_to_try(game).map(i => (Int(words.prospect(game, i).size), game.sea.holes[i].name))
+  sized.sorted().reversed()
 }
 
 // The first moves of a game that's won, up to where the most is said of a try, and the holes that
@@ -146,7 +139,8 @@ fn wordiest_tries(seed: Int) -> (List<Move>, List<Text>) {
   moves = won(seed)
   var game = Game(Fjord.from_seed(seed)), wordiest = List<(Int, Text)>(), played = 0
   for count, move in moves {
-    if tries(game).size > 1 and tries(game) > wordiest { (wordiest, played) = (tries(game), count) }
+    tries = tries_by_words(game)
+    if tries.size > 1 and tries > wordiest { (wordiest, played) = (tries, count) }
     _ = game.play(move) catch _ { panic("a move was refused") }
   }
 
@@ -290,7 +284,7 @@ fn wordiest_about_bear(seed: Int, is_try: Bool) -> (List<Move>, Text) {
       for i, state in game.sea.holes {
         if not game.is_under_way() or not offer.is_cut_off_by_bear(game, i) { continue }
         size = words.prospect(game, i).size
-        if (offer.press(game, i, none).quote is not none) == is_try and size > longest {
+        if holes_to_try(game).has(i) == is_try and size > longest {
           (longest, found) = (size, (moves, state.name))
         }
       }

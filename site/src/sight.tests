@@ -2,8 +2,8 @@
 import test_tabs { BrowserTab, css }
 import ./helpers { hole, load, news, open_game }
 import ./rules/fjord { Fjord }
-import ./rules/game { Game, Move }
-import ./rules/helpers as rules { won }
+import ./rules/game { Game }
+import ./rules/helpers as rules { to_first_winter, to_spring, won }
 import ./rules/sea { den }
 
 with test_tabs
@@ -44,16 +44,11 @@ test "from spring on, the map has the holes that the pup has been in, and a ? on
   expect glimpsed > 0 and visited.size < game.sea.holes.size
 }
 
-// These lead to the young seal's first morning in fjord 1. It has never been in Thunder, which is
-// near Anvil, or in Groan, which is near Moonwell.
-fn to_first_winter() -> List<Move> {
-  moves = won(1)
-  moves[..(moves.find(:set_out) else panic("it never set out")) + 1]
-}
-
+// On its first morning in fjord 1, the young seal has never been in Thunder, which is near Anvil,
+// or in Groan, which is near Moonwell.
 test "a hole that the young seal has never been in shows only while it's close by" {
   tab = open_game()
-  load(tab, 1, to_first_winter())
+  load(tab, 1, to_first_winter(won(1)))
   tab.click(hole("Anvil"))
   expect tab.count(hole("Thunder")) == 1 and tab.count(hole("Groan")) == 0
   tab.click(hole("Moonwell"))
@@ -64,7 +59,7 @@ test "the caption stops describing a hole that has left the map" {
   tab = open_game()
   tab.focus(hole("Kettle"))
   expect news(tab).starts_with("Kettle")
-  load(tab, 1, to_first_winter())
+  load(tab, 1, to_first_winter(won(1)))
   expect tab.count(hole("Kettle")) == 0 and news(tab) == ""
 }
 
@@ -72,10 +67,10 @@ test "after the gales, the holes are drawn as far apart as the swims between the
   tab = open_game()
   (width, height) = each((1280, 800), (600, 1000))
   tab.resize(width, height)
-  moves = won(3)
-  spring = moves.find(:set_out) else panic("it never set out")
-  load(tab, 3, moves[..spring - 1])
-  game = Game(Fjord.from_seed(3)).after(moves[..spring - 1]) else panic("a move was refused")
+  spring = to_spring(won(3))
+  last_evening = spring[..spring.size - 1]
+  load(tab, 3, last_evening)
+  game = Game(Fjord.from_seed(3)).after(last_evening) else panic("a move was refused")
   expect game.sea.spread == 27
 
   // A hole's button is 72 m across, and a gap is less than 3 m short for its rounding.

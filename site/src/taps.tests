@@ -6,6 +6,7 @@ import ./helpers { hole, load, news, open_game, stored, text_of }
 import ./paint/geometry { Point, point, polar }
 import ./rules/fjord { Fjord }
 import ./rules/game { Game, Move }
+import ./rules/helpers as rules { holes_to_try }
 import ./rules/offer
 import ./rules/robot
 import ./rules/sea { den }
@@ -75,13 +76,7 @@ fn morning(seed: Int, day: Int, has_pup: Bool) -> Morning {
   if woken.mother.at != den { moves.extend(offer.offer(woken, den).moves()) }
   if has_pup { moves.push(:take_pup) }
   game = start.after(moves) else panic("she couldn't get to the pup")
-
-  var too_far = List<Text>()
-  for i, state in game.sea.holes {
-    if offer.press(game, i, none).quote is not none { too_far.push(state.name) }
-  }
-
-  Morning { seed, moves, too_far }
+  Morning { seed, moves, too_far: holes_to_try(game).map(i => game.sea.holes[i].name) }
 }
 
 // Shows the morning, with the price of a try for one hole or for none.

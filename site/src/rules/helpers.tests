@@ -1,5 +1,6 @@
 import ./fjord { Fjord }
 import ./game { Ending, Game, Move, nursing_days }
+import ./offer
 import ./sea { Ground, Hole, Spot, den }
 import ./solver
 
@@ -82,6 +83,22 @@ pub fn bear_on_the_last_step() -> Game {
 // The moves that win both winters in one of the page's fjords.
 pub fn won(seed: Int, has_bear: Bool = false) -> List<Move> {
   solver.winning_moves(Fjord.from_seed(seed), has_bear) else panic("fjord {seed} wasn't won")
+}
+
+// The first of a game's moves, as far as spring.
+pub fn to_spring(moves: [Move]) -> List<Move> {
+  moves[..moves.find(:set_out) else panic("it never set out")]
+}
+
+// The same, and on to the young seal's first morning.
+pub fn to_first_winter(moves: [Move]) -> List<Move> { to_spring(moves) + [:set_out] }
+
+// The holes that a press would set out for and turn back from, with strength enough to try. It
+// doesn't ask `offer.press`, since some tests check that against it.
+pub fn holes_to_try(game: Game) -> List<Int> {
+  List.filled_by(game.sea.holes.size, hole => Int(hole)).filter(hole => {
+    game.is_under_way() and offer.offer(game, hole) is :attempt(_, cost) and cost <= game.strength
+  })
 }
 
 // Makes those of some moves that are allowed, over and over, until the winter is over.
