@@ -1,10 +1,7 @@
 import test_tabs { BrowserTab, becomes_true, css }
-import ./helpers { after_presses, hole, news, open_game, store, text_of }
+import ./helpers { after_presses, figures, hole, news, open_game, store, text_of }
 
 with test_tabs
-
-// The day, the strength that's left, and each seal's fat.
-fn figures(tab: BrowserTab) -> Text { text_of(tab, "#day, .gauge b") }
 
 fn fish_and_sleep(tab: BrowserTab, name: Str) {
   tab.click(hole(name))

@@ -1,6 +1,8 @@
 // Days with the bear, in the first fjord.
 import test_tabs { BrowserTab, TestColor, css }
-import ./helpers { color_near, hole, load, news, open_game, press_each, stored, text_of }
+import ./helpers {
+  color_near, hole, load, marked, news, open_game, press_each, stored, text_of, words_of,
+}
 import ./rules/fjord { Fjord }
 import ./rules/helpers as rules { to_spring, won }
 
@@ -10,10 +12,6 @@ fn braved(names: [Text]) -> BrowserTab {
   tab = open_game()
   press_each(tab, ["How to play", "Brave the bear"] + names)
   tab
-}
-
-fn words_of(tab: BrowserTab, name: Str) -> Text {
-  tab.attribute(hole(name), "aria-description") else panic("the hole has no words")
 }
 
 fn price_of(tab: BrowserTab, name: Str) -> Text {
@@ -43,8 +41,6 @@ fn scents(tab: BrowserTab) -> Text {
 }
 
 fn forecasts(tab: BrowserTab) -> Text { text_of(tab, "#tonight .bear") }
-
-fn marked(tab: BrowserTab) -> Text { text_of(tab, "button:has(.mark svg)") }
 
 const home_by_cradle: List<Text> = ["Kettle", "Fish", "Home to sleep"]
 

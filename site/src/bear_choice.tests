@@ -1,7 +1,7 @@
 // Choosing the bear, and keeping the choice.
 import test_tabs { css, open_tab, role }
 import ./helpers {
-  hole, load, news, open_game, press_each, saved_journal, saved_text, store, stored, text_of,
+  load, news, open_game, press_each, saved_journal, saved_text, store, stored, text_of, words_of,
 }
 import ./rules/helpers as rules { won }
 import ./rules/journal { Journal }
@@ -27,8 +27,7 @@ test "an old save has no bear, and is only given up for it after asking" {
   store(tab, old_save)
   tab.reload()
   expect text_of(tab, "#day, .mother b") == "Day 2 of 16 | 10" and not tab.screen().contains("bear")
-  expect tab.attribute(hole("Kettle"), "aria-description")
-    == "Kettle: 0 steps of ice, 4 fish. She is here."
+  expect words_of(tab, "Kettle") == "Kettle: 0 steps of ice, 4 fish. She is here."
 
   press_each(tab, ["How to play", "Brave the bear", "Keep playing"])
   expect stored(tab) == old_save and text_of(tab, "#day") == "Day 2 of 16"

@@ -17,8 +17,8 @@ fn button(tab: BrowserTab) -> Text {
 // Where the seal that's guided is, its strength and its fat.
 fn seal(tab: BrowserTab) -> Text {
   game = saved_game(tab)
-  figures = tab.texts(css(".gauge b"))
-  "{game.sea.holes[game.leader().at].name}, {figures[0]}, {figures[1]}"
+  gauges = tab.texts(css(".gauge b"))
+  "{game.sea.holes[game.leader().at].name}, {gauges[0]}, {gauges[1]}"
 }
 
 // A hole's price, name and fish.

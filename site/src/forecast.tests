@@ -1,13 +1,10 @@
 // What the panel says of each way to end the day, and the mark on a way that would lose the game.
 import test_tabs { BrowserTab, css }
-import ./helpers { after_presses, text_of, to_the_hungry_pup }
+import ./helpers { after_presses, marked, text_of, to_the_hungry_pup }
 
 with test_tabs
 
 fn forecasts(tab: BrowserTab) -> List<Text> { tab.texts(css("#tonight section")) }
-
-// The buttons that carry the mark of danger.
-fn marked(tab: BrowserTab) -> Text { text_of(tab, "button:has(.mark svg)") }
 
 test "a night away that would starve the pup is forecast and marked, and can still be chosen" {
   tab = after_presses(to_the_hungry_pup)

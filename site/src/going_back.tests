@@ -1,7 +1,8 @@
 // Each button that goes back leads to its own morning, however and whenever the winter ended.
 import test_tabs { BrowserTab }
 import ./helpers {
-  accept, after_presses, hole, is_asking, load, open_game, press_each, saved_text, stored, text_of,
+  accept, after_presses, figures, is_asking, load, open_game, press_each, saved_text, stored,
+  text_of, words_of,
 }
 import ./rules/fjord { Fjord }
 import ./rules/game { Ending, Game, Move, Season }
@@ -84,17 +85,17 @@ fn expect_mornings(tab: BrowserTab, game: Finished, ending: Ending?, day: Int) {
 
 test "a young seal that starved on day 6 tries again with all that it set out with" {
   moves = finished_games().get((some(:young_starved), 6)) else panic("it didn't starve that day")
-  figures = "#day, #strength b, .pup b, .pup small, #pups-map, .marker"
+  all_it_has = "#day, #strength b, .pup b, .pup small, #pups-map, .marker"
   tab = open_game()
   load(tab, 1, to_spring(moves))
   tab.click("Begin its first winter")
-  set_out_with = text_of(tab, figures)
+  set_out_with = text_of(tab, all_it_has)
 
   load(tab, 1, moves)
   press_each(tab, ["Try this winter again", "Go back"])
   expect text_of(tab, "#day, #strength b") == "Day 1 of 8 | 20"
-  expect text_of(tab, figures) == set_out_with
-  expect (tab.attribute(hole("Den"), "aria-description") else "").ends_with("It is here.")
+  expect text_of(tab, all_it_has) == set_out_with
+  expect words_of(tab, "Den").ends_with("It is here.")
 }
 
 test "going back three days from a loss asks first, and declining changes nothing" {
@@ -109,5 +110,5 @@ test "going back three days from a loss asks first, and declining changes nothin
   expect stored(tab) == saved and tab.screen() == shown
 
   press_each(tab, ["Go back three days", "Go back"])
-  expect text_of(tab, "#day, .gauge b") == "Day 2 of 16 | 30 | 7 | 3"
+  expect figures(tab) == "Day 2 of 16 | 30 | 7 | 3"
 }

@@ -91,6 +91,17 @@ pub fn text_of(tab: BrowserTab, selector: Str) -> Text { tab.texts(css(selector)
 
 pub fn news(tab: BrowserTab) -> Text { text_of(tab, "#news") }
 
+// The day, the strength that's left, and each seal's fat.
+pub fn figures(tab: BrowserTab) -> Text { text_of(tab, "#day, .gauge b") }
+
+// The buttons that carry the mark of danger.
+pub fn marked(tab: BrowserTab) -> Text { text_of(tab, "button:has(.mark svg)") }
+
+// What a screen reader is told of a hole.
+pub fn words_of(tab: BrowserTab, name: Str) -> Text {
+  tab.attribute(hole(name), "aria-description") else panic("the hole has no words")
+}
+
 pub fn is_asking(tab: BrowserTab) -> Bool { tab.count(css("[role=alertdialog]")) > 0 }
 
 // Says yes to the question that's open, whatever its words are.

@@ -1,5 +1,7 @@
 import test_tabs { BrowserTab, css, wait }
-import ./helpers { color_near, hole, load, news, open_game, open_in_spring, stored, text_of }
+import ./helpers {
+  color_near, figures, hole, load, news, open_game, open_in_spring, stored, text_of,
+}
 import ./orders
 import ./rules/fjord { Fjord }
 import ./rules/helpers as rules { finished_by, needs_bear, to_spring, won }
@@ -109,7 +111,7 @@ test "by touch, the night that starved her can be taken back" {
   expect text_of(tab, "#outcome") == "The mother has starved"
   wait(1s)
   tab.tap("Undo")
-  expect text_of(tab, "#day, .gauge b") == "Day 3 of 16 | 30 | 2 | 5"
+  expect figures(tab) == "Day 3 of 16 | 30 | 2 | 5"
 }
 
 test "in spring and at every ending, a button does whatever a key does" {

@@ -1,5 +1,5 @@
 import test_tabs { css, wait }
-import ./helpers { color_near, hole, open_game, text_of, water }
+import ./helpers { color_near, figures, hole, open_game, text_of, water, words_of }
 
 with test_tabs
 
@@ -15,8 +15,7 @@ test "the figures follow each leg of a course as it's swum" {
 test "while she's still swimming, a screen reader is told the way from where she'll come up" {
   tab = open_game(is_animated: true)
   tab.click(hole("Kettle"))
-  expect tab.attribute(hole("Anvil"), "aria-description")
-    == "Anvil: 0 steps of ice. Going by Cradle takes 7 strength."
+  expect words_of(tab, "Anvil") == "Anvil: 0 steps of ice. Going by Cradle takes 7 strength."
 }
 
 test "presses made while she's still swimming all count, in order" {
@@ -25,7 +24,7 @@ test "presses made while she's still swimming all count, in order" {
   tab.press("f")
   tab.press("s")
   wait(10s)
-  expect text_of(tab, "#day, .gauge b") == "Day 2 of 16 | 30 | 7 | 6"
+  expect figures(tab) == "Day 2 of 16 | 30 | 7 | 6"
 }
 
 test "Undo in the middle of a gale takes its crack away, and stops the night" {

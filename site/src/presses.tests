@@ -1,7 +1,9 @@
 // A press on a hole takes the strength that the page said it would, and no other.
 import random { Rng }
 import test_tabs { BrowserTab, css, role, wait }
-import ./helpers { after_presses, hole, load, news, open_game, saved_game, stored, text_of }
+import ./helpers {
+  after_presses, hole, load, news, open_game, saved_game, stored, text_of, words_of,
+}
 import ./rules/fjord { Fjord }
 import ./rules/game { Game, Move }
 import ./rules/helpers as rules { holes_to_try, won }
@@ -47,7 +49,7 @@ test "each hole's press takes what its words and its number said" {
     load(tab, seed, all_moves[..played])
     if i == game.leader().at or tab.count(hole(state.name)) == 0 { continue }
 
-    price = price_in(tab.attribute(hole(state.name), "aria-description") else "")
+    price = price_in(words_of(tab, state.name))
     number = text_of(tab, "[aria-label='{state.name}'] .cost")
     tab.click(hole(state.name))
     if holes_to_try(game).has(i) { tab.click(hole(state.name)) }
@@ -75,7 +77,7 @@ test "a press takes what its words said, however far the animation has got" {
     name = rng.choice(shown)?.name else panic("the map is empty")
     if name == game.sea.holes[game.leader().at].name { continue }
 
-    price = price_in(tab.attribute(hole(name), "aria-description") else "")
+    price = price_in(words_of(tab, name))
     hurried += tab.count(css(".markers.busy"))
     tab.press_in(hole(name), "enter")
     if holes_to_try(game).any(i => game.sea.holes[i].name == name) { tab.press("enter") }

@@ -1,12 +1,14 @@
 // A swim that would turn back takes two presses, and the first only gives its price.
 import test_tabs { BrowserTab, wait }
-import ./helpers { after_presses, hole, moved_on, news, open_game, save_unheard, stored, text_of }
+import ./helpers {
+  after_presses, hole, moved_on, news, open_game, save_unheard, stored, text_of, words_of,
+}
 
 with test_tabs
 
 fn with_pup() -> BrowserTab { after_presses(["Sleep in the den", "Take pup"]) }
 
-fn figures(tab: BrowserTab) -> Text { text_of(tab, "#strength b, .pup small") }
+fn strength_and_breath(tab: BrowserTab) -> Text { text_of(tab, "#strength b, .pup small") }
 
 // Each hole that has the price of a try beside it.
 fn priced(tab: BrowserTab) -> Text { text_of(tab, ".marker:has(.try)") }
@@ -20,17 +22,17 @@ test "a tap on a hole that's too far gives the price of a try, and only the next
   tab.tap(hole("Anvil"))
   expect stored(tab) == saved and priced(tab) == "3 Anvil"
   wait(3s)
-  expect figures(tab) == "30 | breath 103 m"
+  expect strength_and_breath(tab) == "30 | breath 103 m"
   expect news(tab)
     == "Anvil: 1 step of ice. It's 138 m, and the pup's breath lasts 103 m. Trying and turning back takes 3 strength. Press it again to try."
 
   tab.tap(hole("Anvil"))
   expect news(tab) == "They turned back after 51 m, while there was breath to spare."
-  expect figures(tab) == "27 | breath 107 m" and priced(tab) == ""
+  expect strength_and_breath(tab) == "27 | breath 107 m" and priced(tab) == ""
 
   wait(1s)
   tab.tap(hole("Anvil"))
-  expect figures(tab) == "27 | breath 107 m" and priced(tab) == "3 Anvil"
+  expect strength_and_breath(tab) == "27 | breath 107 m" and priced(tab) == "3 Anvil"
 }
 
 test "a strange hole beyond half of her breath can only be tried for" {
@@ -51,7 +53,7 @@ test "a hole beyond her whole breath says how long that lasts" {
 test "a press on another hole cancels a try, and giving a price is nothing to undo" {
   tab = with_pup()
   for name in ["Anvil", "Blue Eye", "Anvil"] { tab.click(hole(name)) }
-  expect figures(tab) == "30 | breath 103 m" and priced(tab) == "3 Anvil"
+  expect strength_and_breath(tab) == "30 | breath 103 m" and priced(tab) == "3 Anvil"
   expect text_of(tab, "[aria-label='Blue Eye'], [aria-label='Anvil']") == "3 Anvil | Blue Eye"
   tab.click("Undo")
   expect text_of(tab, "#call_pup, [aria-label='Anvil'] .cost") == "4 | Take pup"
@@ -61,7 +63,7 @@ test "a press on another hole cancels a try, and giving a price is nothing to un
 test "a double click on a hole that's too far only gives the price" {
   tab = with_pup()
   tab.double_click(hole("Anvil"))
-  expect figures(tab) == "30 | breath 103 m" and priced(tab) == "3 Anvil"
+  expect strength_and_breath(tab) == "30 | breath 103 m" and priced(tab) == "3 Anvil"
 }
 
 test "a try that they haven't the strength for is explained, and isn't offered" {
@@ -69,11 +71,11 @@ test "a try that they haven't the strength for is explained, and isn't offered" 
 
   // Five tries take 3 each, and three more take 4 as the pup grows.
   for _ in 0..2 * 8 { tab.click(hole("Whisker")) }
-  expect figures(tab) == "3 | breath 135 m"
+  expect strength_and_breath(tab) == "3 | breath 135 m"
   for _ in 0..2 {
     tab.click(hole("Whisker"))
     expect news(tab).ends_with("Trying and turning back takes 4 strength, and only 3 is left.")
-    expect figures(tab) == "3 | breath 135 m" and priced(tab) == ""
+    expect strength_and_breath(tab) == "3 | breath 135 m" and priced(tab) == ""
   }
 }
 
@@ -85,10 +87,10 @@ test "a key that's refused cancels a try, but moving the focus or the pointer do
   tab.press("space")
   tab.press("tab")
   tab.hover(hole("Cradle"))
-  expect figures(tab) == "30 | breath 103 m" and priced(tab) == "3 Anvil"
-  expect (tab.attribute(hole("Anvil"), "aria-description") else "").ends_with("again to try.")
+  expect strength_and_breath(tab) == "30 | breath 103 m" and priced(tab) == "3 Anvil"
+  expect words_of(tab, "Anvil").ends_with("again to try.")
   tab.press_in(hole("Anvil"), "enter")
-  expect figures(tab) == "27 | breath 107 m"
+  expect strength_and_breath(tab) == "27 | breath 107 m"
 }
 
 test "a held Enter only gives the price" {
@@ -97,7 +99,7 @@ test "a held Enter only gives the price" {
   tab.key_down("enter")
   tab.key_repeat("enter")
   tab.key_up("enter")
-  expect figures(tab) == "30 | breath 103 m" and priced(tab) == "3 Anvil"
+  expect strength_and_breath(tab) == "30 | breath 103 m" and priced(tab) == "3 Anvil"
 }
 
 test "another tab's save cancels a try, even if this tab didn't hear of it" {
@@ -122,5 +124,5 @@ test "a try can be made while saves are failing" {
   tab.set_storage_full(true)
   tab.click("Take pup")
   for _ in 0..2 { tab.click(hole("Anvil")) }
-  expect figures(tab) == "27 | breath 107 m"
+  expect strength_and_breath(tab) == "27 | breath 107 m"
 }
