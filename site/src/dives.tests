@@ -1,10 +1,9 @@
 // The advice asks for a dive only if the day can still end safely after it.
-import random
+import random { Rng }
 import test_tabs { css }
 import ./helpers { after_presses, figures, load, open_game, press_each, text_of }
-import ./rules/fjord { Fjord }
 import ./rules/game { Ending, Game, Move, Season }
-import ./rules/helpers as rules { won }
+import ./rules/helpers as rules { wander }
 import ./rules/offer
 
 with test_tabs
@@ -42,37 +41,29 @@ test "the advice still asks for a dive that's safe" {
 // there'd still be a way home.
 data Kind { season: Season, before: Ending?, after: Ending?, has_way_home: Bool }
 
-// The moves up to one dive of each kind, found by wandering from the mornings of a game that's won.
-fn dives_of_each_kind(seed: Int, has_bear: Bool) -> Map<Kind, List<Move>> {
-  var rng = random.new(seed), found = Map<Kind, List<Move>>()
-  all_moves = won(seed, has_bear: has_bear)
-  start = Game(Fjord.from_seed(seed), has_bear: has_bear)
-  for count, move in all_moves {
-    if move != :sleep { continue }
-    var moves: List<Move> = all_moves[..count + 1]
-    var game = start.after(moves) else panic("a move was refused")
-    for _ in 0..150 {
-      if game.after([:fish]) is some(fed) {
-        kind = Kind {
-          season: game.season,
-          before: game.after(offer.bedtime(game))?.ending,
-          after: fed.after(offer.bedtime(fed))?.ending,
-          has_way_home: offer.bedtime(fed).size > 1,
-        }
-
-        _ = found.get_or_insert(kind, moves)
-      }
-
-      steps: List<Move> = match rng.below(12) {
-        0 => [:sleep]
-        1..=3 => [:fish]
-        else => offer.offer(game, rng.below(game.sea.holes.size)).moves()
-      }
-
-      later = game.after(steps) else continue
-      if later.is_under_way() { (game, moves) = (later, moves + steps) }
-    }
+// Days are long, and a swim to fish has no dive at its end, so the seal is often tired before one.
+fn tiring_press(game: Game, edit rng: Rng) -> List<Move> {
+  match rng.below(12) {
+    0 => [:sleep]
+    1..=3 => [:fish]
+    else => offer.offer(game, rng.below(game.sea.holes.size)).moves()
   }
+}
+
+// The moves up to one dive of each kind.
+fn dives_of_each_kind(seed: Int, has_bear: Bool) -> Map<Kind, List<Move>> {
+  var found = Map<Kind, List<Move>>()
+  wander(seed, has_bear, 80, tiring_press, (game, moves) => {
+    fed = game.after([:fish]) else return
+    kind = Kind {
+      season: game.season,
+      before: game.after(offer.bedtime(game))?.ending,
+      after: fed.after(offer.bedtime(fed))?.ending,
+      has_way_home: offer.bedtime(fed).size > 1,
+    }
+
+    _ = found.get_or_insert(kind, moves)
+  })
 
   found
 }

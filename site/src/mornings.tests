@@ -1,13 +1,10 @@
 // Whichever button ends the day, the morning is what the page said of that button beforehand. This
 // wanders through both winters of three fjords, and of one with the bear, and presses each button
 // on every kind of evening that it meets.
-import json
-import random { Rng }
 import test_tabs { BrowserTab, css }
-import ./helpers { open_game, saved_game, store, text_of }
+import ./helpers { load, open_game, saved_game, text_of }
 import ./rules/game { Ending, Game, Move }
-import ./rules/helpers as rules { needs_bear, won }
-import ./rules/journal { Journal, Turn }
+import ./rules/helpers as rules { any_press, needs_bear, wander }
 import ./rules/offer
 import ./rules/sea { den }
 
@@ -68,42 +65,12 @@ fn kind_with_bear(evening: Game) -> Text {
     + "{mornings[0].bear_hole() == mornings[1].bear_hole()} {fates.join(" ")}"
 }
 
-// Half of the swims are for fish, or she would nearly always starve before anything else happened.
-fn any_press(game: Game, edit rng: Rng) -> List<Move> {
-  holes = List.filled_by(game.sea.holes.size, hole => Int(hole))
-  fishing_holes = holes.filter(hole => game.sea.ground_under(hole) is not none)
-  match rng.below(8) {
-    0 => offer.bedtime(game)
-    1 | 2 => [:sleep]
-    3 => [:take_pup]
-    4 | 5 => offer.offer(game, rng.choice(fishing_holes) else den).moves() + [:fish]
-    else => offer.offer(game, rng.choice(holes) else den).moves()
-  }
-}
-
-// A saved game for each kind of evening, found by straying from each morning of a game that's won.
-fn evenings(seed: Int, has_bear: Bool) -> List<Journal> {
-  var days: List<List<Move>> = [[]]
-  for move in won(seed, has_bear: has_bear) {
-    days[days.size - 1].push(move)
-    if move is :sleep | :set_out { days.push([]) }
-  }
-
-  var rng = random.new(seed), found = Map<Text, Journal>()
-  for walk in 0..40 * days.size {
-    var journal = Journal { seed, has_bear, turns: days[..walk / 40].map(moves => Turn { moves }) }
-    var game = journal.game()
-    for _ in 0..60 {
-      if not game.is_under_way() { break }
-      _ = found.get_or_insert(if has_bear { kind_with_bear(game) } else { kind(game) }, journal)
-
-      moves = any_press(game, edit rng)
-      if game.after(moves) is some(later) and later.is_under_way() {
-        game = later
-        journal.turns.push(Turn { moves })
-      }
-    }
-  }
+// The moves up to one evening of each kind.
+fn evenings(seed: Int, has_bear: Bool) -> List<List<Move>> {
+  var found = Map<Text, List<Move>>()
+  wander(seed, has_bear, 40, any_press, (game, moves) => {
+    _ = found.get_or_insert(if has_bear { kind_with_bear(game) } else { kind(game) }, moves)
+  })
 
   found.values()
 }
@@ -121,14 +88,14 @@ fn forecast_for(tab: BrowserTab, label: Str) -> Text {
 }
 
 // Presses a button that ends the day, and returns the ending that it led to.
-fn check_button(tab: BrowserTab, journal: Journal, id: Str) -> Ending? {
+fn check_button(tab: BrowserTab, id: Str) -> Ending? {
   label = text_of(tab, id).words().list().filter(word => word.to_int() is none).join(" ")
   said = forecast_for(tab, label)
   is_marked = tab.is_visible(css("{id} .mark svg"))
   description = tab.attribute(css(id), "aria-description")
+  evening = saved_game(tab)
   tab.click(css(id))
 
-  evening = journal.game()
   morning = saved_game(tab)
   night = night_between(evening, morning)
   if evening.season == :alone {
@@ -147,7 +114,7 @@ fn check_button(tab: BrowserTab, journal: Journal, id: Str) -> Ending? {
     "The bear will be away."
   }
 
-  expect said.contains(bear) == journal.has_bear
+  expect said.contains(bear) == evening.has_bear()
   names = evening.sea.holes.map(hole => hole.name)
   expect names.filter(name => said.replace(bear, "").contains(name)) == night.shut
 
@@ -162,11 +129,11 @@ fn check_button(tab: BrowserTab, journal: Journal, id: Str) -> Ending? {
 fn check_evenings(seed: Int, has_bear: Bool) {
   tab = open_game()
   var endings = Set<Ending>()
-  for journal in evenings(seed, has_bear) {
+  for moves in evenings(seed, has_bear) {
     for id in ["#bedtime", "#sleep_here"] {
-      store(tab, json.encode(journal))
+      load(tab, seed, moves, has_bear: has_bear)
       if tab.count(css(id)) == 0 { continue }
-      if check_button(tab, journal, id) is some(ending) { endings.add(ending) }
+      if check_button(tab, id) is some(ending) { endings.add(ending) }
     }
   }
 

@@ -1,5 +1,4 @@
 // What can be seen at once, on screens of each size.
-import random
 import test_tabs { BoundingBox, BrowserTab, css, wait }
 import ./helpers {
   after_presses, hole, load, open_game, open_in_spring, press_each, stored, text_of,
@@ -7,7 +6,7 @@ import ./helpers {
 }
 import ./rules/fjord { Fjord }
 import ./rules/game { Ending, Game, Move }
-import ./rules/helpers as rules { finished_by, holes_to_try, needs_bear, won }
+import ./rules/helpers as rules { any_press, finished_by, holes_to_try, needs_bear, wander, won }
 import ./rules/meal { next_meal }
 import ./rules/offer
 import ./words
@@ -270,30 +269,18 @@ test "a small phone shows all of the guide, with its buttons" {
   }
 }
 
-// The moves up to where a press says the most about the bear, and the hole to press. They're found
-// by wandering from each morning of a game that's won.
+// The moves up to where a press says the most about the bear, and the hole to press.
 fn wordiest_about_bear(seed: Int, is_try: Bool) -> (List<Move>, Text) {
-  var rng = random.new(seed), longest = 0, found: (List<Move>, Text) = ([], "")
-  all_moves = won(seed, has_bear: true)
-  start = Game(Fjord.from_seed(seed), has_bear: true)
-  for count, move in all_moves {
-    if move != :sleep { continue }
-    var moves: List<Move> = all_moves[..count + 1]
-    var game = start.after(moves) else panic("a move was refused")
-    for _ in 0..6 {
-      for i, state in game.sea.holes {
-        if not game.is_under_way() or not offer.is_cut_off_by_bear(game, i) { continue }
-        size = words.prospect(game, i).size
-        if holes_to_try(game).has(i) == is_try and size > longest {
-          (longest, found) = (size, (moves, state.name))
-        }
+  var longest = 0, found: (List<Move>, Text) = ([], "")
+  wander(seed, true, 1, any_press, (game, moves) => {
+    for i, state in game.sea.holes {
+      if not offer.is_cut_off_by_bear(game, i) { continue }
+      size = words.prospect(game, i).size
+      if size > longest and holes_to_try(game).has(i) == is_try {
+        (longest, found) = (size, (moves, state.name))
       }
-
-      step = [Move.take_pup, :swim(rng.below(game.sea.holes.size))][min(rng.below(4), 1)]
-      game = game.after([step]) else continue
-      moves.push(step)
     }
-  }
+  })
 
   found
 }

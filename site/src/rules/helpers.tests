@@ -1,3 +1,4 @@
+import random { Rng }
 import ./fjord { Fjord }
 import ./game { Ending, Game, Move, nursing_days }
 import ./offer
@@ -99,6 +100,50 @@ pub fn holes_to_try(game: Game) -> List<Int> {
   List.filled_by(game.sea.holes.size, hole => Int(hole)).filter(hole => {
     game.is_under_way() and offer.offer(game, hole) is :attempt(_, cost) and cost <= game.strength
   })
+}
+
+// Takes some walks of 60 presses at random, from each morning of a game that's won. `visit` is
+// given every game on the way, with the moves that lead to it. No walk ends its winter.
+pub fn wander(
+  seed: Int,
+  has_bear: Bool,
+  walks: Int,
+  draw_press: fn(Game, edit Rng) -> List<Move>,
+  visit: fn(Game, [Move]),
+) {
+  all_moves = won(seed, has_bear: has_bear)
+  start = Game(Fjord.from_seed(seed), has_bear: has_bear)
+  var rng = random.new(seed)
+  for count in 0..all_moves.size {
+    if count > 0 and all_moves[count - 1] is not (:sleep | :set_out) { continue }
+    morning = start.after(all_moves[..count]) else panic("a move was refused")
+    if not morning.is_under_way() { continue }
+
+    for _ in 0..walks {
+      var game = copy morning, moves: List<Move> = copy all_moves[..count]
+      for _ in 0..60 {
+        visit(game, moves)
+        pressed = draw_press(game, edit rng)
+        later = game.after(pressed) else continue
+        if not later.is_under_way() { continue }
+        game = later
+        moves.extend(pressed)
+      }
+    }
+  }
+}
+
+// Half of the swims are for fish, or she would nearly always starve before anything else happened.
+pub fn any_press(game: Game, edit rng: Rng) -> List<Move> {
+  holes = List.filled_by(game.sea.holes.size, hole => Int(hole))
+  fishing_holes = holes.filter(hole => game.sea.ground_under(hole) is not none)
+  match rng.below(8) {
+    0 => offer.bedtime(game)
+    1 | 2 => [:sleep]
+    3 => [:take_pup]
+    4 | 5 => offer.offer(game, rng.choice(fishing_holes) else den).moves() + [:fish]
+    else => offer.offer(game, rng.choice(holes) else den).moves()
+  }
 }
 
 // Makes those of some moves that are allowed, over and over, until the winter is over.
