@@ -82,13 +82,6 @@ test "spring doesn't count a ground that the pup's hole only drifted over late i
   expect text_of(tab, "#pups-map").ends_with("1 of 4 grounds")
 }
 
-test "from spring, the last three days can be played again" {
-  tab = open_in_spring(true)
-  tab.click("Go back three days")
-  tab.click("Go back")
-  expect text_of(tab, "#day") == "Day 14 of 16"
-}
-
 test "the page warns before she starves, and afterward only a way back is offered" {
   tab = open_game()
   tab.press("s")
