@@ -1,27 +1,28 @@
 // The one thing that the player most needs to hear just now.
+import ./endings
 import ./rules/fat
-import ./rules/game { Ending, Game, breath_per_swim, mother_breath }
+import ./rules/game { Game, Loss, breath_per_swim, mother_breath }
 import ./rules/offer
 import ./rules/sea { den }
 
 pub data Advice { text: Text, is_urgent: Bool = false }
 
-// `morning` is the game as it would be if the day ended now in the usual way.
-pub fn advice(game: Game, morning: Game) -> Advice {
+pub fn advice(game: Game) -> Advice {
   // A player who dives as advised still has a button that ends the day safely.
   claim if result.text == ask_for_dive {
     game.after([:fish]) is some(fed)
       and (is_safe(fed.after(offer.bedtime(fed))) or is_safe(fed.after([:sleep])))
   }
 
-  if morning.ending is some(ending) and danger(ending) is some(text) {
-    return Advice { text, is_urgent: true }
+  morning = usual_morning(game)
+  if morning.loss() is some(loss) {
+    return Advice { text: endings.tonight(loss), is_urgent: true }
   }
 
   if game.after([:fish]) is some(fed) {
     loss = loss_by_every_button(fed) else return Advice { text: ask_for_dive }
     return Advice {
-      text: "After a dive {loss}. Ending the day then would lose the game.",
+      text: "After a dive {endings.after_a_dive(loss)}. Ending the day then would lose the game.",
       is_urgent: true,
     }
   }
@@ -42,6 +43,15 @@ const ask_for_dive = "There are fish below. Press this hole again to dive."
 const for_young_seal =
   "Gold routes cost half. A hole with a ? is new, and has to be within half a breath."
 
+// The game as it would be if the day ended now in the usual way.
+fn usual_morning(game: Game) -> Game { game.after(offer.bedtime(game)) else game }
+
+// How the game would be lost, if each of the buttons that end the day would lose it.
+fn loss_by_every_button(game: Game) -> Loss? {
+  if game.after(offer.bedtime(game)) is some(morning) and morning.loss() is none { return none }
+  (game.after([:sleep]) else panic("a seal can always sleep where it is")).loss()
+}
+
 fn fishing_hole_at_risk(game: Game, morning: Game) -> Text? {
   // The bear's hole can't be scraped, so there's nothing to advise.
   hole = try offer.holes_lost(game, morning).first_where(lost => {
@@ -49,35 +59,6 @@ fn fishing_hole_at_risk(game: Game, morning: Game) -> Text? {
   })
 
   game.sea.holes[hole].name
-}
-
-table danger(ending: Ending) -> Str? {
-  :mother_starved => "She will starve tonight unless she eats."
-  :pup_starved    => "The pup will starve tonight. It needs its mother beside it, with fat to spare."
-  :den_frozen     => "The den's hole will shut tonight, with the pup inside."
-  :mother_caught  => "The bear will catch her tonight if she sleeps here."
-  :young_starved  => "It will starve tonight unless it eats."
-  :young_caught   => "The bear will catch it tonight if it sleeps here."
-  :survived       => none
-}
-
-// How the game would be lost, if each of the buttons that end the day would lose it.
-fn loss_by_every_button(game: Game) -> Str? {
-  if game.after(offer.bedtime(game)) is some(morning) and foreseen(morning.ending) is none {
-    return none
-  }
-
-  foreseen((game.after([:sleep]) else panic("a seal can always sleep where it is")).ending)
-}
-
-table foreseen(ending: Ending?) -> Str? {
-  some(:mother_starved)   => "she would starve"
-  some(:pup_starved)      => "the pup would starve"
-  some(:den_frozen)       => "the den's hole would shut, with the pup inside"
-  some(:mother_caught)    => "the bear would catch her if she slept here"
-  some(:young_starved)    => "it would starve"
-  some(:young_caught)     => "the bear would catch it if it slept here"
-  some(:survived) or none => none
 }
 
 fn for_mother(game: Game) -> Text {

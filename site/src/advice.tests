@@ -6,7 +6,7 @@ fn heard_after(moves: [Move], has_bear: Bool = false) -> Text {
   heard_in(played(moves, has_bear: has_bear))
 }
 
-fn heard_in(game: Game) -> Text { advice(game, game.after(offer.bedtime(game)) else game).text }
+fn heard_in(game: Game) -> Text { advice(game).text }
 
 test "the advice leads a new player through the first days" {
   fed: List<Move> = [:swim(bank), :fish]
@@ -44,7 +44,7 @@ test "the meters that the advice promises are what the next swim adds" {
   for seed in 1..=6 {
     var now = Game(Fjord.from_seed(seed))
     for move in won(seed) {
-      (said, breath) = (advice(now, now).text, now.pup.breath)
+      (said, breath) = (for_mother(now), now.pup.breath)
       _ = now.play(move)
       if move is :swim(_) and said.starts_with("The dashed circle") {
         added = now.pup.breath - breath

@@ -1,7 +1,6 @@
 // The caption under the map. It tells of the hole that's pointed at, or else of the latest press,
 // and gives the advice under that.
 import ./advice { advice }
-import ./play
 import ./rules/offer { Quote }
 import ./save
 import ./words
@@ -67,7 +66,7 @@ fn News.text(self) -> Text {
 }
 
 pub view Caption() {
-  live tip = advice(save.game, play.usual_morning)
+  live tip = advice(save.game)
 
   // The caption may have been scrolled down to the advice.
   task show_news {

@@ -1,5 +1,6 @@
 // The buttons for a day of swimming.
 import icons { Icon }
+import ./endings
 import ./orders { Order }
 import ./play
 import ./rules/offer
@@ -46,7 +47,7 @@ pub view Controls() {
 // A button that can't be used still takes a press, so that it can say why not. So does one that
 // would lose the game, and it has a warning sign in place of its icon.
 view OrderButton(order: Order, icon: icons.Drawing?, children: view()) {
-  live warning = words.warning(orders.forecast_for(order)?.ending)
+  live warning = endings.warning(orders.forecast_for(order)?.ending)
 
   <button
     id={order.name}

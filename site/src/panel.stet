@@ -1,6 +1,7 @@
 // The side panel on a day of swimming: how the seals are, and what the night will bring.
 import icons { Icon }
 import ./caption
+import ./endings
 import ./orders
 import ./rules/fat { most_fat }
 import ./rules/forecast
@@ -77,7 +78,7 @@ pub view Tonight(game: Game) {
         <section>
           <h4>{bed.label}</h4>
           <ul>
-            if words.warning(said.ending) is some(warning) {
+            if endings.warning(said.ending) is some(warning) {
               <li class="fatal"><Icon name={icons.triangle_alert}/>{warning}</li>
             }
             <li><Icon name={icons.moon}/>{words.fat_overnight(said)}</li>

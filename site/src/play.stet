@@ -8,9 +8,6 @@ import ./rules/offer { Quote }
 import ./save
 import ./words
 
-// The game as it would be if the day ended now in the usual way.
-pub live usual_morning = save.game.after(offer.bedtime(save.game)) else save.game
-
 // What the "Fish" button offers.
 pub live meal = next_meal(save.game)
 

@@ -1,6 +1,6 @@
 // The sentences that tell the player what a press would do, and what it did.
 import ./rules/forecast { Forecast }
-import ./rules/game { Ending, Event, Game, Refusal, first_swim_day }
+import ./rules/game { Event, Game, Refusal, first_swim_day }
 import ./rules/meal { Meal }
 import ./rules/offer { Press }
 import ./rules/sea { den }
@@ -194,20 +194,4 @@ pub fn fat_overnight(said: Forecast) -> Text {
 pub fn bear_overnight(game: Game, said: Forecast) -> Text {
   hole = said.bear_hole else return "The bear will be away."
   "The bear will be at {place(game, hole)}."
-}
-
-// How a night would lose the game, if it would.
-pub table warning(ending: Ending?) -> Str? {
-  some(:mother_starved)   => "She will starve."
-  some(:pup_starved)      => "The pup will starve."
-  some(:den_frozen)       => "The den's hole will shut, with the pup inside."
-  some(:mother_caught)    => "The bear will catch her."
-  some(:young_starved)    => "It will starve."
-  some(:young_caught)     => "The bear will catch it."
-  some(:survived) or none => none
-}
-
-// Every way to lose has a warning, and nothing else has one.
-claim every ending: Ending? {
-  (warning(ending) is none) == (ending is none or ending == :survived)
 }

@@ -39,7 +39,7 @@ pub fn Scene.game(self) -> read Game {
 }
 
 // After a death, the pictures show only the empty ice.
-pub fn Scene.is_deserted(self) -> Bool { @game().ending is some(ending) and ending != :survived }
+pub fn Scene.is_deserted(self) -> Bool { @game().loss() is not none }
 
 pub fn Scene.spread(self) -> F64 {
   mix(F64(@beat.was.sea.spread), F64(@beat.now.sea.spread), ramp(@part, 0.0, 1.0))

@@ -56,6 +56,8 @@ pub type Ending =
   | young_caught
   | survived
 
+pub type Loss = Ending where it != :survived
+
 // A gap that the mother and her pup have crossed together. It has no direction.
 pub data Route { low: Int, high: Int }
 
@@ -192,6 +194,9 @@ pub fn Game.without_bear(self) -> Game { Game { ..self, bear: none } }
 
 // Whether there's a day's round to swim.
 pub fn Game.is_under_way(self) -> Bool { @ending is none and @season != :spring }
+
+// How the game has been lost, if it has.
+pub fn Game.loss(self) -> Loss? { Loss.of(try @ending) }
 
 pub fn Game.play(edit self, move: Move) -> Event {
   claim succeeds == rulebook.allows(old self, move)
