@@ -2,10 +2,9 @@
 // another. So the map looks for itself at where a finger comes down.
 import browser
 import ./paint/frame { Frame }
-import ./paint/geometry { Point, point }
+import ./paint/geometry { point }
+import ./paint/layout { Layout }
 import ./rules/game { Game }
-import ./rules/offer
-import ./tags
 
 // A finger that's within this many pixels of a hole's circle has only just missed it.
 const near_miss = 12.0
@@ -23,16 +22,6 @@ pub fn hole_touched(event: PointerEvent, frame: Frame, game: Game) -> Int? {
   chosen = try browser.event_of(event.handle)?.target?.as<Element>()
   if chosen.closest(".circle, .cost, .try") is not none { return none }
   scale = event.width / frame.size.x
-  hole_near(frame, game, frame.corner + point(event.x, event.y) / scale, near_miss / scale)
-}
-
-// The hole whose circle is nearest to a place, if that's within reach.
-fn hole_near(frame: Frame, game: Game, at: Point, reach: F64) -> Int? {
-  var nearest: Int? = none, least = tags.circle_radius + reach
-  for hole, state in game.sea.holes {
-    apart = (frame.place(state.origin, spread: F64(game.sea.spread)) - at).length()
-    if apart < least and offer.is_in_sight(game, hole) { (nearest, least) = (hole, apart) }
-  }
-
-  nearest
+  at = frame.corner + point(event.x, event.y) / scale
+  Layout.at_rest(frame, game).hole_near(at, near_miss / scale)
 }

@@ -4,9 +4,9 @@ import ./caption
 import ./finger
 import ./paint/frame { Frame }
 import ./paint/geometry { Point }
+import ./paint/layout { Layout }
 import ./play
 import ./playback
-import ./rules/game { Game }
 import ./rules/offer
 import ./save
 import ./tags
@@ -34,25 +34,14 @@ pub view Markers(frame: Frame, board: Point) {
   </div>
 }
 
-// Where a hole is drawn, and where the others that are in sight are.
-fn places(frame: Frame, game: Game, hole: Int) -> (Point, List<Point>) {
-  all = game.sea.holes.map(state => frame.place(state.origin, spread: F64(game.sea.spread)))
-  var others = List<Point>()
-  for other, place in all {
-    if other != hole and offer.is_in_sight(game, other) { others.push(place) }
-  }
-
-  (all[hole], others)
+fn scent_side(frame: Frame, hole: Int) -> tags.Side {
+  layout = Layout.at_rest(frame, playback.shown)
+  tags.clearest_side(layout.hole(hole), layout.others(hole), playback.shown.bear_hole() == hole)
 }
 
-fn scent_side(frame: Frame, game: Game, hole: Int) -> tags.Side {
-  (at, others) = places(frame, game, hole)
-  tags.clearest_side(at, others, game.bear_hole() == hole)
-}
-
-fn try_offset(frame: Frame, board: Point, game: Game, hole: Int) -> Point {
-  (at, others) = places(frame, game, hole)
-  tags.try_offset(at, others, frame, board)
+fn try_offset(frame: Frame, board: Point, hole: Int) -> Point {
+  layout = Layout.at_rest(frame, playback.shown)
+  tags.try_offset(layout.hole(hole), layout.others(hole), frame, board)
 }
 
 // The hole that the latest tap is for, if that isn't left to the browser.
@@ -73,7 +62,7 @@ fn press(hole: Int, event: PointerEvent) {
 // stands, so that's the one that its words and its cost are for.
 view Marker(frame: Frame, board: Point, hole: Int) {
   live state = playback.shown.sea.holes[hole]
-  live at = frame.percent(frame.place(@state.origin, spread: F64(playback.shown.sea.spread)))
+  live at = frame.percent(Layout.at_rest(frame, playback.shown).hole(hole))
   live offered = offer.offer(save.game, hole)
 
   <button
@@ -98,13 +87,13 @@ view Marker(frame: Frame, board: Point, hole: Int) {
         and course.cost <= save.game.strength {
       <span class="cost">"{course.cost}"</span>
     } else if caption.quote is some(quote) and quote.hole == hole {
-      offset = try_offset(frame, board, playback.shown, hole)
+      offset = try_offset(frame, board, hole)
       <span class="try" style.--east="{offset.x}" style.--south="{offset.y}">
         "{quote.cost}"<Icon name={icons.iteration_cw}/>
       </span>
     }
     if playback.shown.scent(hole) > 0 {
-      <span class="scent {scent_side(frame, playback.shown, hole).name}">
+      <span class="scent {scent_side(frame, hole).name}">
         <Icon name={icons.paw_print}/>"{playback.shown.scent(hole)}"
       </span>
     }

@@ -2,6 +2,7 @@
 // are in meters. All but the try's are as they are on a small phone, where the map is most crowded.
 import ./paint/frame { Frame }
 import ./paint/geometry { Point, point }
+import ./paint/layout { circle_radius }
 
 // markers.css puts the tag's middle at about this offset from its hole.
 pub table Side | east: F64 | south: F64 {
@@ -55,8 +56,7 @@ expect clearest_side(Point {}, [point(200, 0)], false) == :left
 expect clearest_side(Point {}, [point(-85, 20)], false) == :top
 expect clearest_side(Point {}, [point(-85, 20)], true) == :right
 
-// A hole's circle has this radius. Its own try's box comes closer, as far as the water's edge.
-pub const circle_radius = 36.0
+// A try's box comes inside its own hole's circle, as far as the water's edge.
 const try_gap = 19.0
 
 // Where the middle of a try's box goes, from its hole. It's at the upper right, unless it would

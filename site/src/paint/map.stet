@@ -10,6 +10,7 @@ import ./frame { Frame }
 import ./geometry { Point, noise, point, polar, ramp }
 import ./holes
 import ./ice
+import ./layout { Layout }
 import ./pen { Pen, dashed, disc, line, ring }
 import ./scene { Scene, along, turned }
 import ./seals { Look }
@@ -17,13 +18,14 @@ import ./weather
 
 const gold = "#f0a422"
 
-data Painter { pen: Pen, frame: Frame, scene: Scene }
+data Painter { pen: Pen, layout: Layout, scene: Scene }
 
 pub fn paint(pen: Pen, canvas: Point, frame: Frame, scene: Scene, aim: Int?) {
-  painter = Painter { pen, frame, scene }
+  layout = Layout.during(frame, scene)
+  painter = Painter { pen, layout, scene }
   pen.reset()
   ice.look_at(pen, frame, canvas)
-  fog.paint(pen, frame, scene)
+  fog.paint(pen, layout, scene.game())
   painter.paint_grounds()
   holes.paint_den(pen)
   weather.paint_light(pen, frame, scene)
@@ -39,14 +41,10 @@ pub fn paint(pen: Pen, canvas: Point, frame: Frame, scene: Scene, aim: Int?) {
   weather.paint_snow(pen, frame, scene)
 }
 
-fn Painter.hole(self, hole: Int) -> Point {
-  @frame.place(@scene.game().sea.holes[hole].origin, spread: @scene.spread())
-}
-
 fn Painter.paint_grounds(self) {
   for i, ground in @scene.game().sea.grounds {
     if offer.is_ground_in_sight(@scene.game(), i) {
-      holes.paint_ground(@pen, @frame.place(ground.middle), ground, @scene.time)
+      holes.paint_ground(@pen, @layout.ground(ground), ground, @scene.time)
     }
   }
 }
@@ -55,7 +53,7 @@ fn Painter.paint_holes(self) {
   game = @scene.game()
   for hole in 0..game.sea.holes.size {
     if offer.is_in_sight(game, hole) {
-      holes.paint_hole(@pen, @hole(hole), @scene.ice(hole), game.pup.knows(hole))
+      holes.paint_hole(@pen, @layout.hole(hole), @scene.ice(hole), game.pup.knows(hole))
     }
   }
 }
@@ -63,16 +61,18 @@ fn Painter.paint_holes(self) {
 // The grounds' names are painted again, in case the bear is over one.
 fn Painter.paint_bear(self) {
   hole = @scene.game().bear_hole() else return
-  bear.paint(@pen, @hole(hole), @scene.time)
+  bear.paint(@pen, @layout.hole(hole), @scene.time)
   for i, ground in @scene.game().sea.grounds {
     if offer.is_ground_in_sight(@scene.game(), i) {
-      holes.paint_ground_name(@pen, @frame.place(ground.middle), ground)
+      holes.paint_ground_name(@pen, @layout.ground(ground), ground)
     }
   }
 }
 
 fn Painter.paint_routes(self) {
-  for route in @scene.game().routes { paint_route(@pen, @hole(route.low), @hole(route.high)) }
+  for route in @scene.game().routes {
+    paint_route(@pen, @layout.hole(route.low), @layout.hole(route.high))
+  }
 }
 
 fn paint_route(pen: Pen, from: Point, to: Point) {
@@ -83,7 +83,7 @@ fn paint_route(pen: Pen, from: Point, to: Point) {
 // This circle is as far as the swimmers can go on one breath.
 fn Painter.paint_breath(self) {
   game = @scene.game()
-  (at, reach) = (@hole(game.leader().at), F64(game.breath()))
+  (at, reach) = (@layout.hole(game.leader().at), F64(game.breath()))
   if game.season == :nursing { disc(@pen, at, reach, "rgb(255 255 255 / 0.16)") }
   dashed(
     @pen,
@@ -97,11 +97,11 @@ fn Painter.paint_breath(self) {
 fn Painter.paint_way(self, hole: Int) {
   game = @scene.game()
   offered = offer.offer(game, hole)
-  start = @hole(game.leader().at)
+  start = @layout.hole(game.leader().at)
   points: List<Point> = match offered {
     :here | :shut | :bear_there | :out_of_sight => return
-    :travel(course) => [start] + course.holes.map(stop => @hole(stop))
-    :attempt(swim, _) => [start, start.toward(@hole(hole), swim.part_reached())]
+    :travel(course) => [start] + course.holes.map(stop => @layout.hole(stop))
+    :attempt(swim, _) => [start, start.toward(@layout.hole(hole), swim.part_reached())]
   }
 
   color = if offered is :travel(_) and offered.cost() <= game.strength {
@@ -119,9 +119,9 @@ fn Painter.paint_seals(self) {
   if @scene.is_deserted() { return }
 
   look = Look.of_leader(game)
-  at = @hole(game.leader().at)
+  at = @layout.hole(game.leader().at)
   if game.season != :alone and not game.is_pup_along {
-    seals.paint_face(@pen, @hole(den) + point(-35, 8), :pup, @scene.time)
+    seals.paint_face(@pen, @layout.hole(den) + point(-35, 8), :pup, @scene.time)
   }
 
   match @scene.beat.act {
@@ -138,7 +138,7 @@ fn Painter.paint_seals(self) {
 }
 
 fn Painter.paint_swim(self, swim: Swim, look: Look) {
-  (from, to, part) = (@hole(swim.from), @hole(swim.to), @scene.part)
+  (from, to, part) = (@layout.hole(swim.from), @layout.hole(swim.to), @scene.part)
   at = from.toward(to, along(swim, part))
   heading = (to - from).angle() + pi * turned(swim, part)
   if @scene.game().is_pup_along {
