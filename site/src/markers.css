@@ -1,3 +1,5 @@
+/* paint/layout.stet and tags.stet follow the sizes here, so change them together. */
+
 /* This box covers just the map's frame, which the canvas centers and fits in the same way. */
 .markers {
   --width: min(100cqw, 100cqh * var(--aspect));

@@ -1,15 +1,14 @@
 // A button lies over each hole on the map, so that the keyboard and a screen reader can use it too.
 import icons { Icon }
 import ./caption
-import ./finger
 import ./paint/frame { Frame }
 import ./paint/geometry { Point }
 import ./paint/layout { Layout }
-import ./play
 import ./playback
 import ./rules/offer
 import ./save
 import ./tags
+import ./taps
 
 // `board` is the size in pixels of the box that the frame is fitted to.
 pub view Markers(frame: Frame, board: Point) {
@@ -19,12 +18,9 @@ pub view Markers(frame: Frame, board: Point) {
     class.busy={playback.is_playing}
     style.--aspect="{frame.size.x / frame.size.y}"
     style.--meters="{frame.size.x}"
-    on.pointerdown={
-      is_tap = event.touch and save.game.is_under_way()
-      @touched = if is_tap { finger.hole_touched(event, frame, playback.shown) } else { none }
-    }
-    on.pointercancel={@touched = none}
-    on.click={if @touched is some(hole) { press(hole, event) }}
+    on.pointerdown={taps.pointer_down(event, frame)}
+    on.pointercancel={taps.pointer_canceled()}
+    on.click={taps.click_ice(event)}
   >
     for hole in 0..playback.shown.sea.holes.size {
       if offer.is_in_sight(playback.shown, hole) {
@@ -44,20 +40,6 @@ fn try_offset(frame: Frame, board: Point, hole: Int) -> Point {
   tags.try_offset(layout.hole(hole), layout.others(hole), frame, board)
 }
 
-// The hole that the latest tap is for, if that isn't left to the browser.
-var touched: Int? = none
-
-// A double click counts as one press. A key's press has no clicks, and no finger.
-fn press(hole: Int, event: PointerEvent) {
-  event.stop_propagation()
-  under_finger = @touched.take()
-  match event.click_count {
-    0 => play.press_hole(hole)
-    1 => play.press_hole(under_finger else hole)
-    else => {}
-  }
-}
-
 // A marker is drawn as far as the animation has got. But a press acts on the game as it really
 // stands, so that's the one that its words and its cost are for.
 view Marker(frame: Frame, board: Point, hole: Int) {
@@ -75,7 +57,7 @@ view Marker(frame: Frame, board: Point, hole: Int) {
     aria-label={@state.name}
     aria-description={caption.prospect(hole)}
     disabled={not save.game.is_under_way()}
-    on.click={press(hole, event)}
+    on.click={taps.click_hole(hole, event)}
     on.pointerenter={caption.enter(hole, event)}
     on.pointerleave={caption.point_at(none)}
     on.focus={caption.point_at(hole)}

@@ -1,10 +1,27 @@
-// Finds room beside a hole for the tag that shows its scent, and for the price of a try. The sizes
-// are in meters. All but the try's are as they are on a small phone, where the map is most crowded.
+// Finds room beside a hole for the tag that shows its scent, and for the price of a try.
 import ./paint/frame { Frame }
 import ./paint/geometry { Point, point }
 import ./paint/layout { circle_radius }
 
-// markers.css puts the tag's middle at about this offset from its hole.
+data Box { middle: Point, size: Point }
+
+// These sizes are in meters, from a hole's middle, and each names the rule of markers.css that it
+// follows. Type is sized in pixels, so they're as they come out on a small phone, where the map is
+// most crowded.
+
+// The hole's water and its rim, which paint/holes.stet paints.
+const rim_box = Box { middle: point(0, 0), size: point(44, 44) }
+
+// `.cost`, at the upper right.
+const cost_box = Box { middle: point(42, -17), size: point(46, 42) }
+
+// `.name`, underneath, with room for a long one.
+const name_box = Box { middle: point(0, 49), size: point(150, 39) }
+
+// `.scent`.
+const scent_size = point(54, 38)
+
+// Where `.scent.left` and the three rules after it put the tag's middle.
 pub table Side | east: F64 | south: F64 {
   left         | -49.0     | 0.0
   corner       | -40.0     | -32.0
@@ -12,7 +29,20 @@ pub table Side | east: F64 | south: F64 {
   right        | 49.0      | 10.0
 }
 
-data Box { middle: Point, size: Point }
+// `.try` goes wherever this file says. It comes inside its own hole's circle, as far as the water's
+// edge, and its usual place has its top a little above where a cost's would be.
+const try_gap = 19.0
+const try_top = -45.0
+
+// The size of `.try` in pixels, on a map with `scale` pixels to a meter.
+fn try_pixels(scale: F64) -> Point {
+  // `.markers` has type of 14 m, up to 16 pixels, and `.try` raises that to at least 11.
+  em = (14.0 * scale).clamp(11.0, 16.0)
+
+  // These are its `width`, its `line-height`, and its `border` on two sides.
+  (width, height, borders) = (2.4 * em, 1.35 * em, 4.0)
+  point(width + borders, height + borders)
+}
 
 fn Box.overlap(self, other: Box) -> F64 {
   (apart, reach) = (@middle - other.middle, (@size + other.size) / 2.0)
@@ -32,11 +62,7 @@ fn Box.overhang(self, outer: Box) -> F64 {
 
 // A hole, its price and its name.
 fn taken_by(hole: Point) -> List<Box> {
-  [
-    Box { middle: hole, size: point(44, 44) },
-    Box { middle: hole + point(42, -17), size: point(46, 42) },
-    Box { middle: hole + point(0, 49), size: point(150, 39) },
-  ]
+  [rim_box, cost_box, name_box].map(box => Box { ..box, middle: hole + box.middle })
 }
 
 // The side of a hole on which the others are least in the way. The bear stands over the top of its
@@ -45,7 +71,7 @@ pub fn clearest_side(hole: Point, others: [Point], has_bear: Bool) -> Side {
   sides: List<Side> = if has_bear { [:right, :left] } else { [:left, :corner, :top] }
   taken = others.flat_map(taken_by)
   clearest = sides.min_by(side => {
-    tag = Box { middle: hole + point(side.east, side.south), size: point(54, 38) }
+    tag = Box { middle: hole + point(side.east, side.south), size: scent_size }
     taken.sum(box => box.overlap(tag).to_int_clamped())
   })
 
@@ -56,21 +82,15 @@ expect clearest_side(Point {}, [point(200, 0)], false) == :left
 expect clearest_side(Point {}, [point(-85, 20)], false) == :top
 expect clearest_side(Point {}, [point(-85, 20)], true) == :right
 
-// A try's box comes inside its own hole's circle, as far as the water's edge.
-const try_gap = 19.0
-
 // Where the middle of a try's box goes, from its hole. It's at the upper right, unless it would
 // then be on another hole or off the board, whose size is in pixels.
 pub fn try_offset(hole: Point, others: [Point], frame: Frame, board: Point) -> Point {
   scale = frame.scale_in(board)
   in_view = Box { middle: frame.middle(), size: board / scale }
-
-  // This is the size that markers.css gives the box.
-  em = (14.0 * scale).clamp(11.0, 16.0)
-  size = point(2.4 * em + 4.0, 1.35 * em + 4.0) / scale
+  size = try_pixels(scale) / scale
 
   reach = size / 2.0 + point(try_gap, try_gap)
-  usual = point(reach.x, size.y / 2.0 - 45.0)
+  usual = point(reach.x, try_top + size.y / 2.0)
   taken = others.flat_map(taken_by) + taken_by(hole)
   best = ([usual] + places_around(reach)).min_by(offset => {
     box = Box { middle: hole + offset, size }
