@@ -1,9 +1,11 @@
 // The one thing that the player most needs to hear just now.
 import ./endings
+import ./rules/bedtime { bedtime }
 import ./rules/fat
+import ./rules/forecast
 import ./rules/game { Game, Loss, breath_per_swim, mother_breath }
-import ./rules/offer
 import ./rules/sea { den }
+import ./rules/sight
 
 pub data Advice { text: Text, is_urgent: Bool = false }
 
@@ -11,7 +13,7 @@ pub fn advice(game: Game) -> Advice {
   // A player who dives as advised still has a button that ends the day safely.
   claim if result.text == ask_for_dive {
     game.after([:fish]) is some(fed)
-      and (is_safe(fed.after(offer.bedtime(fed))) or is_safe(fed.after([:sleep])))
+      and (is_safe(fed.after(bedtime(fed))) or is_safe(fed.after([:sleep])))
   }
 
   morning = usual_morning(game)
@@ -44,17 +46,17 @@ const for_young_seal =
   "Gold routes cost half. A hole with a ? is new, and has to be within half a breath."
 
 // The game as it would be if the day ended now in the usual way.
-fn usual_morning(game: Game) -> Game { game.after(offer.bedtime(game)) else game }
+fn usual_morning(game: Game) -> Game { game.after(bedtime(game)) else game }
 
 // How the game would be lost, if each of the buttons that end the day would lose it.
 fn loss_by_every_button(game: Game) -> Loss? {
-  if game.after(offer.bedtime(game)) is some(morning) and morning.loss() is none { return none }
+  if game.after(bedtime(game)) is some(morning) and morning.loss() is none { return none }
   (game.after([:sleep]) else panic("a seal can always sleep where it is")).loss()
 }
 
 fn fishing_hole_at_risk(game: Game, morning: Game) -> Text? {
   // The bear's hole can't be scraped, so there's nothing to advise.
-  hole = try offer.holes_lost(game, morning).first_where(lost => {
+  hole = try forecast.holes_lost(game, morning).first_where(lost => {
     game.sea.ground_under(lost) is not none and game.bear_hole() != lost
   })
 
@@ -81,7 +83,7 @@ fn for_mother(game: Game) -> Text {
     return "The pup can swim now. Take it from the den to the nearest hole."
   }
 
-  if offer.grounds_on_map(game) < 2 {
+  if sight.grounds_on_map(game) < 2 {
     return "Next winter the pup will need two fishing grounds or more. Show it the way to them."
   }
 

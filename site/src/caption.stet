@@ -2,6 +2,7 @@
 // and gives the advice under that.
 import ./advice { advice }
 import ./rules/offer { Quote }
+import ./rules/sight
 import ./save
 import ./words
 
@@ -30,7 +31,7 @@ fn can_aim_at(hole: Int) -> Bool {
   save.game.is_under_way()
     and save.game.sea.has_hole(hole)
     and hole != save.game.leader().at
-    and offer.is_in_sight(save.game, hole)
+    and sight.is_in_sight(save.game, hole)
 }
 
 // Replaces all that the caption was saying of a hole or of an earlier press.

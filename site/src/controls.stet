@@ -6,7 +6,6 @@ import ./play
 import ./rules/offer
 import ./rules/sea { den }
 import ./save
-import ./words
 
 // A double click would cost a whole day, so only Undo counts its second press.
 fn press(order: Order, event: PointerEvent) {

@@ -2,6 +2,7 @@
 import random { Rng }
 import test_tabs { css }
 import ./helpers { after_presses, figures, load, open_game, press_each, text_of }
+import ./rules/bedtime { bedtime }
 import ./rules/game { Ending, Game, Move, Season }
 import ./rules/helpers as rules { wander }
 import ./rules/offer
@@ -57,9 +58,9 @@ fn dives_of_each_kind(seed: Int, has_bear: Bool) -> Map<Kind, List<Move>> {
     fed = game.after([:fish]) else return
     kind = Kind {
       season: game.season,
-      before: game.after(offer.bedtime(game))?.ending,
-      after: fed.after(offer.bedtime(fed))?.ending,
-      has_way_home: offer.bedtime(fed).size > 1,
+      before: game.after(bedtime(game))?.ending,
+      after: fed.after(bedtime(fed))?.ending,
+      has_way_home: bedtime(fed).size > 1,
     }
 
     _ = found.get_or_insert(kind, moves)

@@ -2,7 +2,7 @@
 // story. Spring has those two as well, and is the case of no ending.
 import ./rules/fat
 import ./rules/game { Ending, Game, Loss }
-import ./rules/offer
+import ./rules/sight
 
 // This finishes the advice "After a dive", where every button would then bring the loss.
 pub table after_a_dive(loss: Loss) -> Str {
@@ -67,7 +67,7 @@ pub fn story(game: Game) -> Text {
 }
 
 fn spring_story(game: Game) -> Text {
-  outlook = match offer.grounds_on_map(game) {
+  outlook = match sight.grounds_on_map(game) {
     0 => "It doesn't know the way to any fish."
     1 => "One fishing ground won't be enough, unless it can find another."
     2 => "Two fishing grounds will be a close thing."

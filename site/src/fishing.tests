@@ -4,8 +4,8 @@ import ./helpers {
   after_presses, hole, load, moved_on, news, open_game, press_each, save_unheard, saved_game,
   saved_journal, saved_text, stored, text_of,
 }
-import ./rules/helpers as rules { finished_by, to_first_winter, to_spring, won }
 import ./rules/game { Season }
+import ./rules/helpers as rules { finished_by, to_first_winter, to_spring, won }
 
 with test_tabs
 

@@ -6,6 +6,7 @@ import ./paint/geometry { Point }
 import ./paint/layout { Layout }
 import ./playback
 import ./rules/offer
+import ./rules/sight
 import ./save
 import ./tags
 import ./taps
@@ -23,7 +24,7 @@ pub view Markers(frame: Frame, board: Point) {
     on.click={taps.click_ice(event)}
   >
     for hole in 0..playback.shown.sea.holes.size {
-      if offer.is_in_sight(playback.shown, hole) {
+      if sight.is_in_sight(playback.shown, hole) {
         <Marker frame={frame} board={board} hole={hole}/>
       }
     }

@@ -3,10 +3,11 @@
 // on every kind of evening that it meets.
 import test_tabs { BrowserTab, css }
 import ./helpers { load, open_game, saved_game, text_of }
+import ./rules/bedtime { bedtime }
 import ./rules/game { Ending, Game, Move }
 import ./rules/helpers as rules { any_press, needs_bear, wander }
-import ./rules/offer
 import ./rules/sea { den }
+import ./rules/sight
 
 with test_tabs
 
@@ -26,7 +27,7 @@ data Night { ending: Ending?, is_unfed: Bool, is_cold: Bool, is_gale: Bool, shut
 fn night_between(evening: Game, morning: Game) -> Night {
   var shut = List<Text>()
   for i, hole in evening.sea.holes {
-    if hole.is_open() and not morning.sea.is_open(i) and offer.is_in_sight(evening, i) {
+    if hole.is_open() and not morning.sea.is_open(i) and sight.is_in_sight(evening, i) {
       shut.push(hole.name)
     }
   }
@@ -44,7 +45,7 @@ fn night_between(evening: Game, morning: Game) -> Night {
 
 // Two evenings are of one kind if their nights differ only in the numbers and the holes' names.
 fn kind(evening: Game) -> Text {
-  ways: List<List<Move>> = [offer.bedtime(evening), [:sleep]]
+  ways: List<List<Move>> = [bedtime(evening), [:sleep]]
   nights = ways.map(moves => night_between(evening, evening.after(moves) else panic("refused")))
   here = nights[1]
   "{evening.season.name} {ways[0].size > 1} {here.is_unfed} {here.is_cold} {here.is_gale} "
@@ -54,7 +55,7 @@ fn kind(evening: Game) -> Text {
 
 // With the bear, an evening's kind goes by where it lies on each morning, and how the game ends.
 fn kind_with_bear(evening: Game) -> Text {
-  ways: List<List<Move>> = [offer.bedtime(evening), [:sleep]]
+  ways: List<List<Move>> = [bedtime(evening), [:sleep]]
   mornings = ways.map(moves => evening.after(moves) else panic("refused"))
   fates = mornings.map(morning => {
     at = morning.bear_hole()

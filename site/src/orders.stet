@@ -1,9 +1,9 @@
 // What the player can do besides pressing a hole. The buttons and the keys both come through here.
 import widgets/shortcuts { Command }
 import ./play
+import ./rules/bedtime { bedtime }
 import ./rules/forecast { Forecast, forecast }
 import ./rules/game { Move }
-import ./rules/offer
 import ./rules/sea { den }
 import ./save
 
@@ -16,7 +16,7 @@ pub const commands: List<Command<Order>> = [
   Command { id: :undo, label: "Undo", keys: "u" },
 ]
 
-pub live is_going_home = offer.bedtime(save.game).size > 1
+pub live is_going_home = bedtime(save.game).size > 1
 
 // An order that ends the day, with the words on its button and over its forecast.
 pub data Bed { key order: Order, label: Text }
@@ -34,7 +34,7 @@ fn moves(order: Order) -> List<Move> {
   match order {
     :fish => play.meal.moves()
     :call_pup => [if save.game.is_pup_along { :leave_pup } else { :take_pup }]
-    :bedtime => offer.bedtime(save.game)
+    :bedtime => bedtime(save.game)
     :sleep_here => [:sleep]
     :undo => []
   }

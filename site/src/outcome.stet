@@ -4,7 +4,7 @@ import ./endings
 import ./play
 import ./questions
 import ./rules/game { Ending, Game }
-import ./rules/offer
+import ./rules/sight
 import ./save
 import ./words
 
@@ -16,7 +16,7 @@ pub view Outcome(game: Game) {
     <dl>
       <Figure label="Holes known">"{game.pup.known.size} of {game.sea.holes.size}"</Figure>
       <Figure label="Grounds known">
-        "{offer.grounds_on_map(game)} of {game.sea.grounds.size}"
+        "{sight.grounds_on_map(game)} of {game.sea.grounds.size}"
       </Figure>
       <Figure label="Routes practiced">"{game.routes.size}"</Figure>
       <Figure label="Breath">"{game.pup.breath} m"</Figure>

@@ -7,7 +7,7 @@ import ./helpers {
 import ./rules/fjord { Fjord }
 import ./rules/game { Game, Move }
 import ./rules/helpers as rules { holes_to_try, won }
-import ./rules/offer
+import ./rules/sight
 
 with test_tabs
 
@@ -172,7 +172,7 @@ test "no swim turns back unless the press before it gave its price, and each spe
   for _ in 0..70 {
     game = saved_game(tab)
     in_sight =
-      List.filled_by(game.sea.holes.size, i => Int(i)).filter(i => offer.is_in_sight(game, i))
+      List.filled_by(game.sea.holes.size, i => Int(i)).filter(i => sight.is_in_sight(game, i))
     if holes_to_try(game).is_empty() {
       load(tab, seed, start)
       priced = none

@@ -5,6 +5,7 @@ import ./rules/meal { Meal }
 import ./rules/offer { Press }
 import ./rules/sea { den }
 import ./rules/seal { Swim }
+import ./rules/sight
 
 const bear_there = "The bear lies at this hole, so no seal can use it today."
 
@@ -117,7 +118,7 @@ fn night_report(was: Game, now: Game) -> Text {
     "The night passed, and the ice crept in."
   }
 
-  lost = offer.holes_lost(was, now)
+  lost = forecast.holes_lost(was, now)
   if not lost.is_empty() { text.add(" {listed(was, lost)} froze shut.") }
   text
 }
@@ -176,7 +177,7 @@ pub fn map_size(game: Game) -> Text {
   holes = Int(game.pup.known.size).with_noun("hole", "holes")
   routes = Int(game.routes.size).with_noun("route", "routes")
   owner = if game.season == :alone { "Its" } else { "Pup's" }
-  "{owner} map: {holes}, {routes}, {offer.grounds_on_map(game)} of {game.sea.grounds.size} grounds"
+  "{owner} map: {holes}, {routes}, {sight.grounds_on_map(game)} of {game.sea.grounds.size} grounds"
 }
 
 pub fn fat_overnight(said: Forecast) -> Text {

@@ -1,7 +1,7 @@
 // From spring on, the map is the young seal's own. It's dark wherever the seal has never been.
 import browser
 import ../rules/game { Game }
-import ../rules/offer
+import ../rules/sight
 import ./geometry { Point }
 import ./layout { Layout }
 import ./pen { Pen, glow, rgb }
@@ -22,7 +22,7 @@ pub fn paint(pen: Pen, layout: Layout, game: Game) {
       if game.sea.ground_under(hole) is some(ground) {
         clear(pen, layout.ground(game.sea.grounds[ground]), 140.0, 0.9)
       }
-    } else if offer.is_in_sight(game, hole) {
+    } else if sight.is_in_sight(game, hole) {
       clear(pen, at, 70.0, 0.6)
     }
   }

@@ -1,8 +1,8 @@
 // Where a game's holes and grounds are on the map, in meters. The pictures, the buttons over them
 // and the taps on those all go by this.
 import ../rules/game { Game }
-import ../rules/offer
 import ../rules/sea { Ground }
+import ../rules/sight
 import ./frame { Frame }
 import ./geometry { Point }
 import ./scene { Scene }
@@ -33,7 +33,7 @@ pub fn Layout.ground(self, ground: Ground) -> Point { @frame.place(ground.middle
 pub fn Layout.others(self, hole: Int) -> List<Point> {
   var places = List<Point>()
   for other in 0..@game.sea.holes.size {
-    if other != hole and offer.is_in_sight(@game, other) { places.push(@hole(other)) }
+    if other != hole and sight.is_in_sight(@game, other) { places.push(@hole(other)) }
   }
 
   places
@@ -44,7 +44,7 @@ pub fn Layout.hole_near(self, at: Point, reach: F64) -> Int? {
   var nearest: Int? = none, least = circle_radius + reach
   for hole in 0..@game.sea.holes.size {
     apart = (@hole(hole) - at).length()
-    if apart < least and offer.is_in_sight(@game, hole) { (nearest, least) = (hole, apart) }
+    if apart < least and sight.is_in_sight(@game, hole) { (nearest, least) = (hole, apart) }
   }
 
   nearest

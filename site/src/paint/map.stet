@@ -4,6 +4,7 @@ import math { pi, tau }
 import ../rules/offer
 import ../rules/sea { den }
 import ../rules/seal { Swim }
+import ../rules/sight
 import ./bear
 import ./fog
 import ./frame { Frame }
@@ -43,7 +44,7 @@ pub fn paint(pen: Pen, canvas: Point, frame: Frame, scene: Scene, aim: Int?) {
 
 fn Painter.paint_grounds(self) {
   for i, ground in @scene.game().sea.grounds {
-    if offer.is_ground_in_sight(@scene.game(), i) {
+    if sight.is_ground_in_sight(@scene.game(), i) {
       holes.paint_ground(@pen, @layout.ground(ground), ground, @scene.time)
     }
   }
@@ -52,7 +53,7 @@ fn Painter.paint_grounds(self) {
 fn Painter.paint_holes(self) {
   game = @scene.game()
   for hole in 0..game.sea.holes.size {
-    if offer.is_in_sight(game, hole) {
+    if sight.is_in_sight(game, hole) {
       holes.paint_hole(@pen, @layout.hole(hole), @scene.ice(hole), game.pup.knows(hole))
     }
   }
@@ -63,7 +64,7 @@ fn Painter.paint_bear(self) {
   hole = @scene.game().bear_hole() else return
   bear.paint(@pen, @layout.hole(hole), @scene.time)
   for i, ground in @scene.game().sea.grounds {
-    if offer.is_ground_in_sight(@scene.game(), i) {
+    if sight.is_ground_in_sight(@scene.game(), i) {
       holes.paint_ground_name(@pen, @layout.ground(ground), ground)
     }
   }

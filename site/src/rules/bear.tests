@@ -1,3 +1,4 @@
+import ./bedtime { bedtime }
 import ./game { Game, Move, Refusal }
 import ./helpers { bank, far, near, played }
 import ./offer { Press, Quote }
@@ -65,8 +66,8 @@ test "the bear is blamed for a hole only if it would be in reach without the bea
 
 test "she can't go home to sleep if the bear lies on the only way" {
   away: List<Move> = [:swim(bank), :fish, :swim(far), :sleep]
-  expect offer.bedtime(played(away)) == [:swim(bank), :swim(den), :sleep]
-  expect offer.bedtime(hunted(away)) == [:sleep] and offer.is_cut_off_by_bear(hunted(away), den)
+  expect bedtime(played(away)) == [:swim(bank), :swim(den), :sleep]
+  expect bedtime(hunted(away)) == [:sleep] and offer.is_cut_off_by_bear(hunted(away), den)
 }
 
 test "a seal that sleeps where the bear goes is caught, unless it starves that night" {

@@ -1,3 +1,4 @@
+import ./bedtime { bedtime }
 import ./fjord { Fjord }
 import ./game { Route }
 import ./helpers { bank, far, near, played }
@@ -138,7 +139,7 @@ test "wherever the bear lies, the courses are the cheapest that go around it" (
     _ = check_courses(game)
     moves = offer.offer(game, Int(pick) % game.sea.holes.size).moves()
     game = game.after(moves) else game
-    if pick % 2 == 0 { game = game.after(offer.bedtime(game)) else game }
+    if pick % 2 == 0 { game = game.after(bedtime(game)) else game }
     if pick % 4 == 0 { game = game.after([:take_pup]) else game }
   }
 }

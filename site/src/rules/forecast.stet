@@ -1,9 +1,10 @@
 // What the page says of a way to end the day. It's proved to be the morning that the way leads to.
+import ./bedtime { ends_the_day }
 import ./fat { Fat }
 import ./game { Ending, Game, Move, after_each }
-import ./offer
 import ./rulebook
 import ./sea { den }
+import ./sight
 
 pub type Feeding = nursed | left_alone | no_fat_to_spare | weaned
 
@@ -20,7 +21,7 @@ pub data Forecast {
 
 // The result is none if the moves would be refused.
 pub fn forecast(game: Game, moves: [Move]) -> Forecast? {
-  proved require offer.ends_the_day(moves)
+  proved require ends_the_day(moves)
   spec swims = moves[..moves.size - 1]
   claim (result is none) == (after_each(game, moves) is none)
   claim if result is some(said) and after_each(game, moves) is some(morning) {
@@ -39,9 +40,27 @@ pub fn forecast(game: Game, moves: [Move]) -> Forecast? {
     pup_fat: morning.pup_fat,
     feeding: feeding(game, morning),
     is_cold: game.season == :nursing and morning.pup.at != den,
-    lost: offer.holes_lost(game, morning),
+    lost: holes_lost(game, morning),
     bear_hole: morning.bear_hole(),
   }
+}
+
+// The holes in sight that are open in one game and have shut in a later one.
+pub fn holes_lost(game: Game, later: Game) -> List<Int> {
+  claim every hole: Int { result.has(hole) == is_seen_to_shut(game, later, hole) }
+
+  var lost = List<Int>()
+  for hole in 0..game.sea.holes.size {
+    if game.sea.is_open(hole) and not later.sea.is_open(hole) and sight.is_in_sight(game, hole) {
+      lost.push(hole)
+    }
+  }
+
+  lost
+}
+
+spec fn is_seen_to_shut(game: Game, later: Game, hole: Int) -> Bool {
+  game.sea.is_open(hole) and not later.sea.is_open(hole) and sight.can_see(game, hole)
 }
 
 // The holes that will shut whichever of some forecasts comes true.
@@ -71,9 +90,7 @@ spec fn comes_true(said: Forecast, game: Game, evening: Game, morning: Game) -> 
     and (said.mother_fat == morning.mother_fat and said.pup_fat == morning.pup_fat)
     and said.is_cold == (is_nursing and evening.pup.at != den)
     and game.is_gale_tonight() == (morning.sea.spread == game.sea.spread + 5)
-    and (every hole: Int {
-      said.lost.has(hole) == offer.is_seen_to_shut(game, morning, hole)
-    })
+    and (every hole: Int { said.lost.has(hole) == is_seen_to_shut(game, morning, hole) })
     and match said.feeding {
       :weaned => not is_nursing
       :nursed => is_nursing and got_milk

@@ -1,4 +1,5 @@
 import random { Rng }
+import ./bedtime { bedtime }
 import ./fjord { Fjord }
 import ./game { Ending, Game, Move, nursing_days }
 import ./offer
@@ -138,7 +139,7 @@ pub fn any_press(game: Game, edit rng: Rng) -> List<Move> {
   holes = List.filled_by(game.sea.holes.size, hole => Int(hole))
   fishing_holes = holes.filter(hole => game.sea.ground_under(hole) is not none)
   match rng.below(8) {
-    0 => offer.bedtime(game)
+    0 => bedtime(game)
     1 | 2 => [:sleep]
     3 => [:take_pup]
     4 | 5 => offer.offer(game, rng.choice(fishing_holes) else den).moves() + [:fish]

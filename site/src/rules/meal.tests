@@ -1,9 +1,11 @@
 import random
+import ./bedtime { bedtime }
 import ./course
 import ./fjord { Fjord }
 import ./game { Season }
 import ./helpers { bank, near, played }
 import ./sea { Ground, Hole, Spot, den }
+import ./sight
 
 fn trip_to(holes: [Int], cost: Int) -> Trip {
   Trip { hole: holes[holes.size - 1], course: Course { holes, cost } }
@@ -85,7 +87,7 @@ fn plain_choices(game: Game) -> List<(Int, Int, Text, Int)> {
   var choices = List<(Int, Int, Text, Int)>()
   for hole, state in game.sea.holes {
     way = course.cheapest(game, hole) else continue
-    if fish_at(game, hole) > 0 and offer.is_in_sight(game, hole) {
+    if fish_at(game, hole) > 0 and sight.is_in_sight(game, hole) {
       choices.push((way.cost, -fish_at(game, hole), state.name, hole))
     }
   }
@@ -129,7 +131,7 @@ fn check_meal(game: Game) -> Str {
 fn after_press(game: Game, pick: u8) -> Game {
   moves: List<Move> = match pick % 7 {
     0 => next_meal(game).moves()
-    1 => offer.bedtime(game)
+    1 => bedtime(game)
     2 => [:take_pup]
     else => offer.offer(game, Int(pick) % game.sea.holes.size).moves()
   }

@@ -1,10 +1,9 @@
-// What the player is offered: where a press on a hole would lead, and what a night would bring.
+// What a press on a hole offers, what that costs, and which moves the press makes.
 import ./course { Course }
 import ./game { Game, Move, after_each, fishing_cost }
-import ./lengths
 import ./promises
-import ./sea { den }
 import ./seal { Swim }
+import ./sight
 
 pub type Offer =
   // The leader is in this hole already, so a press dives for fish.
@@ -39,7 +38,7 @@ pub fn offer(game: Game, hole: Int) -> Offer {
   claim if game.is_under_way() { (result == :bear_there) == (game.bear?.at == hole) }
 
   leader = game.leader()
-  if not is_in_sight(game, hole) { return :out_of_sight }
+  if not sight.is_in_sight(game, hole) { return :out_of_sight }
   if hole == leader.at { return :here }
   if not game.sea.is_open(hole) { return :shut }
   if game.bear_hole() == hole { return :bear_there }
@@ -114,93 +113,4 @@ pub fn press(game: Game, hole: Int, last_quote: Quote?) -> Press {
   }
 
   Press { moves: offered.moves() }
-}
-
-// The mother can hear every crack in the fjord. The young seal has only its map, and the glimmer of
-// any open hole that's near enough to try for from where it is.
-pub fn is_in_sight(game: Game, hole: Int) -> Bool {
-  claim result == can_see(game, hole)
-  claim if promises.is_hidden(game, hole) { not result }
-
-  if game.season == :nursing or game.pup.knows(hole) { return true }
-  game.season == :alone
-    and game.sea.is_open(hole)
-    and game.pup.plan_swim(game.sea, game.pup.at, hole, game.breath()).arrives()
-}
-
-// In spring the map shows only the holes that the pup has been in. In its own winter it adds those
-// that are open, and within half a breath of the one that it's in.
-pub spec fn can_see(game: Game, hole: Int) -> Bool {
-  match game.season {
-    :nursing => true
-    :spring => game.pup.known.has(hole)
-    :alone => game.pup.known.has(hole)
-      or (game.sea.is_open(hole)
-        and 2 * lengths.gap(game.sea, game.pup.at, hole) <= game.pup.breath)
-  }
-}
-
-// The usual way to end the day. The mother swims home first if she can, and the young seal has no
-// den to go to.
-pub fn bedtime(game: Game) -> List<Move> {
-  claim ends_the_day(result)
-  claim if after_each(game, result) is not none { not promises.turns_back(game, result) }
-
-  if game.season == :nursing and offer(game, den) is :travel(home) and home.cost <= game.strength {
-    return home.moves() + [:sleep]
-  }
-
-  [:sleep]
-}
-
-// Any number of swims, and then sleep.
-pub spec fn ends_the_day(moves: [Move]) -> Bool {
-  moves.last() == :sleep and moves[..moves.size - 1].all(move => move is :swim(_))
-}
-
-pub spec fn is_seen_to_shut(game: Game, later: Game, hole: Int) -> Bool {
-  game.sea.is_open(hole) and not later.sea.is_open(hole) and can_see(game, hole)
-}
-
-// The holes in sight that are open in one game and have shut in a later one.
-pub fn holes_lost(game: Game, later: Game) -> List<Int> {
-  claim every hole: Int { result.has(hole) == is_seen_to_shut(game, later, hole) }
-
-  var lost = List<Int>()
-  for hole in 0..game.sea.holes.size {
-    if game.sea.is_open(hole) and not later.sea.is_open(hole) and is_in_sight(game, hole) {
-      lost.push(hole)
-    }
-  }
-
-  lost
-}
-
-// How many fishing grounds lie under a hole that the pup knows. Until it sets out, that goes by
-// where the holes will be next winter, since one may have drifted over a ground only lately.
-pub fn grounds_on_map(game: Game) -> Int {
-  // The player judges by this count whether the pup is ready, so the summer mustn't change it.
-  claim if game.season == :alone { result == grounds_known(game) }
-  claim if game.after([:set_out]) is some(winter) { result == grounds_known(winter) }
-
-  ice = if game.season == :alone { game.sea } else { game.fjord.next_ice() }
-  Set.of(game.pup.known.filter_map(hole => ice.ground_under(hole))).size
-}
-
-spec fn grounds_known(game: Game) -> Int {
-  Set.of(game.pup.known.filter_map(hole => lengths.ground_under(game.sea, hole))).size
-}
-
-// The young seal only knows of a ground that lies under a hole that it can see.
-pub fn is_ground_in_sight(game: Game, ground: Int) -> Bool {
-  claim result
-    == (game.season == :nursing or any hole in 0..game.sea.holes.size {
-      lengths.ground_under(game.sea, hole) == ground and can_see(game, hole)
-    })
-
-  for hole in 0..game.sea.holes.size {
-    if game.sea.ground_under(hole) == ground and is_in_sight(game, hole) { return true }
-  }
-
-  game.season == :nursing
 }

@@ -1,5 +1,7 @@
+import ./bedtime { bedtime }
 import ./fjord { Fjord }
 import ./helpers { bank, far, near, played }
+import ./sea { den }
 
 test "a press on a hole travels there, or tries for it, or does nothing" {
   expect offer(played([]), den) == :here
@@ -9,22 +11,6 @@ test "a press on a hole travels there, or tries for it, or does nothing" {
   // The pup has 103 m of breath, so they go 51 m out and back, which costs 2 and 1 for the pup.
   attempt = offer(played([:sleep, :take_pup]), bank)
   expect attempt is :attempt(Swim { outcome: :turns_back(51), .. }, 3)
-}
-
-test "she swims home to sleep if she has the strength, and otherwise stays out" {
-  expect bedtime(played([])) == [:sleep]
-  expect bedtime(played([:swim(bank)])) == [:swim(den), :sleep]
-
-  // The way home from Far costs 8. These leave her 8 and 5.
-  tiring: List<Move> = [:swim(bank), :swim(den), :swim(near), :swim(bank), :fish, :swim(far)]
-  expect played(tiring).strength == 8 and bedtime(played(tiring)).size == 3
-  expect bedtime(played([:swim(near), :swim(den)] + tiring)) == [:sleep]
-}
-
-test "a hole is lost only on the night that it shuts" {
-  game = played([:swim(near), :sleep, :sleep])
-  later = played([:swim(near), :sleep, :sleep, :sleep])
-  expect holes_lost(game, later) == [bank] and holes_lost(later, later).is_empty()
 }
 
 test "an offer costs what it says" (seed: u8, presses: List<(u8, Bool)>) {
@@ -89,15 +75,4 @@ test "all through both winters, a press on any hole costs what was offered, and 
   }
 
   expect kinds.size == 2 * (if has_bear { 7 } else { 6 })
-}
-
-test "the young seal sees its own holes, and strange ones within half a breath of it" {
-  game = helpers.spring(lessons: 16).after([:set_out]) else panic("it didn't set out")
-  expect game.pup.breath == 240 and game.pup.known == [den, 1] and grounds_on_map(game) == 1
-  expect is_in_sight(game, 2) and is_ground_in_sight(game, 1)
-  expect game.after([:swim(2)])?.pup.known == [den, 1, 2]
-
-  untaught = helpers.spring(lessons: 2).after([:set_out]) else panic("it didn't set out")
-  expect is_in_sight(untaught, 1) and is_ground_in_sight(untaught, 0)
-  expect not is_in_sight(untaught, 2) and not is_ground_in_sight(untaught, 1)
 }
