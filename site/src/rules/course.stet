@@ -4,6 +4,7 @@ import ./lengths
 import ./promises
 import ./rulebook
 import ./sea { Count }
+import ./sequences
 
 // Some swims, one after another, and the strength that they take with the scraping.
 pub data Course { holes: List<Int>, cost: Int }
@@ -127,7 +128,7 @@ pub proof fn costs_its_price(game: Game, holes: [Int]) {
     later.strength == game.strength - cost
       and later.leader().at == last_stop(game, holes)
       and is_on_the_way(game, holes, later)
-      and not promises.turns_back(game, holes.map(hole => Move.swim(hole)))
+      and not sequences.turns_back(game, holes.map(hole => Move.swim(hole)))
   }
 
   if holes.size > 0 {
@@ -159,7 +160,7 @@ pub proof fn costs_its_price(game: Game, holes: [Int]) {
 // No swim of a course is refused, if there's the strength for all of them.
 pub proof fn is_accepted(game: Game, holes: [Int]) {
   claim if game.is_under_way() and price(game, holes) is some(cost) and cost <= game.strength {
-    promises.are_allowed(game, holes.map(hole => Move.swim(hole)))
+    sequences.are_allowed(game, holes.map(hole => Move.swim(hole)))
   }
 
   if holes.size > 0

@@ -217,7 +217,7 @@ pub fn Game.play(edit self, move: Move) -> Event {
   claim if succeeds and move == :set_out { promises.ice_is_new(@fjord.holes + @fjord.cracks, @sea) }
 
   claim if succeeds { rulebook.bear_follows(old self, move, self) }
-  claim if succeeds { promises.keeps_clear_of_the_bear(old self, move, self) }
+  claim if succeeds { rulebook.keeps_clear_of_the_bear(old self, move, self) }
 
   // Only a night can end the game, so no loss comes from a press that has no forecast.
   claim if move != :sleep { @ending == old @ending }

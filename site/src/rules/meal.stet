@@ -6,6 +6,7 @@ import ./lengths
 import ./offer
 import ./promises
 import ./rulebook
+import ./sequences
 
 // The usual course to a hole, and then a dive there.
 pub data Trip { hole: Int, course: Course }
@@ -25,11 +26,11 @@ pub fn next_meal(game: Game) -> Meal {
   claim if after_each(game, result.moves()) is some(later) {
     later.strength == game.strength - result.cost()
       and ate_at(game, if result is :trip(trip) { trip.hole } else { game.leader().at }, later)
-      and not promises.turns_back(game, result.moves())
+      and not sequences.turns_back(game, result.moves())
   }
 
   // A trip that's offered is never refused partway.
-  claim if result is :trip(_) { promises.are_allowed(game, result.moves()) }
+  claim if result is :trip(_) { sequences.are_allowed(game, result.moves()) }
 
   spec is_wanted = game.is_under_way() and fish_at(game, game.leader().at) == 0
   claim (result == :dive) == not is_wanted
@@ -171,11 +172,11 @@ proof fn trip_feeds(game: Game, trip: Trip) {
   require offer.offer(game, trip.hole) == :travel(trip.course)
 
   spec moves = Meal.trip(trip).moves()
-  claim promises.are_allowed(game, moves)
+  claim sequences.are_allowed(game, moves)
   claim if after_each(game, moves) is some(later) {
     later.strength == game.strength - trip.course.cost - 3
       and ate_at(game, trip.hole, later)
-      and not promises.turns_back(game, moves)
+      and not sequences.turns_back(game, moves)
   }
 
   swims = trip.course.moves()

@@ -3,6 +3,7 @@ import ./course { Course }
 import ./game { Game, Move, after_each, fishing_cost }
 import ./promises
 import ./seal { Swim }
+import ./sequences
 import ./sight
 
 pub type Offer =
@@ -24,12 +25,12 @@ pub fn offer(game: Game, hole: Int) -> Offer {
 
   // Every swim of a course arrives.
   claim if result is :travel(_) and after_each(game, result.moves()) is not none {
-    not promises.turns_back(game, result.moves())
+    not sequences.turns_back(game, result.moves())
   }
 
   // A course is accepted if there's the strength for it.
   claim if game.is_under_way() and result is :travel(found) and found.cost <= game.strength {
-    promises.are_allowed(game, found.moves())
+    sequences.are_allowed(game, found.moves())
   }
 
   claim if promises.is_hidden(game, hole) { result.moves().is_empty() }
@@ -90,7 +91,7 @@ pub data Press { moves: List<Move> = [], quote: Quote? = none }
 pub fn press(game: Game, hole: Int, last_quote: Quote?) -> Press {
   // No swim turns back unless the press before gave just what it spends, for that very hole.
   claim if after_each(game, result.moves) is some(later)
-      and promises.turns_back(game, result.moves) {
+      and sequences.turns_back(game, result.moves) {
     last_quote == Quote { hole, cost: game.strength - later.strength }
   }
 

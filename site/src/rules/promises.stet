@@ -1,7 +1,7 @@
 // The brief's three rules, which `Game.play` is proved to keep for any move in any game. They're
 // worded from the outside, by what can be seen before and after the move, and don't depend on how
 // the game decides it.
-import ./game { Game, Move, Route, after_each }
+import ./game { Game, Route }
 import ./lengths
 import ./rulebook
 import ./sea { Hole, Sea, den }
@@ -129,31 +129,4 @@ pub spec fn is_hidden(game: Game, hole: Int) -> Bool {
   game.season != :nursing
     and not game.pup.known.has(hole)
     and not (game.season == :alone and rulebook.arrives(game, game.pup.at, hole))
-}
-
-// No seal sets out for the hole where the bear lies, and none is in it after any move of the day,
-// whether it arrived or turned back.
-pub spec fn keeps_clear_of_the_bear(was: Game, move: Move, now: Game) -> Bool {
-  hole = was.bear?.at else return true
-  move != :swim(hole) and now.pup.at != hole and (now.season == :alone or now.mother.at != hole)
-}
-
-// Whether any of some moves is a swim for a hole that's beyond the breath that the swimmers have
-// when that swim starts, or that leaves them anywhere but in that hole.
-pub spec fn turns_back(game: Game, moves: [Move]) -> Bool {
-  last = moves.last() else return false
-  earlier = moves[..moves.size - 1]
-  turns_back(game, earlier)
-    or (last is :swim(to)
-      and after_each(game, earlier) is some(was)
-      and after_each(game, moves) is some(now)
-      and not (rulebook.arrives(was, was.leader().at, to) and now.leader().at == to))
-}
-
-// Whether the rules allow each of some moves, in the game that the ones before it lead to.
-pub spec fn are_allowed(game: Game, moves: [Move]) -> Bool {
-  last = moves.last() else return true
-  earlier = moves[..moves.size - 1]
-  are_allowed(game, earlier)
-    and if after_each(game, earlier) is some(was) { rulebook.allows(was, last) }
 }

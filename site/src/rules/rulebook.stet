@@ -1,5 +1,6 @@
-// The table of rules in README.md, which `Game.play` is proved to follow. The numbers are written
-// out, and not taken from the game's constants, so that a slip in one of those is caught.
+// The rules of the winters and of the bear in README.md, which `Game.play` is proved to follow. The
+// numbers are written out, and not taken from the game's constants, so that a slip in one of those
+// is caught.
 import ./bear { Bear }
 import ./game { Ending, Game, Move, Route }
 import ./lengths
@@ -206,6 +207,13 @@ spec fn set_out(was: Game, now: Game) -> Bool {
   (now.season == :alone and now.day == 1 and now.strength == 20)
     and now.pup_fat == min(was.pup_fat + 4, 12)
     and now.sea.grounds == was.fjord.grounds
+}
+
+// No seal sets out for the hole where the bear lies, and none is in it after any move of the day,
+// whether it arrived or turned back.
+pub spec fn keeps_clear_of_the_bear(was: Game, move: Move, now: Game) -> Bool {
+  hole = was.bear?.at else return true
+  move != :swim(hole) and now.pup.at != hole and (now.season == :alone or now.mother.at != hole)
 }
 
 // What an accepted move does to the bear and the scent.
