@@ -374,7 +374,12 @@ fn Game.sleep(edit self) -> Event {
   @feed()
   if @season == :nursing { @pup.grow_lungs(breath_per_night, mother_breath) }
 
+  // A pup that has slept in the den stays there until its mother calls it.
   hole = @leader().at
+  if hole == den { @is_pup_along = false }
+  @has_pup_swum = false
+  @strength = @full_strength()
+
   (drift, is_gale) = (@drift(), @is_gale_tonight())
   cracks_open = @sea.holes.size - @fjord.holes.size
   crack = if is_gale { @fjord.cracks.get(cracks_open) } else { none }
@@ -385,15 +390,10 @@ fn Game.sleep(edit self) -> Event {
   // The seal wakes beside its hole, so that one is attended on the new day too.
   @sea.scrape(hole)
   if edit @bear is some(bear) { bear.pass_night(@sea, is_gale) }
-  if @bear?.at == hole {
-    @ending = if @season == :alone { :young_caught } else { :mother_caught }
-  }
 
-  // A pup that has slept in the den stays there until its mother calls it.
-  if hole == den { @is_pup_along = false }
-  @has_pup_swum = false
-  @strength = @full_strength()
-  @turn_calendar()
+  (is_shut_in, is_caught) = (not @sea.is_open(@pup.at), @bear?.at == hole)
+  @ending = loss_by_morning(@season, @mother_fat, @pup_fat, is_shut_in, is_caught)
+  if @ending is none { @turn_calendar() }
   :slept
 }
 
@@ -412,10 +412,27 @@ fn Game.feed(edit self) {
   }
 }
 
+// How a night has lost the game, if it has. Of two losses, the one in the earlier row is told.
+table loss_by_morning(
+  season: Season,
+  mother_fat: Fat,
+  pup_fat: Fat,
+  is_shut_in: Bool,
+  is_caught: Bool,
+) -> Ending? {
+  :nursing | 0 | _ | _    | _    => :mother_starved
+  :nursing | _ | 0 | _    | _    => :pup_starved
+  :nursing | _ | _ | true | _    => :den_frozen
+  :nursing | _ | _ | _    | true => :mother_caught
+  :alone   | _ | 0 | _    | _    => :young_starved
+  :alone   | _ | _ | _    | true => :young_caught
+  _        | _ | _ | _    | _    => none
+}
+
 fn Game.turn_calendar(edit self) {
-  if @misfortune() is some(ending) {
-    @ending = ending
-  } else if @day < @last_day() {
+  proved require @ending is none
+
+  if @day < @last_day() {
     @day += 1
   } else if @season == :alone {
     @ending = :survived
@@ -423,18 +440,6 @@ fn Game.turn_calendar(edit self) {
     @bear = fresh_bear(@fjord, @has_bear())
     @season = :spring
   }
-}
-
-// If the bear has already ended the game tonight, any other loss is told in its place.
-fn Game.misfortune(self) -> Ending? {
-  if @season == :alone {
-    return if @pup_fat == 0 { :young_starved } else { @ending }
-  }
-
-  if @mother_fat == 0 { return :mother_starved }
-  if @pup_fat == 0 { return :pup_starved }
-  if not @sea.is_open(@pup.at) { return :den_frozen }
-  @ending
 }
 
 // The young seal keeps its breath and its map, and has put on fat. Everything else starts afresh.
