@@ -28,7 +28,7 @@ fn swimmers(game: Game) -> Str {
   if game.is_pup_along { "They" } else { leader(game) }
 }
 
-pub fn hole_state(game: Game, hole: Int) -> Text {
+fn hole_state(game: Game, hole: Int) -> Text {
   state = game.sea.holes[hole]
   if not state.is_open() { return "frozen shut" }
 

@@ -19,9 +19,9 @@ pub const ink = "#101a2b"
 
 pub fn is_blinking(look: Look, time: F64) -> Bool { (time + 3.0 * look.size).floor_mod(4.3) < 0.14 }
 
-pub fn paint_face(pen: Pen, at: Point, look: Look, time: F64, size: F64 = 1.0) {
+pub fn paint_face(pen: Pen, at: Point, look: Look, time: F64) {
   tilt = 0.1 * (time * 1.1 + 9.0 * look.size).sin()
-  placed(pen, at, tilt, look.size * size, () => {
+  placed(pen, at, tilt, look.size, () => {
     oval(pen, point(0, 0), point(17.5, 16), "rgb(16 40 80 / 0.55)")
     oval(pen, point(0, 0), point(16, 14.5), look.coat)
     oval(pen, point(0, 5.5), point(8.5, 6), look.muzzle)
