@@ -156,8 +156,8 @@ leaves out a ground that one of them has only drifted over since.
 
 ### Going back, and saving
 
-Undo takes back the moves of one press. Spring and every ending have an Undo button too, which the second half of a double
-click doesn't press.
+Undo takes back the moves of one press. Spring and every ending have an Undo button too, which the second half
+of a double click doesn't press.
 
 "Go back three days", "Try this winter again" and "Go back to its mother" always ask first, and name the day
 that they go back to. Any way of starting again asks too, unless the game is won or hasn't begun.
@@ -301,7 +301,7 @@ play. The spec functions, and the tests' own models and expected words, look lik
 checks of it, so keep them apart from it.
 
 After changing a rule, what a press offers or the making of a fjord, check that every fjord can still be won.
-That runs as native code, and takes about 8 minutes, so `stet test` only wins about a hundred each way.
+That runs as native code and takes about 8 minutes, so `stet test` only wins about a hundred each way.
 
     stet build slow/every_fjord.stet && tmp/every_fjord
 
